@@ -1,0 +1,90 @@
+fn cut(spacing: Spacing, verdicts: [Verdict]) -> List<Span> {
+  var cutter = Cutter.new(spacing), spans = List<Span>()
+  for verdict in verdicts {
+    if cutter.step(verdict) is some(span) { spans.push(span) }
+  }
+
+  if cutter.close() is some(span) { spans.push(span) }
+  spans
+}
+
+// In a picture, # is a strong frame, + is a faint one and . is a quiet one.
+fn cut_picture(spacing: Spacing, picture: Str) -> List<(Int, Int)> {
+  verdicts: List<Verdict> = picture.bytes.map(mark => match mark {
+    '#' => Verdict.strong
+    '+' => Verdict.faint
+    else => Verdict.quiet
+  })
+
+  cut(spacing, verdicts).map(span => (span.start, span.end))
+}
+
+const bare = Spacing { hop: 10, gap: 30, lead_in: 0, tail: 0 }
+const padded = Spacing { ..bare, lead_in: 13, tail: 25 }
+
+test "a pause splits once it's as long as the gap" {
+  expect cut_picture(bare, ".#..#.") == [(10, 50)]
+  expect cut_picture(bare, ".#...#.") == [(10, 20), (50, 60)]
+  expect cut_picture(Spacing { ..bare, gap: 31 }, ".#...#.") == [(10, 60)]
+}
+
+test "faint frames keep a segment going, and don't start one" {
+  expect cut_picture(bare, "++++") == []
+  expect cut_picture(bare, "+#..+..+...+") == [(10, 80)]
+}
+
+test "the lead-in and the tail are exact to the sample" {
+  expect cut_picture(padded, "...##.....") == [(17, 75)]
+}
+
+test "padding stops at the ends of the stream" { expect cut_picture(padded, ".#.") == [(0, 30)] }
+
+test "neighbors share the pause between them, and the tail comes first" {
+  expect cut_picture(padded, "..#...#...") == [(7, 55), (55, 95)]
+  expect cut_picture(Spacing { ..padded, tail: 99 }, "..#...#.") == [(7, 60), (60, 80)]
+}
+
+test "a span is returned as soon as its gap and its tail have passed" {
+  var cutter = Cutter.new(padded)
+  for verdict in [Verdict.strong, :quiet, :quiet] { expect cutter.step(verdict) is none }
+  expect cutter.step(:quiet) == Span { start: 0, onset: 0, offset: 10, end: 35 }
+}
+
+// A plain version that sees the whole stream. It finds the activity first, and then pads it.
+fn plain_cut(spacing: Spacing, verdicts: [Verdict]) -> List<Span> {
+  var runs = List<(Int, Int)>()
+  for frame, verdict in verdicts {
+    (from, to) = (frame * spacing.hop, (frame + 1) * spacing.hop)
+    is_near = runs.last() is some(run) and from - run.1 < spacing.gap
+    if is_near and verdict != :quiet {
+      runs[runs.size - 1].1 = to
+    } else if verdict == :strong {
+      runs.push((from, to))
+    }
+  }
+
+  var spans = List<Span>()
+  for at, (onset, offset) in runs {
+    earliest = spans.last()?.end else 0
+    latest = if at + 1 < runs.size { runs[at + 1].0 } else { verdicts.size * spacing.hop }
+    start = max(onset - spacing.lead_in, earliest)
+    spans.push(Span { start, onset, offset, end: min(offset + spacing.tail, latest) })
+  }
+
+  spans
+}
+
+test "every short stream is cut as the plain version cuts it" {
+  spacing = Spacing { hop: 2, gap: each(1, 4, 5), lead_in: each(0, 3), tail: each(0, 3, 7) }
+  for number in 0..3.pow(7) {
+    verdicts = List.filled_by(7, at => Verdict.all[number / 3.pow(at) % 3])
+    expect cut(spacing, verdicts) == plain_cut(spacing, verdicts)
+  }
+}
+
+type Few = Int where 0 <= it <= 12
+
+test "so are longer ones" (verdicts: [Verdict], hop: Few, gap: Few, lead_in: Few, tail: Few) {
+  spacing = Spacing { hop: hop + 1, gap: gap + 1, lead_in, tail }
+  expect cut(spacing, verdicts) == plain_cut(spacing, verdicts)
+}
