@@ -15,48 +15,100 @@ pub data Span { start: Int, onset: Int, offset: Int, end: Int }
 // A span whose end isn't known yet.
 pub data Open { start: Int, onset: Int, offset: Int } where 0 <= start <= onset < offset
 
+fn Open.ending_at(self, end: Int) -> Span {
+  Span { start: @start, onset: @onset, offset: @offset, end }
+}
+
 pub type Cutter {
   pub readonly spacing: Spacing,
   pub readonly position: Int = 0,  // The first sample of the next frame.
   pub readonly open: Open? = none,
   pub readonly last_end: Int = 0,  // The end of the last span that was returned.
+  pub readonly spans: ProofOnly<List<Span>> = proof_only([]),  // All that have been returned.
 } where 0 <= last_end <= position
-  claim if @open is some(open) { @last_end <= open.start and open.offset <= @position }
+  claim @last_end == end_before(@spans, @spans.size)
+  claim are_apart(@spans, @spacing.gap) and are_padded(@spans, @spacing, @next_onset())
+  claim every span in @spans {
+    span.end <= @last_end and span.offset + @spacing.gap <= @next_onset()
+  }
 
-pub fn Cutter.new(spacing: Spacing) -> Cutter { Cutter { spacing } }
+  claim if @open is some(open) {
+    open.start == max(open.onset - @spacing.lead_in, @last_end) and open.offset <= @position
+  } else if @spans.last() is some(last) {
+    last.end == last.offset + @spacing.tail
+  }
+
+pub fn Cutter.new(spacing: Spacing) -> Cutter {
+  claim result.spacing == spacing and result.position == 0
+  claim result.open is none and result.spans == []
+
+  Cutter { spacing }
+}
 
 // Takes the verdict on the next frame, and returns the span that this completes, if any. That span
 // never has this frame in its activity.
 pub fn Cutter.step(edit self, verdict: Verdict) -> Span? {
+  claim @spacing == old @spacing and @position == old @position + @spacing.hop
+  claim @spans == if result is some(span) { old @spans + [span] } else { old @spans }
+
   from = @position
   to = from + @spacing.hop
-  var completed: Span? = none
-
-  if @open is some(open) and from - open.offset < @spacing.gap and verdict != :quiet {
-    @position = to
-    @open = Open { ..open, offset: to }
+  var open = @open, completed: Span? = none
+  if @open is some(current) and from - current.offset < @spacing.gap and verdict != :quiet {
+    open = Open { ..current, offset: to }
   } else if verdict == :strong {
     // If the tail and the next lead-in both want a sample, the tail gets it.
-    completed = @close()
-    @position = to
-    @open = Open { start: max(from - @spacing.lead_in, @last_end), onset: from, offset: to }
-  } else {
-    @position = to
-    if @open is some(open) and to - open.offset >= max(@spacing.gap, @spacing.tail) {
-      completed = @close()
-    }
+    completed = @unfinished()
+    start = max(from - @spacing.lead_in, completed?.end else @last_end)
+    open = Open { start, onset: from, offset: to }
+  } else if @open is some(current) and to - current.offset >= max(@spacing.gap, @spacing.tail) {
+    completed = current.ending_at(current.offset + @spacing.tail)
+    open = none
+  }
+
+  self = Cutter {
+    ..self,
+    position: to,
+    open,
+    last_end: completed?.end else @last_end,
+    spans: proof_only(if completed is some(span) { @spans + [span] } else { @spans }),
   }
 
   completed
 }
 
-// Completes the open span, with as much of its tail as has arrived.
-pub fn Cutter.close(edit self) -> Span? {
-  Open { start, onset, offset } = try @open.take()
-  end = offset + min(@spacing.tail, @position - offset)
-  @last_end = end
-  Span { start, onset, offset, end }
+// The open span as it would be if the stream ended here, with as much of its tail as has arrived.
+pub fn Cutter.unfinished(self) -> Span? {
+  spec all = if result is some(span) { @spans + [span] } else { @spans }
+
+  claim are_apart(all, @spacing.gap) and are_padded(all, @spacing, @position)
+
+  open = try @open
+  open.ending_at(open.offset + min(@spacing.tail, @position - open.offset))
 }
 
 // Whether the latest frame is part of a span's activity.
 pub fn Cutter.is_active(self) -> Bool { @open is some(open) and open.offset == @position }
+
+// No activity that's still to be returned begins before this.
+pub spec fn Cutter.next_onset(self) -> Int { @open?.onset else @position }
+
+// The spans are in order and don't overlap, and no two have a pause shorter than the gap between
+// them.
+pub spec fn are_apart(spans: [Span], gap: Int) -> Bool {
+  every later in 0..spans.size {
+    every earlier in 0..later {
+      spans[earlier].end <= spans[later].start and spans[earlier].offset + gap <= spans[later].onset
+    }
+  }
+}
+
+// Each span has its whole lead-in and tail, unless a neighbor, sample 0 or the limit is in the way.
+pub spec fn are_padded(spans: [Span], spacing: Spacing, limit: Int) -> Bool {
+  every at, span in spans {
+    span.start == max(span.onset - spacing.lead_in, end_before(spans, at))
+      and span.end == min(span.offset + spacing.tail, spans.get(at + 1)?.onset else limit)
+  }
+}
+
+pub spec fn end_before(spans: [Span], at: Int) -> Int { spans.get(at - 1)?.end else 0 }

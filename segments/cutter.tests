@@ -1,12 +1,4 @@
-fn cut(spacing: Spacing, verdicts: [Verdict]) -> List<Span> {
-  var cutter = Cutter.new(spacing), spans = List<Span>()
-  for verdict in verdicts {
-    if cutter.step(verdict) is some(span) { spans.push(span) }
-  }
-
-  if cutter.close() is some(span) { spans.push(span) }
-  spans
-}
+import ./proved { cut }
 
 // In a picture, # is a strong frame, + is a faint one and . is a quiet one.
 fn cut_picture(spacing: Spacing, picture: Str) -> List<(Int, Int)> {
