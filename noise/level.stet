@@ -7,6 +7,9 @@ const loudest = 310_000
 
 pub type Level = Int where silence <= it <= loudest
 
+// How far one level is above another.
+pub type Rise = Int where 0 <= it <= loudest - silence
+
 // A power of 0 has no logarithm, so it gets a level below that of any other.
 pub fn level_of(power: F64) -> Level {
   (1000.0 * power.log10()).round().to_int_clamped(silence, loudest)
