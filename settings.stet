@@ -1,0 +1,126 @@
+// What a caller chooses, and how that's turned into counts of samples and frames.
+import ./noise/band { Tuning }
+import ./noise/floor { windows }
+import ./noise/level { Rise }
+import ./segments/cutter { Spacing }
+
+pub data Settings {
+  // How many readings each frame has. With several channels, count every band of every channel.
+  bands: Int,
+
+  // Samples in a second.
+  sample_rate: Int,
+
+  // Samples in a frame. Frame n stands for the samples from n * hop up to (n + 1) * hop.
+  hop: Int,
+
+  // A pause that's shorter than this never splits a segment, and any other does.
+  gap: Duration = 300ms,
+
+  // How much is kept before the activity, and after it.
+  lead_in: Duration = 100ms,
+  tail: Duration = 200ms,
+
+  // A lasting rise has become background by this long after it began. Choose one that's well above
+  // the longest unbroken sound that you want to keep.
+  absorb_time: Duration = 10s,
+
+  // How many frames are averaged. More finds fainter sounds in rough noise, and fewer finds shorter
+  // ones.
+  smoothing: Int = 8,
+
+  // How far a band has to be above the top of its noise to count as evidence. A segment starts when
+  // the bands' evidence adds up to this much again.
+  margin_db: F64 = 2.0,
+}
+
+pub type Setting =
+  | bands
+  | sample_rate
+  | hop
+  | gap
+  | lead_in
+  | tail
+  | absorb_time
+  | smoothing
+  | margin_db
+
+pub type BadSetting = too_small(Setting) | too_large(Setting) | not_a_number(Setting)
+
+BadSetting is Shown {
+  fn text(self) -> Text {
+    match self {
+      :too_small(:absorb_time) => "absorb_time must be at least smoothing + {windows - 1} frames"
+      :too_small(:margin_db) => "margin_db must be at least 0.01"
+      :too_small(:gap | :lead_in | :tail) => "{@setting().name} can't be negative"
+      :too_small(setting) => "{setting.name} must be at least 1"
+      :too_large(setting) => "{setting.name} is too large"
+      :not_a_number(setting) => "{setting.name} isn't a number"
+    }
+  }
+}
+
+pub fn BadSetting.setting(self) -> Setting {
+  match self {
+    :too_small(setting) | :too_large(setting) | :not_a_number(setting) => setting
+  }
+}
+
+internal data Plan { bands: Int, spacing: Spacing, tuning: Tuning } where bands >= 1
+
+internal fn Settings.plan(self) -> Plan fails BadSetting {
+  claim if succeeds { result.bands == @bands and result.spacing.hop == @hop }
+  claim if succeeds {
+    is_rounded_up(result.spacing.lead_in, @lead_in, @sample_rate)
+      and is_rounded_up(result.spacing.tail, @tail, @sample_rate)
+      and (@gap == 0s or is_rounded_up(result.spacing.gap, @gap, @sample_rate))
+  }
+
+  // There's time for a rise to fill an average, and then for such averages to fill a window.
+  claim if succeeds {
+    frames = result.tuning.smoothing - 1 + windows * result.tuning.stagger
+    frames * @hop * 1_000_000 <= @absorb_time.micros() * @sample_rate
+  }
+
+  if @bands < 1 { fail :too_small(:bands) }
+  if @sample_rate < 1 { fail :too_small(:sample_rate) }
+  if @hop < 1 { fail :too_small(:hop) }
+  if @smoothing < 1 { fail :too_small(:smoothing) }
+
+  spacing = Spacing {
+    hop: @hop,
+    gap: max(@samples_in(:gap, @gap, :ceiling), 1),
+    lead_in: @samples_in(:lead_in, @lead_in, :ceiling),
+    tail: @samples_in(:tail, @tail, :ceiling),
+  }
+
+  absorb_frames = @samples_in(:absorb_time, @absorb_time, :floor) / @hop
+  stagger = (absorb_frames - (@smoothing - 1)) / windows
+  if stagger < 1 { fail :too_small(:absorb_time) }
+
+  Plan {
+    bands: @bands,
+    spacing,
+    tuning: Tuning { smoothing: @smoothing, stagger, margin: @margin() },
+  }
+}
+
+fn Settings.samples_in(self, setting: Setting, time: Duration, rounding: Round) -> Int
+    fails BadSetting {
+  if time < 0s { fail :too_small(setting) }
+  time.micros().mul_div(@sample_rate, 1_000_000, rounding) else fail :too_large(setting)
+}
+
+fn Settings.margin(self) -> Rise fails BadSetting {
+  if @margin_db.is_nan() { fail :not_a_number(:margin_db) }
+
+  // With no margin, a rounding error in a steady background would be activity.
+  if @margin_db < 0.01 { fail :too_small(:margin_db) }
+  hundredths = (@margin_db * 100.0).round().to_int() else fail :too_large(:margin_db)
+  Rise.of(hundredths) else fail :too_large(:margin_db)
+}
+
+// Whether this is the fewest samples that last at least that long.
+internal spec fn is_rounded_up(samples: Int, time: Duration, sample_rate: Int) -> Bool {
+  (samples - 1) * 1_000_000 < time.micros() * sample_rate <= samples * 1_000_000
+}
