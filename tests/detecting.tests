@@ -1,0 +1,108 @@
+import activity { Detector, Segment, Settings, detect }
+import ./scenes { Scene, hop, power_of, settings_for }
+
+test "a sound is found to the sample, with its lead-in and tail" {
+  var scene = Scene.steady(2, 400)
+  scene.raise(1, 200, 250, each(6.0, 20.0, 120.0))
+  [segment] = scene.segments() else panic("there isn't just one segment")
+  expect (segment.start, segment.onset, segment.offset, segment.end)
+    == (30_400, 32_000, 40_000, 43_200)
+}
+
+test "an empty, short, silent or steady stream has no segments" {
+  expect detect(settings_for(3), List.filled(3 * each(0, 1, 7, 8, 2000), each(0.0, 5.0))) == []
+}
+
+test "a sound that's still going is ended by the end of the stream" {
+  var scene = Scene.steady(1, 300)
+  scene.raise(0, each(200, 299), 300, 30.0)
+  expect scene.segments().map(segment => (segment.offset, segment.end)) == [(300 * hop, 300 * hop)]
+}
+
+test "a pause splits exactly when it's as long as the gap, however loud the sound" {
+  pause = each(1, 29, 30)
+  db = each(6.0, 60.0)
+  var scene = Scene.steady(2, 400)
+  scene.raise(0, 200, 220, db)
+  scene.raise(each(0, 1), 220 + pause, 280, db)
+  expect scene.activity() == if pause < 30 { [(200, 280)] } else { [(200, 220), (250, 280)] }
+}
+
+test "bands together start a segment that none would start alone" {
+  var scene = Scene.steady(3, 400)
+  scene.raise(0, 200, 250, 3.2)
+  expect scene.activity() == []
+  scene.raise(2, 200, 250, 3.2)
+  expect scene.activity() == [(200, 250)]
+}
+
+test "a faint ending stays in its segment" {
+  var scene = Scene.steady(1, 400)
+  scene.raise(0, 200, 220, 20.0)
+  scene.raise(0, 220, 300, 3.0)
+  expect scene.activity() == [(200, 300)]
+}
+
+test "a loud steady band doesn't hide a sound in a quiet one" {
+  var scene = Scene.steady(2, 400)
+  scene.raise(0, 0, 400, 90.0)
+  scene.raise(1, 200, 250, 10.0)
+  expect scene.activity() == [(200, 250)]
+}
+
+test "a lasting rise is absorbed in time wherever it begins, and later sounds are found above it" {
+  from = 200 + each(0..124)
+  var scene = Scene.steady(1, 1600)
+  scene.raise(0, from, 1600, 25.0)
+  scene.raise(0, 1500, 1520, 10.0)
+  [(onset, offset), later] = scene.activity() else panic("there aren't just two segments")
+  expect onset == from and 868 <= offset - from < 1000
+  expect later == (1500, 1520)
+}
+
+test "a slow climb is never activity, however far it goes" {
+  // It gains 1.9 dB in each absorb time.
+  climb = List.filled_by(20_000 * 4, at => power_of(0.0019 * F64(at / 4)))
+  expect detect(settings_for(4), climb) == []
+}
+
+test "bad readings are refused" {
+  var detector = Detector.new(settings_for(2))
+  expect detector.push([1.0, 1.0, 1.0]) fails :partial_frame
+  expect detector.push([1.0, 1.0, 1.0, each(-1e-9, F64.nan(), F64.infinity())]) fails :not_a_power(
+    3
+  )
+}
+
+test "a stream is refused before its positions overflow" {
+  huge = Settings { bands: 1, sample_rate: 1 << 58, hop: 1 << 58, absorb_time: 20s }
+  var detector = Detector.new(huge)
+  expect detector.push(List.filled(30, 1.0) + [1e6]) == []
+  expect detector.push([1.0]) fails :stream_too_long
+  expect detector.finish().map(segment => segment.end) == [31 << 58]
+}
+
+type Loudness = Int where 0 <= it <= 40
+type Length = Int where 0 <= it <= 12
+
+test "neither the size of the pushes nor a refused one makes a difference" (
+  runs: [(Loudness, Loudness, Length)],
+  sizes: [Length],
+) {
+  settings = Settings { ..settings_for(2), gap: 30ms, tail: 15ms, absorb_time: 400ms, smoothing: 3 }
+  var readings = List<F64>()
+  for (left, right, length) in runs {
+    for _ in 0..length { readings.extend([power_of(F64(left)), power_of(F64(right))]) }
+  }
+
+  var detector = Detector.new(settings), segments = List<Segment>(), done = 0
+  for size in sizes {
+    next = min(done + 2 * size, readings.size)
+    expect detector.push([0.0, 1e9, 1.0, -1.0]) fails :not_a_power(3)
+    segments.append(detector.push(readings[done..next]))
+    done = next
+  }
+
+  segments.append(detector.push(readings[done..]))
+  expect segments + detector.finish() == detect(settings, readings)
+}

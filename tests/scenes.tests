@@ -1,0 +1,28 @@
+// Builds streams of readings for the other tests.
+import activity { Segment, Settings, detect }
+
+// A frame lasts 10 ms, and has 160 samples. Other settings are the defaults, so the gap is 30
+// frames and the absorb time is 1,000.
+pub const hop = 160
+
+pub fn settings_for(bands: Int) -> Settings { Settings { bands, sample_rate: 16_000, hop } }
+
+pub data Scene { bands: Int, readings: List<F64> }
+
+pub fn Scene.steady(bands: Int, frames: Int) -> Scene {
+  Scene { bands, readings: List.filled(bands * frames, 1.0) }
+}
+
+// Makes one band louder by this many decibels, for the frames `from..to`.
+pub fn Scene.raise(edit self, band: Int, from: Int, to: Int, db: F64) {
+  for frame in from..to { @readings[frame * @bands + band] *= power_of(db) }
+}
+
+pub fn power_of(db: F64) -> F64 { F64(10).pow(db / 10.0) }
+
+pub fn Scene.segments(self) -> List<Segment> { detect(settings_for(@bands), @readings) }
+
+// Each segment's activity, as a range of frames.
+pub fn Scene.activity(self) -> List<(Int, Int)> {
+  @segments().map(segment => (segment.onset / hop, segment.offset / hop))
+}
