@@ -5,18 +5,26 @@
 
 pub module
 
-import ./noise/band { Band }
+import ./noise/band { Band, Evidence }
 import ./segments/cutter { Cutter, Span, Verdict }
+import ./segments/tally { Tally }
 import ./settings { Plan }
 
 pub type Settings = settings.Settings
 pub type Setting = settings.Setting
 pub type BadSetting = settings.BadSetting
+pub type BandStrength = tally.BandStrength
 
 // Positions count samples from the start of the stream. The samples to keep are `start..end`, and
 // `onset..offset` is the activity without its lead-in and tail. Neither range includes its end.
-pub data Segment { start: Int, onset: Int, offset: Int, end: Int }
-  where 0 <= start <= onset < offset <= end
+pub data Segment {
+  start: Int,
+  onset: Int,
+  offset: Int,
+  end: Int,
+  strength_db: F64,           // That of the strongest band.
+  bands: List<BandStrength>,  // Those that stood out during the activity, strongest first.
+} where 0 <= start <= onset < offset <= end
 
 pub type BadReadings =
   | partial_frame     // The number of readings isn't a multiple of the number of bands.
@@ -38,6 +46,7 @@ pub unique type Detector {
   plan: Plan,
   bands: List<Band>,
   cutter: Cutter,
+  tally: Tally = Tally.new(),
   frames_pushed: Size = 0,
   frames_waiting: Size = 0,  // These have been pushed, but not yet judged.
 } where bands.size == plan.bands
@@ -76,7 +85,7 @@ pub fn Detector.finish(take self) -> List<Segment> {
     if @judge_frame() is some(segment) { segments.push(segment) }
   }
 
-  if @cutter.unfinished() is some(span) { segments.push(@segment(span)) }
+  if @cutter.unfinished() is some(span) { segments.push(segment_of(span, @tally.drain())) }
   segments
 }
 
@@ -99,14 +108,22 @@ fn is_power(reading: F64) -> Bool { reading >= 0.0 and reading.is_finite() }
 
 // Judges the oldest frame that's waiting, and returns the segment that this completes, if any.
 fn Detector.judge_frame(edit self) -> Segment? {
-  var excess = 0
-  for edit band in @bands {
-    if band.judge_oldest() is some(evidence) { excess += evidence.excess }
+  var standing_out = List<(Int, Evidence)>()
+  for at in 0..@bands.size {
+    if @bands[at].judge_oldest() is some(evidence) { standing_out.push((at, evidence)) }
   }
 
   @frames_waiting -= 1
-  span = try @cutter.step(verdict(excess, @plan.tuning.margin))
-  @segment(span)
+  excess = standing_out.sum(((_, evidence)) => evidence.excess)
+  span = @cutter.step(verdict(excess, @plan.tuning.margin))
+
+  // This frame may begin the next segment, so the last one takes its tally first.
+  completed = span.map(done => segment_of(done, @tally.drain()))
+  if @cutter.is_active() {
+    for (band, evidence) in standing_out { @tally.add(band, evidence) }
+  }
+
+  completed
 }
 
 // The excess is summed over the bands, so several can together start a segment that none would
@@ -115,6 +132,8 @@ fn verdict(excess: Int, margin: Int) -> Verdict {
   if excess == 0 { :quiet } else if excess < margin { :faint } else { :strong }
 }
 
-fn Detector.segment(self, span: Span) -> Segment {
-  Segment { start: span.start, onset: span.onset, offset: span.offset, end: span.end }
+fn segment_of(span: Span, take bands: List<BandStrength>) -> Segment {
+  Span { start, onset, offset, end } = span
+  strongest = bands.first() else panic("a segment begins with a frame in which a band stood out")
+  Segment { start, onset, offset, end, strength_db: strongest.strength_db, bands }
 }
