@@ -1,5 +1,5 @@
 // What a caller chooses, and how that's turned into counts of samples and frames.
-import ./noise/band { Tuning }
+import ./noise/background { Tuning }
 import ./noise/floor { windows }
 import ./noise/level { Rise }
 import ./segments/cutter { Spacing }

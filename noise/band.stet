@@ -3,12 +3,9 @@
 // Averaging a few readings steadies the noise, but it also smears the edges of a sound. So a
 // reading counts only as far as both it and some average that includes it stand out. That keeps the
 // edges sharp, and means that a reading waits until the last such average is known.
-import ./background { Background }
-import ./floor { Stagger }
-import ./level { Level, Rise, level_of, silence }
-
-// The smoothing is how many readings each average has.
-pub data Tuning { smoothing: Int, stagger: Stagger, margin: Rise } where smoothing >= 1
+import ./background { Background, Tuning }
+import ./level { Level, level_of, silence }
+import ./roughness
 
 // How far a reading is above the threshold, and above the noise, in hundredths of a decibel.
 pub data Evidence { excess: Int, strength: Int } where excess >= 1
@@ -20,7 +17,12 @@ type Surroundings { smoothed: Level, noise: Int, threshold: Int }
 // The first few readings come before there's a whole average, so they have no surroundings.
 type Reading { power: F64, surroundings: Surroundings? = none }
 
-pub type Band { tuning: Tuning, waiting: Deque<Reading> = Deque(), background: Background? = none }
+pub type Band {
+  tuning: Tuning,
+  waiting: Deque<Reading> = Deque(),
+  background: Background? = none,
+  last_power: F64 = 0.0,
+}
 
 pub fn Band.new(tuning: Tuning) -> Band { Band { tuning } }
 
@@ -30,6 +32,7 @@ pub fn Band.add(edit self, power: F64) {
   require @waiting.size < @tuning.smoothing
 
   @waiting.push_back(Reading { power })
+  previous = replace(edit @last_power, power)
   if @waiting.size < @tuning.smoothing { return }
 
   // A running sum would be quicker, but one huge reading would leave its rounding error in it.
@@ -39,9 +42,9 @@ pub fn Band.add(edit self, power: F64) {
   smoothed = level_of(mean)
 
   if edit @background is some(background) {
-    background.add(smoothed)
+    background.add(smoothed, roughness.jitter(previous, power))
   } else {
-    @background = Background.new(@tuning.stagger, @tuning.margin, smoothed)
+    @background = Background.new(@tuning, smoothed)
   }
 
   @waiting[@waiting.size - 1].surroundings = @background.map(background => Surroundings {

@@ -1,4 +1,5 @@
-const tuning = Tuning { smoothing: 4, stagger: 5, margin: 200 }
+// The tests begin with 100 equal readings, which is enough to show that the noise is smooth.
+const tuning = Tuning { smoothing: 4, stagger: 80, margin: 200 }
 
 fn judge(powers: [F64]) -> List<Evidence?> {
   var band = Band.new(tuning), judged = List<Evidence?>()
@@ -19,29 +20,29 @@ fn standing_out(powers: [F64]) -> List<Int> {
 fn steady(count: Size, power: F64) -> List<F64> { List.filled(count, power) }
 
 test "a sound keeps its edges, whether it's barely over the threshold or far above it" {
-  powers = steady(10, 1.0) + steady(5, each(1.6, 10.0, 1e300)) + steady(20, 1.0)
-  expect standing_out(powers) == [10, 11, 12, 13, 14]
+  powers = steady(100, 1.0) + steady(5, each(1.6, 10.0, 1e300)) + steady(20, 1.0)
+  expect standing_out(powers) == [100, 101, 102, 103, 104]
 }
 
 test "evidence is measured from the threshold, and strength from the noise" {
-  judged = judge(steady(10, 1.0) + steady(4, 100.0))
-  expect judged[10] == Evidence { excess: 1800, strength: 2000 }
+  judged = judge(steady(100, 1.0) + steady(4, 100.0))
+  expect judged[100] == Evidence { excess: 1800, strength: 2000 }
 }
 
 test "a lone reading counts only if it lifts an average" {
-  expect standing_out(steady(10, 1.0) + [3.0] + steady(10, 1.0)) == []
-  expect standing_out(steady(10, 1.0) + [4.0] + steady(10, 1.0)) == [10]
+  expect standing_out(steady(100, 1.0) + [3.0] + steady(10, 1.0)) == []
+  expect standing_out(steady(100, 1.0) + [4.0] + steady(10, 1.0)) == [100]
 }
 
 test "a fall in the background doesn't make the readings before it stand out" {
-  expect standing_out(steady(10, 1000.0) + steady(10, 1.0)) == []
+  expect standing_out(steady(100, 1000.0) + steady(10, 1.0)) == []
 }
 
 test "one missing reading doesn't drag the floor down" {
-  expect standing_out(steady(10, 1.0) + [0.0] + steady(10, 1.0)) == []
+  expect standing_out(steady(100, 1.0) + [0.0] + steady(10, 1.0)) == []
 }
 
 test "the largest and smallest powers are handled like any others" {
-  expect standing_out(steady(10, each(0.0, F64.from_bits(1), F64.max_value()))) == []
-  expect standing_out(steady(6, 0.0) + steady(2, F64.max_value()) + steady(6, 0.0)) == [6, 7]
+  expect standing_out(steady(100, each(0.0, F64.from_bits(1), F64.max_value()))) == []
+  expect standing_out(steady(100, 0.0) + steady(2, F64.max_value()) + steady(6, 0.0)) == [100, 101]
 }

@@ -3,7 +3,7 @@
 
 // The range has room for every positive F64, which run from -3,234 dB to 3,083 dB.
 pub const silence = -330_000
-const loudest = 310_000
+pub const loudest = 310_000
 
 pub type Level = Int where silence <= it <= loudest
 
