@@ -6,7 +6,8 @@
 pub module
 
 import ./noise/band { Band, Evidence }
-import ./segments/cutter { Cutter, Span, Verdict }
+import ./noise/level { decibels }
+import ./segments/cutter { Cutter, Open, Span, Verdict }
 import ./segments/tally { Tally }
 import ./settings { Plan }
 
@@ -25,6 +26,9 @@ pub data Segment {
   strength_db: F64,           // That of the strongest band.
   bands: List<BandStrength>,  // Those that stood out during the activity, strongest first.
 } where 0 <= start <= onset < offset <= end
+
+// A segment that isn't complete. Its start and onset are final, and its offset can only grow.
+pub data Ongoing { start: Int, onset: Int, offset: Int }
 
 pub type BadReadings =
   | partial_frame     // The number of readings isn't a multiple of the number of bands.
@@ -88,6 +92,26 @@ pub fn Detector.finish(take self) -> List<Segment> {
   if @cutter.unfinished() is some(span) { segments.push(segment_of(span, @tally.drain())) }
   segments
 }
+
+// No segment that's still to come has a sample before this, so a recorder can drop those.
+pub fn Detector.keep_from(self) -> Int { @cutter.keep_from() }
+
+// The next segment, if it has begun. A recorder can save its samples up to the offset at once, and
+// needn't hold all of a long one in memory.
+pub fn Detector.ongoing(self) -> Ongoing? {
+  Open { start, onset, offset } = try @cutter.open
+  Ongoing { start, onset, offset }
+}
+
+// A band's mean noise, in decibels above a reading of 1. It's none until `smoothing` frames have
+// been pushed.
+pub fn Detector.noise_db(self, band: Int) -> F64? {
+  require 0 <= band < @band_count()
+
+  decibels(try @bands[band].noise())
+}
+
+pub fn Detector.band_count(self) -> Int { @bands.size }
 
 // Finds the segments of a whole recording, whose readings are laid out as for `Detector.push`.
 pub fn detect(chosen: Settings, readings: [F64]) -> List<Segment> fails BadSetting | BadReadings {

@@ -71,3 +71,6 @@ pub fn Band.judge_oldest(edit self) -> Evidence? {
   if level <= then.threshold { return none }
   Evidence { excess: level - then.threshold, strength: level - then.noise }
 }
+
+// The noise's mean level, once there's been a whole average.
+pub fn Band.noise(self) -> Int? { @background.map(background => background.noise()) }

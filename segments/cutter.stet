@@ -87,6 +87,11 @@ pub fn Cutter.unfinished(self) -> Span? {
   open.ending_at(open.offset + min(@spacing.tail, @position - open.offset))
 }
 
+// No span that's still to be returned starts before this.
+pub fn Cutter.keep_from(self) -> Int {
+  @open?.start else max(@position - @spacing.lead_in, @last_end)
+}
+
 // Whether the latest frame is part of a span's activity.
 pub fn Cutter.is_active(self) -> Bool { @open is some(open) and open.offset == @position }
 

@@ -1,0 +1,63 @@
+import activity { Detector, Ongoing, Segment }
+import ./scenes { Scene, hop, settings_for }
+
+test "a recorder that drops and saves as early as it may keeps exactly the segments' samples" {
+  var scene = Scene.steady(1, 1500)
+  for (from, to) in [(200, 700), (731, 740), (900, 901), (1490, 1500)] {
+    scene.raise(0, from, to, 30.0)
+  }
+
+  // Each sample is its own position. The recorder holds `held_from..` in memory.
+  var detector = Detector.new(settings_for(1)), saved = List<Int>(), held_from = 0
+  for frame, power in scene.readings {
+    for segment in detector.push([power]) {
+      save(edit saved, edit held_from, segment.start, segment.end)
+    }
+
+    if detector.ongoing() is some(ongoing) {
+      save(edit saved, edit held_from, ongoing.start, ongoing.offset)
+    }
+
+    held_from = max(held_from, detector.keep_from())
+
+    // That's at most the gap, and the 7 frames that are waiting to be judged.
+    expect (frame + 1) * hop - held_from <= (30 + 7) * hop
+  }
+
+  for segment in detector.finish() { save(edit saved, edit held_from, segment.start, segment.end) }
+  expect scene.segments().size == 4
+  expect saved == scene.segments().flat_map(positions)
+}
+
+fn save(edit saved: List<Int>, edit held_from: Int, start: Int, end: Int) {
+  for sample in max(start, held_from)..end { saved.push(sample) }
+  held_from = max(held_from, end)
+}
+
+fn positions(segment: Segment) -> List<Int> {
+  List.filled_by(segment.end - segment.start, at => segment.start + at)
+}
+
+test "a segment is ongoing once its first frame has been judged" {
+  var detector = Detector.new(settings_for(1))
+  expect detector.push(List.filled(200, 1.0) + List.filled(7, 100.0)) == []
+  expect detector.ongoing() is none and detector.keep_from() == 190 * hop
+  expect detector.push([100.0]) == []
+  expect detector.ongoing() == Ongoing { start: 190 * hop, onset: 200 * hop, offset: 201 * hop }
+}
+
+test "each band's noise can be read" {
+  var detector = Detector.new(settings_for(2))
+  for _ in 0..8 {
+    expect detector.noise_db(0) is none
+    _ = detector.push([0.001, 100.0])
+  }
+
+  expect detector.noise_db(0) == -30.0 and detector.noise_db(1) == 20.0
+}
+
+test "the noise is its mean, and not its minimum, however rough it is" {
+  var detector = Detector.new(settings_for(1))
+  _ = detector.push(Scene.noisy(1, 2000, each(1, 4, 32)).readings)
+  expect detector.noise_db(0) is some(db) and db.abs() < 1.5
+}
