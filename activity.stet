@@ -7,7 +7,7 @@ pub module
 
 import ./noise/band { Band, Evidence }
 import ./noise/level { decibels }
-import ./segments/cutter { Cutter, Open, Span, Verdict }
+import ./segments/cutter { Cutter, Open, Spacing, Span, Verdict, are_apart, are_padded }
 import ./segments/tally { Tally }
 import ./settings { Plan }
 
@@ -54,8 +54,15 @@ pub unique type Detector {
   frames_pushed: Size = 0,
   frames_waiting: Size = 0,  // These have been pushed, but not yet judged.
 } where bands.size == plan.bands
+  claim @cutter.spacing == @plan.spacing
+  claim @cutter.position == (@frames_pushed - @frames_waiting) * @plan.spacing.hop
 
 pub fn Detector.new(chosen: Settings) -> Detector fails BadSetting {
+  claim if succeeds { result.spans() == [] and result.samples_pushed() == 0 }
+  claim if succeeds {
+    result.band_count() == chosen.bands and chosen.is_met_by(result.spacing())
+  }
+
   plan = chosen.plan()
   Detector {
     plan,
@@ -67,11 +74,36 @@ pub fn Detector.new(chosen: Settings) -> Detector fails BadSetting {
 // Takes any number of whole frames, one after another, each with a linear power for every band.
 // Returns the segments that they complete. If it fails, it has taken none of them.
 pub fn Detector.push(edit self, readings: [F64]) -> List<Segment> fails BadReadings {
+  spec frames = readings.size / (old self).band_count()
+  spec samples = (old self).samples_pushed() + frames * (old self).spacing().hop
+
+  claim succeeds
+    == (readings.size % @band_count() == 0
+      and (every power in readings { power >= 0.0 and power.is_finite() })
+      and samples <= Int.max_value())
+
+  claim if fails { identical(self, old self) }
+  claim @spacing() == (old self).spacing() and @band_count() == (old self).band_count()
+  claim if succeeds {
+    @spans() == (old self).spans() + spans_of(result) and @samples_pushed() == samples
+  }
+
+  // A sample that was given up is never asked for.
+  claim @keep_from() >= (old self).keep_from()
+  claim if succeeds {
+    every segment in result { segment.start >= (old self).keep_from() }
+  }
+
   if @problem_with(readings) is some(problem) { fail problem }
 
   var segments = List<Segment>()
-  for frame in readings.chunks(@plan.bands) {
-    for at, power in frame { @bands[at].add(power) }
+  for frame in 0..readings.size / @plan.bands {
+    invariant @plan == old @plan and @frames_pushed == old @frames_pushed + frame
+    invariant @spans() == (old self).spans() + spans_of(segments)
+    invariant @keep_from() >= (old self).keep_from()
+    invariant every segment in segments { segment.start >= (old self).keep_from() }
+
+    for at in 0..@bands.size { @bands[at].add(readings[frame * @plan.bands + at]) }
     @frames_pushed += 1
     @frames_waiting += 1
     if @frames_waiting == @plan.tuning.smoothing and @judge_frame() is some(segment) {
@@ -84,8 +116,19 @@ pub fn Detector.push(edit self, readings: [F64]) -> List<Segment> fails BadReadi
 
 // Ends the stream, and returns the segments that are left.
 pub fn Detector.finish(take self) -> List<Segment> {
+  spec all = (old self).spans() + spans_of(result)
+
+  claim are_apart(all, (old self).spacing().gap)
+  claim are_padded(all, (old self).spacing(), (old self).samples_pushed())
+  claim every segment in result { segment.start >= (old self).keep_from() }
+
   var segments = List<Segment>()
   while @frames_waiting > 0 {
+    invariant @plan == old @plan and @frames_pushed == old @frames_pushed
+    invariant @spans() == (old self).spans() + spans_of(segments)
+    invariant @keep_from() >= (old self).keep_from()
+    invariant every segment in segments { segment.start >= (old self).keep_from() }
+
     if @judge_frame() is some(segment) { segments.push(segment) }
   }
 
@@ -115,6 +158,14 @@ pub fn Detector.band_count(self) -> Int { @bands.size }
 
 // Finds the segments of a whole recording, whose readings are laid out as for `Detector.push`.
 pub fn detect(chosen: Settings, readings: [F64]) -> List<Segment> fails BadSetting | BadReadings {
+  claim if succeeds {
+    any spacing: Spacing {
+      chosen.is_met_by(spacing)
+        and are_apart(spans_of(result), spacing.gap)
+        and are_padded(spans_of(result), spacing, readings.size / chosen.bands * chosen.hop)
+    }
+  }
+
   var detector = Detector.new(chosen)
   segments = detector.push(readings)
   segments + detector.finish()
@@ -132,6 +183,15 @@ fn is_power(reading: F64) -> Bool { reading >= 0.0 and reading.is_finite() }
 
 // Judges the oldest frame that's waiting, and returns the segment that this completes, if any.
 fn Detector.judge_frame(edit self) -> Segment? {
+  require @frames_waiting > 0
+
+  claim @plan == old @plan and @frames_pushed == old @frames_pushed
+  claim @frames_waiting == old @frames_waiting - 1
+  claim @spans()
+    == (old self).spans() + if result is some(segment) { [span_of(segment)] } else { [] }
+  claim @keep_from() >= (old self).keep_from()
+  claim if result is some(segment) { segment.start >= (old self).keep_from() }
+
   var standing_out = List<(Int, Evidence)>()
   for at in 0..@bands.size {
     if @bands[at].judge_oldest() is some(evidence) { standing_out.push((at, evidence)) }
@@ -160,4 +220,21 @@ fn segment_of(span: Span, take bands: List<BandStrength>) -> Segment {
   Span { start, onset, offset, end } = span
   strongest = bands.first() else panic("a segment begins with a frame in which a band stood out")
   Segment { start, onset, offset, end, strength_db: strongest.strength_db, bands }
+}
+
+// The claims above, and those in proved.stet, are written in these terms.
+
+// The positions of every segment that has been returned.
+internal spec fn Detector.spans(self) -> [Span] { @cutter.spans }
+
+internal spec fn Detector.spacing(self) -> Spacing { @plan.spacing }
+
+internal spec fn Detector.samples_pushed(self) -> Int { @frames_pushed * @plan.spacing.hop }
+
+internal spec fn spans_of(segments: [Segment]) -> [Span] {
+  segments.map(segment => span_of(segment))
+}
+
+spec fn span_of(segment: Segment) -> Span {
+  Span { start: segment.start, onset: segment.onset, offset: segment.offset, end: segment.end }
 }

@@ -69,12 +69,7 @@ pub fn BadSetting.setting(self) -> Setting {
 internal data Plan { bands: Int, spacing: Spacing, tuning: Tuning } where bands >= 1
 
 internal fn Settings.plan(self) -> Plan fails BadSetting {
-  claim if succeeds { result.bands == @bands and result.spacing.hop == @hop }
-  claim if succeeds {
-    is_rounded_up(result.spacing.lead_in, @lead_in, @sample_rate)
-      and is_rounded_up(result.spacing.tail, @tail, @sample_rate)
-      and (@gap == 0s or is_rounded_up(result.spacing.gap, @gap, @sample_rate))
-  }
+  claim if succeeds { result.bands == @bands and @is_met_by(result.spacing) }
 
   // There's time for a rise to fill an average, and then for such averages to fill a window.
   claim if succeeds {
@@ -118,6 +113,14 @@ fn Settings.margin(self) -> Rise fails BadSetting {
   if @margin_db < 0.01 { fail :too_small(:margin_db) }
   hundredths = (@margin_db * 100.0).round().to_int() else fail :too_large(:margin_db)
   Rise.of(hundredths) else fail :too_large(:margin_db)
+}
+
+internal spec fn Settings.is_met_by(self, spacing: Spacing) -> Bool {
+  spacing.hop == @hop
+    and @sample_rate >= 1
+    and is_rounded_up(spacing.lead_in, @lead_in, @sample_rate)
+    and is_rounded_up(spacing.tail, @tail, @sample_rate)
+    and (@gap == 0s or is_rounded_up(spacing.gap, @gap, @sample_rate))
 }
 
 // Whether this is the fewest samples that last at least that long.

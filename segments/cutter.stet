@@ -50,6 +50,8 @@ pub fn Cutter.new(spacing: Spacing) -> Cutter {
 pub fn Cutter.step(edit self, verdict: Verdict) -> Span? {
   claim @spacing == old @spacing and @position == old @position + @spacing.hop
   claim @spans == if result is some(span) { old @spans + [span] } else { old @spans }
+  claim @keep_from() >= (old self).keep_from()
+  claim if result is some(span) { span.start >= (old self).keep_from() }
 
   from = @position
   to = from + @spacing.hop
