@@ -8,8 +8,8 @@ pub data Tuning { smoothing: Int, stagger: Stagger, margin: Rise } where smoothi
 
 // These are in standard deviations, and were chosen by trials on Gaussian noise. They're the
 // furthest that a floor sinks below the noise's mean, and how far its peaks rise above that.
-const floor_to_mean = 7
-const mean_to_peaks = 3
+const floor_to_mean = 6
+const mean_to_peaks = 4
 
 pub type Background { pub readonly floor: Floor, pub readonly margin: Rise, roughness: Roughness }
 

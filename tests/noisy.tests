@@ -73,3 +73,13 @@ test "the unit of the readings makes no difference" {
   gain = each(1e-200, 1e-9, 1e200)
   expect detect(settings_for(2), scene.readings.map(power => power * gain)) == scene.segments()
 }
+
+test "among hundreds of narrow bands, peaks of the noise don't prolong a segment" {
+  var scene = Scene.noisy(512, 3000, 1)
+  calls = List.filled_by(14, at => (200 + 200 * at, 250 + 200 * at))
+  for (from, to) in calls { scene.add_tone(3, from, to, 20.0) }
+
+  found = scene.activity()
+  expect found.size == calls.size
+  for at, call in calls { expect is_found(call, found[at]) }
+}
