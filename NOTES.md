@@ -17,3 +17,20 @@
 4. A lasting steady rise in the background stops counting as activity within the absorb time.
 5. What clearly stands above the noise is never dropped, and steady noise isn't kept.
 6. How I divide the stream into pushes makes no difference, and a refused push changes nothing.
+
+## Other rules
+- The first `smoothing - 1` frames are never activity, since there's no floor yet. A sound that's
+  already going when the stream starts is background until its first pause.
+- For the first few dozen frames, and whenever `absorb_time` is under about 500 frames, little is
+  known of the noise's roughness, so sounds have to be a few decibels louder.
+- A power of 0 is a real reading, at -3,300 dB. After `smoothing` zeros in a row the floor is there,
+  so whatever follows is activity, with a huge strength, until it's absorbed. A recorder that loses
+  its input should finish the stream and start another, and not push zeros.
+- If a tail and the next lead-in both want a sample, the tail gets it. A tail stops at the next onset.
+- A peak of the noise can count as part of a sound if one average has both, so in noise an edge may
+  be up to `smoothing - 1` frames further out. Rarely, one within the gap prolongs a segment.
+- A strength is that of an average, so a sound that's shorter than the smoothing reads low. Levels
+  and `margin_db` are rounded to 0.01 dB.
+- Bands of equal strength are listed by their number.
+- A segment is returned once its gap and tail have passed, plus `smoothing - 1` frames, or as soon as
+  the next one begins. There's no limit on its length.
