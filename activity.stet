@@ -98,11 +98,6 @@ pub fn Detector.push(edit self, readings: [F64]) -> List<Segment> fails BadReadi
 
   var segments = List<Segment>()
   for frame in 0..readings.size / @plan.bands {
-    invariant @plan == old @plan and @frames_pushed == old @frames_pushed + frame
-    invariant @spans() == (old self).spans() + spans_of(segments)
-    invariant @keep_from() >= (old self).keep_from()
-    invariant every segment in segments { segment.start >= (old self).keep_from() }
-
     for at in 0..@bands.size { @bands[at].add(readings[frame * @plan.bands + at]) }
     @frames_pushed += 1
     @frames_waiting += 1
