@@ -22,7 +22,7 @@
 - The first `smoothing - 1` frames are never activity, since there's no floor yet. A sound that's
   already going when the stream starts is background until its first pause.
 - For the first few dozen frames, and whenever `absorb_time` is under about 500 frames, little is
-  known of the noise's roughness, so sounds have to be a few decibels louder.
+  known of the noise's roughness, so sounds have to be up to several decibels louder.
 - A power of 0 is a real reading, at -3,300 dB. After `smoothing` zeros in a row the floor is there,
   so whatever follows is activity, with a huge strength, until it's absorbed. A recorder that loses
   its input should finish the stream and start another, and not push zeros.

@@ -55,7 +55,7 @@ with its peak above its own noise, strongest first, and `strength_db` is the fir
 | `smoothing` | 8 | Frames in an average. More finds fainter sounds, and fewer finds shorter ones. |
 | `margin_db` | 2.0 | How far above the noise's peaks a band has to be. Raise it to keep less. |
 
-The defaults find a sound that's about 6 dB above the noise in a wide band, and 10 dB in one bin of
+The defaults find a sound that's about 6 dB above the noise in a wide band, and 12 dB in one bin of
 a spectrum. Single bins are rough, so with those:
 - keep `smoothing` at 8 or more, and `absorb_time` at several hundred frames or more
 - set `margin_db` to 4 if the frames overlap by more than half
@@ -95,7 +95,8 @@ Everything between the readings and a frame's verdict is floating-point code, an
 last line it's only tested:
 - A rise is absorbed in time, and a slow climb is never activity.
 - Loud sounds are found on their exact frames, and a pause as long as the gap splits them. With the
-  default smoothing and margin, one that's 22 dB over the floor is kept however rough the noise.
+  default smoothing and margin, one that stays 22 dB over the floor for 8 frames is kept however
+  rough the noise.
 - Steady noise isn't kept. That's a matter of chance: in an hour of 16 single bins, trials gave no
   false segments, and one when the frames overlapped by half.
 - The strengths, the lists of bands, `ongoing` and `noise_db` are right, and the size of the pushes
