@@ -1,4 +1,4 @@
-import activity { Detector, Segment, Settings, detect }
+import activity { BadReadings, Detector, Segment, Settings, detect }
 import ./scenes { Scene, hop, power_of, settings_for }
 
 test "a sound is found to the sample, with its lead-in and tail" {
@@ -34,6 +34,26 @@ test "bands together start a segment that none would start alone" {
   expect scene.activity() == []
   scene.raise(2, 200, 250, 3.2)
   expect scene.activity() == [(200, 250)]
+}
+
+// The activity in a steady band that's then this many decibels louder for 20 frames at a time.
+fn activity_with_margin(margin_db: F64, rises: [F64]) -> List<(Int, Int)> {
+  var scene = Scene.steady(1, 400)
+  for at, db in rises { scene.raise(0, 200 + 20 * at, 220 + 20 * at, db) }
+  segments = detect(Settings { ..settings_for(1), margin_db }, scene.readings)
+  segments.map(segment => (segment.onset / hop, segment.offset / hop))
+}
+
+test "it takes exactly the chosen margin of evidence to start a segment" {
+  margin_db = each(0.02, 0.5, 2.0, 6.25)
+  expect activity_with_margin(margin_db, [2.0 * margin_db - 0.01]) == []
+  expect activity_with_margin(margin_db, [2.0 * margin_db]) == [(200, 220)]
+}
+
+test "anything over the chosen margin keeps a segment going" {
+  margin_db = each(0.01, 0.5, 2.0, 6.25)
+  expect activity_with_margin(margin_db, [20.0, margin_db]) == [(200, 220)]
+  expect activity_with_margin(margin_db, [20.0, margin_db + 0.01]) == [(200, 240)]
 }
 
 test "a faint ending stays in its segment" {
@@ -72,6 +92,13 @@ test "bad readings are refused" {
   expect detector.push([1.0, 1.0, 1.0, each(-1e-9, F64.nan(), F64.infinity())]) fails :not_a_power(
     3
   )
+}
+
+test "a refusal says what was wrong" {
+  expect "{BadReadings.partial_frame}" == "the readings end partway through a frame"
+  expect "{BadReadings.not_a_power(3)}"
+    == "reading 3 is negative or isn't finite; pass powers and not decibels"
+  expect "{BadReadings.stream_too_long}" == "the stream has more samples than an Int can count"
 }
 
 test "a stream is refused before its positions overflow" {

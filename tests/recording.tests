@@ -1,4 +1,4 @@
-import activity { Detector, Ongoing, Segment }
+import activity { Detector, Ongoing, Segment, Settings }
 import ./scenes { Scene, hop, settings_for }
 
 test "a recorder that drops and saves as early as it may keeps exactly the segments' samples" {
@@ -46,14 +46,27 @@ test "a segment is ongoing once its first frame has been judged" {
   expect detector.ongoing() == Ongoing { start: 190 * hop, onset: 200 * hop, offset: 201 * hop }
 }
 
-test "each band's noise can be read" {
-  var detector = Detector.new(settings_for(2))
-  for _ in 0..8 {
-    expect detector.noise_db(0) is none
-    _ = detector.push([0.001, 100.0])
+test "however long a segment lasts, what's ongoing is its activity so far" {
+  var detector = Detector.new(Settings { ..settings_for(1), absorb_time: 10m })
+  expect detector.push(List.filled(200, 1.0) + List.filled(7, 1e4)) == []
+  for frame in 200..20_000 {
+    expect detector.push([1e4]) == []
+    expect detector.ongoing()
+      == Ongoing { start: 190 * hop, onset: 200 * hop, offset: (frame + 1) * hop }
   }
 
-  expect detector.noise_db(0) == -30.0 and detector.noise_db(1) == 20.0
+  expect detector.finish().map(segment => (segment.start, segment.onset, segment.offset))
+    == [(190 * hop, 200 * hop, 20_007 * hop)]
+}
+
+test "each band's noise can be read" {
+  var detector = Detector.new(settings_for(5))
+  for _ in 0..8 {
+    expect detector.noise_db(0) is none
+    _ = detector.push([0.001, 100.0, 1.0, 1e9, 0.0])
+  }
+
+  for band, db in [-30.0, 20.0, 0.0, 90.0, -3300.0] { expect detector.noise_db(band) == db }
 }
 
 test "the noise is its mean, and not its minimum, however rough it is" {

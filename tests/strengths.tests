@@ -1,5 +1,5 @@
 import activity { Segment, Settings, detect }
-import ./scenes { Scene, settings_for }
+import ./scenes { Scene, hop, settings_for }
 
 fn strengths(segment: Segment) -> List<(Int, F64)> {
   segment.bands.map(entry => (entry.band, entry.strength_db))
@@ -33,4 +33,20 @@ test "a faint band that starts nothing isn't blamed for a later segment" {
   scene.raise(0, 150, 170, 3.0)
   scene.raise(1, 300, 320, 10.0)
   expect scene.segments().map(strengths) == [[(1, 10.0)]]
+}
+
+test "nor for an earlier one, if it comes after the gap but inside a longer tail" {
+  var scene = Scene.steady(2, 400)
+  scene.raise(0, 200, 220, 10.0)
+  scene.raise(1, 250, 270, 3.0)
+  segments = detect(Settings { ..settings_for(2), tail: 1s }, scene.readings)
+  expect segments.map(segment => (segment.offset, segment.end)) == [(220 * hop, 320 * hop)]
+  expect segments.map(strengths) == [[(0, 10.0)]]
+}
+
+test "a faint band that comes within the gap is one of the segment's" {
+  var scene = Scene.steady(2, 400)
+  scene.raise(0, 200, 220, 10.0)
+  scene.raise(1, 249, 270, 3.0)
+  expect scene.segments().map(strengths) == [[(0, 10.0), (1, 3.0)]]
 }
