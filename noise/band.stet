@@ -35,12 +35,7 @@ pub fn Band.add(edit self, power: F64) {
   previous = replace(edit @last_power, power)
   if @waiting.size < @tuning.smoothing { return }
 
-  // A running sum would be quicker, but one huge reading would leave its rounding error in it.
-  share = 1.0 / F64(@waiting.size)
-  var mean = 0.0
-  for reading in @waiting { mean += reading.power * share }
-  smoothed = level_of(mean)
-
+  smoothed = level_of(mean_power(@waiting))
   if edit @background is some(background) {
     background.add(smoothed, roughness.jitter(previous, power))
   } else {
@@ -52,6 +47,22 @@ pub fn Band.add(edit self, power: F64) {
     noise: background.noise(),
     threshold: background.threshold(),
   })
+}
+
+// A running sum would be quicker, but one huge reading would leave its rounding error in it.
+fn mean_power(readings: Deque<Reading>) -> F64 {
+  count = F64(readings.size)
+  total = total_power(readings, 1.0)
+
+  // Dividing first would round the smallest powers away, so that's only for a total that overflows.
+  if total.is_finite() { return total / count }
+  min(total_power(readings, 1.0 / count), F64.max_value())
+}
+
+fn total_power(readings: Deque<Reading>, weight: F64) -> F64 {
+  var total = 0.0
+  for reading in readings { total += reading.power * weight }
+  total
 }
 
 // Removes the oldest reading that's waiting, and returns none unless it stands out.

@@ -46,3 +46,16 @@ test "the largest and smallest powers are handled like any others" {
   expect standing_out(steady(100, each(0.0, F64.from_bits(1), F64.max_value()))) == []
   expect standing_out(steady(100, 0.0) + steady(2, F64.max_value()) + steady(6, 0.0)) == [100, 101]
 }
+
+test "a ripple in the smallest powers doesn't stand out" {
+  ripple = steady(20, F64.from_bits(5)) + steady(20, F64.from_bits(7))
+  expect standing_out(ripple + ripple + ripple) == []
+}
+
+test "the average of equal powers is that power, however large or small" {
+  smoothing = each(1..=40)
+  power = each(F64.from_bits(1), F64.from_bits(13), 1e-300, 0.3, 1e307, F64.max_value())
+  var band = Band.new(Tuning { ..tuning, smoothing })
+  for _ in 0..smoothing { band.add(power) }
+  expect band.noise() == level_of(power)
+}
