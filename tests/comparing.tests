@@ -1,0 +1,93 @@
+// Compares all that a detector says, after every push, with the plain version.
+import activity { Detector, Ongoing, Segment, Settings }
+import random
+import ./plain { Choices, hop, judge_band, segments_of }
+import ./scenes { power_of }
+
+// A sample is a millisecond. The absorb time has up to 7 frames that are too few for a stagger.
+fn settings_of(choices: Choices, bands: Int, spare: Int) -> Settings {
+  Settings {
+    bands,
+    sample_rate: 1000,
+    hop,
+    gap: choices.gap * 1ms,
+    lead_in: choices.lead_in * 1ms,
+    tail: choices.tail * 1ms,
+    absorb_time: (choices.smoothing - 1 + 8 * choices.stagger + spare) * hop * 1ms,
+    smoothing: choices.smoothing,
+    margin_db: F64(choices.margin) / 100.0,
+  }
+}
+
+// Noise whose level and roughness change now and then, with faint and loud sounds and dropouts.
+fn made_up_band(frames: Int, edit rng: random.Rng) -> List<F64> {
+  var powers = List<F64>(), db = F64(rng.below(100) - 50), scatter = 0.0
+  while powers.size < frames {
+    if rng.below(8) == 0 { db += F64(rng.below(41) - 20) }
+    if rng.below(8) == 0 { scatter = [0.0, 0.0, 1.0, 5.0, 30.0][rng.below(5)] }
+    for _ in 0..rng.below(60) { powers.push(power_of(db + scatter * rng.float())) }
+    sound = if rng.below(40) == 0 { 0.0 } else { power_of(db + F64(rng.below(1 + rng.below(50)))) }
+    powers.grow_by(rng.below(12), sound)
+  }
+
+  powers.truncate(frames)
+  powers
+}
+
+// Returns how many segments there were.
+fn compare(seed: Int) -> Int {
+  var rng = random.new(seed)
+  choices = Choices {
+    gap: rng.below(40),
+    lead_in: rng.below(40),
+    tail: rng.below(80),
+    stagger: [1, 2, 5, 20, 64, 70][rng.below(6)],
+    smoothing: 1 + rng.below(9),
+    margin: [1, 50, 200, 200, 625][rng.below(5)],
+  }
+
+  frames = rng.below(700)
+  powers = List.filled_by(1 + rng.below(5), _ => made_up_band(frames, edit rng))
+  judged = powers.map(band => judge_band(band, choices))
+
+  var detector = Detector.new(settings_of(choices, powers.size, rng.below(8)))
+  var segments = List<Segment>(), pushed = 0
+  while pushed < frames {
+    count = min(rng.below(20), frames - pushed)
+    segments.append(detector.push(List.filled_by(count * powers.size, at => {
+      powers[at % powers.size][pushed + at / powers.size]
+    })))
+
+    pushed += count
+    for band, readings in judged {
+      expect detector.noise_db(band)
+        == if pushed > 0 { readings[pushed - 1].noise_db } else { none }
+    }
+
+    // The last segment so far is ongoing until its gap and its tail have passed.
+    settled = max(pushed - choices.smoothing + 1, 0)
+    var so_far = segments_of(judged, settled, choices), ongoing: Ongoing? = none
+    wait = max(max(choices.gap, 1), choices.tail)
+    if so_far.last() is some(last) and settled * hop - last.offset < wait {
+      ongoing = Ongoing { start: last.start, onset: last.onset, offset: last.offset }
+      _ = so_far.pop()
+    }
+
+    expect segments == so_far
+    expect detector.ongoing() == ongoing
+    earliest = max(settled * hop - choices.lead_in, so_far.last()?.end else 0)
+    expect detector.keep_from() == (ongoing?.start else earliest)
+  }
+
+  segments.append(detector.finish())
+  expect segments == segments_of(judged, frames, choices)
+  segments.size
+}
+
+test "a detector agrees with the plain version" (seed: Int) { _ = compare(seed) }
+
+test "it agrees on a fixed set of streams, which have plenty of segments" {
+  var found = 0
+  for seed in 0..60 { found += compare(seed) }
+  expect found > 200
+}

@@ -1,0 +1,122 @@
+// A slow version of the whole package, which sees all of a recording at once and keeps no state. It
+// shares no code with the package, so that a slip in either shows up as a difference.
+import activity { BandStrength, Segment }
+
+// Samples in a frame.
+pub const hop = 3
+
+// The gap, the lead-in and the tail are in samples, and the margin is in hundredths of a decibel.
+pub data Choices { gap: Int, lead_in: Int, tail: Int, stagger: Int, smoothing: Int, margin: Int }
+
+// Levels are in hundredths of a decibel.
+fn level(power: F64) -> Int {
+  (1000.0 * power.log10()).round().to_int_clamped(-330_000, 310_000)
+}
+
+// The level of each run of `smoothing` readings.
+fn averages_of(powers: [F64], smoothing: Int) -> List<Int> {
+  List.filled_by(max(powers.size - smoothing + 1, 0), first => {
+    var total = 0.0
+    for power in powers[first..first + smoothing] { total += power }
+    level(total / F64(smoothing))
+  })
+}
+
+fn deviation(jitter: F64, smoothing: Int) -> Int {
+  (434.0 * (jitter / 0.564) / F64(smoothing).sqrt()).to_int_clamped(0, 640_000)
+}
+
+// The mean and the deviation of the averages `from..to`.
+fn stretch(powers: [F64], averages: [Int], from: Int, to: Int, smoothing: Int) -> (Int, Int) {
+  var jitter = 0.0
+  for newest in from + smoothing - 1..to + smoothing - 1 {
+    (a, b) = (powers[newest - 1], powers[newest])
+    ratio = if a == b { 1.0 } else { min(a, b) / max(a, b) }
+    jitter += (1.0 - ratio) / (1.0 + ratio)
+  }
+
+  caution = if to - from < 64 { 4.0 } else { 0.0 }
+  mean = (F64(averages[from..to].sum()) / F64(to - from)).round().to_int() else never
+  (mean, deviation((jitter + caution * 0.637) / (F64(to - from) + caution), smoothing))
+}
+
+// The noise and the threshold, once the average at `last` is known.
+fn background(powers: [F64], averages: [Int], last: Int, choices: Choices) -> (Int, Int) {
+  Choices { stagger, smoothing, margin, .. } = choices
+  complete = last / stagger
+  oldest = max(0, complete - 7)
+  floor = averages[oldest * stagger..last + 1].min() else never
+  roughest = deviation(0.637, smoothing)
+  stretches = List.filled_by(complete - oldest, at => {
+    from = 1 + (oldest + at) * stagger
+    stretch(powers, averages, from, from + stagger, smoothing)
+  })
+
+  (mean, measured) = stretches.min_by(each_one => each_one.0) else {
+    if last == 0 { (floor, roughest) } else { stretch(powers, averages, 1, last + 1, smoothing) }
+  }
+
+  scatter = min(measured, roughest)
+  noise = mean.clamp(floor, floor + 6 * scatter)
+  (noise, max(noise + 4 * scatter, min(mean - 2 * margin, floor + 10 * roughest)) + margin)
+}
+
+// What became of one reading. It stood out if its excess isn't 0.
+pub data Judged { noise_db: F64?, excess: Int = 0, strength: Int = 0 }
+
+pub fn judge_band(powers: [F64], choices: Choices) -> List<Judged> {
+  averages = averages_of(powers, choices.smoothing)
+  List.filled_by(powers.size, frame => {
+    last = frame - choices.smoothing + 1
+    if last < 0 { return Judged { noise_db: none } }
+    (noise, threshold) = background(powers, averages, last, choices)
+    support = averages[last..min(frame + 1, averages.size)].max() else never
+    height = min(support, level(powers[frame]))
+    Judged {
+      noise_db: F64(noise) / 100.0,
+      excess: max(height - threshold, 0),
+      strength: height - noise,
+    }
+  })
+}
+
+// The segments of a stream that ends after this many of the bands' frames.
+pub fn segments_of(bands: [List<Judged>], frames: Int, choices: Choices) -> List<Segment> {
+  var runs = List<(Int, Int)>()
+  for frame in 0..frames {
+    excess = bands.sum(band => band[frame].excess)
+    if excess > 0 and runs.last() is some(run) and (frame - run.1) * hop < max(choices.gap, 1) {
+      runs[runs.size - 1].1 = frame + 1
+    } else if excess >= choices.margin {
+      runs.push((frame, frame + 1))
+    }
+  }
+
+  var segments = List<Segment>()
+  for at, (from, to) in runs {
+    strengths = strengths_in(bands, from, to)
+    segments.push(Segment {
+      start: max(from * hop - choices.lead_in, segments.last()?.end else 0),
+      onset: from * hop,
+      offset: to * hop,
+      end: min(to * hop + choices.tail, (runs.get(at + 1)?.0 else frames) * hop),
+      strength_db: strengths[0].strength_db,
+      bands: strengths,
+    })
+  }
+
+  segments
+}
+
+fn strengths_in(bands: [List<Judged>], from: Int, to: Int) -> List<BandStrength> {
+  var strengths = List<BandStrength>()
+  for band, frames in bands {
+    standing_out = frames[from..to].filter(judged => judged.excess > 0)
+    peak = standing_out.map(judged => judged.strength).max() else continue
+    strength_db = F64(peak) / 100.0
+    stronger = strengths.count(other => other.strength_db >= strength_db)
+    strengths.insert(stronger, BandStrength { band, strength_db })
+  }
+
+  strengths
+}
