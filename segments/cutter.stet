@@ -25,7 +25,9 @@ pub type Cutter {
   pub readonly open: Open? = none,
   pub readonly last_end: Int = 0,  // The end of the last span that was returned.
   pub readonly spans: ProofOnly<List<Span>> = proof_only([]),  // All that have been returned.
+  pub readonly verdicts: ProofOnly<List<Verdict>> = proof_only([]),  // All that it has been given.
 } where 0 <= last_end <= position
+  claim @position == @verdicts.size * @spacing.hop
   claim @last_end == end_before(@spans, @spans.size)
   claim are_apart(@spans, @spacing.gap) and are_padded(@spans, @spacing, @next_onset())
   claim every span in @spans {
@@ -38,9 +40,18 @@ pub type Cutter {
     last.end == last.offset + @spacing.tail
   }
 
+  claim every span in @spans { fits(span.onset, span.offset, @verdicts, @spacing) }
+  claim if @open is some(open) { fits(open.onset, open.offset, @verdicts, @spacing) }
+  claim every frame, verdict in @verdicts {
+    if verdict == :strong {
+      (any span in @spans { holds(span.onset, span.offset, frame, @spacing.hop) })
+        or @open is some(open) and holds(open.onset, open.offset, frame, @spacing.hop)
+    }
+  }
+
 pub fn Cutter.new(spacing: Spacing) -> Cutter {
   claim result.spacing == spacing and result.position == 0
-  claim result.open is none and result.spans == []
+  claim result.open is none and result.spans == [] and result.verdicts == []
 
   Cutter { spacing }
 }
@@ -49,6 +60,7 @@ pub fn Cutter.new(spacing: Spacing) -> Cutter {
 // never has this frame in its activity.
 pub fn Cutter.step(edit self, verdict: Verdict) -> Span? {
   claim @spacing == old @spacing and @position == old @position + @spacing.hop
+  claim @verdicts == old @verdicts + [verdict]
   claim @spans == if result is some(span) { old @spans + [span] } else { old @spans }
   claim @keep_from() >= (old self).keep_from()
   claim if result is some(span) { span.start >= (old self).keep_from() }
@@ -74,6 +86,7 @@ pub fn Cutter.step(edit self, verdict: Verdict) -> Span? {
     open,
     last_end: completed?.end else @last_end,
     spans: proof_only(if completed is some(span) { @spans + [span] } else { @spans }),
+    verdicts: proof_only(@verdicts + [verdict]),
   }
 
   completed
@@ -84,6 +97,7 @@ pub fn Cutter.unfinished(self) -> Span? {
   spec all = if result is some(span) { @spans + [span] } else { @spans }
 
   claim are_apart(all, @spacing.gap) and are_padded(all, @spacing, @position)
+  claim are_cut_from(all, @verdicts, @spacing)
 
   open = try @open
   open.ending_at(open.offset + min(@spacing.tail, @position - open.offset))
@@ -119,3 +133,42 @@ pub spec fn are_padded(spans: [Span], spacing: Spacing, limit: Int) -> Bool {
 }
 
 pub spec fn end_before(spans: [Span], at: Int) -> Int { spans.get(at - 1)?.end else 0 }
+
+// Every strong frame is in a span's activity, and each span's activity fits the verdicts.
+pub spec fn are_cut_from(spans: [Span], verdicts: [Verdict], spacing: Spacing) -> Bool {
+  (every span in spans { fits(span.onset, span.offset, verdicts, spacing) })
+    and every frame, verdict in verdicts {
+      if verdict == :strong {
+        any span in spans { holds(span.onset, span.offset, frame, spacing.hop) }
+      }
+    }
+}
+
+pub spec fn holds(onset: Int, offset: Int, frame: Int, hop: Int) -> Bool {
+  onset <= frame * hop and (frame + 1) * hop <= offset
+}
+
+// The activity begins with a strong frame, and ends with one that isn't quiet. All is quiet for the
+// length of the gap after that, and never for that long before.
+pub spec fn fits(onset: Int, offset: Int, verdicts: [Verdict], spacing: Spacing) -> Bool {
+  (any frame, verdict in verdicts { frame * spacing.hop == onset and verdict == :strong })
+    and (any frame, verdict in verdicts {
+      (frame + 1) * spacing.hop == offset and verdict != :quiet
+    })
+    and (every frame, verdict in verdicts {
+      if offset <= frame * spacing.hop < offset + spacing.gap { verdict == :quiet }
+    })
+    and has_no_long_pause(onset, offset, verdicts, spacing)
+}
+
+spec fn has_no_long_pause(onset: Int, offset: Int, verdicts: [Verdict], spacing: Spacing) -> Bool {
+  every to in 0..=verdicts.size {
+    every from in 0..to {
+      if onset <= from * spacing.hop
+          and to * spacing.hop <= offset
+          and (to - from) * spacing.hop >= spacing.gap {
+        any frame in from..to { verdicts[frame] != :quiet }
+      }
+    }
+  }
+}
