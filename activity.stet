@@ -5,27 +5,18 @@
 
 pub module
 
-import ./noise/band { Band, Evidence }
+import ./noise/band { Band }
 import ./noise/level { decibels }
-import ./segments/cutter { Cutter, Open, Spacing, Span, Verdict, are_apart, are_padded }
-import ./segments/tally { Tally }
+import ./segments/cutter { Open, Spacing, Span, are_apart, are_padded }
+import ./segments/segmenter { Frame, Segmenter, spans_of }
+import ./segments/tally
 import ./settings { Plan }
 
 pub type Settings = settings.Settings
 pub type Setting = settings.Setting
 pub type BadSetting = settings.BadSetting
 pub type BandStrength = tally.BandStrength
-
-// Positions count samples from the start of the stream. The samples to keep are `start..end`, and
-// `onset..offset` is the activity without its lead-in and tail. Neither range includes its end.
-pub data Segment {
-  start: Int,
-  onset: Int,
-  offset: Int,
-  end: Int,
-  strength_db: F64,           // That of the strongest band.
-  bands: List<BandStrength>,  // Those that stood out during the activity, strongest first.
-} where 0 <= start <= onset < offset <= end
+pub type Segment = segmenter.Segment
 
 // A segment that isn't complete. Its start and onset are final, and its offset can only grow.
 pub data Ongoing { start: Int, onset: Int, offset: Int }
@@ -49,13 +40,12 @@ BadReadings is Shown {
 pub unique type Detector {
   plan: Plan,
   bands: List<Band>,
-  cutter: Cutter,
-  tally: Tally = Tally.new(),
+  segmenter: Segmenter,
   frames_pushed: Size = 0,
   frames_waiting: Size = 0,  // These have been pushed, but not yet judged.
 } where bands.size == plan.bands
-  claim @cutter.spacing == @plan.spacing
-  claim @cutter.position == (@frames_pushed - @frames_waiting) * @plan.spacing.hop
+  claim @segmenter.cutter.spacing == @plan.spacing and @segmenter.margin == @plan.tuning.margin
+  claim @segmenter.frames.size == @frames_pushed - @frames_waiting
 
 pub fn Detector.new(chosen: Settings) -> Detector fails BadSetting {
   claim if succeeds { result.spans() == [] and result.samples_pushed() == 0 }
@@ -67,7 +57,7 @@ pub fn Detector.new(chosen: Settings) -> Detector fails BadSetting {
   Detector {
     plan,
     bands: List.filled(plan.bands, Band.new(plan.tuning)),
-    cutter: Cutter.new(plan.spacing),
+    segmenter: Segmenter.new(plan.spacing, plan.tuning.margin),
   }
 }
 
@@ -101,8 +91,9 @@ pub fn Detector.push(edit self, readings: [F64]) -> List<Segment> fails BadReadi
     for at in 0..@bands.size { @bands[at].add(readings[frame * @plan.bands + at]) }
     @frames_pushed += 1
     @frames_waiting += 1
-    if @frames_waiting == @plan.tuning.smoothing and @judge_frame() is some(segment) {
-      segments.push(segment)
+    if @frames_waiting == @plan.tuning.smoothing {
+      @frames_waiting -= 1
+      if @segmenter.step(judge_oldest(edit @bands)) is some(segment) { segments.push(segment) }
     }
   }
 
@@ -118,26 +109,27 @@ pub fn Detector.finish(take self) -> List<Segment> {
   claim every segment in result { segment.start >= (old self).keep_from() }
 
   var segments = List<Segment>()
-  while @frames_waiting > 0 {
-    invariant @plan == old @plan and @frames_pushed == old @frames_pushed
-    invariant @spans() == (old self).spans() + spans_of(segments)
-    invariant @keep_from() >= (old self).keep_from()
+  for judged in 0..@frames_waiting {
+    invariant @segmenter.cutter.spacing == old @plan.spacing
+    invariant @segmenter.frames.size == old @segmenter.frames.size + judged
+    invariant @segmenter.cutter.spans == (old self).spans() + spans_of(segments)
+    invariant @segmenter.cutter.keep_from() >= (old self).keep_from()
     invariant every segment in segments { segment.start >= (old self).keep_from() }
 
-    if @judge_frame() is some(segment) { segments.push(segment) }
+    if @segmenter.step(judge_oldest(edit @bands)) is some(segment) { segments.push(segment) }
   }
 
-  if @cutter.unfinished() is some(span) { segments.push(segment_of(span, @tally.drain())) }
+  if @segmenter.finish() is some(segment) { segments.push(segment) }
   segments
 }
 
 // No segment that's still to come has a sample before this, so a recorder can drop those.
-pub fn Detector.keep_from(self) -> Int { @cutter.keep_from() }
+pub fn Detector.keep_from(self) -> Int { @segmenter.cutter.keep_from() }
 
 // The next segment, if it has begun. A recorder can save its samples up to the offset at once, and
 // needn't hold all of a long one in memory.
 pub fn Detector.ongoing(self) -> Ongoing? {
-  Open { start, onset, offset } = try @cutter.open
+  Open { start, onset, offset } = try @segmenter.cutter.open
   Ongoing { start, onset, offset }
 }
 
@@ -176,60 +168,21 @@ fn Detector.problem_with(self, readings: [F64]) -> BadReadings? {
 
 fn is_power(reading: F64) -> Bool { reading >= 0.0 and reading.is_finite() }
 
-// Judges the oldest frame that's waiting, and returns the segment that this completes, if any.
-fn Detector.judge_frame(edit self) -> Segment? {
-  require @frames_waiting > 0
-
-  claim @plan == old @plan and @frames_pushed == old @frames_pushed
-  claim @frames_waiting == old @frames_waiting - 1
-  claim @spans()
-    == (old self).spans() + if result is some(segment) { [span_of(segment)] } else { [] }
-  claim @keep_from() >= (old self).keep_from()
-  claim if result is some(segment) { segment.start >= (old self).keep_from() }
-
-  var standing_out = List<(Int, Evidence)>()
-  for at in 0..@bands.size {
-    if @bands[at].judge_oldest() is some(evidence) { standing_out.push((at, evidence)) }
+// Judges the oldest frame that's waiting.
+fn judge_oldest(edit bands: List<Band>) -> Frame {
+  var standing_out = Frame()
+  for at in 0..bands.size {
+    if bands[at].judge_oldest() is some(evidence) { standing_out.push((at, evidence)) }
   }
 
-  @frames_waiting -= 1
-  excess = standing_out.sum(((_, evidence)) => evidence.excess)
-  span = @cutter.step(verdict(excess, @plan.tuning.margin))
-
-  // This frame may begin the next segment, so the last one takes its tally first.
-  completed = span.map(done => segment_of(done, @tally.drain()))
-  if @cutter.is_active() {
-    for (band, evidence) in standing_out { @tally.add(band, evidence) }
-  }
-
-  completed
-}
-
-// The excess is summed over the bands, so several can together start a segment that none would
-// start alone. A band that's under its threshold adds nothing, and takes nothing away.
-fn verdict(excess: Int, margin: Int) -> Verdict {
-  if excess == 0 { :quiet } else if excess < margin { :faint } else { :strong }
-}
-
-fn segment_of(span: Span, take bands: List<BandStrength>) -> Segment {
-  Span { start, onset, offset, end } = span
-  strongest = bands.first() else panic("a segment begins with a frame in which a band stood out")
-  Segment { start, onset, offset, end, strength_db: strongest.strength_db, bands }
+  standing_out
 }
 
 // The claims above, and those in proved.stet, are written in these terms.
 
 // The positions of every segment that has been returned.
-internal spec fn Detector.spans(self) -> [Span] { @cutter.spans }
+internal spec fn Detector.spans(self) -> [Span] { @segmenter.cutter.spans }
 
 internal spec fn Detector.spacing(self) -> Spacing { @plan.spacing }
 
 internal spec fn Detector.samples_pushed(self) -> Int { @frames_pushed * @plan.spacing.hop }
-
-internal spec fn spans_of(segments: [Segment]) -> [Span] {
-  segments.map(segment => span_of(segment))
-}
-
-spec fn span_of(segment: Segment) -> Span {
-  Span { start: segment.start, onset: segment.onset, offset: segment.offset, end: segment.end }
-}

@@ -1,6 +1,7 @@
 // What holds of a whole stream, however it's divided into pushes. This file is only here for its
 // proofs, and the package's users can't import it.
-import ./activity { Detector, Segment, Settings, spans_of }
+import ./activity { Detector, Segment, Settings }
+import ./segments/segmenter { spans_of }
 
 // A push that's refused is skipped, and the stream goes on.
 pub fn record(chosen: Settings, pushes: [List<F64>]) -> List<Segment> {

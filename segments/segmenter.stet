@@ -1,0 +1,96 @@
+// Turns the bands' evidence about each frame into segments.
+import ../noise/band { Evidence }
+import ../noise/level { Rise }
+import ./cutter { Cutter, Spacing, Span, Verdict, are_apart, are_cut_from, are_padded }
+import ./tally { BandStrength, Tally }
+
+// Positions count samples from the start of the stream. The samples to keep are `start..end`, and
+// `onset..offset` is the activity without its lead-in and tail. Neither range includes its end.
+pub data Segment {
+  start: Int,
+  onset: Int,
+  offset: Int,
+  end: Int,
+  strength_db: F64,           // That of the strongest band.
+  bands: List<BandStrength>,  // Those that stood out during the activity, strongest first.
+} where 0 <= start <= onset < offset <= end
+
+// The bands that stood out in one frame.
+pub type Frame = List<(Int, Evidence)>
+
+pub type Segmenter {
+  pub readonly margin: Rise,
+  pub readonly cutter: Cutter,
+  tally: Tally = Tally.new(),
+  pub readonly frames: ProofOnly<List<Frame>> = proof_only([]),  // All that it has been given.
+}
+  claim @cutter.verdicts == verdicts_on(@frames, @margin)
+
+pub fn Segmenter.new(spacing: Spacing, margin: Rise) -> Segmenter {
+  claim result.cutter.spacing == spacing and result.margin == margin
+  claim result.frames == [] and result.cutter.spans == []
+
+  Segmenter { margin, cutter: Cutter.new(spacing) }
+}
+
+// Takes the next frame, and returns the segment that this completes, if any.
+pub fn Segmenter.step(edit self, frame: Frame) -> Segment? {
+  claim @cutter.spacing == old @cutter.spacing and @margin == old @margin
+  claim @frames == old @frames + [frame]
+  claim @cutter.spans
+    == old @cutter.spans + if result is some(segment) { [span_of(segment)] } else { [] }
+  claim @cutter.keep_from() >= (old @cutter).keep_from()
+  claim if result is some(segment) { segment.start >= (old @cutter).keep_from() }
+
+  excess = frame.sum(((_, evidence)) => evidence.excess)
+  span = @cutter.step(verdict(excess, @margin))
+  @frames = proof_only(@frames + [frame])
+
+  // This frame may begin the next segment, so the last one takes its tally first.
+  completed = span.map(done => segment_of(done, @tally.drain()))
+  if @cutter.is_active() {
+    for (band, evidence) in frame { @tally.add(band, evidence) }
+  }
+
+  completed
+}
+
+// Ends the stream, and returns the segment that's still open, if any.
+pub fn Segmenter.finish(take self) -> Segment? {
+  spec spacing = old @cutter.spacing
+  spec all = old @cutter.spans + if result is some(segment) { [span_of(segment)] } else { [] }
+
+  claim are_apart(all, spacing.gap) and are_padded(all, spacing, old @cutter.position)
+  claim are_cut_from(all, verdicts_on(old @frames, old @margin), spacing)
+  claim if result is some(segment) { segment.start >= (old @cutter).keep_from() }
+
+  segment_of(try @cutter.unfinished(), @tally.drain())
+}
+
+// The excess is summed over the bands, so several can together start a segment that none would
+// start alone. A band that's under its threshold adds nothing, and takes nothing away.
+fn verdict(excess: Int, margin: Int) -> Verdict {
+  if excess == 0 { :quiet } else if excess < margin { :faint } else { :strong }
+}
+
+fn segment_of(span: Span, take bands: List<BandStrength>) -> Segment {
+  Span { start, onset, offset, end } = span
+  strongest = bands.first() else panic("a segment begins with a frame in which a band stood out")
+  Segment { start, onset, offset, end, strength_db: strongest.strength_db, bands }
+}
+
+pub spec fn verdicts_on(frames: [Frame], margin: Int) -> [Verdict] {
+  frames.map(frame => verdict_on(frame, margin))
+}
+
+// A margin's worth of evidence can start a segment, and any at all keeps one going.
+pub spec fn verdict_on(frame: Frame, margin: Int) -> Verdict {
+  if frame.size == 0 { return :quiet }
+  if frame.sum(((_, evidence)) => evidence.excess) >= margin { :strong } else { :faint }
+}
+
+pub spec fn spans_of(segments: [Segment]) -> [Span] { segments.map(segment => span_of(segment)) }
+
+pub spec fn span_of(segment: Segment) -> Span {
+  Span { start: segment.start, onset: segment.onset, offset: segment.offset, end: segment.end }
+}
