@@ -5,10 +5,10 @@
 
 pub module
 
-import ./noise/band { Band }
+import ./noise/band { Band, Frame }
 import ./noise/level { decibels }
 import ./segments/cutter { Open, Spacing, Span, are_apart, are_padded }
-import ./segments/segmenter { Frame, Segmenter, spans_of }
+import ./segments/segmenter { Segmenter, spans_of }
 import ./segments/tally
 import ./settings { Plan }
 

@@ -4,11 +4,14 @@
 // reading counts only as far as both it and some average that includes it stand out. That keeps the
 // edges sharp, and means that a reading waits until the last such average is known.
 import ./background { Background, Tuning }
-import ./level { Level, level_of, silence }
+import ./level { Level, Rise, level_of, silence }
 import ./roughness
 
 // How far a reading is above the threshold, and above the noise, in hundredths of a decibel.
-pub data Evidence { excess: Int, strength: Int } where excess >= 1
+pub data Evidence { excess: Rise, strength: Rise } where excess >= 1
+
+// The bands that stood out in one frame, by their numbers.
+pub type Frame = List<(Int, Evidence)>
 
 // What was known when a reading came in. It's judged by this and not by a later background, which
 // may have fallen since.

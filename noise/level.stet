@@ -15,7 +15,11 @@ pub fn level_of(power: F64) -> Level {
   (1000.0 * power.log10()).round().to_int_clamped(silence, loudest)
 }
 
-pub fn decibels(hundredths: Int) -> F64 { F64(hundredths) / 100.0 }
+pub fn decibels(hundredths: Int) -> F64 {
+  claim if 0 <= hundredths <= 640_000 { 0.0 <= result <= 6401.0 }
+
+  F64(hundredths) / 100.0
+}
 
 expect level_of(1.0) == 0 and level_of(2.0) == 301 and level_of(0.001) == -3000
 expect level_of(0.0) == silence and level_of(F64.from_bits(1)) == -323_306

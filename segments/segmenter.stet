@@ -1,8 +1,8 @@
 // Turns the bands' evidence about each frame into segments.
-import ../noise/band { Evidence }
-import ../noise/level { Rise }
-import ./cutter { Cutter, Spacing, Span, Verdict, are_apart, are_cut_from, are_padded }
-import ./tally { BandStrength, Tally }
+import ../noise/band { Frame }
+import ../noise/level { Rise, decibels }
+import ./cutter { Cutter, Spacing, Span, Verdict, are_apart, are_cut_from, are_padded, holds }
+import ./tally { BandStrength, Tally, is_strongest_first }
 
 // Positions count samples from the start of the stream. The samples to keep are `start..end`, and
 // `onset..offset` is the activity without its lead-in and tail. Neither range includes its end.
@@ -13,10 +13,10 @@ pub data Segment {
   end: Int,
   strength_db: F64,           // That of the strongest band.
   bands: List<BandStrength>,  // Those that stood out during the activity, strongest first.
-} where 0 <= start <= onset < offset <= end
-
-// The bands that stood out in one frame.
-pub type Frame = List<(Int, Evidence)>
+}
+  where 0 <= start <= onset < offset <= end
+    and bands.size >= 1
+    and strength_db == bands[0].strength_db
 
 pub type Segmenter {
   pub readonly margin: Rise,
@@ -25,6 +25,11 @@ pub type Segmenter {
   pub readonly frames: ProofOnly<List<Frame>> = proof_only([]),  // All that it has been given.
 }
   claim @cutter.verdicts == verdicts_on(@frames, @margin)
+  claim if @cutter.open is some(open) {
+    are_peaks(@tally.peaks, open.onset, open.offset, @frames, @cutter.spacing.hop)
+  } else {
+    @tally.peaks.is_empty()
+  }
 
 pub fn Segmenter.new(spacing: Spacing, margin: Rise) -> Segmenter {
   claim result.cutter.spacing == spacing and result.margin == margin
@@ -40,17 +45,28 @@ pub fn Segmenter.step(edit self, frame: Frame) -> Segment? {
   claim @cutter.spans
     == old @cutter.spans + if result is some(segment) { [span_of(segment)] } else { [] }
   claim @cutter.keep_from() >= (old @cutter).keep_from()
-  claim if result is some(segment) { segment.start >= (old @cutter).keep_from() }
+  claim if result is some(segment) {
+    segment.start >= (old @cutter).keep_from()
+      and has_its_bands(segment, old @frames, @cutter.spacing.hop)
+  }
 
   excess = frame.sum(((_, evidence)) => evidence.excess)
   span = @cutter.step(verdict(excess, @margin))
   @frames = proof_only(@frames + [frame])
 
+  // If the activity has grown, no band stood out in the pause that it crossed.
+  spec hop = @cutter.spacing.hop
+  prove if @cutter.open is some(open) {
+    every at, earlier in old @frames {
+      if holds(open.onset, open.offset, at, hop) and earlier.size > 0 {
+        old @cutter.open is some(was) and span is none and holds(was.onset, was.offset, at, hop)
+      }
+    }
+  }
+
   // This frame may begin the next segment, so the last one takes its tally first.
   completed = span.map(done => segment_of(done, @tally.drain()))
-  if @cutter.is_active() {
-    for (band, evidence) in frame { @tally.add(band, evidence) }
-  }
+  if @cutter.is_active() { @tally.add(frame) }
 
   completed
 }
@@ -62,7 +78,9 @@ pub fn Segmenter.finish(take self) -> Segment? {
 
   claim are_apart(all, spacing.gap) and are_padded(all, spacing, old @cutter.position)
   claim are_cut_from(all, verdicts_on(old @frames, old @margin), spacing)
-  claim if result is some(segment) { segment.start >= (old @cutter).keep_from() }
+  claim if result is some(segment) {
+    segment.start >= (old @cutter).keep_from() and has_its_bands(segment, old @frames, spacing.hop)
+  }
 
   segment_of(try @cutter.unfinished(), @tally.drain())
 }
@@ -74,9 +92,10 @@ fn verdict(excess: Int, margin: Int) -> Verdict {
 }
 
 fn segment_of(span: Span, take bands: List<BandStrength>) -> Segment {
+  proved require bands.size >= 1 and is_strongest_first(bands) and bands[0].strength_db.is_finite()
+
   Span { start, onset, offset, end } = span
-  strongest = bands.first() else panic("a segment begins with a frame in which a band stood out")
-  Segment { start, onset, offset, end, strength_db: strongest.strength_db, bands }
+  Segment { start, onset, offset, end, strength_db: bands[0].strength_db, bands }
 }
 
 pub spec fn verdicts_on(frames: [Frame], margin: Int) -> [Verdict] {
@@ -87,6 +106,52 @@ pub spec fn verdicts_on(frames: [Frame], margin: Int) -> [Verdict] {
 pub spec fn verdict_on(frame: Frame, margin: Int) -> Verdict {
   if frame.size == 0 { return :quiet }
   if frame.sum(((_, evidence)) => evidence.excess) >= margin { :strong } else { :faint }
+}
+
+// The segment lists just the bands that stood out during its activity, each with its greatest
+// strength there.
+pub spec fn has_its_bands(segment: Segment, frames: [Frame], hop: Int) -> Bool {
+  is_strongest_first(segment.bands)
+    and (every entry in segment.bands {
+      any peak: Rise {
+        entry.strength_db == decibels(peak)
+          and is_peak(entry.band, peak, segment.onset, segment.offset, frames, hop)
+      }
+    })
+    and every at, frame in frames {
+      if holds(segment.onset, segment.offset, at, hop) {
+        every item in frame {
+          any entry in segment.bands { entry.band == item.0 }
+        }
+      }
+    }
+}
+
+spec fn are_peaks(
+  peaks: Map<Int, Rise>,
+  onset: Int,
+  offset: Int,
+  frames: [Frame],
+  hop: Int,
+) -> Bool {
+  (every band, peak in peaks { is_peak(band, peak, onset, offset, frames, hop) })
+    and every at, frame in frames {
+      if holds(onset, offset, at, hop) {
+        every item in frame { peaks.has(item.0) }
+      }
+    }
+}
+
+spec fn is_peak(band: Int, peak: Int, onset: Int, offset: Int, frames: [Frame], hop: Int) -> Bool {
+  (any at, frame in frames {
+    holds(onset, offset, at, hop)
+      and any item in frame { item.0 == band and item.1.strength == peak }
+  })
+    and every at, frame in frames {
+      if holds(onset, offset, at, hop) {
+        every item in frame { item.0 != band or item.1.strength <= peak }
+      }
+    }
 }
 
 pub spec fn spans_of(segments: [Segment]) -> [Span] { segments.map(segment => span_of(segment)) }
