@@ -5,7 +5,9 @@
 
 pub module
 
-import ./noise/band { Band, Frame }
+import ./noise/background { Tuning }
+import ./noise/band { Band, is_noise_of }
+import ./noise/bands { add_frame, are_in_step, judge_oldest }
 import ./noise/level { decibels }
 import ./segments/cutter { Open, Spacing, Span, are_apart, are_padded }
 import ./segments/segmenter { Segmenter, spans_of }
@@ -46,11 +48,19 @@ pub unique type Detector {
 } where bands.size == plan.bands
   claim @segmenter.cutter.spacing == @plan.spacing and @segmenter.margin == @plan.tuning.margin
   claim @segmenter.frames.size == @frames_pushed - @frames_waiting
+  claim @frames_waiting == min(@frames_pushed, @plan.tuning.smoothing - 1)
+  claim are_in_step(@bands, @plan.tuning, @frames_pushed, @frames_waiting)
 
 pub fn Detector.new(chosen: Settings) -> Detector fails BadSetting {
   claim if succeeds { result.spans() == [] and result.samples_pushed() == 0 }
   claim if succeeds {
-    result.band_count() == chosen.bands and chosen.is_met_by(result.spacing())
+    result.band_count() == chosen.bands
+      and chosen.is_met_by(result.spacing())
+      and chosen.is_tuned_by(result.tuning())
+  }
+
+  claim if succeeds {
+    every band in 0..chosen.bands { result.powers(band).size == 0 }
   }
 
   plan = chosen.plan()
@@ -78,6 +88,14 @@ pub fn Detector.push(edit self, readings: [F64]) -> List<Segment> fails BadReadi
     @spans() == (old self).spans() + spans_of(result) and @samples_pushed() == samples
   }
 
+  // Each band is given its own readings.
+  claim @tuning() == (old self).tuning()
+  claim if succeeds {
+    every band in 0..@band_count() {
+      identical(@powers(band), (old self).powers(band) + column(readings, @band_count(), band))
+    }
+  }
+
   // A sample that was given up is never asked for.
   claim @keep_from() >= (old self).keep_from()
   claim if succeeds {
@@ -88,7 +106,15 @@ pub fn Detector.push(edit self, readings: [F64]) -> List<Segment> fails BadReadi
 
   var segments = List<Segment>()
   for frame in 0..readings.size / @plan.bands {
-    for at in 0..@bands.size { @bands[at].add(readings[frame * @plan.bands + at]) }
+    invariant @plan == old @plan and @frames_pushed == old @frames_pushed + frame
+    invariant @bands.size == @plan.bands
+    invariant @frames_waiting == min(@frames_pushed, @plan.tuning.smoothing - 1)
+    invariant are_in_step(@bands, @plan.tuning, @frames_pushed, @frames_waiting)
+    invariant every at, band in @bands {
+      identical(band.powers, (old self).powers(at) + column(readings, @plan.bands, at)[..frame])
+    }
+
+    add_frame(edit @bands, readings[frame * @plan.bands..(frame + 1) * @plan.bands])
     @frames_pushed += 1
     @frames_waiting += 1
     if @frames_waiting == @plan.tuning.smoothing {
@@ -110,6 +136,12 @@ pub fn Detector.finish(take self) -> List<Segment> {
 
   var segments = List<Segment>()
   for judged in 0..@frames_waiting {
+    invariant are_in_step(
+      @bands,
+      old @plan.tuning,
+      old @frames_pushed,
+      old @frames_waiting - judged,
+    )
     invariant @segmenter.cutter.spacing == old @plan.spacing
     invariant @segmenter.frames.size == old @segmenter.frames.size + judged
     invariant @segmenter.cutter.spans == (old self).spans() + spans_of(segments)
@@ -137,6 +169,13 @@ pub fn Detector.ongoing(self) -> Ongoing? {
 // been pushed.
 pub fn Detector.noise_db(self, band: Int) -> F64? {
   require 0 <= band < @band_count()
+
+  claim (result is none) == (@powers(band).size < @tuning().smoothing)
+  claim if result is some(db) {
+    any noise: Int {
+      db == decibels(noise) and is_noise_of(noise, @powers(band), @tuning())
+    }
+  }
 
   decibels(try @bands[band].noise())
 }
@@ -168,16 +207,6 @@ fn Detector.problem_with(self, readings: [F64]) -> BadReadings? {
 
 fn is_power(reading: F64) -> Bool { reading >= 0.0 and reading.is_finite() }
 
-// Judges the oldest frame that's waiting.
-fn judge_oldest(edit bands: List<Band>) -> Frame {
-  var standing_out = Frame()
-  for at in 0..bands.size {
-    if bands[at].judge_oldest() is some(evidence) { standing_out.push((at, evidence)) }
-  }
-
-  standing_out
-}
-
 // The claims above, and those in proved.stet, are written in these terms.
 
 // The positions of every segment that has been returned.
@@ -186,3 +215,16 @@ internal spec fn Detector.spans(self) -> [Span] { @segmenter.cutter.spans }
 internal spec fn Detector.spacing(self) -> Spacing { @plan.spacing }
 
 internal spec fn Detector.samples_pushed(self) -> Int { @frames_pushed * @plan.spacing.hop }
+
+internal spec fn Detector.tuning(self) -> Tuning { @plan.tuning }
+
+// Every reading that this band has been given.
+internal spec fn Detector.powers(self, band: Int) -> [F64] {
+  if @bands.get(band) is some(found) { found.powers } else { [] }
+}
+
+// One band's readings, out of whole frames.
+internal spec fn column(readings: [F64], bands: Int, band: Int) -> [F64] {
+  if bands < 1 { return [] }
+  range_list(0, readings.size / bands).map(frame => readings.get(frame * bands + band) else 0.0)
+}

@@ -70,12 +70,7 @@ internal data Plan { bands: Int, spacing: Spacing, tuning: Tuning } where bands 
 
 internal fn Settings.plan(self) -> Plan fails BadSetting {
   claim if succeeds { result.bands == @bands and @is_met_by(result.spacing) }
-
-  // There's time for a rise to fill an average, and then for such averages to fill a window.
-  claim if succeeds {
-    frames = result.tuning.smoothing - 1 + windows * result.tuning.stagger
-    frames * @hop * 1_000_000 <= @absorb_time.micros() * @sample_rate
-  }
+  claim if succeeds { @is_tuned_by(result.tuning) }
 
   if @bands < 1 { fail :too_small(:bands) }
   if @sample_rate < 1 { fail :too_small(:sample_rate) }
@@ -120,7 +115,18 @@ internal spec fn Settings.is_met_by(self, spacing: Spacing) -> Bool {
     and @sample_rate >= 1
     and is_rounded_up(spacing.lead_in, @lead_in, @sample_rate)
     and is_rounded_up(spacing.tail, @tail, @sample_rate)
-    and (@gap == 0s or is_rounded_up(spacing.gap, @gap, @sample_rate))
+    and if @gap == 0s { spacing.gap == 1 } else { is_rounded_up(spacing.gap, @gap, @sample_rate) }
+}
+
+// There's time for a rise to fill an average, and then for such averages to fill a window. The
+// stagger is the longest that allows that.
+internal spec fn Settings.is_tuned_by(self, tuning: Tuning) -> Bool {
+  frames = tuning.smoothing - 1 + windows * tuning.stagger
+  time = @absorb_time.micros() * @sample_rate
+  tuning.smoothing == @smoothing
+    and frames * @hop * 1_000_000 <= time < (frames + windows) * @hop * 1_000_000
+    and tuning.margin >= 1
+    and (@margin_db * 100.0).round().to_int() == tuning.margin
 }
 
 // Whether this is the fewest samples that last at least that long.

@@ -1,7 +1,7 @@
 // Says what one band's noise is, and how high a level has to be to stand out from it.
-import ./floor { Floor, Stagger, windows }
+import ./floor { Floor, Stagger, is_at_most_last, windows }
 import ./level { Level, Rise }
-import ./roughness { Roughness }
+import ./roughness { Roughness, greatest_deviation_for }
 
 // The smoothing is how many readings each level is the average of.
 pub data Tuning { smoothing: Int, stagger: Stagger, margin: Rise } where smoothing >= 1
@@ -15,7 +15,7 @@ pub type Background { pub readonly floor: Floor, pub readonly margin: Rise, roug
 
 pub fn Background.new(tuning: Tuning, first: Level) -> Background {
   claim result.floor.seen == [first]
-  claim result.floor.stagger == tuning.stagger and result.margin == tuning.margin
+  claim result.uses_tuning(tuning)
 
   Background {
     floor: Floor.new(tuning.stagger, first),
@@ -28,6 +28,7 @@ pub fn Background.new(tuning: Tuning, first: Level) -> Background {
 pub fn Background.add(edit self, level: Level, jitter: F64) {
   claim @floor.seen == old @floor.seen + [level]
   claim @floor.stagger == old @floor.stagger and @margin == old @margin
+  claim @roughness.smoothing == old @roughness.smoothing
 
   @floor.add(level)
   @roughness.add(level, jitter)
@@ -36,25 +37,25 @@ pub fn Background.add(edit self, level: Level, jitter: F64) {
 // The noise's mean level. A floor is a minimum, so it's lower than that. The quietest stretch's
 // mean is nearer, but may have activity in it, so it counts only as far as the scatter explains.
 pub fn Background.noise(self) -> Int {
+  claim is_near_floor(
+    result,
+    @floor.seen,
+    @floor.stagger,
+    widest_allowance_for(@roughness.smoothing),
+  )
+
   floor = @floor.level()
   @roughness.quietest.mean.clamp(floor, floor + floor_to_mean * @deviation())
 }
 
 // Only a level above this is evidence of activity.
 pub fn Background.threshold(self) -> Int {
-  // A level that has held for a whole window, give or take the margin, is background.
-  claim any at in max(0, @floor.seen.size - windows * @floor.stagger)..@floor.seen.size {
-    result >= @floor.seen[at] + @margin
-  }
-
-  // Whatever the roughness has learned, a level that's far enough above a recent one stands out.
-  claim every at in max(
-    0,
-    @floor.seen.size - (windows - 1) * @floor.stagger - 1,
-  )..@floor.seen.size {
-    result <= @floor.seen[at] + @widest_allowance() + @margin
-  }
-
+  claim is_near_floor(
+    result - @margin,
+    @floor.seen,
+    @floor.stagger,
+    widest_allowance_for(@roughness.smoothing),
+  )
   claim result >= @noise() + @margin
 
   peaks = @noise() + mean_to_peaks * @deviation()
@@ -66,10 +67,27 @@ pub fn Background.threshold(self) -> Int {
 }
 
 // The furthest above the floor that the noise's peaks are ever taken to be.
-pub fn Background.widest_allowance(self) -> Int {
+fn Background.widest_allowance(self) -> Int {
   (floor_to_mean + mean_to_peaks) * @roughness.greatest_deviation
 }
 
 fn Background.deviation(self) -> Rise {
   min(@roughness.quietest.deviation, @roughness.greatest_deviation)
+}
+
+pub spec fn widest_allowance_for(smoothing: Int) -> Int {
+  (floor_to_mean + mean_to_peaks) * greatest_deviation_for(smoothing)
+}
+
+pub spec fn Background.uses_tuning(self, tuning: Tuning) -> Bool {
+  @floor.stagger == tuning.stagger
+    and @margin == tuning.margin
+    and @roughness.smoothing == tuning.smoothing
+}
+
+// The level is at least one of those in the longest window, so whatever has held for that long is
+// background. And it's within the allowance of all those in the shortest, whatever the roughness.
+pub spec fn is_near_floor(level: Int, seen: [Level], stagger: Int, allowance: Int) -> Bool {
+  (any at in max(0, seen.size - windows * stagger)..seen.size { level >= seen[at] })
+    and is_at_most_last(level - allowance, seen, (windows - 1) * stagger + 1)
 }

@@ -3,7 +3,7 @@
 // Averaging a few readings steadies the noise, but it also smears the edges of a sound. So a
 // reading counts only as far as both it and some average that includes it stand out. That keeps the
 // edges sharp, and means that a reading waits until the last such average is known.
-import ./background { Background, Tuning }
+import ./background { Background, Tuning, is_near_floor, widest_allowance_for }
 import ./level { Level, Rise, level_of, silence }
 import ./roughness
 
@@ -21,39 +21,74 @@ type Surroundings { smoothed: Level, noise: Int, threshold: Int }
 type Reading { power: F64, surroundings: Surroundings? = none }
 
 pub type Band {
-  tuning: Tuning,
+  pub readonly tuning: Tuning,
   waiting: Deque<Reading> = Deque(),
   background: Background? = none,
   last_power: F64 = 0.0,
-}
 
-pub fn Band.new(tuning: Tuning) -> Band { Band { tuning } }
+  // Every reading so far, and the level of each run of `smoothing` of them, with its surroundings.
+  pub readonly powers: ProofOnly<List<F64>> = proof_only([]),
+  averages: ProofOnly<List<Level>> = proof_only([]),
+  history: ProofOnly<List<Surroundings>> = proof_only([]),
+}
+  claim @averages.size == max(@powers.size - @tuning.smoothing + 1, 0)
+    and @history.size == @averages.size
+  claim every first, average in @averages {
+    average == average_from(@powers, first, @tuning.smoothing)
+  }
+  claim every at, then in @history { is_true_to(then, @averages[..at + 1], @tuning) }
+  claim if @background is some(background) {
+    background.uses_tuning(@tuning)
+      and background.floor.seen == @averages
+      and @history.last() is some(then)
+      and then.noise == background.noise()
+  } else {
+    @averages.size == 0
+  }
+
+  claim @waiting.size <= min(@powers.size, @tuning.smoothing)
+  claim every at, reading in @waiting.items() {
+    frame = @powers.size - @waiting.size + at
+    identical(reading.power, @powers[frame])
+      and reading.surroundings == @history.get(frame - @tuning.smoothing + 1)
+  }
+
+pub fn Band.new(tuning: Tuning) -> Band {
+  claim result.tuning == tuning and result.powers.size == 0
+
+  Band { tuning }
+}
 
 // Takes the next reading. Once `smoothing` of them are waiting, the oldest has to be judged before
 // another is added.
 pub fn Band.add(edit self, power: F64) {
-  require @waiting.size < @tuning.smoothing
+  proved require @waiting_count() == min(@powers.size, @tuning.smoothing - 1)
+
+  claim @has_added(power, old self)
 
   @waiting.push_back(Reading { power })
+  @powers = proof_only(@powers + [power])
   previous = replace(edit @last_power, power)
   if @waiting.size < @tuning.smoothing { return }
 
   smoothed = level_of(mean_power(@waiting))
-  if edit @background is some(background) {
-    background.add(smoothed, roughness.jitter(previous, power))
+  if edit @background is some(known) {
+    known.add(smoothed, roughness.jitter(previous, power))
   } else {
     @background = Background.new(@tuning, smoothed)
   }
 
-  @waiting[@waiting.size - 1].surroundings = @background.map(background => Surroundings {
-    smoothed,
-    noise: background.noise(),
-    threshold: background.threshold(),
-  })
+  background = @background else never
+  now = Surroundings { smoothed, noise: background.noise(), threshold: background.threshold() }
+  @waiting[@waiting.size - 1].surroundings = now
+  @averages = proof_only(@averages + [smoothed])
+  @history = proof_only(@history + [now])
 }
 
 // A running sum would be quicker, but one huge reading would leave its rounding error in it.
 fn mean_power(readings: Deque<Reading>) -> F64 {
+  claim identical(result, mean_of(readings.items().map(reading => reading.power)))
+
   count = F64(readings.size)
   total = total_power(readings, 1.0)
 
@@ -63,14 +98,25 @@ fn mean_power(readings: Deque<Reading>) -> F64 {
 }
 
 fn total_power(readings: Deque<Reading>, weight: F64) -> F64 {
+  spec powers = readings.items().map(reading => reading.power)
+
+  claim identical(result, total_of(powers, weight))
+
   var total = 0.0
-  for reading in readings { total += reading.power * weight }
+  for at, reading in readings {
+    invariant identical(total, total_of(powers[..at], weight))
+
+    total += reading.power * weight
+  }
+
   total
 }
 
 // Removes the oldest reading that's waiting, and returns none unless it stands out.
 pub fn Band.judge_oldest(edit self) -> Evidence? {
   require not @waiting.is_empty()
+
+  claim @has_judged_one(old self)
 
   // Each waiting reading ends an average that includes the oldest.
   var support: Level = silence
@@ -87,4 +133,70 @@ pub fn Band.judge_oldest(edit self) -> Evidence? {
 }
 
 // The noise's mean level, once there's been a whole average.
-pub fn Band.noise(self) -> Int? { @background.map(background => background.noise()) }
+pub fn Band.noise(self) -> Int? {
+  claim (result is none) == (@powers.size < @tuning.smoothing)
+  claim if result is some(noise) { is_noise_of(noise, @powers, @tuning) }
+
+  @background.map(background => background.noise())
+}
+
+pub spec fn Band.waiting_count(self) -> Int { @waiting.size }
+
+pub spec fn Band.has_added(self, power: F64, earlier: Band) -> Bool {
+  @tuning == earlier.tuning
+    and identical(@powers, earlier.powers + [power])
+    and @waiting.size == earlier.waiting.size + 1
+}
+
+pub spec fn Band.has_judged_one(self, earlier: Band) -> Bool {
+  @tuning == earlier.tuning
+    and identical(@powers, earlier.powers)
+    and @waiting.size == earlier.waiting.size - 1
+}
+
+// The noise is at least one of the band's recent averages, and never far above any.
+pub spec fn is_noise_of(noise: Int, powers: [F64], tuning: Tuning) -> Bool {
+  is_near_floor(
+    noise,
+    averages_of(powers, tuning.smoothing),
+    tuning.stagger,
+    widest_allowance_for(tuning.smoothing),
+  )
+}
+
+pub spec fn averages_of(powers: [F64], smoothing: Int) -> [Level] {
+  range_list(0, max(powers.size - smoothing + 1, 0))
+    .map(first => average_from(powers, first, smoothing))
+}
+
+spec fn is_true_to(then: Surroundings, averages: [Level], tuning: Tuning) -> Bool {
+  allowance = widest_allowance_for(tuning.smoothing)
+  averages.last() == then.smoothed
+    and is_near_floor(then.noise, averages, tuning.stagger, allowance)
+    and is_near_floor(then.threshold - tuning.margin, averages, tuning.stagger, allowance)
+    and then.threshold >= then.noise + tuning.margin
+}
+
+// The level of the mean of `count` readings.
+spec fn average_from(powers: [F64], first: Int, count: Int) -> Level {
+  if 0 <= first <= first + count <= powers.size {
+    level_of(mean_of(powers[first..first + count]))
+  } else {
+    silence
+  }
+}
+
+spec fn mean_of(powers: [F64]) -> F64 {
+  count = F64(min(powers.size, Int.max_value()))
+  total = total_of(powers, 1.0)
+  if total.is_finite() {
+    total / count
+  } else {
+    min(total_of(powers, 1.0 / count), F64.max_value())
+  }
+}
+
+spec fn total_of(powers: [F64], weight: F64) -> F64 {
+  last = powers.last() else return 0.0
+  total_of(powers[..powers.size - 1], weight) + last * weight
+}

@@ -27,12 +27,18 @@ fn deviation_of(mean_jitter: F64, smoothing: Int) -> Rise {
   (434.0 * (mean_jitter / 0.564) / F64(smoothing).sqrt()).to_int_clamped(0, loudest - silence)
 }
 
+pub fn greatest_deviation_for(smoothing: Int) -> Rise {
+  claim if smoothing >= 8 { result <= 173 }
+
+  deviation_of(greatest_jitter, smoothing)
+}
+
 // One stagger of smoothed levels.
 pub data Stretch { mean: Level, deviation: Rise }
 
 pub type Roughness {
   stagger: Stagger,
-  smoothing: Int,
+  pub readonly smoothing: Int,
   pub readonly greatest_deviation: Rise,
   pub readonly quietest: Stretch,  // Until one is complete, this is what there is of the first.
   recent: List<Stretch> = [],
@@ -42,9 +48,10 @@ pub type Roughness {
   total_level: F64 = 0.0,
   total_jitter: F64 = 0.0,
 } where 0 <= frames < stagger
+  claim @greatest_deviation == greatest_deviation_for(@smoothing)
 
 pub fn Roughness.new(stagger: Stagger, smoothing: Int, first: Level) -> Roughness {
-  greatest_deviation = deviation_of(greatest_jitter, smoothing)
+  greatest_deviation = greatest_deviation_for(smoothing)
   quietest = Stretch { mean: first, deviation: greatest_deviation }
   Roughness { stagger, smoothing, greatest_deviation, quietest }
 }
