@@ -7,7 +7,7 @@ pub module
 
 import ./noise/background { Tuning }
 import ./noise/band { Band, is_noise_of }
-import ./noise/bands { add_frame, are_in_step, judge_oldest }
+import ./noise/bands { add_frame, are_frames_of, are_in_step, judge_oldest }
 import ./noise/level { decibels }
 import ./segments/cutter { Open, Spacing, Span, are_apart, are_padded }
 import ./segments/segmenter { Segmenter, spans_of }
@@ -50,6 +50,7 @@ pub unique type Detector {
   claim @segmenter.frames.size == @frames_pushed - @frames_waiting
   claim @frames_waiting == min(@frames_pushed, @plan.tuning.smoothing - 1)
   claim are_in_step(@bands, @plan.tuning, @frames_pushed, @frames_waiting)
+  claim are_frames_of(@segmenter.frames, @bands)
 
 pub fn Detector.new(chosen: Settings) -> Detector fails BadSetting {
   claim if succeeds { result.spans() == [] and result.samples_pushed() == 0 }
@@ -110,6 +111,8 @@ pub fn Detector.push(edit self, readings: [F64]) -> List<Segment> fails BadReadi
     invariant @bands.size == @plan.bands
     invariant @frames_waiting == min(@frames_pushed, @plan.tuning.smoothing - 1)
     invariant are_in_step(@bands, @plan.tuning, @frames_pushed, @frames_waiting)
+    invariant @segmenter.frames.size == @frames_pushed - @frames_waiting
+    invariant are_frames_of(@segmenter.frames, @bands)
     invariant every at, band in @bands {
       identical(band.powers, (old self).powers(at) + column(readings, @plan.bands, at)[..frame])
     }

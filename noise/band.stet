@@ -4,6 +4,7 @@
 // reading counts only as far as both it and some average that includes it stand out. That keeps the
 // edges sharp, and means that a reading waits until the last such average is known.
 import ./background { Background, Tuning, is_near_floor, widest_allowance_for }
+import ./floor { windows }
 import ./level { Level, Rise, level_of, silence }
 import ./roughness
 
@@ -117,10 +118,14 @@ pub fn Band.judge_oldest(edit self) -> Evidence? {
   require not @waiting.is_empty()
 
   claim @has_judged_one(old self)
+  claim result == (old self).evidence_at(old @powers.size - old @waiting.size)
 
   // Each waiting reading ends an average that includes the oldest.
+  spec first = @powers.size - @waiting.size - @tuning.smoothing + 1
   var support: Level = silence
-  for reading in @waiting {
+  for done, reading in @waiting {
+    invariant if first >= 0 { support == highest(@averages, first, first + done) }
+
     if reading.surroundings is some(then) { support = max(support, then.smoothed) }
   }
 
@@ -142,16 +147,72 @@ pub fn Band.noise(self) -> Int? {
 
 pub spec fn Band.waiting_count(self) -> Int { @waiting.size }
 
+// How a frame is judged. For one that's still waiting, it's how it would be if the stream ended
+// here.
+pub spec fn Band.evidence_at(self, frame: Int) -> Evidence? {
+  claim if result is some(evidence) {
+    is_above_floor(@powers, frame, @tuning) and evidence.strength > @tuning.margin
+  }
+
+  claim if is_loud(@powers, frame, @tuning) {
+    result is some(evidence) and evidence.excess >= @tuning.margin
+  }
+
+  first = frame - @tuning.smoothing + 1
+  then = try @history.get(first)
+  level = min(highest(@averages, first, frame + 1), level_of(@powers[frame]))
+  if level <= then.threshold { return none }
+  Evidence { excess: level - then.threshold, strength: level - then.noise }
+}
+
+spec fn highest(levels: [Level], from: Int, to: Int) -> Level {
+  claim every at in max(from, 0)..min(to, levels.size) { levels[at] <= result }
+  claim result == silence or any at in max(from, 0)..min(to, levels.size) { levels[at] == result }
+  decreases max(to - from, 0)
+
+  if to <= from { return silence }
+  max(highest(levels, from, to - 1), levels.get(to - 1) else silence)
+}
+
+// The reading, and an average that includes it, are more than the margin above one of the averages
+// in the longest window.
+pub spec fn is_above_floor(powers: [F64], frame: Int, tuning: Tuning) -> Bool {
+  rises_by(powers, frame, tuning.smoothing, tuning.margin + 1, windows * tuning.stagger)
+}
+
+pub spec fn is_loud(powers: [F64], frame: Int, tuning: Tuning) -> Bool {
+  rise = widest_allowance_for(tuning.smoothing) + 2 * tuning.margin
+  tuning.margin >= 1
+    and rises_by(powers, frame, tuning.smoothing, rise, (windows - 1) * tuning.stagger + 1)
+}
+
+// The frame's reading, and an average that includes it, are both this far above one of the last
+// `count` averages that were complete when it came in.
+pub spec fn rises_by(powers: [F64], frame: Int, smoothing: Int, rise: Int, count: Int) -> Bool {
+  latest = frame - smoothing + 1
+  0 <= frame < powers.size and any earlier in max(latest - count + 1, 0)..latest + 1 {
+    least = average_from(powers, earlier, smoothing) + rise
+    level_of(powers[frame]) >= least
+      and any around in latest..min(frame, powers.size - smoothing) + 1 {
+        average_from(powers, around, smoothing) >= least
+      }
+  }
+}
+
 pub spec fn Band.has_added(self, power: F64, earlier: Band) -> Bool {
   @tuning == earlier.tuning
     and identical(@powers, earlier.powers + [power])
     and @waiting.size == earlier.waiting.size + 1
+    and every frame in 0..@powers.size - @tuning.smoothing {
+      @evidence_at(frame) == earlier.evidence_at(frame)
+    }
 }
 
 pub spec fn Band.has_judged_one(self, earlier: Band) -> Bool {
   @tuning == earlier.tuning
     and identical(@powers, earlier.powers)
     and @waiting.size == earlier.waiting.size - 1
+    and every frame in 0..@powers.size { @evidence_at(frame) == earlier.evidence_at(frame) }
 }
 
 // The noise is at least one of the band's recent averages, and never far above any.
