@@ -6,11 +6,11 @@
 pub module
 
 import ./noise/background { Tuning }
-import ./noise/band { Band, is_noise_of }
+import ./noise/band { Band, Frame, is_noise_of }
 import ./noise/bands { add_frame, are_frames_of, are_in_step, judge_oldest }
 import ./noise/level { decibels }
-import ./segments/cutter { Open, Spacing, Span, are_apart, are_padded }
-import ./segments/segmenter { Segmenter, spans_of }
+import ./segments/cutter { Open, Spacing, Verdict, are_apart, are_padded, fits }
+import ./segments/segmenter { Segmenter, are_segments_of, has_its_bands, spans_of, verdicts_on }
 import ./segments/tally
 import ./settings { Plan }
 
@@ -53,7 +53,7 @@ pub unique type Detector {
   claim are_frames_of(@segmenter.frames, @bands)
 
 pub fn Detector.new(chosen: Settings) -> Detector fails BadSetting {
-  claim if succeeds { result.spans() == [] and result.samples_pushed() == 0 }
+  claim if succeeds { result.segments().size == 0 and result.samples_pushed() == 0 }
   claim if succeeds {
     result.band_count() == chosen.bands
       and chosen.is_met_by(result.spacing())
@@ -86,7 +86,15 @@ pub fn Detector.push(edit self, readings: [F64]) -> List<Segment> fails BadReadi
   claim if fails { identical(self, old self) }
   claim @spacing() == (old self).spacing() and @band_count() == (old self).band_count()
   claim if succeeds {
-    @spans() == (old self).spans() + spans_of(result) and @samples_pushed() == samples
+    identical(@segments(), (old self).segments() + result) and @samples_pushed() == samples
+  }
+
+  // Each segment's activity and bands are those of the evidence.
+  claim if succeeds {
+    every segment in result {
+      fits(segment.onset, segment.offset, @verdicts(), @spacing())
+        and has_its_bands(segment, @segmenter.frames, @spacing().hop)
+    }
   }
 
   // Each band is given its own readings.
@@ -113,6 +121,7 @@ pub fn Detector.push(edit self, readings: [F64]) -> List<Segment> fails BadReadi
     invariant are_in_step(@bands, @plan.tuning, @frames_pushed, @frames_waiting)
     invariant @segmenter.frames.size == @frames_pushed - @frames_waiting
     invariant are_frames_of(@segmenter.frames, @bands)
+    invariant identical(@segmenter.segments, (old self).segments() + segments)
     invariant every at, band in @bands {
       identical(band.powers, (old self).powers(at) + column(readings, @plan.bands, at)[..frame])
     }
@@ -131,30 +140,37 @@ pub fn Detector.push(edit self, readings: [F64]) -> List<Segment> fails BadReadi
 
 // Ends the stream, and returns the segments that are left.
 pub fn Detector.finish(take self) -> List<Segment> {
-  spec all = (old self).spans() + spans_of(result)
+  spec all = (old self).segments() + result
 
-  claim are_apart(all, (old self).spacing().gap)
-  claim are_padded(all, (old self).spacing(), (old self).samples_pushed())
+  claim are_apart(spans_of(all), (old self).spacing().gap)
+  claim are_padded(spans_of(all), (old self).spacing(), (old self).samples_pushed())
+  claim (old self).has_segments(all)
   claim every segment in result { segment.start >= (old self).keep_from() }
 
   var segments = List<Segment>()
-  for judged in 0..@frames_waiting {
-    invariant are_in_step(
-      @bands,
-      old @plan.tuning,
-      old @frames_pushed,
-      old @frames_waiting - judged,
-    )
+  for done in 0..@frames_waiting {
+    invariant are_in_step(@bands, old @plan.tuning, old @frames_pushed, old @frames_waiting - done)
     invariant @segmenter.cutter.spacing == old @plan.spacing
-    invariant @segmenter.frames.size == old @segmenter.frames.size + judged
-    invariant @segmenter.cutter.spans == (old self).spans() + spans_of(segments)
+    invariant @segmenter.frames.size == old @segmenter.frames.size + done
+    invariant @segmenter.margin == old @plan.tuning.margin
+    invariant @bands.size == old @bands.size
+    invariant every at, band in @bands {
+      every frame in 0..old @frames_pushed {
+        band.evidence_at(frame) == (old @bands)[at].evidence_at(frame)
+      }
+    }
+
+    invariant are_frames_of(@segmenter.frames, old @bands)
+    invariant identical(@segmenter.segments, (old self).segments() + segments)
     invariant @segmenter.cutter.keep_from() >= (old self).keep_from()
     invariant every segment in segments { segment.start >= (old self).keep_from() }
 
     if @segmenter.step(judge_oldest(edit @bands)) is some(segment) { segments.push(segment) }
   }
 
+  spec judged = Judged { frames: @segmenter.frames }
   if @segmenter.finish() is some(segment) { segments.push(segment) }
+  prove (old self).has_segments_by(judged, (old self).segments() + segments)
   segments
 }
 
@@ -212,8 +228,24 @@ fn is_power(reading: F64) -> Bool { reading >= 0.0 and reading.is_finite() }
 
 // The claims above, and those in proved.stet, are written in these terms.
 
-// The positions of every segment that has been returned.
-internal spec fn Detector.spans(self) -> [Span] { @segmenter.cutter.spans }
+// Every segment that has been returned.
+internal spec fn Detector.segments(self) -> [Segment] { @segmenter.segments }
+
+// The verdict on each frame that has been judged.
+spec fn Detector.verdicts(self) -> [Verdict] { verdicts_on(@segmenter.frames, @plan.tuning.margin) }
+
+spec data Judged { frames: [Frame] }
+
+// These would be all of the segments if the stream ended here.
+internal spec fn Detector.has_segments(self, all: [Segment]) -> Bool {
+  any judged: Judged { @has_segments_by(judged, all) }
+}
+
+spec fn Detector.has_segments_by(self, judged: Judged, all: [Segment]) -> Bool {
+  judged.frames.size == @frames_pushed
+    and are_frames_of(judged.frames, @bands)
+    and are_segments_of(all, judged.frames, @plan.spacing, @plan.tuning.margin)
+}
 
 internal spec fn Detector.spacing(self) -> Spacing { @plan.spacing }
 

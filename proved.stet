@@ -1,7 +1,6 @@
 // What holds of a whole stream, however it's divided into pushes. This file is only here for its
 // proofs, and the package's users can't import it.
 import ./activity { Detector, Segment, Settings }
-import ./segments/segmenter { spans_of }
 
 // A push that's refused is skipped, and the stream goes on.
 pub fn record(chosen: Settings, pushes: [List<F64>]) -> List<Segment> {
@@ -23,7 +22,7 @@ pub fn record(chosen: Settings, pushes: [List<F64>]) -> List<Segment> {
   var detector = Detector.new(chosen), segments = List<Segment>()
   spec spacing = detector.spacing()
   for readings in pushes {
-    invariant detector.spacing() == spacing and detector.spans() == spans_of(segments)
+    invariant detector.spacing() == spacing and identical(detector.segments(), segments)
 
     segments.append(detector.push(readings) catch _ { continue })
   }

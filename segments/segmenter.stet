@@ -2,7 +2,7 @@
 import ../noise/band { Frame }
 import ../noise/level { Rise, decibels }
 import ./cutter { Cutter, Spacing, Span, Verdict, are_apart, are_cut_from, are_padded, holds }
-import ./tally { BandStrength, Tally, is_strongest_first }
+import ./tally { BandStrength, Tally, is_raised, is_strongest_first }
 
 // Positions count samples from the start of the stream. The samples to keep are `start..end`, and
 // `onset..offset` is the activity without its lead-in and tail. Neither range includes its end.
@@ -22,8 +22,11 @@ pub type Segmenter {
   pub readonly margin: Rise,
   pub readonly cutter: Cutter,
   tally: Tally = Tally.new(),
-  pub readonly frames: ProofOnly<List<Frame>> = proof_only([]),  // All that it has been given.
+  pub readonly frames: ProofOnly<List<Frame>> = proof_only([]),      // All that it has been given.
+  pub readonly segments: ProofOnly<List<Segment>> = proof_only([]),  // All that have been returned.
 }
+  claim @cutter.spans == spans_of(@segments)
+  claim every segment in @segments { has_its_bands(segment, @frames, @cutter.spacing.hop) }
   claim @cutter.verdicts == verdicts_on(@frames, @margin)
   claim if @cutter.open is some(open) {
     are_peaks(@tally.peaks, open.onset, open.offset, @frames, @cutter.spacing.hop)
@@ -33,7 +36,7 @@ pub type Segmenter {
 
 pub fn Segmenter.new(spacing: Spacing, margin: Rise) -> Segmenter {
   claim result.cutter.spacing == spacing and result.margin == margin
-  claim result.frames == [] and result.cutter.spans == []
+  claim result.frames == [] and result.segments.size == 0
 
   Segmenter { margin, cutter: Cutter.new(spacing) }
 }
@@ -42,13 +45,9 @@ pub fn Segmenter.new(spacing: Spacing, margin: Rise) -> Segmenter {
 pub fn Segmenter.step(edit self, frame: Frame) -> Segment? {
   claim @cutter.spacing == old @cutter.spacing and @margin == old @margin
   claim @frames == old @frames + [frame]
-  claim @cutter.spans
-    == old @cutter.spans + if result is some(segment) { [span_of(segment)] } else { [] }
+  claim identical(@segments, old @segments + as_list(result))
   claim @cutter.keep_from() >= (old @cutter).keep_from()
-  claim if result is some(segment) {
-    segment.start >= (old @cutter).keep_from()
-      and has_its_bands(segment, old @frames, @cutter.spacing.hop)
-  }
+  claim if result is some(segment) { segment.start >= (old @cutter).keep_from() }
 
   excess = frame.sum(((_, evidence)) => evidence.excess)
   span = @cutter.step(verdict(excess, @margin))
@@ -66,21 +65,31 @@ pub fn Segmenter.step(edit self, frame: Frame) -> Segment? {
 
   // This frame may begin the next segment, so the last one takes its tally first.
   completed = span.map(done => segment_of(done, @tally.drain()))
+  spec earlier_peaks = @tally.peaks
   if @cutter.is_active() { @tally.add(frame) }
 
+  // The tally had the peaks of the earlier frames, and now has this one's too.
+  prove if @cutter.open is some(open) {
+    are_peaks(@tally.peaks, open.onset, open.offset, @frames, hop)
+  } by {
+    if @cutter.open is some(open) {
+      peaks_follow(@tally.peaks, earlier_peaks, open.onset, open.offset, old @frames, frame, hop)
+    }
+  }
+
+  @segments = proof_only(@segments + as_list(completed))
   completed
 }
 
 // Ends the stream, and returns the segment that's still open, if any.
 pub fn Segmenter.finish(take self) -> Segment? {
-  spec spacing = old @cutter.spacing
-  spec all = old @cutter.spans + if result is some(segment) { [span_of(segment)] } else { [] }
-
-  claim are_apart(all, spacing.gap) and are_padded(all, spacing, old @cutter.position)
-  claim are_cut_from(all, verdicts_on(old @frames, old @margin), spacing)
-  claim if result is some(segment) {
-    segment.start >= (old @cutter).keep_from() and has_its_bands(segment, old @frames, spacing.hop)
-  }
+  claim are_segments_of(
+    old @segments + as_list(result),
+    old @frames,
+    old @cutter.spacing,
+    old @margin,
+  )
+  claim if result is some(segment) { segment.start >= (old @cutter).keep_from() }
 
   segment_of(try @cutter.unfinished(), @tally.drain())
 }
@@ -96,6 +105,19 @@ fn segment_of(span: Span, take bands: List<BandStrength>) -> Segment {
 
   Span { start, onset, offset, end } = span
   Segment { start, onset, offset, end, strength_db: bands[0].strength_db, bands }
+}
+
+// These are the segments of a whole stream.
+pub spec fn are_segments_of(
+  segments: [Segment],
+  frames: [Frame],
+  spacing: Spacing,
+  margin: Int,
+) -> Bool {
+  are_apart(spans_of(segments), spacing.gap)
+    and are_padded(spans_of(segments), spacing, frames.size * spacing.hop)
+    and are_cut_from(spans_of(segments), verdicts_on(frames, margin), spacing)
+    and every segment in segments { has_its_bands(segment, frames, spacing.hop) }
 }
 
 pub spec fn verdicts_on(frames: [Frame], margin: Int) -> [Verdict] {
@@ -142,6 +164,25 @@ spec fn are_peaks(
     }
 }
 
+proof fn peaks_follow(
+  peaks: Map<Int, Rise>,
+  earlier: Map<Int, Rise>,
+  onset: Int,
+  offset: Int,
+  frames: [Frame],
+  frame: Frame,
+  hop: Int,
+) {
+  require are_peaks(earlier, onset, offset, frames, hop)
+  require if holds(onset, offset, frames.size, hop) {
+    is_raised(peaks, earlier, frame)
+  } else {
+    identical(peaks, earlier)
+  }
+
+  claim are_peaks(peaks, onset, offset, frames + [frame], hop)
+}
+
 spec fn is_peak(band: Int, peak: Int, onset: Int, offset: Int, frames: [Frame], hop: Int) -> Bool {
   (any at, frame in frames {
     holds(onset, offset, at, hop)
@@ -158,4 +199,8 @@ pub spec fn spans_of(segments: [Segment]) -> [Span] { segments.map(segment => sp
 
 pub spec fn span_of(segment: Segment) -> Span {
   Span { start: segment.start, onset: segment.onset, offset: segment.offset, end: segment.end }
+}
+
+spec fn as_list(found: Segment?) -> [Segment] {
+  if found is some(segment) { [segment] } else { [] }
 }

@@ -58,7 +58,7 @@ pub spec fn is_strongest_first(bands: [BandStrength]) -> Bool {
 }
 
 // Each band's peak is the greatest of its earlier one and its strength in the frame.
-spec fn is_raised(
+pub spec fn is_raised(
   peaks: Map<Int, Rise>,
   earlier: Map<Int, Rise>,
   frame: [(Int, Evidence)],
