@@ -9,7 +9,7 @@ import ./noise/background { Tuning }
 import ./noise/band { Band, Frame, is_noise_of }
 import ./noise/bands { add_frame, are_frames_of, are_in_step, judge_oldest }
 import ./noise/level { decibels }
-import ./segments/cutter { Open, Spacing, Verdict, are_apart, are_padded, fits }
+import ./segments/cutter { Open, Spacing, Verdict, are_apart, are_padded, fits, holds }
 import ./segments/segmenter { Segmenter, are_segments_of, has_its_bands, spans_of, verdicts_on }
 import ./segments/tally
 import ./settings { Plan }
@@ -97,6 +97,9 @@ pub fn Detector.push(edit self, readings: [F64]) -> List<Segment> fails BadReadi
     }
   }
 
+  // What was ongoing is the next segment to be returned.
+  claim if succeeds and (old self).ongoing() is some(was) { was.is_continued(result, @ongoing()) }
+
   // Each band is given its own readings.
   claim @tuning() == (old self).tuning()
   claim if succeeds {
@@ -122,6 +125,10 @@ pub fn Detector.push(edit self, readings: [F64]) -> List<Segment> fails BadReadi
     invariant @segmenter.frames.size == @frames_pushed - @frames_waiting
     invariant are_frames_of(@segmenter.frames, @bands)
     invariant identical(@segmenter.segments, (old self).segments() + segments)
+    invariant if old @segmenter.cutter.open is some(was) {
+      was.is_continued(spans_of(segments), @segmenter.cutter.open)
+    }
+
     invariant every at, band in @bands {
       identical(band.powers, (old self).powers(at) + column(readings, @plan.bands, at)[..frame])
     }
@@ -145,6 +152,7 @@ pub fn Detector.finish(take self) -> List<Segment> {
   claim are_apart(spans_of(all), (old self).spacing().gap)
   claim are_padded(spans_of(all), (old self).spacing(), (old self).samples_pushed())
   claim (old self).has_segments(all)
+  claim if (old self).ongoing() is some(was) { was.is_continued(result, none) }
   claim every segment in result { segment.start >= (old self).keep_from() }
 
   var segments = List<Segment>()
@@ -162,6 +170,10 @@ pub fn Detector.finish(take self) -> List<Segment> {
 
     invariant are_frames_of(@segmenter.frames, old @bands)
     invariant identical(@segmenter.segments, (old self).segments() + segments)
+    invariant if old @segmenter.cutter.open is some(was) {
+      was.is_continued(spans_of(segments), @segmenter.cutter.open)
+    }
+
     invariant @segmenter.cutter.keep_from() >= (old self).keep_from()
     invariant every segment in segments { segment.start >= (old self).keep_from() }
 
@@ -180,6 +192,22 @@ pub fn Detector.keep_from(self) -> Int { @segmenter.cutter.keep_from() }
 // The next segment, if it has begun. A recorder can save its samples up to the offset at once, and
 // needn't hold all of a long one in memory.
 pub fn Detector.ongoing(self) -> Ongoing? {
+  // With those that were returned, it accounts for every frame that has been judged.
+  claim every frame, verdict in @verdicts() {
+    if verdict == :strong {
+      (any segment in @segments() { holds(segment.onset, segment.offset, frame, @spacing().hop) })
+        or result is some(now) and holds(now.onset, now.offset, frame, @spacing().hop)
+    }
+  }
+
+  claim if result is some(now) { fits(now.onset, now.offset, @verdicts(), @spacing()) }
+
+  // A segment is returned as soon as its gap and its tail have passed, and been judged.
+  claim if result is some(now) {
+    judged = @samples_pushed() - (@tuning().smoothing - 1) * @spacing().hop
+    judged - now.offset < max(@spacing().gap, @spacing().tail)
+  }
+
   Open { start, onset, offset } = try @segmenter.cutter.open
   Ongoing { start, onset, offset }
 }
@@ -233,6 +261,15 @@ internal spec fn Detector.segments(self) -> [Segment] { @segmenter.segments }
 
 // The verdict on each frame that has been judged.
 spec fn Detector.verdicts(self) -> [Verdict] { verdicts_on(@segmenter.frames, @plan.tuning.margin) }
+
+// The first of the segments, or else what's ongoing after them, is this or a longer version of it.
+spec fn Ongoing.is_continued(self, segments: [Segment], ongoing: Ongoing?) -> Bool {
+  if segments.first() is some(next) {
+    next.start == @start and next.onset == @onset and next.offset >= @offset
+  } else {
+    ongoing is some(now) and now.start == @start and now.onset == @onset and now.offset >= @offset
+  }
+}
 
 spec data Judged { frames: [Frame] }
 

@@ -35,7 +35,9 @@ pub type Cutter {
   }
 
   claim if @open is some(open) {
-    open.start == max(open.onset - @spacing.lead_in, @last_end) and open.offset <= @position
+    open.start == max(open.onset - @spacing.lead_in, @last_end)
+      and open.offset <= @position
+      and @position - open.offset < max(@spacing.gap, @spacing.tail)
   } else if @spans.last() is some(last) {
     last.end == last.offset + @spacing.tail
   }
@@ -62,6 +64,10 @@ pub fn Cutter.step(edit self, verdict: Verdict) -> Span? {
   claim @spacing == old @spacing and @position == old @position + @spacing.hop
   claim @verdicts == old @verdicts + [verdict]
   claim @spans == if result is some(span) { old @spans + [span] } else { old @spans }
+  claim if old @open is some(was) {
+    was.is_continued(if result is some(span) { [span] } else { [] }, @open)
+  }
+
   claim @keep_from() >= (old self).keep_from()
   claim if result is some(span) { span.start >= (old self).keep_from() }
 
@@ -110,6 +116,15 @@ pub fn Cutter.keep_from(self) -> Int {
 
 // Whether the latest frame is part of a span's activity.
 pub fn Cutter.is_active(self) -> Bool { @open is some(open) and open.offset == @position }
+
+// The first of the spans, or else the one that's open after them, is this one or a longer version.
+pub spec fn Open.is_continued(self, spans: [Span], open: Open?) -> Bool {
+  if spans.first() is some(span) {
+    span.start == @start and span.onset == @onset and span.offset >= @offset
+  } else {
+    open is some(now) and now.start == @start and now.onset == @onset and now.offset >= @offset
+  }
+}
 
 // No activity that's still to be returned begins before this.
 pub spec fn Cutter.next_onset(self) -> Int { @open?.onset else @position }

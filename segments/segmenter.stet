@@ -46,6 +46,10 @@ pub fn Segmenter.step(edit self, frame: Frame) -> Segment? {
   claim @cutter.spacing == old @cutter.spacing and @margin == old @margin
   claim @frames == old @frames + [frame]
   claim identical(@segments, old @segments + as_list(result))
+  claim if old @cutter.open is some(was) {
+    was.is_continued(spans_of(as_list(result)), @cutter.open)
+  }
+
   claim @cutter.keep_from() >= (old @cutter).keep_from()
   claim if result is some(segment) { segment.start >= (old @cutter).keep_from() }
 
@@ -89,6 +93,7 @@ pub fn Segmenter.finish(take self) -> Segment? {
     old @cutter.spacing,
     old @margin,
   )
+  claim if old @cutter.open is some(was) { was.is_continued(spans_of(as_list(result)), none) }
   claim if result is some(segment) { segment.start >= (old @cutter).keep_from() }
 
   segment_of(try @cutter.unfinished(), @tally.drain())
