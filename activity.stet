@@ -9,6 +9,7 @@ import ./noise/background { Tuning }
 import ./noise/band { Band, Frame, is_noise_of }
 import ./noise/bands { add_frame, are_frames_of, are_in_step, judge_oldest }
 import ./noise/level { decibels }
+import ./promises { are_true_to, follow_readings, powers_of }
 import ./segments/cutter { Open, Spacing, Verdict, are_apart, are_padded, fits, holds }
 import ./segments/segmenter { Segmenter, are_segments_of, has_its_bands, spans_of, verdicts_on }
 import ./segments/tally
@@ -152,6 +153,7 @@ pub fn Detector.finish(take self) -> List<Segment> {
   claim are_apart(spans_of(all), (old self).spacing().gap)
   claim are_padded(spans_of(all), (old self).spacing(), (old self).samples_pushed())
   claim (old self).has_segments(all)
+  claim are_true_to(all, (old self).recording(), (old self).tuning(), (old self).spacing().hop)
   claim if (old self).ongoing() is some(was) { was.is_continued(result, none) }
   claim every segment in result { segment.start >= (old self).keep_from() }
 
@@ -183,6 +185,13 @@ pub fn Detector.finish(take self) -> List<Segment> {
   spec judged = Judged { frames: @segmenter.frames }
   if @segmenter.finish() is some(segment) { segments.push(segment) }
   prove (old self).has_segments_by(judged, (old self).segments() + segments)
+  proof follow_readings(
+    (old self).segments() + segments,
+    judged.frames,
+    old @bands,
+    old @plan.spacing,
+    old @plan.tuning,
+  )
   segments
 }
 
@@ -239,8 +248,16 @@ pub fn detect(chosen: Settings, readings: [F64]) -> List<Segment> fails BadSetti
     }
   }
 
+  claim if succeeds {
+    any tuning: Tuning {
+      chosen.is_tuned_by(tuning)
+        and are_true_to(result, columns(readings, chosen.bands), tuning, chosen.hop)
+    }
+  }
+
   var detector = Detector.new(chosen)
   segments = detector.push(readings)
+  prove identical(detector.recording(), columns(readings, chosen.bands))
   segments + detector.finish()
 }
 
@@ -293,6 +310,12 @@ internal spec fn Detector.tuning(self) -> Tuning { @plan.tuning }
 // Every reading that this band has been given.
 internal spec fn Detector.powers(self, band: Int) -> [F64] {
   if @bands.get(band) is some(found) { found.powers } else { [] }
+}
+
+internal spec fn Detector.recording(self) -> [[F64]] { powers_of(@bands) }
+
+internal spec fn columns(readings: [F64], bands: Int) -> [[F64]] {
+  range_list(0, max(bands, 0)).map(band => column(readings, bands, band))
 }
 
 // One band's readings, out of whole frames.

@@ -1,0 +1,106 @@
+// What a recorder relies on, in terms of its readings alone, and why that follows from how frames
+// are judged and cut. There's no code here.
+import ./noise/background { Tuning }
+import ./noise/band { Band, Frame, is_above_floor, is_loud }
+import ./noise/bands { are_frames_of }
+import ./segments/cutter { Spacing, holds }
+import ./segments/segmenter { Segment, are_segments_of, spans_of, verdict_on, verdicts_on }
+
+// The recording has a list of readings for each band.
+pub spec fn are_true_to(segments: [Segment], recording: [[F64]], tuning: Tuning, hop: Int) -> Bool {
+  keep_all_that_is_loud(segments, recording, tuning, hop) and every segment in segments {
+    ends_above_floor(segment, recording, tuning, hop)
+      and blames_only_rises(segment, recording, tuning, hop)
+  }
+}
+
+pub spec fn keep_all_that_is_loud(
+  segments: [Segment],
+  recording: [[F64]],
+  tuning: Tuning,
+  hop: Int,
+) -> Bool {
+  every band, powers in recording {
+    every frame in 0..powers.size {
+      if is_loud(powers, frame, tuning) { is_kept(segments, band, frame, hop) }
+    }
+  }
+}
+
+// The frame is in a segment's activity, and the band is among that segment's.
+pub spec fn is_kept(segments: [Segment], band: Int, frame: Int, hop: Int) -> Bool {
+  any segment in segments {
+    holds(segment.onset, segment.offset, frame, hop)
+      and any entry in segment.bands { entry.band == band }
+  }
+}
+
+// So activity never goes on once every band has been absorbed.
+pub spec fn ends_above_floor(
+  segment: Segment,
+  recording: [[F64]],
+  tuning: Tuning,
+  hop: Int,
+) -> Bool {
+  any powers in recording {
+    any frame in 0..powers.size {
+      (frame + 1) * hop == segment.offset and is_above_floor(powers, frame, tuning)
+    }
+  }
+}
+
+spec fn blames_only_rises(segment: Segment, recording: [[F64]], tuning: Tuning, hop: Int) -> Bool {
+  every entry in segment.bands {
+    recording.get(entry.band) is some(powers) and any frame in 0..powers.size {
+      holds(segment.onset, segment.offset, frame, hop) and is_above_floor(powers, frame, tuning)
+    }
+  }
+}
+
+pub spec fn powers_of(bands: [Band]) -> [[F64]] { bands.map(band => band.powers[..]) }
+
+pub proof fn follow_readings(
+  segments: [Segment],
+  frames: [Frame],
+  bands: [Band],
+  spacing: Spacing,
+  tuning: Tuning,
+) {
+  require every band in bands { band.tuning == tuning and band.powers.size == frames.size }
+  require are_frames_of(frames, bands) and are_segments_of(segments, frames, spacing, tuning.margin)
+
+  claim are_true_to(segments, powers_of(bands), tuning, spacing.hop)
+
+  recording = powers_of(bands)
+  verdicts = verdicts_on(frames, tuning.margin)
+  prove every number, band in bands {
+    every frame in 0..frames.size {
+      if is_loud(band.powers, frame, tuning) { is_kept(segments, number, frame, spacing.hop) }
+    }
+  } by {
+    prove band.evidence_at(frame) is some(evidence) and evidence.excess >= tuning.margin
+    prove any item in frames[frame] { item.0 == number and item.1.excess >= tuning.margin }
+    prove verdicts[frame] == :strong
+    prove any span in spans_of(segments) { holds(span.onset, span.offset, frame, spacing.hop) }
+  }
+
+  prove keep_all_that_is_loud(segments, recording, tuning, spacing.hop)
+  prove every at, frame in frames {
+    every item in frame {
+      0 <= item.0 < bands.size and is_above_floor(recording[item.0], at, tuning)
+    }
+  }
+
+  prove every at, segment in segments {
+    ends_above_floor(segment, recording, tuning, spacing.hop)
+  } by {
+    prove spans_of(segments)[at].offset == segment.offset
+    prove any last, frame in frames {
+      (last + 1) * spacing.hop == segment.offset
+        and frame.size > 0
+        and is_above_floor(recording[frame[0].0], last, tuning)
+    }
+  }
+
+  prove every segment in segments { blames_only_rises(segment, recording, tuning, spacing.hop) }
+}
