@@ -1,6 +1,9 @@
 // What holds of a whole stream, however it's divided into pushes. This file is only here for its
 // proofs, and the package's users can't import it.
-import ./activity { Detector, Segment, Settings }
+import ./activity { Detector, Segment, Settings, column, columns, detect }
+import ./noise/background { Tuning }
+import ./noise/band { average_from, is_above_floor, is_loud, rises_by }
+import ./promises { are_true_to, is_kept }
 
 // A push that's refused is skipped, and the stream goes on.
 pub fn record(chosen: Settings, pushes: [List<F64>]) -> List<Segment> {
@@ -28,4 +31,112 @@ pub fn record(chosen: Settings, pushes: [List<F64>]) -> List<Segment> {
   }
 
   segments + detector.finish()
+}
+
+// These two claims use only the caller's own settings and readings, so no slip in how those become
+// windows and thresholds could hide in them.
+pub fn detect_all(chosen: Settings, readings: [F64]) -> List<Segment> {
+  // Whatever came before, readings that stay the same aren't activity for as long as `absorb_time`.
+  claim if succeeds {
+    every from in 0..readings.size {
+      if is_steady_from(columns(readings, chosen.bands), from) {
+        every segment in result {
+          (segment.offset - from * chosen.hop) * 1_000_000
+            < chosen.absorb_time.micros() * chosen.sample_rate
+        }
+      }
+    }
+  }
+
+  // However rough the noise, a reading that's 21.3 dB above a recent average is kept.
+  claim if succeeds and chosen.smoothing >= 8 and chosen.margin_db == 2.0 {
+    every band, powers in columns(readings, chosen.bands) {
+      every frame in 0..powers.size {
+        every count: Int {
+          if is_recent(count, chosen) and rises_by(powers, frame, chosen.smoothing, 2130, count) {
+            is_kept(result, band, frame, chosen.hop)
+          }
+        }
+      }
+    }
+  }
+
+  segments = detect(chosen, readings)
+  spec recording = columns(readings, chosen.bands)
+  prove every tuning: Tuning {
+    every from in 0..readings.size {
+      every powers in recording {
+        every frame in 0..powers.size {
+          if is_steady(powers, from) and is_above_floor(powers, frame, tuning) {
+            frame + 1 - from < tuning.smoothing - 1 + 8 * tuning.stagger
+          }
+        }
+      }
+    }
+  } by {
+    steady_is_absorbed(powers, from, frame, tuning)
+  }
+
+  prove every tuning: Tuning {
+    every powers in recording {
+      every frame in 0..powers.size {
+        every count: Int {
+          if chosen.is_tuned_by(tuning)
+              and chosen.smoothing >= 8
+              and chosen.margin_db == 2.0
+              and is_recent(count, chosen)
+              and rises_by(powers, frame, chosen.smoothing, 2130, count) {
+            is_loud(powers, frame, tuning)
+          }
+        }
+      }
+    }
+  } by {
+    is_loud_by_default(powers, frame, count, chosen, tuning)
+  }
+
+  segments
+}
+
+spec fn is_steady_from(recording: [[F64]], from: Int) -> Bool {
+  every powers in recording { is_steady(powers, from) }
+}
+
+spec fn is_steady(powers: [F64], from: Int) -> Bool {
+  from >= 0 and every frame in from..powers.size { identical(powers[frame], powers[from]) }
+}
+
+// This many frames, with an average and 7 more, fit in seven eighths of the absorb time.
+spec fn is_recent(count: Int, chosen: Settings) -> Bool {
+  8 * (count + chosen.smoothing + 7) * chosen.hop * 1_000_000
+    <= 7 * chosen.absorb_time.micros() * chosen.sample_rate
+}
+
+proof fn steady_is_absorbed(powers: [F64], from: Int, frame: Int, tuning: Tuning) {
+  require is_steady(powers, from) and is_above_floor(powers, frame, tuning)
+
+  claim frame + 1 - from < tuning.smoothing - 1 + 8 * tuning.stagger
+
+  prove every first in from..powers.size - tuning.smoothing + 1 {
+    average_from(powers, first, tuning.smoothing) == average_from(powers, from, tuning.smoothing)
+  } by {
+    prove identical(powers[first..first + tuning.smoothing], powers[from..from + tuning.smoothing])
+  }
+}
+
+proof fn is_loud_by_default(
+  powers: [F64],
+  frame: Int,
+  count: Int,
+  chosen: Settings,
+  tuning: Tuning,
+) {
+  require chosen.is_tuned_by(tuning) and chosen.smoothing >= 8 and chosen.margin_db == 2.0
+  require is_recent(count, chosen) and rises_by(powers, frame, chosen.smoothing, 2130, count)
+
+  claim is_loud(powers, frame, tuning)
+
+  prove tuning.margin == 200
+  prove chosen.hop >= 1
+  prove count <= 7 * tuning.stagger
 }

@@ -239,7 +239,7 @@ spec fn is_true_to(then: Surroundings, averages: [Level], tuning: Tuning) -> Boo
 }
 
 // The level of the mean of `count` readings.
-spec fn average_from(powers: [F64], first: Int, count: Int) -> Level {
+pub spec fn average_from(powers: [F64], first: Int, count: Int) -> Level {
   if 0 <= first <= first + count <= powers.size {
     level_of(mean_of(powers[first..first + count]))
   } else {
