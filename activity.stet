@@ -5,6 +5,9 @@
 
 pub module
 
+// A recorder runs unattended, so every index, sum and contract has to be proved safe.
+must only panic explicitly
+
 import ./noise/background { Tuning }
 import ./noise/band { Band, Frame, is_noise_of }
 import ./noise/bands { add_frame, are_frames_of, are_in_step, judge_oldest }
@@ -50,6 +53,7 @@ pub unique type Detector {
   claim @segmenter.cutter.spacing == @plan.spacing and @segmenter.margin == @plan.tuning.margin
   claim @segmenter.frames.size == @frames_pushed - @frames_waiting
   claim @frames_waiting == min(@frames_pushed, @plan.tuning.smoothing - 1)
+  claim @frames_pushed * @plan.spacing.hop <= Int.max_value()
   claim are_in_step(@bands, @plan.tuning, @frames_pushed, @frames_waiting)
   claim are_frames_of(@segmenter.frames, @bands)
 
@@ -120,7 +124,8 @@ pub fn Detector.push(edit self, readings: [F64]) -> List<Segment> fails BadReadi
   var segments = List<Segment>()
   for frame in 0..readings.size / @plan.bands {
     invariant @plan == old @plan and @frames_pushed == old @frames_pushed + frame
-    invariant @bands.size == @plan.bands
+    invariant @bands.size == @plan.bands and @segmenter.cutter.spacing == @plan.spacing
+    invariant samples <= Int.max_value()
     invariant @frames_waiting == min(@frames_pushed, @plan.tuning.smoothing - 1)
     invariant are_in_step(@bands, @plan.tuning, @frames_pushed, @frames_waiting)
     invariant @segmenter.frames.size == @frames_pushed - @frames_waiting
@@ -137,6 +142,7 @@ pub fn Detector.push(edit self, readings: [F64]) -> List<Segment> fails BadReadi
     add_frame(edit @bands, readings[frame * @plan.bands..(frame + 1) * @plan.bands])
     @frames_pushed += 1
     @frames_waiting += 1
+    prove @frames_pushed * @plan.spacing.hop <= samples
     if @frames_waiting == @plan.tuning.smoothing {
       @frames_waiting -= 1
       if @segmenter.step(judge_oldest(edit @bands)) is some(segment) { segments.push(segment) }

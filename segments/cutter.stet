@@ -16,6 +16,8 @@ pub data Span { start: Int, onset: Int, offset: Int, end: Int }
 pub data Open { start: Int, onset: Int, offset: Int } where 0 <= start <= onset < offset
 
 fn Open.ending_at(self, end: Int) -> Span {
+  require @offset <= end
+
   Span { start: @start, onset: @onset, offset: @offset, end }
 }
 
@@ -61,6 +63,8 @@ pub fn Cutter.new(spacing: Spacing) -> Cutter {
 // Takes the verdict on the next frame, and returns the span that this completes, if any. That span
 // never has this frame in its activity.
 pub fn Cutter.step(edit self, verdict: Verdict) -> Span? {
+  require @position <= Int.max_value() - @spacing.hop
+
   claim @spacing == old @spacing and @position == old @position + @spacing.hop
   claim @verdicts == old @verdicts + [verdict]
   claim @spans == if result is some(span) { old @spans + [span] } else { old @spans }

@@ -43,6 +43,8 @@ pub fn Segmenter.new(spacing: Spacing, margin: Rise) -> Segmenter {
 
 // Takes the next frame, and returns the segment that this completes, if any.
 pub fn Segmenter.step(edit self, frame: Frame) -> Segment? {
+  require @cutter.position <= Int.max_value() - @cutter.spacing.hop
+
   claim @cutter.spacing == old @cutter.spacing and @margin == old @margin
   claim @frames == old @frames + [frame]
   claim identical(@segments, old @segments + as_list(result))
@@ -53,7 +55,7 @@ pub fn Segmenter.step(edit self, frame: Frame) -> Segment? {
   claim @cutter.keep_from() >= (old @cutter).keep_from()
   claim if result is some(segment) { segment.start >= (old @cutter).keep_from() }
 
-  excess = frame.sum(((_, evidence)) => evidence.excess)
+  excess = frame.sum(((_, evidence)) => i128(evidence.excess))
   span = @cutter.step(verdict(excess, @margin))
   @frames = proof_only(@frames + [frame])
 
@@ -101,7 +103,7 @@ pub fn Segmenter.finish(take self) -> Segment? {
 
 // The excess is summed over the bands, so several can together start a segment that none would
 // start alone. A band that's under its threshold adds nothing, and takes nothing away.
-fn verdict(excess: Int, margin: Int) -> Verdict {
+fn verdict(excess: i128, margin: Int) -> Verdict {
   if excess == 0 { :quiet } else if excess < margin { :faint } else { :strong }
 }
 
