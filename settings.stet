@@ -71,6 +71,7 @@ internal data Plan { bands: Int, spacing: Spacing, tuning: Tuning } where bands 
 internal fn Settings.plan(self) -> Plan fails BadSetting {
   claim if succeeds { result.bands == @bands and @is_met_by(result.spacing) }
   claim if succeeds { @is_tuned_by(result.tuning) }
+  claim if @are_sensible() { succeeds }
 
   if @bands < 1 { fail :too_small(:bands) }
   if @sample_rate < 1 { fail :too_small(:sample_rate) }
@@ -102,12 +103,27 @@ fn Settings.samples_in(self, setting: Setting, time: Duration, rounding: Round) 
 }
 
 fn Settings.margin(self) -> Rise fails BadSetting {
+  claim if 0.01 <= @margin_db <= 6000.0 { succeeds }
+
   if @margin_db.is_nan() { fail :not_a_number(:margin_db) }
 
   // With no margin, a rounding error in a steady background would be activity.
   if @margin_db < 0.01 { fail :too_small(:margin_db) }
+  prove if @margin_db <= 6000.0 { 0.0 <= (@margin_db * 100.0).round() <= 600_002.0 }
   hundredths = (@margin_db * 100.0).round().to_int() else fail :too_large(:margin_db)
   Rise.of(hundredths) else fail :too_large(:margin_db)
+}
+
+spec fn Settings.are_sensible(self) -> Bool {
+  @bands >= 1
+    and @sample_rate >= 1
+    and @hop >= 1
+    and @smoothing >= 1
+    and (every time in [@gap, @lead_in, @tail, @absorb_time] {
+      0 <= time.micros() * @sample_rate <= Int.max_value() * 1_000_000
+    })
+    and (@smoothing + 7) * @hop * 1_000_000 <= @absorb_time.micros() * @sample_rate
+    and 0.01 <= @margin_db <= 6000.0
 }
 
 internal spec fn Settings.is_met_by(self, spacing: Spacing) -> Bool {

@@ -13,6 +13,12 @@ test "times are rounded up to whole samples" {
   expect plan.spacing == Spacing { hop: 512, gap: 1, lead_in: 45, tail: 0 }
 }
 
+test "the margin is rounded to a hundredth of a decibel" {
+  (margin_db, hundredths) = each((0.01, 1), (0.014, 1), (0.016, 2), (6.25, 625), (6400.0, 640_000))
+  expect Settings { ..audio, margin_db }.plan().tuning.margin == hundredths
+  expect Settings { ..audio, margin_db: 0.0099 }.plan() fails :too_small(:margin_db)
+}
+
 test "the absorb time needs room for an average and a window" {
   slow = Settings { bands: 1, sample_rate: 1, hop: 60, absorb_time: 15m }
   expect slow.plan().tuning.stagger == 1
