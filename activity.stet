@@ -296,7 +296,8 @@ spec fn Ongoing.is_continued(self, segments: [Segment], ongoing: Ongoing?) -> Bo
 
 spec data Judged { frames: [Frame] }
 
-// These would be all of the segments if the stream ended here.
+// These would be all of the segments if the stream ended here. Only one list of frames agrees with
+// the bands, so the `any` leaves no choice.
 internal spec fn Detector.has_segments(self, all: [Segment]) -> Bool {
   any judged: Judged { @has_segments_by(judged, all) }
 }

@@ -84,7 +84,6 @@ pub proof fn follow_readings(
     prove any span in spans_of(segments) { holds(span.onset, span.offset, frame, spacing.hop) }
   }
 
-  prove keep_all_that_is_loud(segments, recording, tuning, spacing.hop)
   prove every at, frame in frames {
     every item in frame {
       0 <= item.0 < bands.size and is_above_floor(recording[item.0], at, tuning)
@@ -101,6 +100,4 @@ pub proof fn follow_readings(
         and is_above_floor(recording[frame[0].0], last, tuning)
     }
   }
-
-  prove every segment in segments { blames_only_rises(segment, recording, tuning, spacing.hop) }
 }

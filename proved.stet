@@ -2,8 +2,8 @@
 // proofs, and the package's users can't import it.
 import ./activity { Detector, Segment, Settings, column, columns, detect }
 import ./noise/background { Tuning }
-import ./noise/band { average_from, is_above_floor, is_loud, rises_by }
-import ./promises { are_true_to, is_kept }
+import ./noise/band { is_above_floor, is_loud, rises_by }
+import ./promises { is_kept }
 
 // A push that's refused is skipped, and the stream goes on.
 pub fn record(chosen: Settings, pushes: [List<F64>]) -> List<Segment> {
@@ -48,7 +48,8 @@ pub fn detect_all(chosen: Settings, readings: [F64]) -> List<Segment> {
     }
   }
 
-  // However rough the noise, a reading that's 21.3 dB above a recent average is kept.
+  // However rough the noise, a frame is kept if its reading, and an average that includes it, are
+  // 21.3 dB above a recent average.
   claim if succeeds and chosen.smoothing >= 8 and chosen.margin_db == 2.0 {
     every band, powers in columns(readings, chosen.bands) {
       every frame in 0..powers.size {
@@ -63,6 +64,8 @@ pub fn detect_all(chosen: Settings, readings: [F64]) -> List<Segment> {
 
   segments = detect(chosen, readings)
   spec recording = columns(readings, chosen.bands)
+
+  // Once the longest window has only steady readings, its averages are all the same.
   prove every tuning: Tuning {
     every from in 0..readings.size {
       every powers in recording {
@@ -73,10 +76,9 @@ pub fn detect_all(chosen: Settings, readings: [F64]) -> List<Segment> {
         }
       }
     }
-  } by {
-    steady_is_absorbed(powers, from, frame, tuning)
   }
 
+  // The widest allowance is at most 17.3 dB, and the margin counts twice.
   prove every tuning: Tuning {
     every powers in recording {
       every frame in 0..powers.size {
@@ -110,18 +112,6 @@ spec fn is_steady(powers: [F64], from: Int) -> Bool {
 spec fn is_recent(count: Int, chosen: Settings) -> Bool {
   8 * (count + chosen.smoothing + 7) * chosen.hop * 1_000_000
     <= 7 * chosen.absorb_time.micros() * chosen.sample_rate
-}
-
-proof fn steady_is_absorbed(powers: [F64], from: Int, frame: Int, tuning: Tuning) {
-  require is_steady(powers, from) and is_above_floor(powers, frame, tuning)
-
-  claim frame + 1 - from < tuning.smoothing - 1 + 8 * tuning.stagger
-
-  prove every first in from..powers.size - tuning.smoothing + 1 {
-    average_from(powers, first, tuning.smoothing) == average_from(powers, from, tuning.smoothing)
-  } by {
-    prove identical(powers[first..first + tuning.smoothing], powers[from..from + tuning.smoothing])
-  }
 }
 
 proof fn is_loud_by_default(

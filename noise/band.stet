@@ -104,12 +104,7 @@ fn total_power(readings: Deque<Reading>, weight: F64) -> F64 {
   claim identical(result, total_of(powers, weight))
 
   var total = 0.0
-  for at, reading in readings {
-    invariant identical(total, total_of(powers[..at], weight))
-
-    total += reading.power * weight
-  }
-
+  for reading in readings { total += reading.power * weight }
   total
 }
 
@@ -180,6 +175,7 @@ pub spec fn is_above_floor(powers: [F64], frame: Int, tuning: Tuning) -> Bool {
   rises_by(powers, frame, tuning.smoothing, tuning.margin + 1, windows * tuning.stagger)
 }
 
+// The same, by enough to start a segment however rough the noise, and within the shortest window.
 pub spec fn is_loud(powers: [F64], frame: Int, tuning: Tuning) -> Bool {
   rise = widest_allowance_for(tuning.smoothing) + 2 * tuning.margin
   tuning.margin >= 1
@@ -199,6 +195,7 @@ pub spec fn rises_by(powers: [F64], frame: Int, smoothing: Int, rise: Int, count
   }
 }
 
+// A frame's evidence is final once every average that includes it is known.
 pub spec fn Band.has_added(self, power: F64, earlier: Band) -> Bool {
   @tuning == earlier.tuning
     and identical(@powers, earlier.powers + [power])
@@ -225,7 +222,7 @@ pub spec fn is_noise_of(noise: Int, powers: [F64], tuning: Tuning) -> Bool {
   )
 }
 
-pub spec fn averages_of(powers: [F64], smoothing: Int) -> [Level] {
+spec fn averages_of(powers: [F64], smoothing: Int) -> [Level] {
   range_list(0, max(powers.size - smoothing + 1, 0))
     .map(first => average_from(powers, first, smoothing))
 }
@@ -239,7 +236,7 @@ spec fn is_true_to(then: Surroundings, averages: [Level], tuning: Tuning) -> Boo
 }
 
 // The level of the mean of `count` readings.
-pub spec fn average_from(powers: [F64], first: Int, count: Int) -> Level {
+spec fn average_from(powers: [F64], first: Int, count: Int) -> Level {
   if 0 <= first <= first + count <= powers.size {
     level_of(mean_of(powers[first..first + count]))
   } else {

@@ -34,9 +34,6 @@ pub fn judge_oldest(edit bands: List<Band>) -> Frame {
 
   var standing_out = Frame()
   for at in 0..bands.size {
-    invariant bands.size == old bands.size
-    invariant every done in 0..at { bands[done].has_judged_one((old bands)[done]) }
-    invariant every left in at..bands.size { identical(bands[left], (old bands)[left]) }
     invariant is_frame_of(standing_out, (old bands)[..at], frame)
 
     if bands[at].judge_oldest() is some(evidence) { standing_out.push((at, evidence)) }

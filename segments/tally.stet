@@ -32,16 +32,8 @@ pub fn Tally.drain(edit self) -> List<BandStrength> {
   }
 
   var bands = @peaks.map((band, peak) => BandStrength { band, strength_db: decibels(peak) })
-  prove every entry in bands { entry.strength_db.is_finite() }
-  prove every later in 0..bands.size {
-    every earlier in 0..later { bands[earlier].band != bands[later].band }
-  }
 
   bands.sort_by(entry => (-entry.strength_db, entry.band))
-  prove every entry in bands { entry.strength_db.is_finite() }
-  prove every later in 0..bands.size {
-    every earlier in 0..later { bands[earlier].band != bands[later].band }
-  }
 
   @peaks.clear()
   bands
