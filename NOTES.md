@@ -17,6 +17,8 @@
 4. A lasting steady rise in the background stops counting as activity within the absorb time.
 5. What clearly stands above the noise is never dropped, and steady noise isn't kept.
 6. How I divide the stream into pushes makes no difference, and a refused push changes nothing.
+7. A segment names just the bands that stood out during its activity, and there's at least one.
+8. What `ongoing()` and `keep_from()` tell me is never taken back by a later segment.
 
 ## Other rules
 - The first `smoothing - 1` frames are never activity, since there's no floor yet. A sound that's
@@ -34,3 +36,4 @@
 - Bands of equal strength are listed by their number.
 - A segment is returned once its gap and tail have passed, plus `smoothing - 1` frames, or as soon as
   the next one begins. There's no limit on its length.
+- There's no limit on `bands` either, so a number that memory can't hold ends the program.
