@@ -9,8 +9,8 @@ pub module
 must only panic explicitly
 
 import ./noise/background { Tuning }
-import ./noise/band { Band, Frame, is_noise_of }
-import ./noise/bands { add_frame, are_frames_of, are_in_step, judge_oldest }
+import ./noise/band { Frame, is_noise_of }
+import ./noise/bands { Bands, are_frames_of }
 import ./noise/level { decibels }
 import ./promises { are_true_to, follow_readings, powers_of }
 import ./segments/cutter { Open, Spacing, Verdict, are_apart, are_padded, fits, holds }
@@ -43,19 +43,14 @@ BadReadings is Shown {
 }
 
 // It's unique so that a stream can't be continued after it's finished.
-pub unique type Detector {
-  plan: Plan,
-  bands: List<Band>,
-  segmenter: Segmenter,
-  frames_pushed: Size = 0,
-  frames_waiting: Size = 0,  // These have been pushed, but not yet judged.
-} where bands.size == plan.bands
+pub unique type Detector { plan: Plan, bands: Bands, segmenter: Segmenter }
+  where bands.all.size == plan.bands
   claim @segmenter.cutter.spacing == @plan.spacing and @segmenter.margin == @plan.tuning.margin
-  claim @segmenter.frames.size == @frames_pushed - @frames_waiting
-  claim @frames_waiting == min(@frames_pushed, @plan.tuning.smoothing - 1)
-  claim @frames_pushed * @plan.spacing.hop <= Int.max_value()
-  claim are_in_step(@bands, @plan.tuning, @frames_pushed, @frames_waiting)
-  claim are_frames_of(@segmenter.frames, @bands)
+  claim @segmenter.frames.size == @bands.pushed - @bands.waiting
+  claim @bands.waiting == min(@bands.pushed, @plan.tuning.smoothing - 1)
+  claim @bands.pushed * @plan.spacing.hop <= Int.max_value()
+  claim @bands.tuning == @plan.tuning
+  claim are_frames_of(@segmenter.frames, @bands.all)
 
 pub fn Detector.new(chosen: Settings) -> Detector fails BadSetting {
   claim if succeeds { result.segments().size == 0 and result.samples_pushed() == 0 }
@@ -72,7 +67,7 @@ pub fn Detector.new(chosen: Settings) -> Detector fails BadSetting {
   plan = chosen.plan()
   Detector {
     plan,
-    bands: List.filled(plan.bands, Band.new(plan.tuning)),
+    bands: Bands.new(plan.bands, plan.tuning),
     segmenter: Segmenter.new(plan.spacing, plan.tuning.margin),
   }
 }
@@ -123,29 +118,26 @@ pub fn Detector.push(edit self, readings: [F64]) -> List<Segment> fails BadReadi
 
   var segments = List<Segment>()
   for frame in 0..readings.size / @plan.bands {
-    invariant @plan == old @plan and @frames_pushed == old @frames_pushed + frame
-    invariant @bands.size == @plan.bands and @segmenter.cutter.spacing == @plan.spacing
+    invariant @plan == old @plan and @bands.pushed == old @bands.pushed + frame
+    invariant @bands.all.size == @plan.bands and @segmenter.cutter.spacing == @plan.spacing
     invariant samples <= Int.max_value()
-    invariant @frames_waiting == min(@frames_pushed, @plan.tuning.smoothing - 1)
-    invariant are_in_step(@bands, @plan.tuning, @frames_pushed, @frames_waiting)
-    invariant @segmenter.frames.size == @frames_pushed - @frames_waiting
-    invariant are_frames_of(@segmenter.frames, @bands)
+    invariant @bands.waiting == min(@bands.pushed, @plan.tuning.smoothing - 1)
+    invariant @bands.tuning == @plan.tuning
+    invariant @segmenter.frames.size == @bands.pushed - @bands.waiting
+    invariant are_frames_of(@segmenter.frames, @bands.all)
     invariant identical(@segmenter.segments, (old self).segments() + segments)
     invariant if old @segmenter.cutter.open is some(was) {
       was.is_continued(spans_of(segments), @segmenter.cutter.open)
     }
 
-    invariant every at, band in @bands {
+    invariant every at, band in @bands.all {
       identical(band.powers, (old self).powers(at) + column(readings, @plan.bands, at)[..frame])
     }
 
-    add_frame(edit @bands, readings[frame * @plan.bands..(frame + 1) * @plan.bands])
-    @frames_pushed += 1
-    @frames_waiting += 1
-    prove @frames_pushed * @plan.spacing.hop <= samples
-    if @frames_waiting == @plan.tuning.smoothing {
-      @frames_waiting -= 1
-      if @segmenter.step(judge_oldest(edit @bands)) is some(segment) { segments.push(segment) }
+    @bands.add(readings[frame * @plan.bands..(frame + 1) * @plan.bands])
+    prove @bands.pushed * @plan.spacing.hop <= samples
+    if @bands.waiting == @plan.tuning.smoothing {
+      if @segmenter.step(@bands.judge_oldest()) is some(segment) { segments.push(segment) }
     }
   }
 
@@ -164,19 +156,19 @@ pub fn Detector.finish(take self) -> List<Segment> {
   claim every segment in result { segment.start >= (old self).keep_from() }
 
   var segments = List<Segment>()
-  for done in 0..@frames_waiting {
-    invariant are_in_step(@bands, old @plan.tuning, old @frames_pushed, old @frames_waiting - done)
+  for done in 0..@bands.waiting {
+    invariant @bands.pushed == old @bands.pushed and @bands.waiting == old @bands.waiting - done
     invariant @segmenter.cutter.spacing == old @plan.spacing
     invariant @segmenter.frames.size == old @segmenter.frames.size + done
     invariant @segmenter.margin == old @plan.tuning.margin
-    invariant @bands.size == old @bands.size
-    invariant every at, band in @bands {
-      every frame in 0..old @frames_pushed {
-        band.evidence_at(frame) == (old @bands)[at].evidence_at(frame)
+    invariant @bands.all.size == old @bands.all.size
+    invariant every at, band in @bands.all {
+      every frame in 0..old @bands.pushed {
+        band.evidence_at(frame) == (old @bands.all)[at].evidence_at(frame)
       }
     }
 
-    invariant are_frames_of(@segmenter.frames, old @bands)
+    invariant are_frames_of(@segmenter.frames, old @bands.all)
     invariant identical(@segmenter.segments, (old self).segments() + segments)
     invariant if old @segmenter.cutter.open is some(was) {
       was.is_continued(spans_of(segments), @segmenter.cutter.open)
@@ -185,7 +177,7 @@ pub fn Detector.finish(take self) -> List<Segment> {
     invariant @segmenter.cutter.keep_from() >= (old self).keep_from()
     invariant every segment in segments { segment.start >= (old self).keep_from() }
 
-    if @segmenter.step(judge_oldest(edit @bands)) is some(segment) { segments.push(segment) }
+    if @segmenter.step(@bands.judge_oldest()) is some(segment) { segments.push(segment) }
   }
 
   spec judged = Judged { frames: @segmenter.frames }
@@ -194,7 +186,7 @@ pub fn Detector.finish(take self) -> List<Segment> {
   proof follow_readings(
     (old self).segments() + segments,
     judged.frames,
-    old @bands,
+    old @bands.all,
     old @plan.spacing,
     old @plan.tuning,
   )
@@ -239,10 +231,10 @@ pub fn Detector.noise_db(self, band: Int) -> F64? {
     }
   }
 
-  decibels(try @bands[band].noise())
+  decibels(try @bands.all[band].noise())
 }
 
-pub fn Detector.band_count(self) -> Int { @bands.size }
+pub fn Detector.band_count(self) -> Int { @bands.all.size }
 
 // Finds the segments of a whole recording, whose readings are laid out as for `Detector.push`.
 pub fn detect(chosen: Settings, readings: [F64]) -> List<Segment> fails BadSetting | BadReadings {
@@ -271,7 +263,7 @@ fn Detector.problem_with(self, readings: [F64]) -> BadReadings? {
   if readings.size % @plan.bands != 0 { return :partial_frame }
   if readings.find_where(power => not is_power(power)) is some(at) { return :not_a_power(at) }
 
-  frames = @frames_pushed + readings.size / @plan.bands
+  frames = @bands.pushed + readings.size / @plan.bands
   if frames.checked_mul(@plan.spacing.hop) is none { :stream_too_long } else { none }
 }
 
@@ -303,23 +295,23 @@ internal spec fn Detector.has_segments(self, all: [Segment]) -> Bool {
 }
 
 spec fn Detector.has_segments_by(self, judged: Judged, all: [Segment]) -> Bool {
-  judged.frames.size == @frames_pushed
-    and are_frames_of(judged.frames, @bands)
+  judged.frames.size == @bands.pushed
+    and are_frames_of(judged.frames, @bands.all)
     and are_segments_of(all, judged.frames, @plan.spacing, @plan.tuning.margin)
 }
 
 internal spec fn Detector.spacing(self) -> Spacing { @plan.spacing }
 
-internal spec fn Detector.samples_pushed(self) -> Int { @frames_pushed * @plan.spacing.hop }
+internal spec fn Detector.samples_pushed(self) -> Int { @bands.pushed * @plan.spacing.hop }
 
 internal spec fn Detector.tuning(self) -> Tuning { @plan.tuning }
 
 // Every reading that this band has been given.
 internal spec fn Detector.powers(self, band: Int) -> [F64] {
-  if @bands.get(band) is some(found) { found.powers } else { [] }
+  if @bands.all.get(band) is some(found) { found.powers } else { [] }
 }
 
-internal spec fn Detector.recording(self) -> [[F64]] { powers_of(@bands) }
+internal spec fn Detector.recording(self) -> [[F64]] { powers_of(@bands.all) }
 
 internal spec fn columns(readings: [F64], bands: Int) -> [[F64]] {
   range_list(0, max(bands, 0)).map(band => column(readings, bands, band))

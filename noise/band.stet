@@ -26,6 +26,7 @@ pub type Band {
   waiting: Deque<Reading> = Deque(),
   background: Background? = none,
   last_power: F64 = 0.0,
+  has_ended: Bool = false,  // A reading has been judged early, as the last few of a stream are.
 
   // Every reading so far, and the level of each run of `smoothing` of them, with its surroundings.
   pub readonly powers: ProofOnly<List<F64>> = proof_only([]),
@@ -48,6 +49,7 @@ pub type Band {
   }
 
   claim @waiting.size <= min(@powers.size, @tuning.smoothing)
+  claim @has_ended == (@waiting.size < min(@powers.size, @tuning.smoothing - 1))
   claim every at, reading in @waiting.items() {
     frame = @powers.size - @waiting.size + at
     identical(reading.power, @powers[frame])
@@ -63,7 +65,7 @@ pub fn Band.new(tuning: Tuning) -> Band {
 // Takes the next reading. Once `smoothing` of them are waiting, the oldest has to be judged before
 // another is added.
 pub fn Band.add(edit self, power: F64) {
-  proved require @waiting_count() == min(@powers.size, @tuning.smoothing - 1)
+  require @waiting.size < @tuning.smoothing and not @has_ended
 
   claim @has_added(power, old self)
 
@@ -124,6 +126,7 @@ pub fn Band.judge_oldest(edit self) -> Evidence? {
     if reading.surroundings is some(then) { support = max(support, then.smoothed) }
   }
 
+  @has_ended = @waiting.size < @tuning.smoothing
   oldest = @waiting.pop_front() else never
   then = try oldest.surroundings
   if support <= then.threshold { return none }

@@ -2,50 +2,54 @@
 import ./background { Tuning }
 import ./band { Band, Frame }
 
-// Gives each band its next reading.
-pub fn add_frame(edit bands: List<Band>, powers: [F64]) {
-  require powers.size == bands.size
-  proved require every band in bands {
-    band.waiting_count() == min(band.powers.size, band.tuning.smoothing - 1)
+pub type Bands {
+  pub readonly all: List<Band>,
+  pub readonly tuning: Tuning,
+  pub readonly pushed: Size = 0,   // This counts frames.
+  pub readonly waiting: Size = 0,  // These have been pushed, but not yet judged.
+}
+  claim @waiting <= @pushed
+  claim every band in @all {
+    band.tuning == @tuning and band.powers.size == @pushed and band.waiting_count() == @waiting
   }
 
-  claim bands.size == old bands.size
-  claim every at, band in bands { band.has_added(powers[at], (old bands)[at]) }
+pub fn Bands.new(count: Int, tuning: Tuning) -> Bands {
+  require count >= 0
 
-  for at in 0..bands.size { bands[at].add(powers[at]) }
+  Bands { all: List.filled(count, Band.new(tuning)), tuning }
+}
+
+// Gives each band its next reading.
+pub fn Bands.add(edit self, powers: [F64]) {
+  require powers.size == @all.size and @waiting == min(@pushed, @tuning.smoothing - 1)
+
+  claim @all.size == old @all.size and @tuning == old @tuning
+  claim @pushed == old @pushed + 1 and @waiting == old @waiting + 1
+  claim every at, band in @all { band.has_added(powers[at], (old @all)[at]) }
+
+  for at in 0..@all.size { @all[at].add(powers[at]) }
+  @pushed += 1
+  @waiting += 1
 }
 
 // Judges the oldest frame that's waiting.
-pub fn judge_oldest(edit bands: List<Band>) -> Frame {
-  spec frame = if (old bands).first() is some(band) {
-    band.powers.size - band.waiting_count()
-  } else {
-    0
-  }
+pub fn Bands.judge_oldest(edit self) -> Frame {
+  require @waiting > 0
 
-  proved require every band in bands {
-    band.waiting_count() > 0
-      and band.powers.size - band.waiting_count() == bands[0].powers.size - bands[0].waiting_count()
-  }
-
-  claim bands.size == old bands.size
-  claim every at, band in bands { band.has_judged_one((old bands)[at]) }
-  claim is_frame_of(result, old bands, frame)
+  claim @all.size == old @all.size and @tuning == old @tuning
+  claim @pushed == old @pushed and @waiting == old @waiting - 1
+  claim every at, band in @all { band.has_judged_one((old @all)[at]) }
+  claim is_frame_of(result, old @all, @pushed - old @waiting)
 
   var standing_out = Frame()
-  for at in 0..bands.size {
-    invariant is_frame_of(standing_out, (old bands)[..at], frame)
+  for at in 0..@all.size {
+    invariant is_frame_of(standing_out, (old @all)[..at], @pushed - @waiting)
 
-    if bands[at].judge_oldest() is some(evidence) { standing_out.push((at, evidence)) }
+    if @all[at].judge_oldest() is some(evidence) { standing_out.push((at, evidence)) }
   }
 
+  @waiting -= 1
   standing_out
-}
-
-pub spec fn are_in_step(bands: [Band], tuning: Tuning, frames: Int, waiting: Int) -> Bool {
-  every band in bands {
-    band.tuning == tuning and band.powers.size == frames and band.waiting_count() == waiting
-  }
 }
 
 // The frame has the evidence of each band that stood out, once, and nothing else.

@@ -69,6 +69,8 @@ pub fn Segmenter.step(edit self, frame: Frame) -> Segment? {
     }
   }
 
+  prove if span is not none { not @tally.peaks.is_empty() }
+
   // This frame may begin the next segment, so the last one takes its tally first.
   completed = span.map(done => segment_of(done, @tally.drain()))
   spec earlier_peaks = @tally.peaks
@@ -98,7 +100,9 @@ pub fn Segmenter.finish(take self) -> Segment? {
   claim if old @cutter.open is some(was) { was.is_continued(spans_of(as_list(result)), none) }
   claim if result is some(segment) { segment.start >= (old @cutter).keep_from() }
 
-  segment_of(try @cutter.unfinished(), @tally.drain())
+  span = try @cutter.unfinished()
+  prove not @tally.peaks.is_empty()
+  segment_of(span, @tally.drain())
 }
 
 // The excess is summed over the bands, so several can together start a segment that none would
@@ -108,7 +112,7 @@ fn verdict(excess: i128, margin: Int) -> Verdict {
 }
 
 fn segment_of(span: Span, take bands: List<BandStrength>) -> Segment {
-  proved require bands.size >= 1 and is_strongest_first(bands) and bands[0].strength_db.is_finite()
+  require bands.size >= 1 and bands[0].strength_db.is_finite()
 
   Span { start, onset, offset, end } = span
   Segment { start, onset, offset, end, strength_db: bands[0].strength_db, bands }

@@ -23,6 +23,8 @@ pub fn Tally.add(edit self, frame: Frame) {
 // Lists the bands with the strongest first, and starts again. In a tie the lower band is first.
 pub fn Tally.drain(edit self) -> List<BandStrength> {
   claim @peaks.is_empty() and is_strongest_first(result)
+  claim result.size == old @peaks.size
+  claim every entry in result { entry.strength_db.is_finite() }
   claim every entry in result {
     (old @peaks).get(entry.band) is some(peak) and entry.strength_db == decibels(peak)
   }
