@@ -92,12 +92,12 @@ pub fn Band.add(edit self, power: F64) {
 fn mean_power(readings: Deque<Reading>) -> F64 {
   claim identical(result, mean_of(readings.items().map(reading => reading.power)))
 
-  count = F64(readings.size)
+  share = 1.0 / F64(readings.size)
   total = total_power(readings, 1.0)
 
-  // Dividing first would round the smallest powers away, so that's only for a total that overflows.
-  if total.is_finite() { return total / count }
-  min(total_power(readings, 1.0 / count), F64.max_value())
+  // Scaling first would round the smallest powers away, so that's only for a total that overflows.
+  if total.is_finite() { return total * share }
+  min(total_power(readings, share), F64.max_value())
 }
 
 fn total_power(readings: Deque<Reading>, weight: F64) -> F64 {
@@ -248,13 +248,9 @@ spec fn average_from(powers: [F64], first: Int, count: Int) -> Level {
 }
 
 spec fn mean_of(powers: [F64]) -> F64 {
-  count = F64(min(powers.size, Int.max_value()))
+  share = 1.0 / F64(min(powers.size, Int.max_value()))
   total = total_of(powers, 1.0)
-  if total.is_finite() {
-    total / count
-  } else {
-    min(total_of(powers, 1.0 / count), F64.max_value())
-  }
+  if total.is_finite() { total * share } else { min(total_of(powers, share), F64.max_value()) }
 }
 
 spec fn total_of(powers: [F64], weight: F64) -> F64 {
