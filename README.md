@@ -77,7 +77,8 @@ bench/main.stet takes about 15 s and 2 MB for a day of 32 bands at 100 frames a 
 ## What's proved
 
 These hold of what `push` and `finish` return, however the stream is divided into pushes. A level is
-in hundredths of a decibel, and an average is the level of the mean of `smoothing` readings in a row.
+in hundredths of a decibel, and an average is the level of the mean of `smoothing` readings in a
+row.
 
 **Positions**
 - Segments come out in order and never overlap.
@@ -96,9 +97,9 @@ in hundredths of a decibel, and an average is the level of the mean of `smoothin
 - A band has evidence only where its reading, and an average that includes it, are more than the
   margin above one of its own averages from within `absorb_time`. So a segment's activity can't end
   on a frame that every band has absorbed, and no band is blamed that didn't rise.
-- However rough the noise, a frame is kept and its band is listed if its reading, and an average that
-  includes it, are far enough above one of the band's recent averages. Recent means within seven
-  eighths of `absorb_time`, less `smoothing + 7` frames.
+- However rough the noise, a frame is kept and its band is listed if its reading, and an average
+  that includes it, are far enough above one of the band's recent averages. Recent means within
+  seven eighths of `absorb_time`, less `smoothing + 7` frames.
 - For `detect`, those two are also proved in plain numbers. If every band's readings stay the same
   from some frame on, activity ends less than `absorb_time` later. And with the default margin and a
   smoothing of 8 or more, 21.3 dB is far enough.
@@ -106,13 +107,15 @@ in hundredths of a decibel, and an average is the level of the mean of `smoothin
 **Calls**
 - A push is refused exactly when it has part of a frame, a reading that's negative or isn't finite,
   or more samples than an Int can count. It then changes nothing.
-- Settings are accepted if their counts are at least 1, their times aren't negative and fit in an Int
-  of samples, `absorb_time` is at least `smoothing + 7` frames and `margin_db` is from 0.01 to 6,000.
+- Settings are accepted if their counts are at least 1, their times aren't negative and fit in an
+  Int of samples, `absorb_time` is at least `smoothing + 7` frames and `margin_db` is from 0.01 to
+  6,000.
 - No later segment starts before `keep_from()`.
 - `ongoing()` is the activity of the frames judged so far. The next segment has the same start and
-  onset, and an offset that's no earlier. It's returned by the time its gap and tail have been judged.
+  onset, and an offset that's no earlier. It's returned by the time its gap and tail have been
+  judged.
 - `noise_db(band)` is none for just the first `smoothing - 1` frames. It's then at least one of that
-  band's averages from within `absorb_time`, and is within a bound of every recent one. The bound is
+  band's averages from within `absorb_time`, and at most a bound above any recent one. The bound is
   loose: 17.3 dB at the default smoothing.
 - No index, sum or contract can fail, except that `noise_db` checks its band as it runs and panics
   for one that doesn't exist, and the count of frames is checked against 2^56. Running out of memory
@@ -120,9 +123,9 @@ in hundredths of a decibel, and an average is the level of the mean of `smoothin
 
 ## What's only tested
 
-The proofs take the floating-point steps as they are: a power's level, a mean and a level's decibels.
-They put bounds on a band's noise and threshold, and don't say where between those they lie. So these
-are only tested:
+The proofs take the floating-point steps as they are: a power's level, a mean and a level's
+decibels. They put bounds on a band's noise and threshold, and don't say where between those they
+lie. So these are only tested:
 - Those steps are right, from the smallest power to the largest, and an average lies between its
   readings.
 - A rise that wavers or is noisy is absorbed in time, and a slow climb is never activity.
@@ -133,6 +136,6 @@ are only tested:
 - The size of the pushes makes no difference, and `keep_from()` is as late as it can be.
 - A bad setting is refused by its name.
 
-tests/plain.tests is a slow version of the whole package. On generated streams and settings, all that
-a detector says after each push has to equal what that says. It has the same noise formulas, so it
-catches a slip in them, and can't show that they're well chosen.
+tests/plain.tests is a slow version of the whole package. On generated streams and settings, all
+that a detector says after each push has to equal what that says. It has the same noise formulas, so
+it catches a slip in them, and can't show that they're well chosen.
