@@ -82,3 +82,65 @@ test "any powers at all give segments with sensible strengths" (
     expect segment.bands.map(entry => entry.band) == [0]
   }
 }
+
+type Loud = Int where 12 <= it <= 90
+type Rounds = Int where 1 <= it <= 10
+
+// Shorter pauses can't be told from the lows of a crackling noise, which mustn't be kept.
+type Pause = Int where 20 <= it <= 60
+
+// A sound that wavers between two levels above the background, and the pause after it, if any.
+data Sound { levels: (Loud, Loud), frames: Frames, pause: Pause? }
+
+test "whatever sounds came before, one that's 7 dB above a pause is found at its own strength" (
+  before: [Sound],
+  background: Decibels,
+  rounds: Rounds,
+  spare: Frames,
+) {
+  var levels = List<Int>()
+  for _ in 0..rounds {
+    for sound in before {
+      for at in 0..sound.frames {
+        levels.push(if at % 2 == 0 { sound.levels.0 } else { sound.levels.1 })
+      }
+
+      if sound.pause is some(frames) { levels.grow_by(frames, 0) }
+    }
+  }
+
+  levels.grow_by(60, 0)
+  onset = 3 * levels.size
+  levels.grow_by(10, 7)
+
+  settings = Settings { ..base, gap: 60ms, absorb_time: (200 + 50 * spare) * 1ms }
+  segments = detect(settings, levels.map(db => power_of(F64(background + db))))
+  expect segments.last() is some(last)
+    and (last.onset, last.offset) == (onset, 3 * levels.size)
+    and 5.5 <= last.strength_db <= 7.0
+}
+
+type Note = Int where 8 <= it <= 90
+
+test "however long a song goes on, its soft notes are kept and only its long pauses split it" (
+  phrases: [(Note, Note, Frames, Pause)],
+  gap: Frames,
+) {
+  var readings = List.filled(100, 1.0), expected = List<(Int, Int)>()
+  while not phrases.is_empty() and readings.size < 3000 {
+    for (first, second, length, pause) in phrases {
+      onset = 3 * readings.size
+      for db in [first, second] { readings.grow_by(8 + length, power_of(F64(db))) }
+      if expected.last() is some(last) and onset - last.1 < 3 * gap {
+        expected[expected.size - 1].1 = 3 * readings.size
+      } else {
+        expected.push((onset, 3 * readings.size))
+      }
+
+      readings.grow_by(pause, 1.0)
+    }
+  }
+
+  segments = detect(Settings { ..base, gap: gap * 1ms, absorb_time: 1s }, readings)
+  expect segments.map(segment => (segment.onset, segment.offset)) == expected
+}
