@@ -23,8 +23,12 @@
 ## Other rules
 - The first `smoothing - 1` frames are never activity, since there's no floor yet. A sound that's
   already going when the stream starts is background until its first pause.
-- For the first few dozen frames, and whenever `absorb_time` is under about 500 frames, little is
-  known of the noise's roughness, so sounds have to be up to several decibels louder.
+- While little is known of the noise's roughness, sounds have to be louder, up to the bound in
+  README.md. That's so for a few dozen frames after the stream starts or the background falls, when
+  `absorb_time` is under about 100 frames, and when a band's pauses are all under about 20 frames.
+- In a band that's never quiet for long, or whose background has just fallen, `noise_db` reads high
+  and strengths read low, by about 1 dB in a wide band and up to 5 dB in a single bin.
+- Crackle whose clicks are 15 dB or so above the noise between them is activity, however steady.
 - A power of 0 is a real reading, at -3,300 dB. After `smoothing` zeros in a row the floor is there,
   so whatever follows is activity, with a huge strength, until it's absorbed. A recorder that loses
   its input should finish the stream and start another, and not push zeros.

@@ -56,7 +56,8 @@ with its peak above its own noise, strongest first, and `strength_db` is the fir
 | `margin_db` | 2.0 | How far above the noise's peaks a band has to be. Raise it to keep less. |
 
 The defaults find a sound that's about 6 dB above the noise in a wide band, and 12 dB in one bin of
-a spectrum. Single bins are rough, so with those:
+a spectrum. It takes about 8 and 16 dB if the band is never quiet for long, or its background fell a
+second ago. Single bins are rough, so with those:
 - keep `smoothing` at 8 or more, and `absorb_time` at several hundred frames or more
 - set `margin_db` to 4 if the frames overlap by more than half
 - leave out the bins at 0 Hz and at half the sample rate, which are rougher still.
@@ -66,13 +67,14 @@ a spectrum. Single bins are rough, so with those:
 1. Each band's readings are averaged, and its floor is the lowest average in the oldest of eight
    staggered windows.
 2. A minimum is below the noise's mean and far below its peaks. The band's threshold allows for
-   that by how much its readings scatter in the quietest recent stretch, and adds the margin.
+   that by how much its readings scatter in the quietest recent stretch, and adds the margin. That
+   stretch may have sounds in it, so the scatter in the lulls near the floor limits the allowance.
 3. A reading is evidence as far as both it and an average around it pass the threshold. So edges
    stay sharp, and each frame is judged `smoothing - 1` frames late.
 4. The bands' evidence is added up. A margin's worth starts a segment, and any keeps it going.
 
 Memory doesn't grow with the stream, and time goes by the number of readings and the smoothing.
-bench/main.stet takes about 15 s and 2 MB for a day of 32 bands at 100 frames a second.
+bench/main.stet takes about 20 s and 2 MB for a day of 32 bands at 100 frames a second.
 
 ## What's proved
 
@@ -129,7 +131,8 @@ lie. So these are only tested:
 - Those steps are right, from the smallest power to the largest, and an average lies between its
   readings.
 - A rise that wavers or is noisy is absorbed in time, and a slow climb is never activity.
-- Sounds a few decibels over the noise are found, and loud ones on their exact frames.
+- Sounds a few decibels over the noise are found, and loud ones on their exact frames. That
+  includes sounds among louder ones, and just after the background falls.
 - Steady noise isn't kept. That's a matter of chance: in an hour of 16 single bins, trials gave no
   false segments, and one when the frames overlapped by half.
 - `noise_db` is near the noise's mean, and so a strength is near the sound's.

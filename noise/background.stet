@@ -31,11 +31,11 @@ pub fn Background.add(edit self, level: Level, jitter: F64) {
   claim @roughness.smoothing == old @roughness.smoothing
 
   @floor.add(level)
-  @roughness.add(level, jitter)
+  @roughness.add(level, jitter, @floor.level())
 }
 
 // The noise's mean level. A floor is a minimum, so it's lower than that. The quietest stretch's
-// mean is nearer, but may have activity in it, so it counts only as far as the scatter explains.
+// mean is nearer, but may have activity in it, so it counts only as far as the lulls explain.
 pub fn Background.noise(self) -> Int {
   claim is_near_floor(
     result,
@@ -45,7 +45,7 @@ pub fn Background.noise(self) -> Int {
   )
 
   floor = @floor.level()
-  @roughness.quietest.mean.clamp(floor, floor + floor_to_mean * @deviation())
+  @roughness.quietest.mean.clamp(floor, floor + floor_to_mean * @roughness.lull_deviation())
 }
 
 // Only a level above this is evidence of activity.
@@ -58,23 +58,19 @@ pub fn Background.threshold(self) -> Int {
   )
   claim result >= @noise() + @margin
 
-  peaks = @noise() + mean_to_peaks * @deviation()
+  deviation = min(@roughness.quietest.deviation, @roughness.greatest_deviation)
+  peaks = @noise() + mean_to_peaks * deviation
 
-  // When a hum stops, the floor falls at once to noise whose roughness isn't known yet. So a level
-  // under the quietest stretch's mean doesn't start a segment, unless no noise could be that rough.
-  unmeasured = min(@roughness.quietest.mean - 2 * @margin, @floor.level() + @widest_allowance())
-  max(peaks, unmeasured) + @margin
+  // When a hum stops, the floor falls at once to noise that may be rougher than the quietest
+  // stretch. So a level under that stretch's mean doesn't start a segment,
+  unmeasured = @roughness.quietest.mean - 2 * @margin
+
+  // unless the lulls show that the noise can't reach so high.
+  highest = @floor.level() + (floor_to_mean + mean_to_peaks) * @roughness.lull_deviation()
+  min(max(peaks, unmeasured), highest) + @margin
 }
 
 // The furthest above the floor that the noise's peaks are ever taken to be.
-fn Background.widest_allowance(self) -> Int {
-  (floor_to_mean + mean_to_peaks) * @roughness.greatest_deviation
-}
-
-fn Background.deviation(self) -> Rise {
-  min(@roughness.quietest.deviation, @roughness.greatest_deviation)
-}
-
 pub spec fn widest_allowance_for(smoothing: Int) -> Int {
   (floor_to_mean + mean_to_peaks) * greatest_deviation_for(smoothing)
 }

@@ -1,6 +1,7 @@
 // The same default settings have to suit noise of every roughness. The noise comes from fixed
 // seeds.
 import activity { detect }
+import random
 import ./scenes { Scene, hop, power_of, settings_for }
 
 // A peak of the noise can join a call if one average has both, so an edge can be 7 frames out.
@@ -10,6 +11,15 @@ fn is_found(call: (Int, Int), activity: (Int, Int)) -> Bool {
 
 test "steady noise isn't kept, whether its bands are narrow or wide" {
   expect Scene.noisy(4, 12_000, each(1, 2, 8, 32)).segments() == []
+}
+
+test "nor is a dense crackle, though the noise is smooth between its clicks" {
+  var scene = Scene.noisy(1, 12_000, 32), rng = random.new(3)
+  for frame in 0..12_000 {
+    if rng.chance(0.3) { scene.raise(0, frame, frame + 1, 10.0) }
+  }
+
+  expect scene.segments() == []
 }
 
 test "nor is the start of a stream, when little is known of its noise" {
@@ -52,6 +62,18 @@ test "a lasting rise is absorbed in time, even if the new noise is rougher" {
     Scene.noisy(4, from, 32).readings + Scene.noisy(4, 3000, 1).readings.map(x => 300.0 * x)
   [segment] = detect(settings_for(4), readings) else panic("there isn't just one segment")
   expect segment.onset == from * hop and segment.offset < (from + 1000) * hop
+}
+
+test "so is a small rise, whose rough noise comes down near the smooth floor that it replaces" {
+  from = 1000 + 25 * each(0..5)
+  var scene = Scene {
+    bands: 4,
+    readings: Scene.noisy(4, from, 32).readings + Scene.noisy(4, 3000, 1).readings,
+  }
+
+  db = each(0.0, 2.0, 4.0, 7.0)
+  for band in 0..4 { scene.raise(band, from, from + 3000, db) }
+  expect scene.activity().all(((onset, offset)) => from <= onset and offset < from + 1000)
 }
 
 test "calls are found all through a day's rise and fall of 30 dB" {

@@ -26,26 +26,55 @@ fn deviation(jitter: F64, smoothing: Int) -> Int {
   (434.0 * (jitter / 0.564) / F64(smoothing).sqrt()).to_int_clamped(0, 640_000)
 }
 
-// The mean and the deviation of the averages `from..to`.
-fn stretch(powers: [F64], averages: [Int], from: Int, to: Int, smoothing: Int) -> (Int, Int) {
+// The deviation of these averages, going by the newest two readings of each.
+fn measure(powers: [F64], which: [Int], smoothing: Int) -> Int {
   var jitter = 0.0
-  for newest in from + smoothing - 1..to + smoothing - 1 {
-    (a, b) = (powers[newest - 1], powers[newest])
+  for first in which {
+    (a, b) = (powers[first + smoothing - 2], powers[first + smoothing - 1])
     ratio = if a == b { 1.0 } else { min(a, b) / max(a, b) }
     jitter += (1.0 - ratio) / (1.0 + ratio)
   }
 
-  caution = if to - from < 64 { 4.0 } else { 0.0 }
-  mean = (F64(averages[from..to].sum()) / F64(to - from)).round().to_int() else never
-  (mean, deviation((jitter + caution * 0.637) / (F64(to - from) + caution), smoothing))
+  caution = if which.size < 64 { 4.0 } else { 0.0 }
+  deviation((jitter + caution * 0.637) / (F64(which.size) + caution), smoothing)
 }
 
-// The noise and the threshold, once the average at `last` is known.
-fn background(powers: [F64], averages: [Int], last: Int, choices: Choices) -> (Int, Int) {
+// The mean and the deviation of the averages `from..to`.
+fn stretch(powers: [F64], averages: [Int], from: Int, to: Int, smoothing: Int) -> (Int, Int) {
+  mean = (F64(averages[from..to].sum()) / F64(to - from)).round().to_int() else never
+  (mean, measure(powers, List.filled_by(to - from, at => from + at), smoothing))
+}
+
+// The floor, once each average is known.
+fn floors_of(averages: [Int], stagger: Int) -> List<Int> {
+  List.filled_by(averages.size, last => {
+    averages[max(0, last / stagger - 7) * stagger..last + 1].min() else never
+  })
+}
+
+// Which averages have followed one that's near the floor, since that last fell.
+fn lulls_in(averages: [Int], floors: [Int], reach: Int) -> List<Int> {
+  var lulls = List<Int>(), highest = floors[0]
+  for at in 1..floors.size {
+    if floors[at] + reach < highest {
+      lulls.clear()
+      highest = floors[at]
+    }
+
+    highest = max(highest, floors[at])
+    if averages[at - 1] <= floors[at] + reach { lulls.push(at) }
+  }
+
+  lulls
+}
+
+// The noise and the threshold, once the average with the last of these floors is known.
+fn background(powers: [F64], averages: [Int], floors: [Int], choices: Choices) -> (Int, Int) {
   Choices { stagger, smoothing, margin, .. } = choices
+  last = floors.size - 1
   complete = last / stagger
   oldest = max(0, complete - 7)
-  floor = averages[oldest * stagger..last + 1].min() else never
+  floor = floors[last]
   roughest = deviation(0.637, smoothing)
   stretches = List.filled_by(complete - oldest, at => {
     from = 1 + (oldest + at) * stagger
@@ -56,9 +85,11 @@ fn background(powers: [F64], averages: [Int], last: Int, choices: Choices) -> (I
     if last == 0 { (floor, roughest) } else { stretch(powers, averages, 1, last + 1, smoothing) }
   }
 
-  scatter = min(measured, roughest)
-  noise = mean.clamp(floor, floor + 6 * scatter)
-  (noise, max(noise + 4 * scatter, min(mean - 2 * margin, floor + 10 * roughest)) + margin)
+  lulls = lulls_in(averages, floors, 2 * roughest).filter(at => at > oldest * stagger)
+  at_floor = min(measure(powers, lulls, smoothing), roughest)
+  noise = mean.clamp(floor, floor + 6 * at_floor)
+  peaks = max(noise + 4 * min(measured, roughest), mean - 2 * margin)
+  (noise, min(peaks, floor + 10 * at_floor) + margin)
 }
 
 // What became of one reading. It stood out if its excess isn't 0.
@@ -66,10 +97,11 @@ pub data Judged { noise_db: F64?, excess: Int = 0, strength: Int = 0 }
 
 pub fn judge_band(powers: [F64], choices: Choices) -> List<Judged> {
   averages = averages_of(powers, choices.smoothing)
+  floors = floors_of(averages, choices.stagger)
   List.filled_by(powers.size, frame => {
     last = frame - choices.smoothing + 1
     if last < 0 { return Judged { noise_db: none } }
-    (noise, threshold) = background(powers, averages, last, choices)
+    (noise, threshold) = background(powers, averages, floors[..last + 1], choices)
     support = averages[last..min(frame + 1, averages.size)].max() else never
     height = min(support, level(powers[frame]))
     Judged {
