@@ -111,14 +111,14 @@ row.
   or more samples than an Int can count. It then changes nothing.
 - Settings are accepted if their counts are at least 1, their times aren't negative and fit in an
   Int of samples, `absorb_time` is at least `smoothing + 7` frames and `margin_db` is from 0.01 to
-  6,000.
+  6,000. With such settings, `detect` refuses just what a first push would.
 - No later segment starts before `keep_from()`.
 - `ongoing()` is the activity of the frames judged so far. The next segment has the same start and
   onset, and an offset that's no earlier. It's returned by the time its gap and tail have been
   judged.
-- `noise_db(band)` is none for just the first `smoothing - 1` frames. It's then at least one of that
-  band's averages from within `absorb_time`, and at most a bound above any recent one. The bound is
-  loose: 17.3 dB at the default smoothing.
+- `noise_db(band)` is none for just the first `smoothing - 1` frames. It's then no lower than the
+  lowest of that band's averages from within `absorb_time`, and at most a bound above any recent
+  one. The bound is loose: 17.3 dB at the default smoothing.
 - No index, sum or contract can fail, except that `noise_db` checks its band as it runs and panics
   for one that doesn't exist, and the count of frames is checked against 2^56. Running out of memory
   isn't covered.

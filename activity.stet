@@ -53,6 +53,7 @@ pub unique type Detector { plan: Plan, bands: Bands, segmenter: Segmenter }
   claim are_frames_of(@segmenter.frames, @bands.all)
 
 pub fn Detector.new(chosen: Settings) -> Detector fails BadSetting {
+  claim if chosen.are_sensible() { succeeds }
   claim if succeeds { result.segments().size == 0 and result.samples_pushed() == 0 }
   claim if succeeds {
     result.band_count() == chosen.bands
@@ -238,6 +239,13 @@ pub fn Detector.band_count(self) -> Int { @bands.all.size }
 
 // Finds the segments of a whole recording, whose readings are laid out as for `Detector.push`.
 pub fn detect(chosen: Settings, readings: [F64]) -> List<Segment> fails BadSetting | BadReadings {
+  claim if chosen.are_sensible() {
+    succeeds
+      == (readings.size % chosen.bands == 0
+        and (every power in readings { power >= 0.0 and power.is_finite() })
+        and readings.size / chosen.bands * chosen.hop <= Int.max_value())
+  }
+
   claim if succeeds {
     any spacing: Spacing {
       chosen.is_met_by(spacing)

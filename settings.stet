@@ -114,7 +114,7 @@ fn Settings.margin(self) -> Rise fails BadSetting {
   Rise.of(hundredths) else fail :too_large(:margin_db)
 }
 
-spec fn Settings.are_sensible(self) -> Bool {
+internal spec fn Settings.are_sensible(self) -> Bool {
   @bands >= 1
     and @sample_rate >= 1
     and @hop >= 1
