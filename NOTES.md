@@ -1,9 +1,21 @@
 # Notes
 
 ## Open questions
-- **What is "a lasting steady rise"?** It's taken both ways. A step up to a new level is activity
-  until `absorb_time` has passed, and background from then on. A climb that gains less than the
-  margin in each `absorb_time` is never activity. A faster climb is, until it levels off.
+- **Does "a lasting steady rise" include a fast climb?** A step up to a new level is activity until
+  `absorb_time` has passed, and background from then on. A climb that gains less than the margin in
+  each `absorb_time` is never activity. A faster one isn't absorbed until it levels off: it keeps a
+  segment from ending, and at about twice the margin it starts one. Absorbing it would take a floor
+  that follows the trend, which would also drop sounds that swell slowly.
+- **Is a power of 0 silence, or lost input?** It's taken as a real reading, at -3,300 dB. After
+  `smoothing` zeros in a row the floor is there, so whatever follows is one segment, with a huge
+  strength, until it's absorbed. Any brief dip in the background does the same, with a smaller
+  strength. So a recorder that loses its input should finish the stream and start another. Skipping
+  zeros instead would drop sounds that have only digital silence between them.
+- **Should a sound that's going when the stream starts be kept?** It's background until its first
+  pause, and so is one that begins in the first `smoothing - 1` frames. Keeping it would mean holding
+  back every answer for the first `absorb_time`.
+- **Should `bands` have a limit?** It has none, so a number that memory can't hold ends the program.
+  A caller that reads it from a file has to check it.
 - **Does "no fixed threshold" rule out a sensitivity setting?** It's taken to mean that no absolute
   level is ever given. There's an optional `margin_db`, which is relative to the floor.
 - **What is a channel?** Each band of each channel is passed as a band of its own, and the whole
@@ -21,23 +33,19 @@
 8. What `ongoing()` and `keep_from()` tell me is never taken back by a later segment.
 
 ## Other rules
-- The first `smoothing - 1` frames are never activity, since there's no floor yet. A sound that's
-  already going when the stream starts is background until its first pause.
+- The first `smoothing - 1` frames are never activity, since there's no floor yet.
 - While little is known of the noise's roughness, sounds have to be louder, up to the bound in
   README.md. That's so for a few dozen frames after the stream starts or the background falls, when
   `absorb_time` is under about 100 frames, and when a band's pauses are all under about 20 frames.
 - In a band that's never quiet for long, or whose background has just fallen, `noise_db` reads high
   and strengths read low, by about 1 dB in a wide band and up to 5 dB in a single bin.
 - Crackle whose clicks are 15 dB or so above the noise between them is activity, however steady.
-- A power of 0 is a real reading, at -3,300 dB. After `smoothing` zeros in a row the floor is there,
-  so whatever follows is activity, with a huge strength, until it's absorbed. A recorder that loses
-  its input should finish the stream and start another, and not push zeros.
 - If a tail and the next lead-in both want a sample, the tail gets it. A tail stops at the next onset.
 - A peak of the noise can count as part of a sound if one average has both, so in noise an edge may
-  be up to `smoothing - 1` frames further out. Rarely, one within the gap prolongs a segment.
+  be up to `smoothing - 1` frames further out. One within the gap prolongs a segment. A single bin
+  has about one in ten hours, so with hundreds of bins and a gap of minutes, raise `margin_db`.
 - A strength is that of an average, so a sound that's shorter than the smoothing reads low. Levels
   and `margin_db` are rounded to 0.01 dB.
 - Bands of equal strength are listed by their number.
 - A segment is returned once its gap and tail have passed, plus `smoothing - 1` frames, or as soon as
   the next one begins. There's no limit on its length.
-- There's no limit on `bands` either, so a number that memory can't hold ends the program.

@@ -59,7 +59,8 @@ The defaults find a sound that's about 6 dB above the noise in a wide band, and 
 a spectrum. It takes about 8 and 16 dB if the band is never quiet for long, or its background fell a
 second ago. Single bins are rough, so with those:
 - keep `smoothing` at 8 or more, and `absorb_time` at several hundred frames or more
-- set `margin_db` to 4 if the frames overlap by more than half
+- set `margin_db` to 4 if the frames overlap by more than half, and don't overlap them by more than
+  three quarters, or steady noise is kept even so
 - leave out the bins at 0 Hz and at half the sample rate, which are rougher still.
 
 ## How it works
@@ -120,7 +121,7 @@ row.
   lowest of that band's averages from within `absorb_time`, and at most a bound above any recent
   one. The bound is loose: 17.3 dB at the default smoothing.
 - No index, sum or contract can fail, except that `noise_db` checks its band as it runs and panics
-  for one that doesn't exist, and the count of frames is checked against 2^56. Running out of memory
+  for one that doesn't exist, and counts of frames are checked for overflow. Running out of memory
   isn't covered.
 
 ## What's only tested
@@ -133,8 +134,8 @@ lie. So these are only tested:
 - A rise that wavers or is noisy is absorbed in time, and a slow climb is never activity.
 - Sounds a few decibels over the noise are found, and loud ones on their exact frames. That
   includes sounds among louder ones, and just after the background falls.
-- Steady noise isn't kept. That's a matter of chance: in an hour of 16 single bins, trials gave no
-  false segments, and one when the frames overlapped by half.
+- Steady noise isn't kept. That's a matter of chance: in an hour of 50 single bins, trials gave no
+  false segments, even when the frames overlapped by half.
 - `noise_db` is near the noise's mean, and so a strength is near the sound's.
 - The size of the pushes makes no difference, and `keep_from()` is as late as it can be.
 - A bad setting is refused by its name.
