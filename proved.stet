@@ -3,7 +3,7 @@
 import ./activity { Detector, Segment, Settings, column, columns, detect }
 import ./noise/background { Tuning }
 import ./noise/band { is_above_floor, is_loud, rises_by }
-import ./promises { is_kept }
+import ./promises { ends_above_floor, is_kept }
 
 // A push that's refused is skipped, and the stream goes on.
 pub fn record(chosen: Settings, pushes: [List<F64>]) -> List<Segment> {
@@ -65,17 +65,19 @@ pub fn detect_all(chosen: Settings, readings: [F64]) -> List<Segment> {
   segments = detect(chosen, readings)
   spec recording = columns(readings, chosen.bands)
 
-  // Once the longest window has only steady readings, its averages are all the same.
   prove every tuning: Tuning {
     every from in 0..readings.size {
-      every powers in recording {
-        every frame in 0..powers.size {
-          if is_steady(powers, from) and is_above_floor(powers, frame, tuning) {
-            frame + 1 - from < tuning.smoothing - 1 + 8 * tuning.stagger
-          }
+      every segment in segments {
+        if chosen.is_tuned_by(tuning)
+            and is_steady_from(recording, from)
+            and ends_above_floor(segment, recording, tuning, chosen.hop) {
+          (segment.offset - from * chosen.hop) * 1_000_000
+            < chosen.absorb_time.micros() * chosen.sample_rate
         }
       }
     }
+  } by {
+    ends_in_time(segment, recording, from, chosen, tuning)
   }
 
   // The widest allowance is at most 17.3 dB, and the margin counts twice.
@@ -112,6 +114,31 @@ spec fn is_steady(powers: [F64], from: Int) -> Bool {
 spec fn is_recent(count: Int, chosen: Settings) -> Bool {
   8 * (count + chosen.smoothing + 7) * chosen.hop * 1_000_000
     <= 7 * chosen.absorb_time.micros() * chosen.sample_rate
+}
+
+proof fn ends_in_time(
+  segment: Segment,
+  recording: [[F64]],
+  from: Int,
+  chosen: Settings,
+  tuning: Tuning,
+) {
+  require chosen.is_tuned_by(tuning) and is_steady_from(recording, from)
+  require ends_above_floor(segment, recording, tuning, chosen.hop)
+
+  claim (segment.offset - from * chosen.hop) * 1_000_000
+    < chosen.absorb_time.micros() * chosen.sample_rate
+
+  // Once the longest window has only steady readings, its averages are all the same.
+  frames = tuning.smoothing - 1 + 8 * tuning.stagger
+  prove every powers in recording {
+    every frame in 0..powers.size {
+      if is_above_floor(powers, frame, tuning) { frame + 1 - from < frames }
+    }
+  }
+
+  prove chosen.hop >= 1
+  prove segment.offset - from * chosen.hop < frames * chosen.hop
 }
 
 proof fn is_loud_by_default(
