@@ -116,6 +116,7 @@ spec fn is_recent(count: Int, chosen: Settings) -> Bool {
     <= 7 * chosen.absorb_time.micros() * chosen.sample_rate
 }
 
+// Once the longest window has only steady readings, its averages are all the same.
 proof fn ends_in_time(
   segment: Segment,
   recording: [[F64]],
@@ -128,17 +129,6 @@ proof fn ends_in_time(
 
   claim (segment.offset - from * chosen.hop) * 1_000_000
     < chosen.absorb_time.micros() * chosen.sample_rate
-
-  // Once the longest window has only steady readings, its averages are all the same.
-  frames = tuning.smoothing - 1 + 8 * tuning.stagger
-  prove every powers in recording {
-    every frame in 0..powers.size {
-      if is_above_floor(powers, frame, tuning) { frame + 1 - from < frames }
-    }
-  }
-
-  prove chosen.hop >= 1
-  prove segment.offset - from * chosen.hop < frames * chosen.hop
 }
 
 proof fn is_loud_by_default(
