@@ -39,7 +39,7 @@
   `absorb_time` is under about 100 frames, and when a band's pauses are all under about 20 frames.
 - In a band that's never quiet for long, or whose background has just fallen, `noise_db` reads high
   and strengths read low, by about 1 dB in a wide band and up to 5 dB in a single bin.
-- Crackle whose clicks are 15 dB or so above the noise between them is activity, however steady.
+- Crackle whose clicks are 15 dB or so above the noise between them is often kept, however steady.
 - If a tail and the next lead-in both want a sample, the tail gets it. A tail stops at the next onset.
 - A peak of the noise can count as part of a sound if one average has both, so in noise an edge may
   be up to `smoothing - 1` frames further out. One within the gap prolongs a segment. A single bin
