@@ -1,39 +1,38 @@
 # Notes
 
 ## Open questions
-- **Does "a lasting steady rise" include a fast climb?** A step up to a new level is activity until
-  `absorb_time` has passed, and background from then on. A climb that gains less than the margin in
-  each `absorb_time` is never activity. A faster one isn't absorbed until it levels off: it keeps a
-  segment from ending, and at about twice the margin it starts one. Absorbing it would take a floor
-  that follows the trend, which would also drop sounds that swell slowly.
-- **Is a power of 0 silence, or lost input?** It's taken as a real reading, at -3,300 dB. After
-  `smoothing` zeros in a row the floor is there, so whatever follows is one segment, with a huge
-  strength, until it's absorbed. Any brief dip in the background does the same, with a smaller
-  strength. So a recorder that loses its input should finish the stream and start another. Skipping
-  zeros instead would drop sounds that have only digital silence between them.
-- **Should a sound that's going when the stream starts be kept?** It's background until its first
-  pause, and so is one that begins in the first `smoothing - 1` frames. Keeping it would mean holding
-  back every answer for the first `absorb_time`.
-- **Should `bands` have a limit?** It has none, so a number that memory can't hold ends the program.
-  A caller that reads it from a file has to check it.
-- **Does "no fixed threshold" rule out a sensitivity setting?** It's taken to mean that no absolute
-  level is ever given. There's an optional `margin_db`, which is relative to the floor.
-- **What is a channel?** Each band of each channel is passed as a band of its own, and the whole
-  stream gets one series of segments. For separate segments, use a detector for each channel.
+- **Is a call clipped if only its own band is lost?** The ticket marks an edge as clipped only at a
+  hole, where every band is lost. So a call that's cut short by zeros in its band alone isn't marked,
+  and its length reads short. Marking it would take a flag for each of a segment's bands.
 
 ## Rules that always hold
 1. My segments come out in order, and no sample is in two of them.
 2. A segment's positions are exact: it holds its activity, with the lead-in and tail that I chose,
-   cut short only by a neighbor or an end of the stream.
-3. A pause shorter than my gap never splits a segment.
-4. A lasting steady rise in the background stops counting as activity within the absorb time.
+   cut short only by a neighbor, a hole or an end of the stream.
+3. A pause shorter than my gap never splits a segment, whether or not it has a hole in it.
+4. A lasting steady rise in the background stops counting as activity within the absorb time. That
+   runs from when it levels off, and counts only the band's real readings.
 5. What clearly stands above the noise is never dropped, and steady noise isn't kept.
-6. How I divide the stream into pushes makes no difference, and a refused push changes nothing.
+6. How I divide the stream into pushes makes no difference, and a refused push or skip changes
+   nothing.
 7. A segment names just the bands that stood out during its activity, and there's at least one.
 8. What `ongoing()` and `keep_from()` tell me is never taken back by a later segment.
+9. Lost input is never taken for a sound, and never lowers my floor.
+10. No segment starts or ends in a hole, and positions after one are exact.
+11. It makes no difference how I divide a hole among skips, or, with `zero_is_lost`, among skips and
+    zeros.
 
 ## Other rules
-- The first `smoothing - 1` frames are never activity, since there's no floor yet.
+- A band's first `smoothing - 1` real readings are never activity, since there's no floor yet. A sound
+  that begins in them, or before, is background until its first pause. It's the same after the band
+  has forgotten its noise.
+- Each frame is judged `smoothing - 1` frames late, counting lost ones, by the averages that are
+  complete by then. So a sound that begins just before a loss has fewer averages, and has to be louder.
+- The hold time isn't rounded down: a loss is forgotten with the first frame that makes it last that
+  long. One real reading starts the count again.
+- Without `zero_is_lost`, 0 is a real reading, at -3,300 dB. After `smoothing` zeros in a row the floor
+  is there, so whatever follows is one segment until it's absorbed. A brief dip does the same.
+- Each band of each channel is a band of its own, and the stream gets one series of segments.
 - While little is known of the noise's roughness, sounds have to be louder, up to the bound in
   README.md. That's so for a few dozen frames after the stream starts or the background falls, when
   `absorb_time` is under about 100 frames, and when a band's pauses are all under about 20 frames.
@@ -48,4 +47,7 @@
   and `margin_db` are rounded to 0.01 dB.
 - Bands of equal strength are listed by their number.
 - A segment is returned once its gap and tail have passed, plus `smoothing - 1` frames, or as soon as
-  the next one begins. There's no limit on its length.
+  the next one begins. A tail that stops at a hole has passed once the hole's first frame has. There's
+  no limit on a segment's length.
+- A lead-in or a tail stops at the nearest hole, however short, and doesn't go on beyond it. An end of
+  the stream doesn't count as clipping.
