@@ -9,9 +9,10 @@ pub module
 must only panic explicitly
 
 import ./noise/background { Tuning }
-import ./noise/band { Frame, is_noise_of }
+import ./noise/band { Frame }
 import ./noise/bands { Bands, are_frames_of }
 import ./noise/level { decibels }
+import ./noise/tracker { is_noise_of }
 import ./promises { are_true_to, follow_readings, powers_of }
 import ./segments/cutter { Open, Spacing, Verdict, are_apart, are_padded, fits, holds }
 import ./segments/segmenter { Segmenter, are_segments_of, has_its_bands, spans_of, verdicts_on }
@@ -132,7 +133,7 @@ pub fn Detector.push(edit self, readings: [F64]) -> List<Segment> fails BadReadi
     }
 
     invariant every at, band in @bands.all {
-      identical(band.powers, (old self).powers(at) + column(readings, @plan.bands, at)[..frame])
+      identical(band.powers(), (old self).powers(at) + column(readings, @plan.bands, at)[..frame])
     }
 
     @bands.add(readings[frame * @plan.bands..(frame + 1) * @plan.bands])
@@ -232,7 +233,7 @@ pub fn Detector.noise_db(self, band: Int) -> F64? {
     }
   }
 
-  decibels(try @bands.all[band].noise())
+  decibels(try @bands.all[band].tracker.noise())
 }
 
 pub fn Detector.band_count(self) -> Int { @bands.all.size }
@@ -316,7 +317,7 @@ internal spec fn Detector.tuning(self) -> Tuning { @plan.tuning }
 
 // Every reading that this band has been given.
 internal spec fn Detector.powers(self, band: Int) -> [F64] {
-  if @bands.all.get(band) is some(found) { found.powers } else { [] }
+  if @bands.all.get(band) is some(found) { found.powers() } else { [] }
 }
 
 internal spec fn Detector.recording(self) -> [[F64]] { powers_of(@bands.all) }

@@ -57,7 +57,7 @@ spec fn blames_only_rises(segment: Segment, recording: [[F64]], tuning: Tuning, 
   }
 }
 
-pub spec fn powers_of(bands: [Band]) -> [[F64]] { bands.map(band => band.powers[..]) }
+pub spec fn powers_of(bands: [Band]) -> [[F64]] { bands.map(band => band.powers()) }
 
 pub proof fn follow_readings(
   segments: [Segment],
@@ -66,7 +66,10 @@ pub proof fn follow_readings(
   spacing: Spacing,
   tuning: Tuning,
 ) {
-  require every band in bands { band.tuning == tuning and band.powers.size == frames.size }
+  require every band in bands {
+    band.tuning() == tuning and band.powers().size == frames.size
+  }
+
   require are_frames_of(frames, bands) and are_segments_of(segments, frames, spacing, tuning.margin)
 
   claim are_true_to(segments, powers_of(bands), tuning, spacing.hop)
@@ -75,7 +78,7 @@ pub proof fn follow_readings(
   verdicts = verdicts_on(frames, tuning.margin)
   prove every number, band in bands {
     every frame in 0..frames.size {
-      if is_loud(band.powers, frame, tuning) { is_kept(segments, number, frame, spacing.hop) }
+      if is_loud(band.powers(), frame, tuning) { is_kept(segments, number, frame, spacing.hop) }
     }
   } by {
     prove band.evidence_at(frame) is some(evidence) and evidence.excess >= tuning.margin

@@ -51,20 +51,3 @@ test "a ripple in the smallest powers doesn't stand out" {
   ripple = steady(20, F64.from_bits(5)) + steady(20, F64.from_bits(7))
   expect standing_out(ripple + ripple + ripple) == []
 }
-
-test "the average of equal powers is that power, however large or small" {
-  smoothing = each(1..=40)
-  power = each(F64.from_bits(1), F64.from_bits(13), 1e-300, 0.3, 1e307, F64.max_value())
-  var band = Band.new(Tuning { ..tuning, smoothing })
-  for _ in 0..smoothing { band.add(power) }
-  expect band.noise() == level_of(power)
-}
-
-// The proofs are about averages, and take this for granted.
-test "an average is between the lowest and the highest of its readings" (values: [F64]) {
-  powers = values.filter(value => value.is_finite()).map(value => value.abs())
-  if powers.is_empty() { return }
-  levels = powers.map(level_of)
-  average = level_of(mean_power(Deque.of(powers.map(power => Reading { power }))))
-  expect levels.any(level => level <= average) and levels.any(level => level >= average)
-}

@@ -10,7 +10,7 @@ pub type Bands {
 }
   claim @waiting <= @pushed
   claim every band in @all {
-    band.tuning == @tuning and band.powers.size == @pushed and band.waiting_count() == @waiting
+    band.tuning() == @tuning and band.powers().size == @pushed and band.waiting_count() == @waiting
   }
 
 pub fn Bands.new(count: Int, tuning: Tuning) -> Bands {

@@ -1,0 +1,127 @@
+// Averages one band's readings, and follows the background of those averages.
+import ./background { Background, Tuning, is_near_floor, widest_allowance_for }
+import ./level { Level, level_of, silence }
+import ./roughness
+
+// What was known when a reading came in. It's judged by this and not by a later background, which
+// may have fallen since.
+pub data Surroundings { smoothed: Level, noise: Int, threshold: Int }
+
+pub type Tracker {
+  pub readonly tuning: Tuning,
+  latest: Deque<F64> = Deque(),  // The readings that the next average will include.
+  background: Background? = none,
+  last_power: F64 = 0.0,
+  pub readonly powers: ProofOnly<List<F64>> = proof_only([]),  // Every reading so far.
+}
+  claim identical(@latest.items(), @powers[max(@powers.size - @tuning.smoothing + 1, 0)..])
+  claim if @background is some(background) {
+    @powers.size >= @tuning.smoothing
+      and background.uses_tuning(@tuning)
+      and background.floor.seen == averages_of(@powers, @tuning.smoothing)
+  } else {
+    @powers.size < @tuning.smoothing
+  }
+
+pub fn Tracker.new(tuning: Tuning) -> Tracker {
+  claim result.tuning == tuning and result.powers.size == 0
+
+  Tracker { tuning }
+}
+
+// Takes the next reading. The first few come before there's a whole average, so they have no
+// surroundings.
+pub fn Tracker.add(edit self, power: F64) -> Surroundings? {
+  claim @tuning == old @tuning and identical(@powers, old @powers + [power])
+  claim (result is none) == (@powers.size < @tuning.smoothing)
+  claim if result is some(now) {
+    is_true_to(now, averages_of(@powers, @tuning.smoothing), @tuning)
+  }
+
+  @latest.push_back(power)
+  @powers = proof_only(@powers + [power])
+  previous = replace(edit @last_power, power)
+  if @latest.size < @tuning.smoothing { return none }
+
+  smoothed = level_of(mean_power(@latest))
+  _ = @latest.pop_front()
+  if edit @background is some(known) {
+    known.add(smoothed, roughness.jitter(previous, power))
+  } else {
+    @background = Background.new(@tuning, smoothed)
+  }
+
+  background = @background else never
+  Surroundings { smoothed, noise: background.noise(), threshold: background.threshold() }
+}
+
+// The noise's mean level, once there's been a whole average.
+pub fn Tracker.noise(self) -> Int? {
+  claim (result is none) == (@powers.size < @tuning.smoothing)
+  claim if result is some(noise) { is_noise_of(noise, @powers, @tuning) }
+
+  @background.map(background => background.noise())
+}
+
+// A running sum would be quicker, but one huge reading would leave its rounding error in it.
+fn mean_power(powers: Deque<F64>) -> F64 {
+  claim identical(result, mean_of(powers.items()))
+
+  share = 1.0 / F64(powers.size)
+  total = total_power(powers, 1.0)
+
+  // Scaling first would round the smallest powers away, so that's only for a total that overflows.
+  if total.is_finite() { return total * share }
+  min(total_power(powers, share), F64.max_value())
+}
+
+fn total_power(powers: Deque<F64>, weight: F64) -> F64 {
+  claim identical(result, total_of(powers.items(), weight))
+
+  var total = 0.0
+  for power in powers { total += power * weight }
+  total
+}
+
+// The noise is at least one of the band's recent averages, and never far above any.
+pub spec fn is_noise_of(noise: Int, powers: [F64], tuning: Tuning) -> Bool {
+  is_near_floor(
+    noise,
+    averages_of(powers, tuning.smoothing),
+    tuning.stagger,
+    widest_allowance_for(tuning.smoothing),
+  )
+}
+
+pub spec fn averages_of(powers: [F64], smoothing: Int) -> [Level] {
+  range_list(0, max(powers.size - smoothing + 1, 0))
+    .map(first => average_from(powers, first, smoothing))
+}
+
+pub spec fn is_true_to(then: Surroundings, averages: [Level], tuning: Tuning) -> Bool {
+  allowance = widest_allowance_for(tuning.smoothing)
+  averages.last() == then.smoothed
+    and is_near_floor(then.noise, averages, tuning.stagger, allowance)
+    and is_near_floor(then.threshold - tuning.margin, averages, tuning.stagger, allowance)
+    and then.threshold >= then.noise + tuning.margin
+}
+
+// The level of the mean of `count` readings.
+pub spec fn average_from(powers: [F64], first: Int, count: Int) -> Level {
+  if 0 <= first <= first + count <= powers.size {
+    level_of(mean_of(powers[first..first + count]))
+  } else {
+    silence
+  }
+}
+
+spec fn mean_of(powers: [F64]) -> F64 {
+  share = 1.0 / F64(min(powers.size, Int.max_value()))
+  total = total_of(powers, 1.0)
+  if total.is_finite() { total * share } else { min(total_of(powers, share), F64.max_value()) }
+}
+
+spec fn total_of(powers: [F64], weight: F64) -> F64 {
+  last = powers.last() else return 0.0
+  total_of(powers[..powers.size - 1], weight) + last * weight
+}

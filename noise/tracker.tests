@@ -1,0 +1,18 @@
+const tuning = Tuning { smoothing: 4, stagger: 80, margin: 200 }
+
+test "the average of equal powers is that power, however large or small" {
+  smoothing = each(1..=40)
+  power = each(F64.from_bits(1), F64.from_bits(13), 1e-300, 0.3, 1e307, F64.max_value())
+  var tracker = Tracker.new(Tuning { ..tuning, smoothing })
+  for _ in 0..smoothing { _ = tracker.add(power) }
+  expect tracker.noise() == level_of(power)
+}
+
+// The proofs are about averages, and take this for granted.
+test "an average is between the lowest and the highest of its readings" (values: [F64]) {
+  powers = values.filter(value => value.is_finite()).map(value => value.abs())
+  if powers.is_empty() { return }
+  levels = powers.map(level_of)
+  average = level_of(mean_power(Deque.of(powers)))
+  expect levels.any(level => level <= average) and levels.any(level => level >= average)
+}
