@@ -12,7 +12,7 @@ import ./noise/background { Tuning }
 import ./noise/band { Frame }
 import ./noise/bands { Bands, are_frames_of }
 import ./noise/level { decibels }
-import ./noise/tracker { is_noise_of }
+import ./noise/tracker { is_noise_of, remembered }
 import ./promises { are_true_to, follow_readings, powers_of }
 import ./segments/cutter { Open, Spacing, Verdict, are_apart, are_padded, fits, holds }
 import ./segments/segmenter { Segmenter, are_segments_of, has_its_bands, spans_of, verdicts_on }
@@ -60,6 +60,7 @@ pub fn Detector.new(chosen: Settings) -> Detector fails BadSetting {
     result.band_count() == chosen.bands
       and chosen.is_met_by(result.spacing())
       and chosen.is_tuned_by(result.tuning())
+      and result.zero_is_lost() == chosen.zero_is_lost
   }
 
   claim if succeeds {
@@ -103,10 +104,13 @@ pub fn Detector.push(edit self, readings: [F64]) -> List<Segment> fails BadReadi
   claim if succeeds and (old self).ongoing() is some(was) { was.is_continued(result, @ongoing()) }
 
   // Each band is given its own readings.
-  claim @tuning() == (old self).tuning()
+  claim @tuning() == (old self).tuning() and @zero_is_lost() == (old self).zero_is_lost()
   claim if succeeds {
     every band in 0..@band_count() {
-      identical(@powers(band), (old self).powers(band) + column(readings, @band_count(), band))
+      identical(
+        @powers(band),
+        (old self).powers(band) + column(readings, @band_count(), band, @zero_is_lost()),
+      )
     }
   }
 
@@ -133,10 +137,13 @@ pub fn Detector.push(edit self, readings: [F64]) -> List<Segment> fails BadReadi
     }
 
     invariant every at, band in @bands.all {
-      identical(band.powers(), (old self).powers(at) + column(readings, @plan.bands, at)[..frame])
+      identical(
+        band.powers(),
+        (old self).powers(at) + column(readings, @plan.bands, at, @plan.zero_is_lost)[..frame],
+      )
     }
 
-    @bands.add(readings[frame * @plan.bands..(frame + 1) * @plan.bands])
+    @bands.add(readings[frame * @plan.bands..(frame + 1) * @plan.bands], @plan.zero_is_lost)
     prove @bands.pushed * @plan.spacing.hop <= samples
     if @bands.waiting == @plan.tuning.smoothing {
       if @segmenter.step(@bands.judge_oldest()) is some(segment) { segments.push(segment) }
@@ -221,15 +228,17 @@ pub fn Detector.ongoing(self) -> Ongoing? {
   Ongoing { start, onset, offset }
 }
 
-// A band's mean noise, in decibels above a reading of 1. It's none until `smoothing` frames have
-// been pushed.
+// A band's mean noise, in decibels above a reading of 1. It's none until the band has had
+// `smoothing` real readings, since the stream began or it forgot its noise.
 pub fn Detector.noise_db(self, band: Int) -> F64? {
   require 0 <= band < @band_count()
 
-  claim (result is none) == (@powers(band).size < @tuning().smoothing)
+  spec kept = remembered(@powers(band), @tuning().hold)
+
+  claim (result is none) == (kept.size < @tuning().smoothing)
   claim if result is some(db) {
     any noise: Int {
-      db == decibels(noise) and is_noise_of(noise, @powers(band), @tuning())
+      db == decibels(noise) and is_noise_of(noise, kept, @tuning())
     }
   }
 
@@ -258,13 +267,13 @@ pub fn detect(chosen: Settings, readings: [F64]) -> List<Segment> fails BadSetti
   claim if succeeds {
     any tuning: Tuning {
       chosen.is_tuned_by(tuning)
-        and are_true_to(result, columns(readings, chosen.bands), tuning, chosen.hop)
+        and are_true_to(result, columns(readings, chosen), tuning, chosen.hop)
     }
   }
 
   var detector = Detector.new(chosen)
   segments = detector.push(readings)
-  prove identical(detector.recording(), columns(readings, chosen.bands))
+  prove identical(detector.recording(), columns(readings, chosen))
   segments + detector.finish()
 }
 
@@ -315,19 +324,25 @@ internal spec fn Detector.samples_pushed(self) -> Int { @bands.pushed * @plan.sp
 
 internal spec fn Detector.tuning(self) -> Tuning { @plan.tuning }
 
-// Every reading that this band has been given.
-internal spec fn Detector.powers(self, band: Int) -> [F64] {
+internal spec fn Detector.zero_is_lost(self) -> Bool { @plan.zero_is_lost }
+
+// Every reading that this band has been given, with none for one that was lost.
+internal spec fn Detector.powers(self, band: Int) -> [F64?] {
   if @bands.all.get(band) is some(found) { found.powers() } else { [] }
 }
 
-internal spec fn Detector.recording(self) -> [[F64]] { powers_of(@bands.all) }
+internal spec fn Detector.recording(self) -> [[F64?]] { powers_of(@bands.all) }
 
-internal spec fn columns(readings: [F64], bands: Int) -> [[F64]] {
-  range_list(0, max(bands, 0)).map(band => column(readings, bands, band))
+internal spec fn columns(readings: [F64], chosen: Settings) -> [[F64?]] {
+  range_list(0, max(chosen.bands, 0))
+    .map(band => column(readings, chosen.bands, band, chosen.zero_is_lost))
 }
 
 // One band's readings, out of whole frames.
-internal spec fn column(readings: [F64], bands: Int, band: Int) -> [F64] {
+internal spec fn column(readings: [F64], bands: Int, band: Int, zero_is_lost: Bool) -> [F64?] {
   if bands < 1 { return [] }
-  range_list(0, readings.size / bands).map(frame => readings.get(frame * bands + band) else 0.0)
+  range_list(0, readings.size / bands).map(frame => {
+    power = readings.get(frame * bands + band) else 0.0
+    if zero_is_lost and power == 0.0 { none } else { some(power) }
+  })
 }

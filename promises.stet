@@ -6,8 +6,13 @@ import ./noise/bands { are_frames_of }
 import ./segments/cutter { Spacing, holds }
 import ./segments/segmenter { Segment, are_segments_of, spans_of, verdict_on, verdicts_on }
 
-// The recording has a list of readings for each band.
-pub spec fn are_true_to(segments: [Segment], recording: [[F64]], tuning: Tuning, hop: Int) -> Bool {
+// The recording has a list of readings for each band, with none for one that was lost.
+pub spec fn are_true_to(
+  segments: [Segment],
+  recording: [[F64?]],
+  tuning: Tuning,
+  hop: Int,
+) -> Bool {
   keep_all_that_is_loud(segments, recording, tuning, hop) and every segment in segments {
     ends_above_floor(segment, recording, tuning, hop)
       and blames_only_rises(segment, recording, tuning, hop)
@@ -16,7 +21,7 @@ pub spec fn are_true_to(segments: [Segment], recording: [[F64]], tuning: Tuning,
 
 pub spec fn keep_all_that_is_loud(
   segments: [Segment],
-  recording: [[F64]],
+  recording: [[F64?]],
   tuning: Tuning,
   hop: Int,
 ) -> Bool {
@@ -38,7 +43,7 @@ pub spec fn is_kept(segments: [Segment], band: Int, frame: Int, hop: Int) -> Boo
 // So activity never goes on once every band has been absorbed.
 pub spec fn ends_above_floor(
   segment: Segment,
-  recording: [[F64]],
+  recording: [[F64?]],
   tuning: Tuning,
   hop: Int,
 ) -> Bool {
@@ -49,7 +54,7 @@ pub spec fn ends_above_floor(
   }
 }
 
-spec fn blames_only_rises(segment: Segment, recording: [[F64]], tuning: Tuning, hop: Int) -> Bool {
+spec fn blames_only_rises(segment: Segment, recording: [[F64?]], tuning: Tuning, hop: Int) -> Bool {
   every entry in segment.bands {
     recording.get(entry.band) is some(powers) and any frame in 0..powers.size {
       holds(segment.onset, segment.offset, frame, hop) and is_above_floor(powers, frame, tuning)
@@ -57,7 +62,7 @@ spec fn blames_only_rises(segment: Segment, recording: [[F64]], tuning: Tuning, 
   }
 }
 
-pub spec fn powers_of(bands: [Band]) -> [[F64]] { bands.map(band => band.powers()) }
+pub spec fn powers_of(bands: [Band]) -> [[F64?]] { bands.map(band => band.powers()) }
 
 pub proof fn follow_readings(
   segments: [Segment],

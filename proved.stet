@@ -39,7 +39,7 @@ pub fn detect_all(chosen: Settings, readings: [F64]) -> List<Segment> {
   // Whatever came before, readings that stay the same aren't activity for as long as `absorb_time`.
   claim if succeeds {
     every from in 0..readings.size {
-      if is_steady_from(columns(readings, chosen.bands), from) {
+      if is_steady_from(columns(readings, chosen), from) {
         every segment in result {
           (segment.offset - from * chosen.hop) * 1_000_000
             < chosen.absorb_time.micros() * chosen.sample_rate
@@ -51,19 +51,15 @@ pub fn detect_all(chosen: Settings, readings: [F64]) -> List<Segment> {
   // However rough the noise, a frame is kept if its reading, and an average that includes it, are
   // 21.3 dB above a recent average.
   claim if succeeds and chosen.smoothing >= 8 and chosen.margin_db == 2.0 {
-    every band, powers in columns(readings, chosen.bands) {
+    every band, powers in columns(readings, chosen) {
       every frame in 0..powers.size {
-        every count: Int {
-          if is_recent(count, chosen) and rises_by(powers, frame, chosen.smoothing, 2130, count) {
-            is_kept(result, band, frame, chosen.hop)
-          }
-        }
+        if is_far_above(powers, frame, chosen) { is_kept(result, band, frame, chosen.hop) }
       }
     }
   }
 
   segments = detect(chosen, readings)
-  spec recording = columns(readings, chosen.bands)
+  spec recording = columns(readings, chosen)
 
   prove every tuning: Tuning {
     every from in 0..readings.size {
@@ -84,30 +80,37 @@ pub fn detect_all(chosen: Settings, readings: [F64]) -> List<Segment> {
   prove every tuning: Tuning {
     every powers in recording {
       every frame in 0..powers.size {
-        every count: Int {
-          if chosen.is_tuned_by(tuning)
-              and chosen.smoothing >= 8
-              and chosen.margin_db == 2.0
-              and is_recent(count, chosen)
-              and rises_by(powers, frame, chosen.smoothing, 2130, count) {
-            is_loud(powers, frame, tuning)
-          }
+        if chosen.is_tuned_by(tuning)
+            and chosen.smoothing >= 8
+            and chosen.margin_db == 2.0
+            and is_far_above(powers, frame, chosen) {
+          is_loud(powers, frame, tuning)
         }
       }
     }
   } by {
-    is_loud_by_default(powers, frame, count, chosen, tuning)
+    is_loud_by_default(powers, frame, chosen, tuning)
   }
 
   segments
 }
 
-spec fn is_steady_from(recording: [[F64]], from: Int) -> Bool {
+spec fn is_steady_from(recording: [[F64?]], from: Int) -> Bool {
   every powers in recording { is_steady(powers, from) }
 }
 
-spec fn is_steady(powers: [F64], from: Int) -> Bool {
+spec fn is_steady(powers: [F64?], from: Int) -> Bool {
   from >= 0 and every frame in from..powers.size { identical(powers[frame], powers[from]) }
+}
+
+spec fn is_far_above(powers: [F64?], frame: Int, chosen: Settings) -> Bool {
+  any count: Int {
+    any hold: Int {
+      is_recent(count, chosen)
+        and chosen.is_held_for(hold)
+        and rises_by(powers, frame, chosen.smoothing, hold, 2130, count)
+    }
+  }
 }
 
 // This many frames, with an average and 7 more, fit in seven eighths of the absorb time.
@@ -119,7 +122,7 @@ spec fn is_recent(count: Int, chosen: Settings) -> Bool {
 // Once the longest window has only steady readings, its averages are all the same.
 proof fn ends_in_time(
   segment: Segment,
-  recording: [[F64]],
+  recording: [[F64?]],
   from: Int,
   chosen: Settings,
   tuning: Tuning,
@@ -131,19 +134,19 @@ proof fn ends_in_time(
     < chosen.absorb_time.micros() * chosen.sample_rate
 }
 
-proof fn is_loud_by_default(
-  powers: [F64],
-  frame: Int,
-  count: Int,
-  chosen: Settings,
-  tuning: Tuning,
-) {
+proof fn is_loud_by_default(powers: [F64?], frame: Int, chosen: Settings, tuning: Tuning) {
   require chosen.is_tuned_by(tuning) and chosen.smoothing >= 8 and chosen.margin_db == 2.0
-  require is_recent(count, chosen) and rises_by(powers, frame, chosen.smoothing, 2130, count)
+  require is_far_above(powers, frame, chosen)
 
   claim is_loud(powers, frame, tuning)
 
   prove tuning.margin == 200
   prove chosen.hop >= 1
-  prove count <= 7 * tuning.stagger
+  prove every count: Int {
+    if is_recent(count, chosen) { count <= 7 * tuning.stagger }
+  }
+
+  prove every hold: Int {
+    if chosen.is_held_for(hold) { hold == tuning.hold }
+  }
 }

@@ -32,6 +32,13 @@ pub data Settings {
   // How far a band has to be above the top of its noise to count as evidence. A segment starts when
   // the bands' evidence adds up to this much again.
   margin_db: F64 = 2.0,
+
+  // Whether a reading of 0 means that the band's input was lost. Otherwise it's real silence.
+  zero_is_lost: Bool = false,
+
+  // A band that's lost for this long without a break forgets its noise. With none, it's the absorb
+  // time.
+  hold_time: Duration? = none,
 }
 
 pub type Setting =
@@ -44,6 +51,7 @@ pub type Setting =
   | absorb_time
   | smoothing
   | margin_db
+  | hold_time
 
 pub type BadSetting = too_small(Setting) | too_large(Setting) | not_a_number(Setting)
 
@@ -52,7 +60,7 @@ BadSetting is Shown {
     match self {
       :too_small(:absorb_time) => "absorb_time must be at least smoothing + {windows - 1} frames"
       :too_small(:margin_db) => "margin_db must be at least 0.01"
-      :too_small(:gap | :lead_in | :tail) => "{@setting().name} can't be negative"
+      :too_small(:gap | :lead_in | :tail | :hold_time) => "{@setting().name} can't be negative"
       :too_small(setting) => "{setting.name} must be at least 1"
       :too_large(setting) => "{setting.name} is too large"
       :not_a_number(setting) => "{setting.name} isn't a number"
@@ -66,11 +74,15 @@ pub fn BadSetting.setting(self) -> Setting {
   }
 }
 
-internal data Plan { bands: Int, spacing: Spacing, tuning: Tuning } where bands >= 1
+internal data Plan { bands: Int, zero_is_lost: Bool, spacing: Spacing, tuning: Tuning }
+  where bands >= 1
 
 internal fn Settings.plan(self) -> Plan fails BadSetting {
   claim if succeeds { result.bands == @bands and @is_met_by(result.spacing) }
-  claim if succeeds { @is_tuned_by(result.tuning) }
+  claim if succeeds {
+    @is_tuned_by(result.tuning) and result.zero_is_lost == @zero_is_lost
+  }
+
   claim if @are_sensible() { succeeds }
 
   if @bands < 1 { fail :too_small(:bands) }
@@ -91,8 +103,9 @@ internal fn Settings.plan(self) -> Plan fails BadSetting {
 
   Plan {
     bands: @bands,
+    zero_is_lost: @zero_is_lost,
     spacing,
-    tuning: Tuning { smoothing: @smoothing, stagger, margin: @margin() },
+    tuning: Tuning { smoothing: @smoothing, stagger, margin: @margin(), hold: @hold() },
   }
 }
 
@@ -100,6 +113,16 @@ fn Settings.samples_in(self, setting: Setting, time: Duration, rounding: Round) 
     fails BadSetting {
   if time < 0s { fail :too_small(setting) }
   time.micros().mul_div(@sample_rate, 1_000_000, rounding) else fail :too_large(setting)
+}
+
+// The most frames that last less than the hold time.
+fn Settings.hold(self) -> Int fails BadSetting {
+  require @sample_rate >= 1 and @hop >= 1
+
+  time = @hold_time else @absorb_time
+  if time < 0s { fail :too_small(:hold_time) }
+  samples = max(i128(time.micros()) * @sample_rate - 1, 0) / 1_000_000
+  (Int.of(samples) else fail :too_large(:hold_time)) / @hop
 }
 
 fn Settings.margin(self) -> Rise fails BadSetting {
@@ -119,7 +142,7 @@ internal spec fn Settings.are_sensible(self) -> Bool {
     and @sample_rate >= 1
     and @hop >= 1
     and @smoothing >= 1
-    and (every time in [@gap, @lead_in, @tail, @absorb_time] {
+    and (every time in [@gap, @lead_in, @tail, @absorb_time, @hold_time else @absorb_time] {
       0 <= time.micros() * @sample_rate <= Int.max_value() * 1_000_000
     })
     and (@smoothing + 7) * @hop * 1_000_000 <= @absorb_time.micros() * @sample_rate
@@ -143,6 +166,14 @@ internal spec fn Settings.is_tuned_by(self, tuning: Tuning) -> Bool {
     and frames * @hop * 1_000_000 <= time < (frames + windows) * @hop * 1_000_000
     and tuning.margin >= 1
     and (@margin_db * 100.0).round().to_int() == tuning.margin
+    and @is_held_for(tuning.hold)
+}
+
+// A loss of one more frame than this is the shortest that lasts the hold time.
+internal spec fn Settings.is_held_for(self, frames: Int) -> Bool {
+  time = (@hold_time else @absorb_time).micros() * @sample_rate
+  (frames == 0 or 0 < frames and frames * @hop * 1_000_000 < time)
+    and time <= (frames + 1) * @hop * 1_000_000
 }
 
 // Whether this is the fewest samples that last at least that long.

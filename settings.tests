@@ -3,8 +3,9 @@ const audio = Settings { bands: 4, sample_rate: 44_100, hop: 512 }
 test "the defaults, at a rate that doesn't divide evenly" {
   expect audio.plan() == Plan {
     bands: 4,
+    zero_is_lost: false,
     spacing: Spacing { hop: 512, gap: 13_230, lead_in: 4410, tail: 8820 },
-    tuning: Tuning { smoothing: 8, stagger: 106, margin: 200 },
+    tuning: Tuning { smoothing: 8, stagger: 106, margin: 200, hold: 861 },
   }
 }
 
@@ -25,6 +26,13 @@ test "the absorb time needs room for an average and a window" {
   expect Settings { ..slow, absorb_time: 15m - 1us }.plan() fails :too_small(:absorb_time)
 }
 
+test "a loss is held through while it's shorter than the hold time" {
+  slow = Settings { bands: 1, sample_rate: 1, hop: 60, absorb_time: 15m }
+  expect slow.plan().tuning.hold == 14
+  (time, hold) = each((0s, 0), (1us, 0), (1m, 0), (1m + 1us, 1), (2m, 1), (1h, 59))
+  expect Settings { ..slow, hold_time: time }.plan().tuning.hold == hold
+}
+
 fn refusal(settings: Settings) -> Text {
   _ = settings.plan() catch problem { return "{problem}" }
   "accepted"
@@ -38,6 +46,10 @@ test "a bad setting is refused by name" {
   expect refusal(Settings { ..audio, gap: -1us }) == "gap can't be negative"
   expect refusal(Settings { ..audio, lead_in: -1us }) == "lead_in can't be negative"
   expect refusal(Settings { ..audio, tail: -1us }) == "tail can't be negative"
+  expect refusal(Settings { ..audio, hold_time: -1us }) == "hold_time can't be negative"
+  expect refusal(Settings { ..audio, absorb_time: -1us }).starts_with("absorb_time")
+  expect refusal(Settings { ..audio, sample_rate: 1 << 58, hold_time: 1m })
+    == "hold_time is too large"
   expect refusal(Settings { ..audio, sample_rate: Int.max_value() }) == "absorb_time is too large"
   expect refusal(Settings { ..audio, margin_db: 0.0 }) == "margin_db must be at least 0.01"
   expect refusal(Settings { ..audio, margin_db: each(1e9, F64.infinity()) })

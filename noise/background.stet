@@ -3,8 +3,12 @@ import ./floor { Floor, Stagger, is_at_most_last, windows }
 import ./level { Level, Rise }
 import ./roughness { Roughness, greatest_deviation_for }
 
-// The smoothing is how many readings each level is the average of.
-pub data Tuning { smoothing: Int, stagger: Stagger, margin: Rise } where smoothing >= 1
+pub data Tuning {
+  smoothing: Int,  // How many readings each level is the average of.
+  stagger: Stagger,
+  margin: Rise,
+  hold: Int,  // How many readings in a row a band can lose, and still remember its noise.
+} where smoothing >= 1 and hold >= 0
 
 // These are in standard deviations, and were chosen by trials on Gaussian noise. They're the
 // furthest that a floor sinks below the noise's mean, and how far its peaks rise above that.

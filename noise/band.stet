@@ -6,7 +6,7 @@
 import ./background { Tuning, widest_allowance_for }
 import ./floor { windows }
 import ./level { Level, Rise, level_of, silence }
-import ./tracker { Surroundings, Tracker, average_from, averages_of, is_true_to }
+import ./tracker { Surroundings, Tracker, averages_of, is_true_to, remembered }
 
 // How far a reading is above the threshold, and above the noise, in hundredths of a decibel.
 pub data Evidence { excess: Rise, strength: Rise } where excess >= 1
@@ -14,8 +14,8 @@ pub data Evidence { excess: Rise, strength: Rise } where excess >= 1
 // The bands that stood out in one frame, by their numbers.
 pub type Frame = List<(Int, Evidence)>
 
-// The first few readings come before there's a whole average, so they have no surroundings.
-type Reading { power: F64, surroundings: Surroundings? }
+// A reading that was lost has no power. Only one that completed an average has surroundings.
+type Reading { power: F64?, surroundings: Surroundings? }
 
 pub type Band {
   pub readonly tracker: Tracker,
@@ -36,14 +36,15 @@ pub fn Band.new(tuning: Tuning) -> Band {
   Band { tracker: Tracker.new(tuning) }
 }
 
-// Takes the next reading. Once `smoothing` of them are waiting, the oldest has to be judged before
-// another is added.
-pub fn Band.add(edit self, power: F64) {
+// Takes the next reading, or none if it was lost. Once `smoothing` of them are waiting, the oldest
+// has to be judged before another is added.
+pub fn Band.add(edit self, power: F64?) {
   require @waiting.size < @tracker.tuning.smoothing
 
   claim @has_added(power, old self)
 
-  surroundings = @tracker.add(power)
+  var surroundings: Surroundings? = none
+  if power is some(real) { surroundings = @tracker.add(real) } else { @tracker.lose(1) }
   @waiting.push_back(Reading { power, surroundings })
   @history = proof_only(@history + [surroundings])
 }
@@ -55,7 +56,8 @@ pub fn Band.judge_oldest(edit self) -> Evidence? {
   claim @has_judged_one(old self)
   claim result == (old self).evidence_at(old @history.size - old @waiting.size)
 
-  // Each waiting reading ends an average that includes the oldest.
+  // If the oldest is real, every average that ends with a waiting reading includes it. A band that
+  // has forgotten it needs more readings than can be waiting before it has another average.
   spec frame = @history.size - @waiting.size
   var support: Level = silence
   for done, reading in @waiting {
@@ -67,14 +69,14 @@ pub fn Band.judge_oldest(edit self) -> Evidence? {
   oldest = @waiting.pop_front() else never
   then = try oldest.surroundings
   if support <= then.threshold { return none }
-  level = min(support, level_of(oldest.power))
+  level = min(support, level_of(try oldest.power))
   if level <= then.threshold { return none }
   Evidence { excess: level - then.threshold, strength: level - then.noise }
 }
 
 pub spec fn Band.tuning(self) -> Tuning { @tracker.tuning }
 
-pub spec fn Band.powers(self) -> [F64] { @tracker.powers }
+pub spec fn Band.powers(self) -> [F64?] { @tracker.powers }
 
 pub spec fn Band.waiting_count(self) -> Int { @waiting.size }
 
@@ -91,7 +93,7 @@ pub spec fn Band.evidence_at(self, frame: Int) -> Evidence? {
 
   if not 0 <= frame < @history.size { return none }
   then = try @history[frame]
-  level = min(highest(@history, frame, frame + @tuning().smoothing), level_of(@powers()[frame]))
+  level = min(highest(@history, frame, frame + @tuning().smoothing), level_of(try @powers()[frame]))
   if level <= then.threshold { return none }
   Evidence { excess: level - then.threshold, strength: level - then.noise }
 }
@@ -111,39 +113,63 @@ spec fn smoothed_at(history: [Surroundings?], frame: Int) -> Level {
 }
 
 // These are the surroundings of the last of the readings.
-spec fn is_known_from(surroundings: Surroundings?, powers: [F64], tuning: Tuning) -> Bool {
-  then = surroundings else return powers.size < tuning.smoothing
-  is_true_to(then, averages_of(powers, tuning.smoothing), tuning)
+spec fn is_known_from(surroundings: Surroundings?, powers: [F64?], tuning: Tuning) -> Bool {
+  averages = averages_at(powers, tuning.smoothing, tuning.hold)
+  then = surroundings else return averages.size == 0
+  is_true_to(then, averages, tuning)
 }
 
 // The reading, and an average that includes it, are more than the margin above one of the averages
 // in the longest window.
-pub spec fn is_above_floor(powers: [F64], frame: Int, tuning: Tuning) -> Bool {
-  rises_by(powers, frame, tuning.smoothing, tuning.margin + 1, windows * tuning.stagger)
+pub spec fn is_above_floor(powers: [F64?], frame: Int, tuning: Tuning) -> Bool {
+  rises_by(
+    powers,
+    frame,
+    tuning.smoothing,
+    tuning.hold,
+    tuning.margin + 1,
+    windows * tuning.stagger,
+  )
 }
 
 // The same, by enough to start a segment however rough the noise, and within the shortest window.
-pub spec fn is_loud(powers: [F64], frame: Int, tuning: Tuning) -> Bool {
+pub spec fn is_loud(powers: [F64?], frame: Int, tuning: Tuning) -> Bool {
   rise = widest_allowance_for(tuning.smoothing) + 2 * tuning.margin
-  tuning.margin >= 1
-    and rises_by(powers, frame, tuning.smoothing, rise, (windows - 1) * tuning.stagger + 1)
+  count = (windows - 1) * tuning.stagger + 1
+  tuning.margin >= 1 and rises_by(powers, frame, tuning.smoothing, tuning.hold, rise, count)
 }
 
-// The frame's reading, and an average that includes it, are both this far above one of the last
-// `count` averages that were complete when it came in.
-pub spec fn rises_by(powers: [F64], frame: Int, smoothing: Int, rise: Int, count: Int) -> Bool {
-  latest = frame - smoothing + 1
-  0 <= frame < powers.size and any earlier in max(latest - count + 1, 0)..latest + 1 {
-    least = average_from(powers, earlier, smoothing) + rise
-    level_of(powers[frame]) >= least
-      and any around in latest..min(frame, powers.size - smoothing) + 1 {
-        average_from(powers, around, smoothing) >= least
-      }
+// The frame's reading is real. It, and an average that was completed within `smoothing` frames and
+// so includes it, are both this far above one of the last `count` averages when it came in.
+pub spec fn rises_by(
+  powers: [F64?],
+  frame: Int,
+  smoothing: Int,
+  hold: Int,
+  rise: Int,
+  count: Int,
+) -> Bool {
+  if not 0 <= frame < powers.size { return false }
+  power = powers[frame] else return false
+  averages = averages_at(powers[..frame + 1], smoothing, hold)
+  any earlier in max(averages.size - count, 0)..averages.size {
+    least = averages[earlier] + rise
+    level_of(power) >= least and any around in frame..min(frame + smoothing, powers.size) {
+      averages_at(powers[..around + 1], smoothing, hold).last() is some(average)
+        and average >= least
+    }
   }
 }
 
+// The averages that the band remembers, up to the one that the last reading completed. There are
+// none if that reading was lost.
+pub spec fn averages_at(powers: [F64?], smoothing: Int, hold: Int) -> [Level] {
+  if powers.size == 0 or powers[powers.size - 1] is none { return [] }
+  averages_of(remembered(powers, hold), smoothing)
+}
+
 // A frame's evidence is final once every average that includes it is known.
-pub spec fn Band.has_added(self, power: F64, earlier: Band) -> Bool {
+pub spec fn Band.has_added(self, power: F64?, earlier: Band) -> Bool {
   @tuning() == earlier.tuning()
     and identical(@powers(), earlier.powers() + [power])
     and @waiting.size == earlier.waiting.size + 1

@@ -20,16 +20,22 @@ pub fn Bands.new(count: Int, tuning: Tuning) -> Bands {
 }
 
 // Gives each band its next reading.
-pub fn Bands.add(edit self, powers: [F64]) {
+pub fn Bands.add(edit self, powers: [F64], zero_is_lost: Bool) {
   require powers.size == @all.size and @waiting == min(@pushed, @tuning.smoothing - 1)
 
   claim @all.size == old @all.size and @tuning == old @tuning
   claim @pushed == old @pushed + 1 and @waiting == old @waiting + 1
-  claim every at, band in @all { band.has_added(powers[at], (old @all)[at]) }
+  claim every at, band in @all {
+    band.has_added(unless_lost(powers[at], zero_is_lost), (old @all)[at])
+  }
 
-  for at in 0..@all.size { @all[at].add(powers[at]) }
+  for at in 0..@all.size { @all[at].add(unless_lost(powers[at], zero_is_lost)) }
   @pushed += 1
   @waiting += 1
+}
+
+fn unless_lost(power: F64, zero_is_lost: Bool) -> F64? {
+  if zero_is_lost and power == 0.0 { none } else { power }
 }
 
 // Judges the oldest frame that's waiting.

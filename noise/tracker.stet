@@ -1,4 +1,5 @@
-// Averages one band's readings, and follows the background of those averages.
+// Averages one band's readings, and follows the background of those averages. It goes on as if lost
+// readings had been cut out, unless there are so many in a row that it begins again.
 import ./background { Background, Tuning, is_near_floor, widest_allowance_for }
 import ./level { Level, level_of, silence }
 import ./roughness
@@ -12,15 +13,19 @@ pub type Tracker {
   latest: Deque<F64> = Deque(),  // The readings that the next average will include.
   background: Background? = none,
   last_power: F64 = 0.0,
-  pub readonly powers: ProofOnly<List<F64>> = proof_only([]),  // Every reading so far.
-}
-  claim identical(@latest.items(), @powers[max(@powers.size - @tuning.smoothing + 1, 0)..])
+  hold_left: Int = 0,  // How many more readings it can lose before it forgets.
+
+  // Every reading so far, with none for one that was lost.
+  pub readonly powers: ProofOnly<List<F64?>> = proof_only([]),
+} where hold_left >= 0
+  claim @hold_left == @tuning.hold - lost_at_end(@powers) or @kept().size == 0
+  claim identical(@latest.items(), @kept()[max(@kept().size - @tuning.smoothing + 1, 0)..])
   claim if @background is some(background) {
-    @powers.size >= @tuning.smoothing
+    @kept().size >= @tuning.smoothing
       and background.uses_tuning(@tuning)
-      and background.floor.seen == averages_of(@powers, @tuning.smoothing)
+      and background.floor.seen == averages_of(@kept(), @tuning.smoothing)
   } else {
-    @powers.size < @tuning.smoothing
+    @kept().size < @tuning.smoothing
   }
 
 pub fn Tracker.new(tuning: Tuning) -> Tracker {
@@ -32,14 +37,15 @@ pub fn Tracker.new(tuning: Tuning) -> Tracker {
 // Takes the next reading. The first few come before there's a whole average, so they have no
 // surroundings.
 pub fn Tracker.add(edit self, power: F64) -> Surroundings? {
-  claim @tuning == old @tuning and identical(@powers, old @powers + [power])
-  claim (result is none) == (@powers.size < @tuning.smoothing)
+  claim @tuning == old @tuning and identical(@powers, old @powers + [some(power)])
+  claim (result is none) == (@kept().size < @tuning.smoothing)
   claim if result is some(now) {
-    is_true_to(now, averages_of(@powers, @tuning.smoothing), @tuning)
+    is_true_to(now, averages_of(@kept(), @tuning.smoothing), @tuning)
   }
 
   @latest.push_back(power)
-  @powers = proof_only(@powers + [power])
+  @hold_left = @tuning.hold
+  @powers = proof_only(@powers + [some(power)])
   previous = replace(edit @last_power, power)
   if @latest.size < @tuning.smoothing { return none }
 
@@ -55,10 +61,26 @@ pub fn Tracker.add(edit self, power: F64) -> Surroundings? {
   Surroundings { smoothed, noise: background.noise(), threshold: background.threshold() }
 }
 
+// Takes note that the next few readings were lost.
+pub fn Tracker.lose(edit self, count: Int) {
+  require count >= 1
+
+  claim @tuning == old @tuning and identical(@powers, old @powers + all_lost(count))
+
+  if count <= @hold_left {
+    @hold_left -= count
+  } else {
+    @latest.clear()
+    @background = none
+  }
+
+  @powers = proof_only(@powers + all_lost(count))
+}
+
 // The noise's mean level, once there's been a whole average.
 pub fn Tracker.noise(self) -> Int? {
-  claim (result is none) == (@powers.size < @tuning.smoothing)
-  claim if result is some(noise) { is_noise_of(noise, @powers, @tuning) }
+  claim (result is none) == (@kept().size < @tuning.smoothing)
+  claim if result is some(noise) { is_noise_of(noise, @kept(), @tuning) }
 
   @background.map(background => background.noise())
 }
@@ -82,6 +104,25 @@ fn total_power(powers: Deque<F64>, weight: F64) -> F64 {
   for power in powers { total += power * weight }
   total
 }
+
+pub spec fn Tracker.kept(self) -> [F64] { remembered(@powers, @tuning.hold) }
+
+// The real readings since the last run of more than `hold` lost ones.
+pub spec fn remembered(powers: [F64?], hold: Int) -> [F64] {
+  if powers.size == 0 { return [] }
+  earlier = remembered(powers[..powers.size - 1], hold)
+  if powers[powers.size - 1] is some(power) { return earlier + [power] }
+  if lost_at_end(powers) > hold { [] } else { earlier }
+}
+
+spec fn lost_at_end(powers: [F64?]) -> Int {
+  claim result >= 0
+
+  if powers.size == 0 or powers[powers.size - 1] is not none { return 0 }
+  lost_at_end(powers[..powers.size - 1]) + 1
+}
+
+pub spec fn all_lost(count: Int) -> [F64?] { range_list(0, max(count, 0)).map(_ => none) }
 
 // The noise is at least one of the band's recent averages, and never far above any.
 pub spec fn is_noise_of(noise: Int, powers: [F64], tuning: Tuning) -> Bool {

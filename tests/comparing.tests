@@ -34,23 +34,60 @@ fn made_up_band(frames: Int, edit rng: random.Rng) -> List<F64> {
   powers
 }
 
+// Runs of frames, most of them shorter than an average or a gap.
+fn made_up_losses(frames: Int, edit rng: random.Rng) -> List<Bool> {
+  var losses = List<Bool>()
+  longest_run = [3, 30, 100, 400][rng.below(4)]
+  while losses.size < frames {
+    losses.grow_by(rng.below(longest_run), false)
+    losses.grow_by(rng.below([2, 4, 12, 60][rng.below(4)]), true)
+  }
+
+  losses.truncate(frames)
+  losses
+}
+
+// Where a stream's input is lost.
+type Losses = nowhere | in_zeros
+
 // Returns how many segments there were.
-fn compare(seed: Int) -> Int {
+fn compare(seed: Int, losses: Losses) -> Int {
   var rng = random.new(seed)
-  choices = Choices {
+  var choices = Choices {
     gap: rng.below(40),
     lead_in: rng.below(40),
     tail: rng.below(80),
     stagger: [1, 2, 5, 20, 64, 70][rng.below(6)],
     smoothing: 1 + rng.below(9),
     margin: [1, 50, 200, 200, 625][rng.below(5)],
+    hold: 0,
   }
 
   frames = rng.below(700)
-  powers = List.filled_by(1 + rng.below(5), _ => made_up_band(frames, edit rng))
-  judged = powers.map(band => judge_band(band, choices))
+  var powers = List.filled_by(1 + rng.below(5), _ => made_up_band(frames, edit rng))
+  var settings = settings_of(choices, powers.size, rng.below(8))
+  if losses != :nowhere {
+    if rng.below(3) > 0 {
+      settings.hold_time = rng.below([2, 30, 200][rng.below(3)]) * 1ms
+    }
 
-  var detector = Detector.new(settings_of(choices, powers.size, rng.below(8)))
+    choices.hold = (settings.hold_time else settings.absorb_time).ms()
+    settings.zero_is_lost = true
+    for edit band in powers {
+      for frame, is_lost in made_up_losses(frames, edit rng) {
+        if is_lost { band[frame] = 0.0 }
+      }
+    }
+  }
+
+  judged = powers.map(band => {
+    judge_band(
+      band.map(power => if settings.zero_is_lost and power == 0.0 { none } else { some(power) }),
+      choices,
+    )
+  })
+
+  var detector = Detector.new(settings)
   var segments = List<Segment>(), pushed = 0
   while pushed < frames {
     count = min(rng.below(20), frames - pushed)
@@ -84,10 +121,13 @@ fn compare(seed: Int) -> Int {
   segments.size
 }
 
-test "a detector agrees with the plain version" (seed: Int) { _ = compare(seed) }
+test "a detector agrees with the plain version" (seed: Int) { _ = compare(seed, :nowhere) }
+
+test "it agrees when input is lost" (seed: Int) { _ = compare(seed, :in_zeros) }
 
 test "it agrees on a fixed set of streams, which have plenty of segments" {
+  losses = each(Losses.all)
   var found = 0
-  for seed in 0..60 { found += compare(seed) }
+  for seed in 0..60 { found += compare(seed, losses) }
   expect found > 200
 }

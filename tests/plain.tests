@@ -5,8 +5,16 @@ import activity { BandStrength, Segment }
 // Samples in a frame.
 pub const hop = 3
 
-// The gap, the lead-in and the tail are in samples, and the margin is in hundredths of a decibel.
-pub data Choices { gap: Int, lead_in: Int, tail: Int, stagger: Int, smoothing: Int, margin: Int }
+// The times are in samples, and the margin is in hundredths of a decibel.
+pub data Choices {
+  gap: Int,
+  lead_in: Int,
+  tail: Int,
+  stagger: Int,
+  smoothing: Int,
+  margin: Int,
+  hold: Int,
+}
 
 // Levels are in hundredths of a decibel.
 fn level(power: F64) -> Int {
@@ -95,15 +103,48 @@ fn background(powers: [F64], averages: [Int], floors: [Int], choices: Choices) -
 // What became of one reading. It stood out if its excess isn't 0.
 pub data Judged { noise_db: F64?, excess: Int = 0, strength: Int = 0 }
 
-pub fn judge_band(powers: [F64], choices: Choices) -> List<Judged> {
+// A reading that was lost is none.
+pub fn judge_band(powers: [F64?], choices: Choices) -> List<Judged> {
+  var judged = List.filled(powers.size, Judged { noise_db: none })
+
+  // These are the frames of the real readings, in a new list each time that the band forgets.
+  var lives: List<List<Int>> = [[]], forgotten = Set<Int>()
+  for frame, power in powers {
+    if power is not none {
+      lives[lives.size - 1].push(frame)
+    } else if lives[lives.size - 1].last() is some(last) and (frame - last) * hop >= choices.hold {
+      lives.push([])
+      forgotten.add(frame)
+    }
+  }
+
+  for frames in lives {
+    for at, one in judge_real(powers, frames, choices) { judged[frames[at]] = one }
+  }
+
+  for frame in 1..powers.size {
+    if powers[frame] is none and not forgotten.has(frame) {
+      judged[frame].noise_db = judged[frame - 1].noise_db
+    }
+  }
+
+  judged
+}
+
+// Judges the readings of these frames as if they were a whole stream, but by the times of the real
+// one.
+fn judge_real(all: [F64?], frames: [Int], choices: Choices) -> List<Judged> {
+  powers = frames.filter_map(frame => all[frame])
   averages = averages_of(powers, choices.smoothing)
   floors = floors_of(averages, choices.stagger)
-  List.filled_by(powers.size, frame => {
-    last = frame - choices.smoothing + 1
+  List.filled_by(powers.size, at => {
+    last = at - choices.smoothing + 1
     if last < 0 { return Judged { noise_db: none } }
     (noise, threshold) = background(powers, averages, floors[..last + 1], choices)
-    support = averages[last..min(frame + 1, averages.size)].max() else never
-    height = min(support, level(powers[frame]))
+    in_time = frames[at..].first_items(choices.smoothing)
+      .count(frame => frame < frames[at] + choices.smoothing)
+    support = averages[last..last + in_time].max() else never
+    height = min(support, level(powers[at]))
     Judged {
       noise_db: F64(noise) / 100.0,
       excess: max(height - threshold, 0),

@@ -36,6 +36,11 @@ pub fn Scene.raise(edit self, band: Int, from: Int, to: Int, db: F64) {
   for frame in from..to { @readings[frame * @bands + band] *= power_of(db) }
 }
 
+// Makes one band read 0 for the frames `from..to`.
+pub fn Scene.lose(edit self, band: Int, from: Int, to: Int) {
+  for frame in from..to { @readings[frame * @bands + band] = 0.0 }
+}
+
 pub fn power_of(db: F64) -> F64 { F64(10).pow(db / 10.0) }
 
 pub fn Scene.segments(self) -> List<Segment> { detect(settings_for(@bands), @readings) }
@@ -43,4 +48,8 @@ pub fn Scene.segments(self) -> List<Segment> { detect(settings_for(@bands), @rea
 // Each segment's activity, as a range of frames.
 pub fn Scene.activity(self) -> List<(Int, Int)> {
   @segments().map(segment => (segment.onset / hop, segment.offset / hop))
+}
+
+pub fn edges(segment: Segment) -> (Int, Int, Int, Int) {
+  (segment.start, segment.onset, segment.offset, segment.end)
 }

@@ -1,0 +1,78 @@
+// What becomes of a band whose input is lost. The background reads 1, and a call reads 1,000.
+import activity { Detector, Segment, Settings, detect }
+import ./scenes { Scene, edges, hop, settings_for }
+
+fn lossy(bands: Int) -> Settings { Settings { ..settings_for(bands), zero_is_lost: true } }
+
+fn run(frames: Size, power: F64) -> List<F64> { List.filled(frames, power) }
+
+fn activity(settings: Settings, readings: [F64]) -> List<(Int, Int)> {
+  detect(settings, readings).map(segment => (segment.onset / hop, segment.offset / hop))
+}
+
+test "zeros that are lost leave the noise as it was, and nothing is kept" {
+  var detector = Detector.new(lossy(1))
+  expect detector.push(run(300, 1.0)) == []
+  for power in run(20, each(0.0, -0.0)) + run(200, 1.0) {
+    expect detector.push([power]) == [] and detector.noise_db(0) == 0.0
+  }
+
+  expect detector.finish() == []
+}
+
+test "without the setting, zeros are silence, and the background stands out from them" {
+  segments = detect(settings_for(1), run(300, 1.0) + run(20, 0.0) + run(200, 1.0))
+  expect segments.map(edges) == [(49_600, 51_200, 83_200, 83_200)]
+  expect segments[0].strength_db == 3296.64
+}
+
+test "a lost band doesn't hold up another, and finds a call on its first frame back" {
+  var scene = Scene.steady(2, 950)
+  scene.lose(0, 150, 700)
+  scene.raise(0, 700, 750, 30.0)
+  scene.raise(1, 200, 250, 30.0)
+
+  var detector = Detector.new(lossy(2))
+  expect detector.push(scene.readings[..2 * 286]) == []
+  segments = detector.push(scene.readings[2 * 286..2 * 287])
+  expect segments.map(edges) == [(30_400, 32_000, 40_000, 43_200)]
+
+  all = segments + detector.push(scene.readings[2 * 287..]) + detector.finish()
+  expect all[1..].map(edges) == [(110_400, 112_000, 120_000, 123_200)]
+  expect all.map(segment => segment.bands.map(entry => (entry.band, entry.strength_db)))
+    == [[(1, 30.0)], [(0, 30.0)]]
+}
+
+test "a band forgets its noise on the frame that its loss reaches the hold time" {
+  (time, frames) = each((0s, 1), (10ms, 1), (11ms, 2), (500ms, 50))
+  var detector = Detector.new(Settings { ..lossy(2), hold_time: time })
+  for _ in 0..100 { _ = detector.push([1.0, 1.0]) }
+
+  // One real reading starts the count again.
+  for _ in 0..2 {
+    _ = detector.push([1.0, 1.0])
+    for _ in 1..frames { _ = detector.push([0.0, 1.0]) }
+    expect detector.noise_db(0) == 0.0
+  }
+
+  _ = detector.push([0.0, 1.0])
+  for _ in 0..8 {
+    expect detector.noise_db(0) is none and detector.noise_db(1) == 0.0
+    _ = detector.push([100.0, 1.0])
+  }
+
+  expect detector.noise_db(0) == 20.0 and detector.finish() == []
+}
+
+test "a band that forgets still judges its earlier readings, and only by earlier averages" {
+  settings = Settings { ..lossy(1), hold_time: 0s }
+  after = [0.0] + run(200, 1000.0)
+  expect activity(settings, run(300, 1.0) + run(3, 1000.0) + after) == [(300, 303)]
+  expect activity(settings, run(300, 1.0) + [4.0] + after) == []
+}
+
+test "a reading isn't helped by an average that's completed after it has been judged" {
+  lost = each(6, 7)
+  found = activity(lossy(1), run(300, 1.0) + [4.0] + run(lost, 0.0) + run(20, 1000.0))
+  expect found == [(if lost == 6 { 300 } else { 308 }, 321 + lost)]
+}
