@@ -10,11 +10,11 @@ must only panic explicitly
 
 import ./noise/background { Tuning }
 import ./noise/band { Frame }
-import ./noise/bands { Bands, are_frames_of }
+import ./noise/bands { Bands, are_frames_of, lost_in, powers_of }
 import ./noise/level { decibels }
 import ./noise/tracker { is_noise_of, remembered }
-import ./promises { are_true_to, follow_readings, powers_of }
-import ./segments/cutter { Open, Spacing, Verdict, are_apart, are_padded, fits, holds }
+import ./promises { are_true_to, follow_readings }
+import ./segments/cutter { Open, Spacing, Verdict, are_apart, are_marked, are_padded, fits, holds }
 import ./segments/segmenter { Segmenter, are_segments_of, has_its_bands, spans_of, verdicts_on }
 import ./segments/tally
 import ./settings { Plan }
@@ -47,11 +47,10 @@ BadReadings is Shown {
 pub unique type Detector { plan: Plan, bands: Bands, segmenter: Segmenter }
   where bands.all.size == plan.bands
   claim @segmenter.cutter.spacing == @plan.spacing and @segmenter.margin == @plan.tuning.margin
-  claim @segmenter.frames.size == @bands.pushed - @bands.waiting
   claim @bands.waiting == min(@bands.pushed, @plan.tuning.smoothing - 1)
   claim @bands.pushed * @plan.spacing.hop <= Int.max_value()
   claim @bands.tuning == @plan.tuning
-  claim are_frames_of(@segmenter.frames, @bands.all)
+  claim are_in_step(@bands, @segmenter)
 
 pub fn Detector.new(chosen: Settings) -> Detector fails BadSetting {
   claim if chosen.are_sensible() { succeeds }
@@ -129,8 +128,7 @@ pub fn Detector.push(edit self, readings: [F64]) -> List<Segment> fails BadReadi
     invariant samples <= Int.max_value()
     invariant @bands.waiting == min(@bands.pushed, @plan.tuning.smoothing - 1)
     invariant @bands.tuning == @plan.tuning
-    invariant @segmenter.frames.size == @bands.pushed - @bands.waiting
-    invariant are_frames_of(@segmenter.frames, @bands.all)
+    invariant are_in_step(@bands, @segmenter)
     invariant identical(@segmenter.segments, (old self).segments() + segments)
     invariant if old @segmenter.cutter.open is some(was) {
       was.is_continued(spans_of(segments), @segmenter.cutter.open)
@@ -146,7 +144,7 @@ pub fn Detector.push(edit self, readings: [F64]) -> List<Segment> fails BadReadi
     @bands.add(readings[frame * @plan.bands..(frame + 1) * @plan.bands], @plan.zero_is_lost)
     prove @bands.pushed * @plan.spacing.hop <= samples
     if @bands.waiting == @plan.tuning.smoothing {
-      if @segmenter.step(@bands.judge_oldest()) is some(segment) { segments.push(segment) }
+      if cut_oldest(edit @bands, edit @segmenter) is some(segment) { segments.push(segment) }
     }
   }
 
@@ -158,7 +156,13 @@ pub fn Detector.finish(take self) -> List<Segment> {
   spec all = (old self).segments() + result
 
   claim are_apart(spans_of(all), (old self).spacing().gap)
-  claim are_padded(spans_of(all), (old self).spacing(), (old self).samples_pushed())
+  claim are_padded(
+    spans_of(all),
+    (old self).spacing(),
+    (old self).samples_pushed(),
+    (old self).lost(),
+  )
+  claim are_marked(spans_of(all), (old self).lost())
   claim (old self).has_segments(all)
   claim are_true_to(all, (old self).recording(), (old self).tuning(), (old self).spacing().hop)
   claim if (old self).ongoing() is some(was) { was.is_continued(result, none) }
@@ -186,7 +190,7 @@ pub fn Detector.finish(take self) -> List<Segment> {
     invariant @segmenter.cutter.keep_from() >= (old self).keep_from()
     invariant every segment in segments { segment.start >= (old self).keep_from() }
 
-    if @segmenter.step(@bands.judge_oldest()) is some(segment) { segments.push(segment) }
+    if cut_oldest(edit @bands, edit @segmenter) is some(segment) { segments.push(segment) }
   }
 
   spec judged = Judged { frames: @segmenter.frames }
@@ -195,6 +199,7 @@ pub fn Detector.finish(take self) -> List<Segment> {
   proof follow_readings(
     (old self).segments() + segments,
     judged.frames,
+    (old self).lost(),
     old @bands.all,
     old @plan.spacing,
     old @plan.tuning,
@@ -224,7 +229,7 @@ pub fn Detector.ongoing(self) -> Ongoing? {
     judged - now.offset < max(@spacing().gap, @spacing().tail)
   }
 
-  Open { start, onset, offset } = try @segmenter.cutter.open
+  Open { start, onset, offset, .. } = try @segmenter.cutter.open
   Ongoing { start, onset, offset }
 }
 
@@ -257,10 +262,11 @@ pub fn detect(chosen: Settings, readings: [F64]) -> List<Segment> fails BadSetti
   }
 
   claim if succeeds {
-    any spacing: Spacing {
+    lost = lost_in(columns(readings, chosen), readings.size / chosen.bands, chosen.hop)
+    are_marked(spans_of(result), lost) and any spacing: Spacing {
       chosen.is_met_by(spacing)
         and are_apart(spans_of(result), spacing.gap)
-        and are_padded(spans_of(result), spacing, readings.size / chosen.bands * chosen.hop)
+        and are_padded(spans_of(result), spacing, readings.size / chosen.bands * chosen.hop, lost)
     }
   }
 
@@ -277,6 +283,13 @@ pub fn detect(chosen: Settings, readings: [F64]) -> List<Segment> fails BadSetti
   segments + detector.finish()
 }
 
+// Judges the oldest frame that's waiting, and returns the segment that this completes, if any.
+fn cut_oldest(edit bands: Bands, edit segmenter: Segmenter) -> Segment? {
+  is_hole = bands.is_oldest_lost()
+  frame = bands.judge_oldest()
+  if is_hole { segmenter.skip(1) } else { segmenter.step(frame) }
+}
+
 fn Detector.problem_with(self, readings: [F64]) -> BadReadings? {
   if readings.size % @plan.bands != 0 { return :partial_frame }
   if readings.find_where(power => not is_power(power)) is some(at) { return :not_a_power(at) }
@@ -288,6 +301,14 @@ fn Detector.problem_with(self, readings: [F64]) -> BadReadings? {
 fn is_power(reading: F64) -> Bool { reading >= 0.0 and reading.is_finite() }
 
 // The claims above, and those in proved.stet, are written in these terms.
+
+// The segmenter has been given just the frames that have been judged.
+spec fn are_in_step(bands: Bands, segmenter: Segmenter) -> Bool {
+  judged = bands.pushed - bands.waiting
+  segmenter.frames.size == judged
+    and are_frames_of(segmenter.frames, bands.all)
+    and segmenter.cutter.lost == lost_in(powers_of(bands.all), judged, segmenter.cutter.spacing.hop)
+}
 
 // Every segment that has been returned.
 internal spec fn Detector.segments(self) -> [Segment] { @segmenter.segments }
@@ -315,7 +336,7 @@ internal spec fn Detector.has_segments(self, all: [Segment]) -> Bool {
 spec fn Detector.has_segments_by(self, judged: Judged, all: [Segment]) -> Bool {
   judged.frames.size == @bands.pushed
     and are_frames_of(judged.frames, @bands.all)
-    and are_segments_of(all, judged.frames, @plan.spacing, @plan.tuning.margin)
+    and are_segments_of(all, judged.frames, @lost(), @plan.spacing, @plan.tuning.margin)
 }
 
 internal spec fn Detector.spacing(self) -> Spacing { @plan.spacing }
@@ -332,6 +353,11 @@ internal spec fn Detector.powers(self, band: Int) -> [F64?] {
 }
 
 internal spec fn Detector.recording(self) -> [[F64?]] { powers_of(@bands.all) }
+
+// Whether each sample so far is in a hole.
+internal spec fn Detector.lost(self) -> [Bool] {
+  lost_in(@recording(), @bands.pushed, @plan.spacing.hop)
+}
 
 internal spec fn columns(readings: [F64], chosen: Settings) -> [[F64?]] {
   range_list(0, max(chosen.bands, 0))

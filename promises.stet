@@ -2,7 +2,7 @@
 // are judged and cut. There's no code here.
 import ./noise/background { Tuning }
 import ./noise/band { Band, Frame, is_above_floor, is_loud }
-import ./noise/bands { are_frames_of }
+import ./noise/bands { are_frames_of, powers_of }
 import ./segments/cutter { Spacing, holds }
 import ./segments/segmenter { Segment, are_segments_of, spans_of, verdict_on, verdicts_on }
 
@@ -62,11 +62,10 @@ spec fn blames_only_rises(segment: Segment, recording: [[F64?]], tuning: Tuning,
   }
 }
 
-pub spec fn powers_of(bands: [Band]) -> [[F64?]] { bands.map(band => band.powers()) }
-
 pub proof fn follow_readings(
   segments: [Segment],
   frames: [Frame],
+  lost: [Bool],
   bands: [Band],
   spacing: Spacing,
   tuning: Tuning,
@@ -75,7 +74,8 @@ pub proof fn follow_readings(
     band.tuning() == tuning and band.powers().size == frames.size
   }
 
-  require are_frames_of(frames, bands) and are_segments_of(segments, frames, spacing, tuning.margin)
+  require are_frames_of(frames, bands)
+    and are_segments_of(segments, frames, lost, spacing, tuning.margin)
 
   claim are_true_to(segments, powers_of(bands), tuning, spacing.hop)
 

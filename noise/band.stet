@@ -74,6 +74,14 @@ pub fn Band.judge_oldest(edit self) -> Evidence? {
   Evidence { excess: level - then.threshold, strength: level - then.noise }
 }
 
+pub fn Band.is_oldest_lost(self) -> Bool {
+  require not @waiting.is_empty()
+
+  claim result == (@powers()[@powers().size - @waiting_count()] is none)
+
+  @waiting[0].power is none
+}
+
 pub spec fn Band.tuning(self) -> Tuning { @tracker.tuning }
 
 pub spec fn Band.powers(self) -> [F64?] { @tracker.powers }

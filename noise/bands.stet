@@ -38,6 +38,15 @@ fn unless_lost(power: F64, zero_is_lost: Bool) -> F64? {
   if zero_is_lost and power == 0.0 { none } else { power }
 }
 
+// Whether every band was lost in the oldest frame that's waiting.
+pub fn Bands.is_oldest_lost(self) -> Bool {
+  require @waiting > 0
+
+  claim result == is_hole(powers_of(@all), @pushed - @waiting)
+
+  @all.all(band => band.is_oldest_lost())
+}
+
 // Judges the oldest frame that's waiting.
 pub fn Bands.judge_oldest(edit self) -> Frame {
   require @waiting > 0
@@ -71,4 +80,17 @@ pub spec fn is_frame_of(frame: Frame, bands: [Band], at: Int) -> Bool {
 
 pub spec fn are_frames_of(frames: [Frame], bands: [Band]) -> Bool {
   every at, frame in frames { is_frame_of(frame, bands, at) }
+}
+
+pub spec fn powers_of(bands: [Band]) -> [[F64?]] { bands.map(band => band.powers()) }
+
+// The recording has a list of readings for each band, with none for one that was lost.
+pub spec fn is_hole(recording: [[F64?]], frame: Int) -> Bool {
+  every powers in recording { 0 <= frame < powers.size and powers[frame] is none }
+}
+
+// Whether each sample of the first few frames is in a hole.
+pub spec fn lost_in(recording: [[F64?]], frames: Int, hop: Int) -> [Bool] {
+  if hop < 1 { return [] }
+  range_list(0, max(frames * hop, 0)).map(sample => is_hole(recording, sample / hop))
 }

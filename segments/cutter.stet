@@ -1,4 +1,7 @@
 // Turns a verdict on each frame into spans of samples. It knows nothing of power or bands.
+//
+// A hole is a run of frames that were lost. It counts as quiet, and no lead-in or tail goes into
+// it.
 
 // A strong frame can start a segment. A faint one can only keep a segment going, so that a sound
 // which hovers around the threshold isn't chopped up.
@@ -9,16 +12,62 @@ pub data Spacing { hop: Int, gap: Int, lead_in: Int, tail: Int }
   where hop >= 1 and gap >= 1 and lead_in >= 0 and tail >= 0
 
 // The activity is `onset..offset`, and `start..end` adds the lead-in and the tail.
-pub data Span { start: Int, onset: Int, offset: Int, end: Int }
-  where 0 <= start <= onset < offset <= end
+pub data Span {
+  start: Int,
+  onset: Int,
+  offset: Int,
+  end: Int,
+  lost_samples: Int = 0,
+  is_onset_clipped: Bool = false,
+  is_offset_clipped: Bool = false,
+} where 0 <= start <= onset < offset <= end
 
 // A span whose end isn't known yet.
-pub data Open { start: Int, onset: Int, offset: Int } where 0 <= start <= onset < offset
+pub data Open {
+  start: Int,
+  onset: Int,
+  offset: Int,
+  is_onset_clipped: Bool,
+  lost_samples: Int = 0,
 
-fn Open.ending_at(self, end: Int) -> Span {
-  require @offset <= end
+  // These are about the pause since the offset: where its first hole begins, and how much it has
+  // lost.
+  next_hole: Int? = none,
+  lost_in_pause: Int = 0,
+} where 0 <= start <= onset < offset
 
-  Span { start: @start, onset: @onset, offset: @offset, end }
+// The activity goes on to this offset, so the pause becomes part of it.
+fn Open.extended_to(self, offset: Int) -> Open {
+  Open {
+    ..self,
+    offset,
+    lost_samples: @lost_samples + @lost_in_pause,
+    next_hole: none,
+    lost_in_pause: 0,
+  }
+}
+
+// The most samples that its tail can have.
+fn Open.tail(self, spacing: Spacing) -> Int {
+  if @next_hole is some(hole) { min(spacing.tail, hole - @offset) } else { spacing.tail }
+}
+
+// Whether its gap and its tail have both passed.
+fn Open.is_over(self, position: Int, spacing: Spacing) -> Bool {
+  position - @offset >= max(spacing.gap, @tail(spacing))
+}
+
+// The span, with as much of its tail as comes before this position.
+fn Open.ending_by(self, position: Int, spacing: Spacing) -> Span {
+  Span {
+    start: @start,
+    onset: @onset,
+    offset: @offset,
+    end: @offset + min(@tail(spacing), position - @offset),
+    lost_samples: @lost_samples,
+    is_onset_clipped: @is_onset_clipped,
+    is_offset_clipped: @next_hole == @offset,
+  }
 }
 
 pub type Cutter {
@@ -26,22 +75,28 @@ pub type Cutter {
   pub readonly position: Int = 0,  // The first sample of the next frame.
   pub readonly open: Open? = none,
   pub readonly last_end: Int = 0,  // The end of the last span that was returned.
+  hole_end: Int? = none,  // The end of the last hole.
   pub readonly spans: ProofOnly<List<Span>> = proof_only([]),  // All that have been returned.
   pub readonly verdicts: ProofOnly<List<Verdict>> = proof_only([]),  // All that it has been given.
+  pub readonly lost: ProofOnly<List<Bool>> = proof_only([]),  // Whether each sample is in a hole.
 } where 0 <= last_end <= position
+  claim @lost.size == @position and is_intact(@lost, @hole_end else 0, @position)
+  claim if @hole_end is some(end) { is_lost(@lost, end - 1) }
   claim @position == @verdicts.size * @spacing.hop
   claim @last_end == end_before(@spans, @spans.size)
-  claim are_apart(@spans, @spacing.gap) and are_padded(@spans, @spacing, @next_onset())
+  claim are_apart(@spans, @spacing.gap) and are_padded(@spans, @spacing, @next_onset(), @lost)
+  claim are_marked(@spans, @lost)
   claim every span in @spans {
     span.end <= @last_end and span.offset + @spacing.gap <= @next_onset()
   }
 
   claim if @open is some(open) {
-    open.start == max(open.onset - @spacing.lead_in, @last_end)
+    is_lead_in(open.start, open.onset, max(open.onset - @spacing.lead_in, @last_end), @lost)
       and open.offset <= @position
-      and @position - open.offset < max(@spacing.gap, @spacing.tail)
+      and open.is_true_to(@lost)
+      and not open.is_over(@position, @spacing)
   } else if @spans.last() is some(last) {
-    last.end == last.offset + @spacing.tail
+    last.end == last.offset + @spacing.tail or is_lost(@lost, last.end)
   }
 
   claim every span in @spans { fits(span.onset, span.offset, @verdicts, @spacing) }
@@ -55,7 +110,7 @@ pub type Cutter {
 
 pub fn Cutter.new(spacing: Spacing) -> Cutter {
   claim result.spacing == spacing and result.position == 0
-  claim result.open is none and result.spans == [] and result.verdicts == []
+  claim result.open is none and result.spans == [] and result.verdicts == [] and result.lost == []
 
   Cutter { spacing }
 }
@@ -67,6 +122,7 @@ pub fn Cutter.step(edit self, verdict: Verdict) -> Span? {
 
   claim @spacing == old @spacing and @position == old @position + @spacing.hop
   claim @verdicts == old @verdicts + [verdict]
+    and @lost == old @lost + repeated(false, @spacing.hop)
   claim @spans == if result is some(span) { old @spans + [span] } else { old @spans }
   claim if old @open is some(was) {
     was.is_continued(if result is some(span) { [span] } else { [] }, @open)
@@ -79,14 +135,14 @@ pub fn Cutter.step(edit self, verdict: Verdict) -> Span? {
   to = from + @spacing.hop
   var open = @open, completed: Span? = none
   if @open is some(current) and from - current.offset < @spacing.gap and verdict != :quiet {
-    open = Open { ..current, offset: to }
+    open = current.extended_to(to)
   } else if verdict == :strong {
     // If the tail and the next lead-in both want a sample, the tail gets it.
     completed = @unfinished()
-    start = max(from - @spacing.lead_in, completed?.end else @last_end)
-    open = Open { start, onset: from, offset: to }
-  } else if @open is some(current) and to - current.offset >= max(@spacing.gap, @spacing.tail) {
-    completed = current.ending_at(current.offset + @spacing.tail)
+    start = @next_start(completed?.end else @last_end)
+    open = Open { start, onset: from, offset: to, is_onset_clipped: @hole_end == from }
+  } else if @open is some(current) and current.is_over(to, @spacing) {
+    completed = current.ending_by(to, @spacing)
     open = none
   }
 
@@ -97,6 +153,54 @@ pub fn Cutter.step(edit self, verdict: Verdict) -> Span? {
     last_end: completed?.end else @last_end,
     spans: proof_only(if completed is some(span) { @spans + [span] } else { @spans }),
     verdicts: proof_only(@verdicts + [verdict]),
+    lost: proof_only(@lost + repeated(false, @spacing.hop)),
+  }
+
+  completed
+}
+
+// Passes over frames that were lost, and returns the span that this completes, if any.
+pub fn Cutter.skip(edit self, frames: Int) -> Span? {
+  require frames >= 1 and frames <= (Int.max_value() - @position) / @spacing.hop
+
+  claim @spacing == old @spacing and @position == old @position + frames * @spacing.hop
+  claim @verdicts == old @verdicts + repeated(Verdict.quiet, frames)
+  claim @lost == old @lost + repeated(true, frames * @spacing.hop)
+  claim @spans == if result is some(span) { old @spans + [span] } else { old @spans }
+  claim if old @open is some(was) {
+    was.is_continued(if result is some(span) { [span] } else { [] }, @open)
+  }
+
+  claim @keep_from() >= (old self).keep_from()
+  claim if result is some(span) { span.start >= (old self).keep_from() }
+
+  samples = frames * @spacing.hop
+  to = @position + samples
+  var open = @open, completed: Span? = none
+  if @open is some(current) {
+    paused = Open {
+      ..current,
+      next_hole: current.next_hole else @position,
+      lost_in_pause: current.lost_in_pause + samples,
+    }
+
+    if paused.is_over(to, @spacing) {
+      completed = paused.ending_by(to, @spacing)
+      open = none
+    } else {
+      open = paused
+    }
+  }
+
+  self = Cutter {
+    ..self,
+    position: to,
+    open,
+    last_end: completed?.end else @last_end,
+    hole_end: to,
+    spans: proof_only(if completed is some(span) { @spans + [span] } else { @spans }),
+    verdicts: proof_only(@verdicts + repeated(Verdict.quiet, frames)),
+    lost: proof_only(@lost + repeated(true, samples)),
   }
 
   completed
@@ -106,16 +210,20 @@ pub fn Cutter.step(edit self, verdict: Verdict) -> Span? {
 pub fn Cutter.unfinished(self) -> Span? {
   spec all = if result is some(span) { @spans + [span] } else { @spans }
 
-  claim are_apart(all, @spacing.gap) and are_padded(all, @spacing, @position)
+  claim are_apart(all, @spacing.gap) and are_padded(all, @spacing, @position, @lost)
+  claim are_marked(all, @lost)
   claim are_cut_from(all, @verdicts, @spacing)
 
   open = try @open
-  open.ending_at(open.offset + min(@spacing.tail, @position - open.offset))
+  open.ending_by(@position, @spacing)
 }
 
 // No span that's still to be returned starts before this.
-pub fn Cutter.keep_from(self) -> Int {
-  @open?.start else max(@position - @spacing.lead_in, @last_end)
+pub fn Cutter.keep_from(self) -> Int { @open?.start else @next_start(@last_end) }
+
+// Where a span would start if its activity began with the next frame.
+fn Cutter.next_start(self, last_end: Int) -> Int {
+  max(@position - @spacing.lead_in, max(last_end, @hole_end else 0))
 }
 
 // Whether the latest frame is part of a span's activity.
@@ -143,12 +251,67 @@ pub spec fn are_apart(spans: [Span], gap: Int) -> Bool {
   }
 }
 
-// Each span has its whole lead-in and tail, unless a neighbor, sample 0 or the limit is in the way.
-pub spec fn are_padded(spans: [Span], spacing: Spacing, limit: Int) -> Bool {
+// Each span has its whole lead-in and tail, unless a neighbor, a hole, sample 0 or the limit is in
+// the way.
+pub spec fn are_padded(spans: [Span], spacing: Spacing, limit: Int, lost: [Bool]) -> Bool {
   every at, span in spans {
-    span.start == max(span.onset - spacing.lead_in, end_before(spans, at))
-      and span.end == min(span.offset + spacing.tail, spans.get(at + 1)?.onset else limit)
+    earliest = max(span.onset - spacing.lead_in, end_before(spans, at))
+    latest = min(span.offset + spacing.tail, spans.get(at + 1)?.onset else limit)
+    is_lead_in(span.start, span.onset, earliest, lost)
+      and is_tail(span.offset, span.end, latest, lost)
   }
+}
+
+spec fn is_lead_in(start: Int, onset: Int, earliest: Int, lost: [Bool]) -> Bool {
+  is_intact(lost, start, onset)
+    and (start == earliest or start > earliest and is_lost(lost, start - 1))
+}
+
+spec fn is_tail(offset: Int, end: Int, latest: Int, lost: [Bool]) -> Bool {
+  is_intact(lost, offset, end) and (end == latest or end < latest and is_lost(lost, end))
+}
+
+// Each span says how many of its samples are in holes, and whether its activity meets one.
+pub spec fn are_marked(spans: [Span], lost: [Bool]) -> Bool {
+  every span in spans {
+    is_activity(span.onset, span.offset, span.lost_samples, span.is_onset_clipped, lost)
+      and span.is_offset_clipped == is_lost(lost, span.offset)
+  }
+}
+
+spec fn is_activity(
+  onset: Int,
+  offset: Int,
+  lost_samples: Int,
+  is_onset_clipped: Bool,
+  lost: [Bool],
+) -> Bool {
+  offset <= lost.size
+    and not is_lost(lost, onset)
+    and not is_lost(lost, offset - 1)
+    and lost_samples == count_lost(lost, onset, offset)
+    and is_onset_clipped == is_lost(lost, onset - 1)
+}
+
+spec fn Open.is_true_to(self, lost: [Bool]) -> Bool {
+  is_activity(@onset, @offset, @lost_samples, @is_onset_clipped, lost)
+    and @lost_in_pause == count_lost(lost, @offset, lost.size)
+    and is_intact(lost, @offset, @next_hole else lost.size)
+    and if @next_hole is some(hole) { hole >= @offset and is_lost(lost, hole) } else { true }
+}
+
+pub spec fn is_lost(lost: [Bool], sample: Int) -> Bool { 0 <= sample < lost.size and lost[sample] }
+
+spec fn is_intact(lost: [Bool], from: Int, to: Int) -> Bool {
+  every sample in from..to { not is_lost(lost, sample) }
+}
+
+spec fn count_lost(lost: [Bool], from: Int, to: Int) -> Int {
+  if 0 <= from <= to <= lost.size { lost[from..to].count(is_in_hole => is_in_hole) } else { 0 }
+}
+
+pub spec fn repeated<T: Exact>(item: T, count: Int) -> [T] {
+  range_list(0, max(count, 0)).map(_ => item)
 }
 
 pub spec fn end_before(spans: [Span], at: Int) -> Int { spans.get(at - 1)?.end else 0 }

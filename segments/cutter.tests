@@ -42,6 +42,21 @@ test "a span is returned as soon as its gap and its tail have passed" {
   expect cutter.step(:quiet) == Span { start: 0, onset: 0, offset: 10, end: 35 }
 }
 
+test "padding stops at the nearest hole, and a hole that's crossed is counted" {
+  var cutter = Cutter.new(padded)
+  expect cutter.skip(2) is none and cutter.keep_from() == 20
+  expect cutter.step(:strong) is none and cutter.skip(2) is none and cutter.step(:faint) is none
+  expect cutter.step(:quiet) is none and cutter.skip(1) is none
+  expect cutter.step(:quiet)
+    == Span { start: 20, onset: 20, offset: 60, end: 70, lost_samples: 20, is_onset_clipped: true }
+}
+
+test "a span whose tail has met a hole waits only for its gap" {
+  var cutter = Cutter.new(Spacing { ..padded, tail: 999 })
+  expect cutter.step(:strong) is none and cutter.skip(2) is none
+  expect cutter.skip(1) == Span { start: 0, onset: 0, offset: 10, end: 10, is_offset_clipped: true }
+}
+
 // A plain version that sees the whole stream. It finds the activity first, and then pads it.
 fn plain_cut(spacing: Spacing, verdicts: [Verdict]) -> List<Span> {
   var runs = List<(Int, Int)>()

@@ -1,7 +1,9 @@
 // Turns the bands' evidence about each frame into segments.
 import ../noise/band { Frame }
 import ../noise/level { Rise, decibels }
-import ./cutter { Cutter, Spacing, Span, Verdict, are_apart, are_cut_from, are_padded, holds }
+import ./cutter {
+  Cutter, Spacing, Span, Verdict, are_apart, are_cut_from, are_marked, are_padded, holds, repeated,
+}
 import ./tally { BandStrength, Tally, is_raised, is_strongest_first }
 
 // Positions count samples from the start of the stream. The samples to keep are `start..end`, and
@@ -13,6 +15,15 @@ pub data Segment {
   end: Int,
   strength_db: F64,           // That of the strongest band.
   bands: List<BandStrength>,  // Those that stood out during the activity, strongest first.
+
+  // How many of its samples are in holes, where every band was lost. They're all inside the
+  // activity.
+  lost_samples: Int = 0,
+
+  // Whether the onset comes directly after a hole, and the offset directly before one. If so, the
+  // sound may have been longer.
+  is_onset_clipped: Bool = false,
+  is_offset_clipped: Bool = false,
 }
   where 0 <= start <= onset < offset <= end
     and bands.size >= 1
@@ -36,7 +47,7 @@ pub type Segmenter {
 
 pub fn Segmenter.new(spacing: Spacing, margin: Rise) -> Segmenter {
   claim result.cutter.spacing == spacing and result.margin == margin
-  claim result.frames == [] and result.segments.size == 0
+  claim result.frames == [] and result.segments.size == 0 and result.cutter.lost == []
 
   Segmenter { margin, cutter: Cutter.new(spacing) }
 }
@@ -47,6 +58,7 @@ pub fn Segmenter.step(edit self, frame: Frame) -> Segment? {
 
   claim @cutter.spacing == old @cutter.spacing and @margin == old @margin
   claim @frames == old @frames + [frame]
+  claim @cutter.lost == old @cutter.lost + repeated(false, @cutter.spacing.hop)
   claim identical(@segments, old @segments + as_list(result))
   claim if old @cutter.open is some(was) {
     was.is_continued(spans_of(as_list(result)), @cutter.open)
@@ -89,11 +101,35 @@ pub fn Segmenter.step(edit self, frame: Frame) -> Segment? {
   completed
 }
 
+// Passes over frames in which every band was lost, and returns the segment that this completes, if
+// any.
+pub fn Segmenter.skip(edit self, count: Int) -> Segment? {
+  require count >= 1 and count <= (Int.max_value() - @cutter.position) / @cutter.spacing.hop
+
+  claim @cutter.spacing == old @cutter.spacing and @margin == old @margin
+  claim @frames == old @frames + repeated(Frame(), count)
+  claim @cutter.lost == old @cutter.lost + repeated(true, count * @cutter.spacing.hop)
+  claim identical(@segments, old @segments + as_list(result))
+  claim if old @cutter.open is some(was) {
+    was.is_continued(spans_of(as_list(result)), @cutter.open)
+  }
+
+  claim @cutter.keep_from() >= (old @cutter).keep_from()
+  claim if result is some(segment) { segment.start >= (old @cutter).keep_from() }
+
+  span = @cutter.skip(count)
+  @frames = proof_only(@frames + repeated(Frame(), count))
+  completed = span.map(done => segment_of(done, @tally.drain()))
+  @segments = proof_only(@segments + as_list(completed))
+  completed
+}
+
 // Ends the stream, and returns the segment that's still open, if any.
 pub fn Segmenter.finish(take self) -> Segment? {
   claim are_segments_of(
     old @segments + as_list(result),
     old @frames,
+    old @cutter.lost,
     old @cutter.spacing,
     old @margin,
   )
@@ -114,19 +150,31 @@ fn verdict(excess: i128, margin: Int) -> Verdict {
 fn segment_of(span: Span, take bands: List<BandStrength>) -> Segment {
   require bands.size >= 1 and bands[0].strength_db.is_finite()
 
-  Span { start, onset, offset, end } = span
-  Segment { start, onset, offset, end, strength_db: bands[0].strength_db, bands }
+  Span { start, onset, offset, end, lost_samples, is_onset_clipped, is_offset_clipped } = span
+  Segment {
+    start,
+    onset,
+    offset,
+    end,
+    strength_db: bands[0].strength_db,
+    bands,
+    lost_samples,
+    is_onset_clipped,
+    is_offset_clipped,
+  }
 }
 
 // These are the segments of a whole stream.
 pub spec fn are_segments_of(
   segments: [Segment],
   frames: [Frame],
+  lost: [Bool],
   spacing: Spacing,
   margin: Int,
 ) -> Bool {
   are_apart(spans_of(segments), spacing.gap)
-    and are_padded(spans_of(segments), spacing, frames.size * spacing.hop)
+    and are_padded(spans_of(segments), spacing, frames.size * spacing.hop, lost)
+    and are_marked(spans_of(segments), lost)
     and are_cut_from(spans_of(segments), verdicts_on(frames, margin), spacing)
     and every segment in segments { has_its_bands(segment, frames, spacing.hop) }
 }
@@ -209,7 +257,15 @@ spec fn is_peak(band: Int, peak: Int, onset: Int, offset: Int, frames: [Frame], 
 pub spec fn spans_of(segments: [Segment]) -> [Span] { segments.map(segment => span_of(segment)) }
 
 pub spec fn span_of(segment: Segment) -> Span {
-  Span { start: segment.start, onset: segment.onset, offset: segment.offset, end: segment.end }
+  Span {
+    start: segment.start,
+    onset: segment.onset,
+    offset: segment.offset,
+    end: segment.end,
+    lost_samples: segment.lost_samples,
+    is_onset_clipped: segment.is_onset_clipped,
+    is_offset_clipped: segment.is_offset_clipped,
+  }
 }
 
 spec fn as_list(found: Segment?) -> [Segment] {

@@ -1,7 +1,7 @@
 // Compares all that a detector says, after every push, with the plain version.
 import activity { Detector, Ongoing, Segment, Settings }
 import random
-import ./plain { Choices, hop, judge_band, segments_of }
+import ./plain { Choices, hop, is_hole, judge_band, segments_of }
 import ./scenes { power_of }
 
 // A sample is a millisecond. The absorb time has up to 7 frames that are too few for a stagger.
@@ -47,6 +47,12 @@ fn made_up_losses(frames: Int, edit rng: random.Rng) -> List<Bool> {
   losses
 }
 
+// The stream has been cut off at this position, so a tail that ends before it has met a hole.
+fn is_ongoing(last: Segment, position: Int, choices: Choices) -> Bool {
+  pause = position - last.offset
+  pause < max(choices.gap, 1) or pause < choices.tail and last.end == position
+}
+
 // Where a stream's input is lost.
 type Losses = nowhere | in_zeros
 
@@ -73,9 +79,10 @@ fn compare(seed: Int, losses: Losses) -> Int {
 
     choices.hold = (settings.hold_time else settings.absorb_time).ms()
     settings.zero_is_lost = true
+    holes = made_up_losses(frames, edit rng)
     for edit band in powers {
       for frame, is_lost in made_up_losses(frames, edit rng) {
-        if is_lost { band[frame] = 0.0 }
+        if is_lost or holes[frame] { band[frame] = 0.0 }
       }
     }
   }
@@ -104,15 +111,20 @@ fn compare(seed: Int, losses: Losses) -> Int {
     // The last segment so far is ongoing until its gap and its tail have passed.
     settled = max(pushed - choices.smoothing + 1, 0)
     var so_far = segments_of(judged, settled, choices), ongoing: Ongoing? = none
-    wait = max(max(choices.gap, 1), choices.tail)
-    if so_far.last() is some(last) and settled * hop - last.offset < wait {
+    after_hole = (List
+          .filled_by(settled, frame => is_hole(judged, frame))
+          .find_last_where(is_lost => is_lost)
+        else -1)
+      + 1
+    if so_far.last() is some(last) and is_ongoing(last, settled * hop, choices) {
       ongoing = Ongoing { start: last.start, onset: last.onset, offset: last.offset }
       _ = so_far.pop()
     }
 
     expect segments == so_far
     expect detector.ongoing() == ongoing
-    earliest = max(settled * hop - choices.lead_in, so_far.last()?.end else 0)
+    earliest =
+      max(settled * hop - choices.lead_in, max(so_far.last()?.end else 0, after_hole * hop))
     expect detector.keep_from() == (ongoing?.start else earliest)
   }
 

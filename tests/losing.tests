@@ -1,6 +1,6 @@
 // What becomes of a band whose input is lost. The background reads 1, and a call reads 1,000.
 import activity { Detector, Segment, Settings, detect }
-import ./scenes { Scene, edges, hop, settings_for }
+import ./scenes { Scene, edges, hop, marks, settings_for }
 
 fn lossy(bands: Int) -> Settings { Settings { ..settings_for(bands), zero_is_lost: true } }
 
@@ -39,6 +39,7 @@ test "a lost band doesn't hold up another, and finds a call on its first frame b
 
   all = segments + detector.push(scene.readings[2 * 287..]) + detector.finish()
   expect all[1..].map(edges) == [(110_400, 112_000, 120_000, 123_200)]
+  expect all.map(marks) == [(0, false, false), (0, false, false)]
   expect all.map(segment => segment.bands.map(entry => (entry.band, entry.strength_db)))
     == [[(1, 30.0)], [(0, 30.0)]]
 }
@@ -75,4 +76,34 @@ test "a reading isn't helped by an average that's completed after it has been ju
   lost = each(6, 7)
   found = activity(lossy(1), run(300, 1.0) + [4.0] + run(lost, 0.0) + run(20, 1000.0))
   expect found == [(if lost == 6 { 300 } else { 308 }, 321 + lost)]
+}
+
+test "a recording that begins with a hole has no floor until it has had a whole average" {
+  readings = run(20, 0.0) + run(8, 1.0) + run(50, 1000.0) + run(200, 1.0)
+  whole = detect(lossy(1), readings)
+  expect whole.map(edges) == [(3200, 4480, 12_480, 15_680)]
+  expect whole.map(marks) == [(0, false, false)]
+
+  var detector = Detector.new(lossy(1)), segments = List<Segment>()
+  for frame, power in readings {
+    segments.append(detector.push([power]))
+    expect (detector.noise_db(0) is none) == (frame < 27)
+  }
+
+  expect segments + detector.finish() == whole
+}
+
+test "frames are a hole only if every band is lost" {
+  var scene = Scene.steady(2, 500)
+  scene.raise(0, 200, 300, 30.0)
+  scene.lose(0, 230, 240)
+  scene.lose(0, 300, 400)
+  segments = detect(lossy(2), scene.readings)
+  expect segments.map(edges) == [(30_400, 32_000, 48_000, 51_200)]
+  expect segments.map(marks) == [(0, false, false)]
+
+  scene.lose(1, 237, 305)
+  with_holes = detect(lossy(2), scene.readings)
+  expect with_holes.map(edges) == [(30_400, 32_000, 48_000, 48_000)]
+  expect with_holes.map(marks) == [(3 * hop, false, true)]
 }

@@ -101,11 +101,11 @@ fn background(powers: [F64], averages: [Int], floors: [Int], choices: Choices) -
 }
 
 // What became of one reading. It stood out if its excess isn't 0.
-pub data Judged { noise_db: F64?, excess: Int = 0, strength: Int = 0 }
+pub data Judged { noise_db: F64?, is_lost: Bool = false, excess: Int = 0, strength: Int = 0 }
 
 // A reading that was lost is none.
 pub fn judge_band(powers: [F64?], choices: Choices) -> List<Judged> {
-  var judged = List.filled(powers.size, Judged { noise_db: none })
+  var judged = List.filled(powers.size, Judged { noise_db: none, is_lost: true })
 
   // These are the frames of the real readings, in a new list each time that the band forgets.
   var lives: List<List<Int>> = [[]], forgotten = Set<Int>()
@@ -165,21 +165,29 @@ pub fn segments_of(bands: [List<Judged>], frames: Int, choices: Choices) -> List
     }
   }
 
+  holes = List.filled_by(frames, frame => frame).filter(frame => is_hole(bands, frame))
   var segments = List<Segment>()
   for at, (from, to) in runs {
+    after_hole = (holes.last_where(hole => hole < from) else -1) + 1
+    next_hole = holes.first_where(hole => hole >= to) else frames
     strengths = strengths_in(bands, from, to)
     segments.push(Segment {
-      start: max(from * hop - choices.lead_in, segments.last()?.end else 0),
+      start: max(from * hop - choices.lead_in, max(segments.last()?.end else 0, after_hole * hop)),
       onset: from * hop,
       offset: to * hop,
-      end: min(to * hop + choices.tail, (runs.get(at + 1)?.0 else frames) * hop),
+      end: min(to * hop + choices.tail, min(runs.get(at + 1)?.0 else frames, next_hole) * hop),
       strength_db: strengths[0].strength_db,
       bands: strengths,
+      lost_samples: holes.count(hole => from <= hole < to) * hop,
+      is_onset_clipped: holes.has(from - 1),
+      is_offset_clipped: holes.has(to),
     })
   }
 
   segments
 }
+
+pub fn is_hole(bands: [List<Judged>], frame: Int) -> Bool { bands.all(band => band[frame].is_lost) }
 
 fn strengths_in(bands: [List<Judged>], from: Int, to: Int) -> List<BandStrength> {
   var strengths = List<BandStrength>()

@@ -53,3 +53,8 @@ pub fn Scene.activity(self) -> List<(Int, Int)> {
 pub fn edges(segment: Segment) -> (Int, Int, Int, Int) {
   (segment.start, segment.onset, segment.offset, segment.end)
 }
+
+// Its samples in holes, and whether its onset and its offset are clipped.
+pub fn marks(segment: Segment) -> (Int, Bool, Bool) {
+  (segment.lost_samples, segment.is_onset_clipped, segment.is_offset_clipped)
+}
