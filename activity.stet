@@ -12,7 +12,7 @@ import ./noise/background { Tuning }
 import ./noise/band { Frame }
 import ./noise/bands { Bands, are_frames_of, lost_in, powers_of }
 import ./noise/level { decibels }
-import ./noise/tracker { is_noise_of, remembered }
+import ./noise/tracker { all_lost, is_noise_of, remembered }
 import ./promises { are_true_to, follow_readings }
 import ./segments/cutter { Open, Spacing, Verdict, are_apart, are_marked, are_padded, fits, holds }
 import ./segments/segmenter { Segmenter, are_segments_of, has_its_bands, spans_of, verdicts_on }
@@ -39,6 +39,17 @@ BadReadings is Shown {
       :partial_frame => "the readings end partway through a frame"
       :not_a_power(at) => "reading {at} is negative or isn't finite; pass powers and not decibels"
       :stream_too_long => "the stream has more samples than an Int can count"
+    }
+  }
+}
+
+pub type BadSkip = negative | stream_too_long
+
+BadSkip is Shown {
+  fn text(self) -> Text {
+    match self {
+      :negative => "the number of frames to skip can't be negative"
+      :stream_too_long => BadReadings.stream_too_long.text()
     }
   }
 }
@@ -151,6 +162,52 @@ pub fn Detector.push(edit self, readings: [F64]) -> List<Segment> fails BadReadi
   segments
 }
 
+// Passes over frames in which every band was lost, and returns the segments that this completes.
+// They keep their sample positions. Its time doesn't depend on how many there are.
+pub fn Detector.skip(edit self, frames: Int) -> List<Segment> fails BadSkip {
+  spec samples = (old self).samples_pushed() + frames * (old self).spacing().hop
+
+  claim succeeds == (frames >= 0 and samples <= Int.max_value())
+  claim if fails or frames == 0 { identical(self, old self) }
+  claim @spacing() == (old self).spacing() and @band_count() == (old self).band_count()
+  claim if succeeds {
+    identical(@segments(), (old self).segments() + result) and @samples_pushed() == samples
+  }
+
+  // The rest is as for a push.
+  claim if succeeds {
+    every segment in result {
+      fits(segment.onset, segment.offset, @verdicts(), @spacing())
+        and has_its_bands(segment, @segmenter.frames, @spacing().hop)
+    }
+  }
+
+  claim if succeeds and (old self).ongoing() is some(was) { was.is_continued(result, @ongoing()) }
+  claim @tuning() == (old self).tuning() and @zero_is_lost() == (old self).zero_is_lost()
+  claim if succeeds {
+    every band in 0..@band_count() {
+      identical(@powers(band), (old self).powers(band) + all_lost(frames))
+    }
+  }
+
+  claim @keep_from() >= (old self).keep_from()
+  claim if succeeds {
+    every segment in result { segment.start >= (old self).keep_from() }
+  }
+
+  if frames < 0 { fail :negative }
+  if not @has_room_for(frames) { fail :stream_too_long }
+  if frames == 0 { return [] }
+
+  // A lost frame completes no average, so the waiting frames that fall due can be judged at once.
+  due = max(@bands.waiting + frames - (@plan.tuning.smoothing - 1), 0)
+  early = min(due, @bands.waiting)
+  var segments = cut_waiting(edit @bands, edit @segmenter, early)
+  @bands.skip(frames)
+  if due > early and @segmenter.skip(due - early) is some(segment) { segments.push(segment) }
+  segments
+}
+
 // Ends the stream, and returns the segments that are left.
 pub fn Detector.finish(take self) -> List<Segment> {
   spec all = (old self).segments() + result
@@ -168,31 +225,7 @@ pub fn Detector.finish(take self) -> List<Segment> {
   claim if (old self).ongoing() is some(was) { was.is_continued(result, none) }
   claim every segment in result { segment.start >= (old self).keep_from() }
 
-  var segments = List<Segment>()
-  for done in 0..@bands.waiting {
-    invariant @bands.pushed == old @bands.pushed and @bands.waiting == old @bands.waiting - done
-    invariant @segmenter.cutter.spacing == old @plan.spacing
-    invariant @segmenter.frames.size == old @segmenter.frames.size + done
-    invariant @segmenter.margin == old @plan.tuning.margin
-    invariant @bands.all.size == old @bands.all.size
-    invariant every at, band in @bands.all {
-      every frame in 0..old @bands.pushed {
-        band.evidence_at(frame) == (old @bands.all)[at].evidence_at(frame)
-      }
-    }
-
-    invariant are_frames_of(@segmenter.frames, old @bands.all)
-    invariant identical(@segmenter.segments, (old self).segments() + segments)
-    invariant if old @segmenter.cutter.open is some(was) {
-      was.is_continued(spans_of(segments), @segmenter.cutter.open)
-    }
-
-    invariant @segmenter.cutter.keep_from() >= (old self).keep_from()
-    invariant every segment in segments { segment.start >= (old self).keep_from() }
-
-    if cut_oldest(edit @bands, edit @segmenter) is some(segment) { segments.push(segment) }
-  }
-
+  var segments = cut_waiting(edit @bands, edit @segmenter, @bands.waiting)
   spec judged = Judged { frames: @segmenter.frames }
   if @segmenter.finish() is some(segment) { segments.push(segment) }
   prove (old self).has_segments_by(judged, (old self).segments() + segments)
@@ -283,6 +316,25 @@ pub fn detect(chosen: Settings, readings: [F64]) -> List<Segment> fails BadSetti
   segments + detector.finish()
 }
 
+// Judges this many of the frames that are waiting, and returns the segments that they complete.
+fn cut_waiting(edit bands: Bands, edit segmenter: Segmenter, count: Int) -> List<Segment> {
+  proved require 0 <= count <= bands.waiting and are_in_step(bands, segmenter)
+  proved require bands.pushed * segmenter.cutter.spacing.hop <= Int.max_value()
+
+  claim are_in_step(bands, segmenter) and bands.has_judged(count, old bands)
+  claim segmenter.has_returned(result, old segmenter)
+
+  var segments = List<Segment>()
+  for done in 0..count {
+    invariant are_in_step(bands, segmenter) and bands.has_judged(done, old bands)
+    invariant segmenter.has_returned(segments, old segmenter)
+
+    if cut_oldest(edit bands, edit segmenter) is some(segment) { segments.push(segment) }
+  }
+
+  segments
+}
+
 // Judges the oldest frame that's waiting, and returns the segment that this completes, if any.
 fn cut_oldest(edit bands: Bands, edit segmenter: Segmenter) -> Segment? {
   is_hole = bands.is_oldest_lost()
@@ -293,9 +345,12 @@ fn cut_oldest(edit bands: Bands, edit segmenter: Segmenter) -> Segment? {
 fn Detector.problem_with(self, readings: [F64]) -> BadReadings? {
   if readings.size % @plan.bands != 0 { return :partial_frame }
   if readings.find_where(power => not is_power(power)) is some(at) { return :not_a_power(at) }
+  if @has_room_for(readings.size / @plan.bands) { none } else { :stream_too_long }
+}
 
-  frames = @bands.pushed + readings.size / @plan.bands
-  if frames.checked_mul(@plan.spacing.hop) is none { :stream_too_long } else { none }
+// Whether an Int could count the samples, with this many more frames.
+fn Detector.has_room_for(self, frames: Int) -> Bool {
+  @bands.pushed.checked_add(frames)?.checked_mul(@plan.spacing.hop) is not none
 }
 
 fn is_power(reading: F64) -> Bool { reading >= 0.0 and reading.is_finite() }

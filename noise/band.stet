@@ -6,7 +6,7 @@
 import ./background { Tuning, widest_allowance_for }
 import ./floor { windows }
 import ./level { Level, Rise, level_of, silence }
-import ./tracker { Surroundings, Tracker, averages_of, is_true_to, remembered }
+import ./tracker { Surroundings, Tracker, all_lost, averages_of, is_true_to, remembered }
 
 // How far a reading is above the threshold, and above the noise, in hundredths of a decibel.
 pub data Evidence { excess: Rise, strength: Rise } where excess >= 1
@@ -47,6 +47,20 @@ pub fn Band.add(edit self, power: F64?) {
   if power is some(real) { surroundings = @tracker.add(real) } else { @tracker.lose(1) }
   @waiting.push_back(Reading { power, surroundings })
   @history = proof_only(@history + [surroundings])
+}
+
+// Takes any number of lost readings. No more than `smoothing - 1` can wait, so either they have to
+// fit or the earlier ones have to be judged first.
+pub fn Band.skip(edit self, count: Int) {
+  require count >= 1 and (@waiting.is_empty() or count < @tracker.tuning.smoothing - @waiting.size)
+
+  claim @has_skipped(count, old self)
+
+  @tracker.lose(count)
+  @history = proof_only(@history + range_list(0, count).map(_ => none))
+  for _ in 0..min(count, @tracker.tuning.smoothing - 1) {
+    @waiting.push_back(Reading { power: none, surroundings: none })
+  }
 }
 
 // Removes the oldest reading that's waiting, and returns none unless it stands out.
@@ -184,6 +198,14 @@ pub spec fn Band.has_added(self, power: F64?, earlier: Band) -> Bool {
     and every frame in 0..@powers().size - @tuning().smoothing {
       @evidence_at(frame) == earlier.evidence_at(frame)
     }
+}
+
+// Lost readings are no evidence, and change none.
+pub spec fn Band.has_skipped(self, count: Int, earlier: Band) -> Bool {
+  @tuning() == earlier.tuning()
+    and identical(@powers(), earlier.powers() + all_lost(count))
+    and @waiting.size == min(earlier.waiting.size + count, @tuning().smoothing - 1)
+    and every frame in 0..@powers().size { @evidence_at(frame) == earlier.evidence_at(frame) }
 }
 
 pub spec fn Band.has_judged_one(self, earlier: Band) -> Bool {

@@ -5,10 +5,9 @@ import ./band { Band, Frame }
 pub type Bands {
   pub readonly all: List<Band>,
   pub readonly tuning: Tuning,
-  pub readonly pushed: Size = 0,   // This counts frames.
-  pub readonly waiting: Size = 0,  // These have been pushed, but not yet judged.
-}
-  claim @waiting <= @pushed
+  pub readonly pushed: Int = 0,   // This counts frames.
+  pub readonly waiting: Int = 0,  // These have been pushed, but not yet judged.
+} where 0 <= waiting <= pushed
   claim every band in @all {
     band.tuning() == @tuning and band.powers().size == @pushed and band.waiting_count() == @waiting
   }
@@ -22,6 +21,7 @@ pub fn Bands.new(count: Int, tuning: Tuning) -> Bands {
 // Gives each band its next reading.
 pub fn Bands.add(edit self, powers: [F64], zero_is_lost: Bool) {
   require powers.size == @all.size and @waiting == min(@pushed, @tuning.smoothing - 1)
+  require @pushed < Int.max_value()
 
   claim @all.size == old @all.size and @tuning == old @tuning
   claim @pushed == old @pushed + 1 and @waiting == old @waiting + 1
@@ -36,6 +36,22 @@ pub fn Bands.add(edit self, powers: [F64], zero_is_lost: Bool) {
 
 fn unless_lost(power: F64, zero_is_lost: Bool) -> F64? {
   if zero_is_lost and power == 0.0 { none } else { power }
+}
+
+// Tells every band that these frames were lost. Any that there's no room for don't wait to be
+// judged.
+pub fn Bands.skip(edit self, count: Int) {
+  require 1 <= count <= Int.max_value() - @pushed
+  require @waiting == 0 or count < @tuning.smoothing - @waiting
+
+  claim @all.size == old @all.size and @tuning == old @tuning
+  claim @pushed == old @pushed + count
+    and @waiting == min(old @waiting + count, @tuning.smoothing - 1)
+  claim every at, band in @all { band.has_skipped(count, (old @all)[at]) }
+
+  for at in 0..@all.size { @all[at].skip(count) }
+  @pushed += count
+  @waiting = min(@waiting + count, @tuning.smoothing - 1)
 }
 
 // Whether every band was lost in the oldest frame that's waiting.
@@ -65,6 +81,18 @@ pub fn Bands.judge_oldest(edit self) -> Frame {
 
   @waiting -= 1
   standing_out
+}
+
+pub spec fn Bands.has_judged(self, count: Int, earlier: Bands) -> Bool {
+  @tuning == earlier.tuning
+    and @pushed == earlier.pushed
+    and @waiting == earlier.waiting - count
+    and identical(powers_of(@all), powers_of(earlier.all))
+    and every at, band in @all {
+      every frame in 0..@pushed {
+        band.evidence_at(frame) == earlier.all[at].evidence_at(frame)
+      }
+    }
 }
 
 // The frame has the evidence of each band that stood out, once, and nothing else.

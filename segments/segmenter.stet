@@ -164,6 +164,20 @@ fn segment_of(span: Span, take bands: List<BandStrength>) -> Segment {
   }
 }
 
+// It has returned just these since then, and has taken back nothing that it had said.
+pub spec fn Segmenter.has_returned(self, segments: [Segment], earlier: Segmenter) -> Bool {
+  @cutter.spacing == earlier.cutter.spacing
+    and @margin == earlier.margin
+    and identical(@segments, earlier.segments + segments)
+    and @cutter.keep_from() >= earlier.cutter.keep_from()
+    and (every segment in segments { segment.start >= earlier.cutter.keep_from() })
+    and if earlier.cutter.open is some(was) {
+      was.is_continued(spans_of(segments), @cutter.open)
+    } else {
+      true
+    }
+}
+
 // These are the segments of a whole stream.
 pub spec fn are_segments_of(
   segments: [Segment],

@@ -54,10 +54,10 @@ fn is_ongoing(last: Segment, position: Int, choices: Choices) -> Bool {
 }
 
 // Where a stream's input is lost.
-type Losses = nowhere | in_zeros
+type Losses = nowhere | in_zeros | in_skips | in_both
 
-// Returns how many segments there were.
-fn compare(seed: Int, losses: Losses) -> Int {
+// Returns the segments.
+fn compare(seed: Int, losses: Losses) -> List<Segment> {
   var rng = random.new(seed)
   var choices = Choices {
     gap: rng.below(40),
@@ -72,14 +72,18 @@ fn compare(seed: Int, losses: Losses) -> Int {
   frames = rng.below(700)
   var powers = List.filled_by(1 + rng.below(5), _ => made_up_band(frames, edit rng))
   var settings = settings_of(choices, powers.size, rng.below(8))
+  var holes = List.filled(frames, false)
   if losses != :nowhere {
     if rng.below(3) > 0 {
       settings.hold_time = rng.below([2, 30, 200][rng.below(3)]) * 1ms
     }
 
     choices.hold = (settings.hold_time else settings.absorb_time).ms()
-    settings.zero_is_lost = true
     holes = made_up_losses(frames, edit rng)
+  }
+
+  if losses is :in_zeros | :in_both {
+    settings.zero_is_lost = true
     for edit band in powers {
       for frame, is_lost in made_up_losses(frames, edit rng) {
         if is_lost or holes[frame] { band[frame] = 0.0 }
@@ -89,7 +93,10 @@ fn compare(seed: Int, losses: Losses) -> Int {
 
   judged = powers.map(band => {
     judge_band(
-      band.map(power => if settings.zero_is_lost and power == 0.0 { none } else { some(power) }),
+      List.filled_by(frames, frame => {
+        is_lost = holes[frame] or settings.zero_is_lost and band[frame] == 0.0
+        if is_lost { none } else { some(band[frame]) }
+      }),
       choices,
     )
   })
@@ -97,10 +104,17 @@ fn compare(seed: Int, losses: Losses) -> Int {
   var detector = Detector.new(settings)
   var segments = List<Segment>(), pushed = 0
   while pushed < frames {
-    count = min(rng.below(20), frames - pushed)
-    segments.append(detector.push(List.filled_by(count * powers.size, at => {
-      powers[at % powers.size][pushed + at / powers.size]
-    })))
+    var count = min(rng.below(20), frames - pushed)
+    if holes[pushed] and (losses == :in_skips or losses == :in_both and rng.chance(0.5)) {
+      rest = holes[pushed..].find(false) else (frames - pushed)
+      count = if rng.chance(0.5) { rest } else { min(count, rest) }
+      segments.append(detector.skip(count))
+    } else {
+      if losses == :in_skips { count = holes[pushed..pushed + count].find(true) else count }
+      segments.append(detector.push(List.filled_by(count * powers.size, at => {
+        powers[at % powers.size][pushed + at / powers.size]
+      })))
+    }
 
     pushed += count
     for band, readings in judged {
@@ -130,16 +144,23 @@ fn compare(seed: Int, losses: Losses) -> Int {
 
   segments.append(detector.finish())
   expect segments == segments_of(judged, frames, choices)
-  segments.size
+  segments
 }
 
 test "a detector agrees with the plain version" (seed: Int) { _ = compare(seed, :nowhere) }
 
-test "it agrees when input is lost" (seed: Int) { _ = compare(seed, :in_zeros) }
+test "it agrees when input is lost, however a hole is divided among skips and zeros" (seed: Int) {
+  _ = compare(seed, each(Losses.in_zeros, :in_skips, :in_both))
+}
 
 test "it agrees on a fixed set of streams, which have plenty of segments" {
   losses = each(Losses.all)
-  var found = 0
-  for seed in 0..60 { found += compare(seed, losses) }
-  expect found > 200
+  var found = List<Segment>()
+  for seed in 0..60 { found.append(compare(seed, losses)) }
+  expect found.size > 200
+  if losses != :nowhere {
+    expect found.count(segment => segment.lost_samples > 0) > 20
+    expect found.count(segment => segment.is_onset_clipped) > 20
+    expect found.count(segment => segment.is_offset_clipped) > 20
+  }
 }

@@ -1,0 +1,113 @@
+// Streams of one band with frames that are skipped. The background reads 1, and a call reads 1,000.
+import activity { BadSkip, Detector, Segment, Settings }
+import ./scenes { edges, hop, marks, settings_for }
+
+const plain = settings_for(1)
+
+// Some frames of a stream.
+type Part = quiet(Size) | call(Size) | hole(Int)
+
+fn Detector.play(edit self, parts: [Part]) -> List<Segment> {
+  parts.flat_map(part => match part {
+    :quiet(frames) => @push(List.filled(frames, 1.0))
+    :call(frames) => @push(List.filled(frames, 1000.0))
+    :hole(frames) => @skip(frames)
+  })
+}
+
+// The stream ends with 200 more frames of background.
+fn Detector.play_out(take self, parts: [Part]) -> List<Segment> {
+  @play(parts) + @play([:quiet(200)]) + @finish()
+}
+
+test "a skip leaves the noise as it was, and nothing is kept" {
+  var detector = Detector.new(plain)
+  expect detector.play([:quiet(300)]) == []
+  for _ in 0..20 {
+    expect detector.skip(1) == [] and detector.noise_db(0) == 0.0
+  }
+
+  expect detector.play([:quiet(200)]) == [] and detector.noise_db(0) == 0.0
+  expect detector.finish() == []
+}
+
+test "a skip returns the segment that it completes, and padding stops at it" {
+  var detector = Detector.new(plain)
+  expect detector.play([:quiet(200), :call(50), :quiet(5)]) == []
+  [first] = detector.skip(145) else panic("there isn't just one segment")
+  [second] = detector.play_out([:call(50)]) else panic("there isn't just one segment")
+  expect edges(first) == (30_400, 32_000, 40_000, 40_800) and marks(first) == (0, false, false)
+  expect edges(second) == (64_000, 64_000, 72_000, 75_200) and marks(second) == (0, true, false)
+  expect first.strength_db == 30.0 and second.strength_db == 30.0
+}
+
+test "a hole splits a call exactly when it's as long as the gap" {
+  joined = Detector.new(plain).play_out([:quiet(200), :call(30), :hole(29), :call(41)])
+  expect joined.map(edges) == [(30_400, 32_000, 48_000, 51_200)]
+  expect joined.map(marks) == [(4640, false, false)]
+
+  split = Detector.new(plain).play_out([:quiet(200), :call(30), :hole(30), :call(40)])
+  expect split.map(edges) == [(30_400, 32_000, 36_800, 36_800), (41_600, 41_600, 48_000, 51_200)]
+  expect split.map(marks) == [(0, false, true), (0, true, false)]
+}
+
+test "the noise is remembered through a hole that's shorter than the hold time" {
+  held = Detector.new(plain).play_out([:quiet(300), :hole(999), :call(50)])
+  expect held.map(edges) == [(207_840, 207_840, 215_840, 219_040)]
+  expect held.map(marks) == [(0, true, false)]
+
+  var detector = Detector.new(plain)
+  expect detector.play([:quiet(300), :hole(1000)]) == [] and detector.noise_db(0) is none
+  expect detector.play_out([:call(50)]) == []
+
+  longer = Detector.new(Settings { ..plain, hold_time: 1h })
+    .play_out([:quiet(300), :hole(1000), :call(50)])
+  expect longer.map(edges) == [(208_000, 208_000, 216_000, 219_200)]
+  expect longer.map(marks) == [(0, true, false)]
+}
+
+test "the absorb time counts only real readings" {
+  segments = Detector.new(plain).play_out([:quiet(2000), :call(300), :hole(500), :call(2200)])
+  expect segments.map(edges)
+    == [(318_400, 320_000, 368_000, 368_000), (448_000, 448_000, 557_280, 560_480)]
+  expect segments.map(marks) == [(0, false, true), (0, true, false)]
+
+  unbroken = Detector.new(plain).play_out([:quiet(2000), :call(3000)])
+  expect unbroken.map(segment => segment.offset) == [557_280 - 80_000]
+}
+
+test "a bad skip is refused, one of 0 does nothing, and positions are exact after a huge one" {
+  var detector = Detector.new(Settings { ..plain, hold_time: each(none, some(0s)) })
+  expect detector.play([:quiet(300)]) == []
+  expect detector.skip(each(-1, Int.min_value())) fails :negative
+  expect detector.skip(each(1 << 62, Int.max_value())) fails :stream_too_long
+  expect detector.skip(0) == [] and detector.noise_db(0) == 0.0
+  expect detector.skip(1_000_000_000_000) == []
+
+  segments = detector.play_out([:quiet(200), :call(50)])
+  expect segments.map(edges)
+    == [(160_000_000_078_400, 160_000_000_080_000, 160_000_000_088_000, 160_000_000_091_200)]
+  expect segments.map(marks) == [(0, false, false)]
+}
+
+test "a stream can be skipped up to the last sample that an Int can count" {
+  last = Int.max_value()
+  var detector = Detector.new(Settings { bands: 1, sample_rate: 100, hop: 1 })
+  segments = detector.play([:hole(last - 250), :quiet(200), :call(49), :hole(1)])
+  expect detector.skip(1) fails :stream_too_long
+  expect detector.push([1.0]) fails :stream_too_long
+  expect detector.skip(0) == []
+  expect (segments + detector.finish()).map(edges) == [(last - 60, last - 50, last - 1, last - 1)]
+}
+
+test "a recorder that sleeps gets its segment, and can drop all of its audio" {
+  var detector = Detector.new(plain)
+  expect detector.play([:quiet(200), :call(50)]) == []
+  expect detector.skip(360_000).map(edges) == [(30_400, 32_000, 40_000, 40_000)]
+  expect detector.ongoing() is none and detector.keep_from() == (360_250 - 7) * hop
+}
+
+test "a refused skip says what was wrong" {
+  expect "{BadSkip.negative}" == "the number of frames to skip can't be negative"
+  expect "{BadSkip.stream_too_long}" == "the stream has more samples than an Int can count"
+}
