@@ -8,14 +8,19 @@ pub module
 // A recorder runs unattended, so every index, sum and contract has to be proved safe.
 must only panic explicitly
 
+import ./in_step {
+  are_in_step, in_step_after_adding, in_step_after_skipping, lost_in, lost_in_more,
+}
 import ./noise/background { Tuning }
 import ./noise/band { Frame }
-import ./noise/bands { Bands, are_frames_of, lost_in, powers_of }
+import ./noise/bands { Bands, are_frames_of, powers_of }
 import ./noise/level { decibels }
 import ./noise/tracker { all_lost, is_noise_of, remembered }
 import ./promises { are_true_to, follow_readings }
 import ./segments/cutter { Open, Spacing, Verdict, are_apart, are_marked, are_padded, fits, holds }
-import ./segments/segmenter { Segmenter, are_segments_of, has_its_bands, spans_of, verdicts_on }
+import ./segments/segmenter {
+  Segmenter, are_segments_of, as_list, has_its_bands, spans_of, verdicts_on,
+}
 import ./segments/tally
 import ./settings { Plan }
 
@@ -152,7 +157,9 @@ pub fn Detector.push(edit self, readings: [F64]) -> List<Segment> fails BadReadi
       )
     }
 
+    spec earlier = @bands
     @bands.add(readings[frame * @plan.bands..(frame + 1) * @plan.bands], @plan.zero_is_lost)
+    proof in_step_after_adding(@bands, earlier, @segmenter)
     prove @bands.pushed * @plan.spacing.hop <= samples
     if @bands.waiting == @plan.tuning.smoothing {
       if cut_oldest(edit @bands, edit @segmenter) is some(segment) { segments.push(segment) }
@@ -203,8 +210,12 @@ pub fn Detector.skip(edit self, frames: Int) -> List<Segment> fails BadSkip {
   due = max(@bands.waiting + frames - (@plan.tuning.smoothing - 1), 0)
   early = min(due, @bands.waiting)
   var segments = cut_waiting(edit @bands, edit @segmenter, early)
+  spec earlier = @bands
   @bands.skip(frames)
+  spec before = @segmenter
   if due > early and @segmenter.skip(due - early) is some(segment) { segments.push(segment) }
+  proof in_step_after_skipping(@bands, earlier, frames, @segmenter, before, due - early)
+  prove @segmenter.has_returned(segments, old @segmenter)
   segments
 }
 
@@ -337,9 +348,28 @@ fn cut_waiting(edit bands: Bands, edit segmenter: Segmenter, count: Int) -> List
 
 // Judges the oldest frame that's waiting, and returns the segment that this completes, if any.
 fn cut_oldest(edit bands: Bands, edit segmenter: Segmenter) -> Segment? {
-  is_hole = bands.is_oldest_lost()
+  proved require bands.waiting > 0 and are_in_step(bands, segmenter)
+  proved require bands.pushed * segmenter.cutter.spacing.hop <= Int.max_value()
+
+  claim are_in_step(bands, segmenter) and bands.has_judged(1, old bands)
+  claim segmenter.has_returned(as_list(result), old segmenter)
+
+  spec hop = segmenter.cutter.spacing.hop
+  prove segmenter.cutter.position + hop <= bands.pushed * hop
+  is_lost = bands.is_oldest_lost()
   frame = bands.judge_oldest()
-  if is_hole { segmenter.skip(1) } else { segmenter.step(frame) }
+  prove identical(powers_of(bands.all), powers_of(old bands.all))
+  prove if is_lost { frame.size == 0 }
+  prove are_frames_of(segmenter.frames + [frame], bands.all)
+  proof lost_in_more(
+    powers_of(bands.all),
+    powers_of(bands.all),
+    segmenter.frames.size,
+    1,
+    is_lost,
+    hop,
+  )
+  if is_lost { segmenter.skip(1) } else { segmenter.step(frame) }
 }
 
 fn Detector.problem_with(self, readings: [F64]) -> BadReadings? {
@@ -356,14 +386,6 @@ fn Detector.has_room_for(self, frames: Int) -> Bool {
 fn is_power(reading: F64) -> Bool { reading >= 0.0 and reading.is_finite() }
 
 // The claims above, and those in proved.stet, are written in these terms.
-
-// The segmenter has been given just the frames that have been judged.
-spec fn are_in_step(bands: Bands, segmenter: Segmenter) -> Bool {
-  judged = bands.pushed - bands.waiting
-  segmenter.frames.size == judged
-    and are_frames_of(segmenter.frames, bands.all)
-    and segmenter.cutter.lost == lost_in(powers_of(bands.all), judged, segmenter.cutter.spacing.hop)
-}
 
 // Every segment that has been returned.
 internal spec fn Detector.segments(self) -> [Segment] { @segmenter.segments }

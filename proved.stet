@@ -2,8 +2,10 @@
 // proofs, and the package's users can't import it.
 import ./activity { Detector, Segment, Settings, column, columns, detect }
 import ./noise/background { Tuning }
-import ./noise/band { is_above_floor, is_loud, rises_by }
+import ./noise/band { averages_at, is_above_floor, is_loud, rises_by }
+import ./noise/tracker { average_from, remembered }
 import ./promises { ends_above_floor, is_kept }
+import ./segments/cutter { repeated }
 
 // A push that's refused is skipped, and the stream goes on.
 pub fn record(chosen: Settings, pushes: [List<F64>]) -> List<Segment> {
@@ -103,6 +105,22 @@ spec fn is_steady(powers: [F64?], from: Int) -> Bool {
   from >= 0 and every frame in from..powers.size { identical(powers[frame], powers[from]) }
 }
 
+spec fn is_steady_when_real(powers: [F64?], from: Int) -> Bool {
+  from >= 0 and every one in from..powers.size {
+    every other in from..powers.size {
+      powers[one] is none or powers[other] is none or identical(powers[one], powers[other])
+    }
+  }
+}
+
+// How many of the readings from this frame on are real.
+spec fn count_real(powers: [F64?], from: Int) -> Int {
+  claim 0 <= result <= max(powers.size - from, 0)
+
+  if powers.size <= max(from, 0) { return 0 }
+  count_real(powers[..powers.size - 1], from) + Int(powers[powers.size - 1] is not none)
+}
+
 spec fn is_far_above(powers: [F64?], frame: Int, chosen: Settings) -> Bool {
   any count: Int {
     any hold: Int {
@@ -119,7 +137,6 @@ spec fn is_recent(count: Int, chosen: Settings) -> Bool {
     <= 7 * chosen.absorb_time.micros() * chosen.sample_rate
 }
 
-// Once the longest window has only steady readings, its averages are all the same.
 proof fn ends_in_time(
   segment: Segment,
   recording: [[F64?]],
@@ -132,6 +149,99 @@ proof fn ends_in_time(
 
   claim (segment.offset - from * chosen.hop) * 1_000_000
     < chosen.absorb_time.micros() * chosen.sample_rate
+
+  prove every powers in recording {
+    every frame in 0..powers.size {
+      if is_above_floor(powers, frame, tuning) {
+        (frame + 1 - from) * chosen.hop * 1_000_000
+          < chosen.absorb_time.micros() * chosen.sample_rate
+      }
+    }
+  } by {
+    prove chosen.hop >= 1
+    if frame >= from {
+      prove every at in from..frame + 1 { powers[at] is not none }
+      all_are_real(powers[..frame + 1], from)
+      rises_in_time(powers, frame, from, chosen, tuning)
+    }
+  }
+}
+
+proof fn all_are_real(powers: [F64?], from: Int) {
+  require 0 <= from <= powers.size and every at in from..powers.size { powers[at] is not none }
+
+  claim count_real(powers, from) == powers.size - from
+}
+
+// Once the longest window has only steady readings, its averages are all the same.
+proof fn rises_in_time(powers: [F64?], frame: Int, from: Int, chosen: Settings, tuning: Tuning) {
+  require chosen.is_tuned_by(tuning) and is_steady_when_real(powers, from)
+  require is_above_floor(powers, frame, tuning)
+
+  claim count_real(powers[..frame + 1], from) * chosen.hop * 1_000_000
+    < chosen.absorb_time.micros() * chosen.sample_rate
+
+  count = count_real(powers[..frame + 1], from)
+  if count >= tuning.smoothing - 1 + 8 * tuning.stagger and powers[frame] is some(power) {
+    level = average_from(repeated(power, tuning.smoothing), 0, tuning.smoothing)
+    prove frame >= from
+    prove every at in from..powers.size { powers[at] is none or identical(powers[at], some(power)) }
+    averages_are_steady(powers[..frame + 1], from, power, tuning)
+    prove every around in frame..powers.size {
+      if averages_at(powers[..around + 1], tuning.smoothing, tuning.hold).last() is some(average) {
+        average == level
+      }
+    } by {
+      count_grows(powers[..around + 1], from, frame + 1)
+      prove identical(powers[..around + 1][..frame + 1], powers[..frame + 1])
+      averages_are_steady(powers[..around + 1], from, power, tuning)
+    }
+
+    prove false
+  }
+
+  prove chosen.hop >= 1
+  prove count < tuning.smoothing - 1 + 8 * tuning.stagger
+}
+
+proof fn count_grows(powers: [F64?], from: Int, size: Int) {
+  require 0 <= size <= powers.size
+
+  claim count_real(powers[..size], from) <= count_real(powers, from)
+}
+
+proof fn averages_are_steady(powers: [F64?], from: Int, power: F64, tuning: Tuning) {
+  require from >= 0
+    and every at in from..powers.size { powers[at] is none or identical(powers[at], some(power)) }
+
+  spec averages = averages_at(powers, tuning.smoothing, tuning.hold)
+  spec count = count_real(powers, from) - tuning.smoothing + 1
+  claim every at in max(averages.size - count, 0)..averages.size {
+    averages[at] == average_from(repeated(power, tuning.smoothing), 0, tuning.smoothing)
+  }
+
+  kept = remembered(powers, tuning.hold)
+  steady_is_remembered(powers, from, power, tuning.hold)
+  prove every at in max(averages.size - count, 0)..averages.size {
+    identical(
+      kept[at..at + tuning.smoothing],
+      repeated(power, tuning.smoothing)[0..tuning.smoothing],
+    )
+  }
+}
+
+proof fn steady_is_remembered(powers: [F64?], from: Int, power: F64, hold: Int) {
+  require from >= 0
+    and every at in from..powers.size { powers[at] is none or identical(powers[at], some(power)) }
+
+  spec kept = remembered(powers, hold)
+  claim every at in max(kept.size - count_real(powers, from), 0)..kept.size {
+    identical(kept[at], power)
+  }
+
+  if powers.size > from {
+    steady_is_remembered(powers[..powers.size - 1], from, power, hold)
+  }
 }
 
 proof fn is_loud_by_default(powers: [F64?], frame: Int, chosen: Settings, tuning: Tuning) {

@@ -116,9 +116,3 @@ pub spec fn powers_of(bands: [Band]) -> [[F64?]] { bands.map(band => band.powers
 pub spec fn is_hole(recording: [[F64?]], frame: Int) -> Bool {
   every powers in recording { 0 <= frame < powers.size and powers[frame] is none }
 }
-
-// Whether each sample of the first few frames is in a hole.
-pub spec fn lost_in(recording: [[F64?]], frames: Int, hop: Int) -> [Bool] {
-  if hop < 1 { return [] }
-  range_list(0, max(frames * hop, 0)).map(sample => is_hole(recording, sample / hop))
-}

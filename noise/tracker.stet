@@ -67,6 +67,7 @@ pub fn Tracker.lose(edit self, count: Int) {
 
   claim @tuning == old @tuning and identical(@powers, old @powers + all_lost(count))
 
+  proof remembered_after_loss(@powers, count, @tuning.hold)
   if count <= @hold_left {
     @hold_left -= count
   } else {
@@ -123,6 +124,25 @@ spec fn lost_at_end(powers: [F64?]) -> Int {
 }
 
 pub spec fn all_lost(count: Int) -> [F64?] { range_list(0, max(count, 0)).map(_ => none) }
+
+proof fn remembered_after_loss(powers: [F64?], count: Int, hold: Int) {
+  require count >= 1
+
+  claim lost_at_end(powers + all_lost(count)) == lost_at_end(powers) + count
+  claim identical(
+    remembered(powers + all_lost(count), hold),
+    if lost_at_end(powers) + count > hold { [] } else { remembered(powers, hold) },
+  )
+  decreases count
+
+  all = powers + all_lost(count)
+  if count > 1 {
+    remembered_after_loss(powers, count - 1, hold)
+    prove identical(all[..all.size - 1], powers + all_lost(count - 1))
+  } else {
+    prove identical(all[..all.size - 1], powers)
+  }
+}
 
 // The noise is at least one of the band's recent averages, and never far above any.
 pub spec fn is_noise_of(noise: Int, powers: [F64], tuning: Tuning) -> Bool {

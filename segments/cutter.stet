@@ -34,10 +34,12 @@ pub data Open {
   // lost.
   next_hole: Int? = none,
   lost_in_pause: Int = 0,
-} where 0 <= start <= onset < offset
+} where 0 <= start <= onset < offset and offset <= (next_hole else offset)
 
 // The activity goes on to this offset, so the pause becomes part of it.
 fn Open.extended_to(self, offset: Int) -> Open {
+  proved require @offset <= offset and 0 <= @lost_samples + @lost_in_pause <= offset
+
   Open {
     ..self,
     offset,
@@ -54,11 +56,15 @@ fn Open.tail(self, spacing: Spacing) -> Int {
 
 // Whether its gap and its tail have both passed.
 fn Open.is_over(self, position: Int, spacing: Spacing) -> Bool {
+  require @offset <= position
+
   position - @offset >= max(spacing.gap, @tail(spacing))
 }
 
 // The span, with as much of its tail as comes before this position.
 fn Open.ending_by(self, position: Int, spacing: Spacing) -> Span {
+  require @offset <= position
+
   Span {
     start: @start,
     onset: @onset,
@@ -131,6 +137,12 @@ pub fn Cutter.step(edit self, verdict: Verdict) -> Span? {
   claim @keep_from() >= (old self).keep_from()
   claim if result is some(span) { span.start >= (old self).keep_from() }
 
+  prove every span in @spans {
+    fits(span.onset, span.offset, @verdicts + [verdict], @spacing)
+  } by {
+    still_fits(span.onset, span.offset, @verdicts, [verdict], @spacing)
+  }
+
   from = @position
   to = from + @spacing.hop
   var open = @open, completed: Span? = none
@@ -161,7 +173,7 @@ pub fn Cutter.step(edit self, verdict: Verdict) -> Span? {
 
 // Passes over frames that were lost, and returns the span that this completes, if any.
 pub fn Cutter.skip(edit self, frames: Int) -> Span? {
-  require frames >= 1 and frames <= (Int.max_value() - @position) / @spacing.hop
+  proved require frames >= 1 and @position + frames * @spacing.hop <= Int.max_value()
 
   claim @spacing == old @spacing and @position == old @position + frames * @spacing.hop
   claim @verdicts == old @verdicts + repeated(Verdict.quiet, frames)
@@ -173,6 +185,11 @@ pub fn Cutter.skip(edit self, frames: Int) -> Span? {
 
   claim @keep_from() >= (old self).keep_from()
   claim if result is some(span) { span.start >= (old self).keep_from() }
+
+  spec pause = repeated(Verdict.quiet, frames)
+  prove every span in @spans { fits(span.onset, span.offset, @verdicts + pause, @spacing) } by {
+    still_fits(span.onset, span.offset, @verdicts, pause, @spacing)
+  }
 
   samples = frames * @spacing.hop
   to = @position + samples
@@ -297,7 +314,7 @@ spec fn Open.is_true_to(self, lost: [Bool]) -> Bool {
   is_activity(@onset, @offset, @lost_samples, @is_onset_clipped, lost)
     and @lost_in_pause == count_lost(lost, @offset, lost.size)
     and is_intact(lost, @offset, @next_hole else lost.size)
-    and if @next_hole is some(hole) { hole >= @offset and is_lost(lost, hole) } else { true }
+    and if @next_hole is some(hole) { is_lost(lost, hole) } else { true }
 }
 
 pub spec fn is_lost(lost: [Bool], sample: Int) -> Bool { 0 <= sample < lost.size and lost[sample] }
@@ -307,6 +324,8 @@ spec fn is_intact(lost: [Bool], from: Int, to: Int) -> Bool {
 }
 
 spec fn count_lost(lost: [Bool], from: Int, to: Int) -> Int {
+  claim 0 <= result <= max(to - from, 0)
+
   if 0 <= from <= to <= lost.size { lost[from..to].count(is_in_hole => is_in_hole) } else { 0 }
 }
 
@@ -341,6 +360,26 @@ pub spec fn fits(onset: Int, offset: Int, verdicts: [Verdict], spacing: Spacing)
       if offset <= frame * spacing.hop < offset + spacing.gap { verdict == :quiet }
     })
     and has_no_long_pause(onset, offset, verdicts, spacing)
+}
+
+// Later frames change nothing about activity whose gap has passed, and nor do quiet ones about any.
+proof fn still_fits(
+  onset: Int,
+  offset: Int,
+  verdicts: [Verdict],
+  more: [Verdict],
+  spacing: Spacing,
+) {
+  require fits(onset, offset, verdicts, spacing)
+  require offset + spacing.gap <= verdicts.size * spacing.hop
+    or every verdict in more { verdict == :quiet }
+
+  claim fits(onset, offset, verdicts + more, spacing)
+
+  prove offset <= verdicts.size * spacing.hop
+  prove every to in 0..=verdicts.size + more.size {
+    if to * spacing.hop <= offset { to <= verdicts.size }
+  }
 }
 
 spec fn has_no_long_pause(onset: Int, offset: Int, verdicts: [Verdict], spacing: Spacing) -> Bool {

@@ -41,6 +41,7 @@ pub type Segmenter {
   claim @cutter.verdicts == verdicts_on(@frames, @margin)
   claim if @cutter.open is some(open) {
     are_peaks(@tally.peaks, open.onset, open.offset, @frames, @cutter.spacing.hop)
+      and not @tally.peaks.is_empty()
   } else {
     @tally.peaks.is_empty()
   }
@@ -81,12 +82,11 @@ pub fn Segmenter.step(edit self, frame: Frame) -> Segment? {
     }
   }
 
-  prove if span is not none { not @tally.peaks.is_empty() }
-
   // This frame may begin the next segment, so the last one takes its tally first.
   completed = span.map(done => segment_of(done, @tally.drain()))
   spec earlier_peaks = @tally.peaks
   if @cutter.is_active() { @tally.add(frame) }
+  prove if @cutter.is_active() { frame.size > 0 and @tally.peaks.has(frame[0].0) }
 
   // The tally had the peaks of the earlier frames, and now has this one's too.
   prove if @cutter.open is some(open) {
@@ -104,7 +104,7 @@ pub fn Segmenter.step(edit self, frame: Frame) -> Segment? {
 // Passes over frames in which every band was lost, and returns the segment that this completes, if
 // any.
 pub fn Segmenter.skip(edit self, count: Int) -> Segment? {
-  require count >= 1 and count <= (Int.max_value() - @cutter.position) / @cutter.spacing.hop
+  proved require count >= 1 and @cutter.position + count * @cutter.spacing.hop <= Int.max_value()
 
   claim @cutter.spacing == old @cutter.spacing and @margin == old @margin
   claim @frames == old @frames + repeated(Frame(), count)
@@ -137,7 +137,6 @@ pub fn Segmenter.finish(take self) -> Segment? {
   claim if result is some(segment) { segment.start >= (old @cutter).keep_from() }
 
   span = try @cutter.unfinished()
-  prove not @tally.peaks.is_empty()
   segment_of(span, @tally.drain())
 }
 
@@ -282,6 +281,6 @@ pub spec fn span_of(segment: Segment) -> Span {
   }
 }
 
-spec fn as_list(found: Segment?) -> [Segment] {
+pub spec fn as_list(found: Segment?) -> [Segment] {
   if found is some(segment) { [segment] } else { [] }
 }
