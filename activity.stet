@@ -17,7 +17,9 @@ import ./noise/bands { Bands, are_frames_of, powers_of }
 import ./noise/level { decibels }
 import ./noise/tracker { all_lost, is_noise_of, remembered }
 import ./promises { are_true_to, follow_readings }
-import ./segments/cutter { Open, Spacing, Verdict, are_apart, are_marked, are_padded, fits, holds }
+import ./segments/cutter {
+  Open, Spacing, Verdict, are_apart, are_marked, are_padded, fits, holds, is_lost,
+}
 import ./segments/segmenter {
   Segmenter, are_segments_of, as_list, has_its_bands, spans_of, verdicts_on,
 }
@@ -181,6 +183,11 @@ pub fn Detector.skip(edit self, frames: Int) -> List<Segment> fails BadSkip {
     identical(@segments(), (old self).segments() + result) and @samples_pushed() == samples
   }
 
+  // It leaves each band's noise as it was, or else forgets it.
+  claim every band in 0..@band_count() {
+    @noise_db(band) is none or identical(@noise_db(band), (old self).noise_db(band))
+  }
+
   // The rest is as for a push.
   claim if succeeds {
     every segment in result {
@@ -235,6 +242,12 @@ pub fn Detector.finish(take self) -> List<Segment> {
   claim are_true_to(all, (old self).recording(), (old self).tuning(), (old self).spacing().hop)
   claim if (old self).ongoing() is some(was) { was.is_continued(result, none) }
   claim every segment in result { segment.start >= (old self).keep_from() }
+
+  // A recorder is never asked to begin or end a clip with audio that it doesn't have.
+  claim every segment in all {
+    not is_lost((old self).lost(), segment.start)
+      and not is_lost((old self).lost(), segment.end - 1)
+  }
 
   var segments = cut_waiting(edit @bands, edit @segmenter, @bands.waiting)
   spec judged = Judged { frames: @segmenter.frames }
@@ -356,20 +369,20 @@ fn cut_oldest(edit bands: Bands, edit segmenter: Segmenter) -> Segment? {
 
   spec hop = segmenter.cutter.spacing.hop
   prove segmenter.cutter.position + hop <= bands.pushed * hop
-  is_lost = bands.is_oldest_lost()
+  is_hole = bands.is_oldest_lost()
   frame = bands.judge_oldest()
   prove identical(powers_of(bands.all), powers_of(old bands.all))
-  prove if is_lost { frame.size == 0 }
+  prove if is_hole { frame.size == 0 }
   prove are_frames_of(segmenter.frames + [frame], bands.all)
   proof lost_in_more(
     powers_of(bands.all),
     powers_of(bands.all),
     segmenter.frames.size,
     1,
-    is_lost,
+    is_hole,
     hop,
   )
-  if is_lost { segmenter.skip(1) } else { segmenter.step(frame) }
+  if is_hole { segmenter.skip(1) } else { segmenter.step(frame) }
 }
 
 fn Detector.problem_with(self, readings: [F64]) -> BadReadings? {

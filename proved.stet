@@ -1,14 +1,17 @@
-// What holds of a whole stream, however it's divided into pushes. This file is only here for its
-// proofs, and the package's users can't import it.
+// What holds of a whole stream, however it's divided into pushes and skips. This file is only here
+// for its proofs, and the package's users can't import it.
 import ./activity { Detector, Segment, Settings, column, columns, detect }
 import ./noise/background { Tuning }
 import ./noise/band { averages_at, is_above_floor, is_loud, rises_by }
+import ./noise/floor { windows }
 import ./noise/tracker { average_from, remembered }
 import ./promises { ends_above_floor, is_kept }
 import ./segments/cutter { repeated }
 
-// A push that's refused is skipped, and the stream goes on.
-pub fn record(chosen: Settings, pushes: [List<F64>]) -> List<Segment> {
+pub type Call = push(List<F64>) | skip(Int)
+
+// If a call is refused, the stream goes on without it.
+pub fn record(chosen: Settings, calls: [Call]) -> List<Segment> {
   // The segments are in order, and no sample is in two of them.
   claim if succeeds {
     every later in 0..result.size {
@@ -26,16 +29,19 @@ pub fn record(chosen: Settings, pushes: [List<F64>]) -> List<Segment> {
 
   var detector = Detector.new(chosen), segments = List<Segment>()
   spec spacing = detector.spacing()
-  for readings in pushes {
+  for call in calls {
     invariant detector.spacing() == spacing and identical(detector.segments(), segments)
 
-    segments.append(detector.push(readings) catch _ { continue })
+    match call {
+      :push(readings) => segments.append(detector.push(readings) catch _ { continue })
+      :skip(frames) => segments.append(detector.skip(frames) catch _ { continue })
+    }
   }
 
   segments + detector.finish()
 }
 
-// These two claims use only the caller's own settings and readings, so no slip in how those become
+// These claims use only the caller's own settings and readings, so no slip in how those become
 // windows and thresholds could hide in them.
 pub fn detect_all(chosen: Settings, readings: [F64]) -> List<Segment> {
   // Whatever came before, readings that stay the same aren't activity for as long as `absorb_time`.
@@ -45,6 +51,17 @@ pub fn detect_all(chosen: Settings, readings: [F64]) -> List<Segment> {
         every segment in result {
           (segment.offset - from * chosen.hop) * 1_000_000
             < chosen.absorb_time.micros() * chosen.sample_rate
+        }
+      }
+    }
+  }
+
+  // It's the same if some of them are lost, going by the time of those that are real.
+  claim if succeeds {
+    every from in 0..readings.size {
+      if (every powers in columns(readings, chosen) { is_steady_when_real(powers, from) }) {
+        every segment in result {
+          ends_before_absorbed(segment, columns(readings, chosen), from, chosen)
         }
       }
     }
@@ -76,6 +93,22 @@ pub fn detect_all(chosen: Settings, readings: [F64]) -> List<Segment> {
     }
   } by {
     ends_in_time(segment, recording, from, chosen, tuning)
+  }
+
+  prove every tuning: Tuning {
+    every from in 0..readings.size {
+      every powers in recording {
+        every frame in 0..powers.size {
+          if chosen.is_tuned_by(tuning)
+              and is_steady_when_real(powers, from)
+              and is_above_floor(powers, frame, tuning) {
+            is_within_absorb_time(powers, frame, from, chosen)
+          }
+        }
+      }
+    }
+  } by {
+    rises_in_time(powers, frame, from, chosen, tuning)
   }
 
   // The widest allowance is at most 17.3 dB, and the margin counts twice.
@@ -111,6 +144,29 @@ spec fn is_steady_when_real(powers: [F64?], from: Int) -> Bool {
       powers[one] is none or powers[other] is none or identical(powers[one], powers[other])
     }
   }
+}
+
+// The activity ends with a real reading, whose band's real readings since `from` don't yet add up
+// to the absorb time.
+spec fn ends_before_absorbed(
+  segment: Segment,
+  recording: [[F64?]],
+  from: Int,
+  chosen: Settings,
+) -> Bool {
+  any powers in recording {
+    any frame in 0..powers.size {
+      (frame + 1) * chosen.hop == segment.offset
+        and is_within_absorb_time(powers, frame, from, chosen)
+    }
+  }
+}
+
+spec fn is_within_absorb_time(powers: [F64?], frame: Int, from: Int, chosen: Settings) -> Bool {
+  0 <= frame < powers.size
+    and powers[frame] is not none
+    and count_real(powers[..frame + 1], from) * chosen.hop * 1_000_000
+      < chosen.absorb_time.micros() * chosen.sample_rate
 }
 
 // How many of the readings from this frame on are real.
@@ -178,11 +234,10 @@ proof fn rises_in_time(powers: [F64?], frame: Int, from: Int, chosen: Settings, 
   require chosen.is_tuned_by(tuning) and is_steady_when_real(powers, from)
   require is_above_floor(powers, frame, tuning)
 
-  claim count_real(powers[..frame + 1], from) * chosen.hop * 1_000_000
-    < chosen.absorb_time.micros() * chosen.sample_rate
+  claim is_within_absorb_time(powers, frame, from, chosen)
 
   count = count_real(powers[..frame + 1], from)
-  if count >= tuning.smoothing - 1 + 8 * tuning.stagger and powers[frame] is some(power) {
+  if count >= tuning.smoothing - 1 + windows * tuning.stagger and powers[frame] is some(power) {
     level = average_from(repeated(power, tuning.smoothing), 0, tuning.smoothing)
     prove frame >= from
     prove every at in from..powers.size { powers[at] is none or identical(powers[at], some(power)) }
@@ -201,7 +256,7 @@ proof fn rises_in_time(powers: [F64?], frame: Int, from: Int, chosen: Settings, 
   }
 
   prove chosen.hop >= 1
-  prove count < tuning.smoothing - 1 + 8 * tuning.stagger
+  prove count < tuning.smoothing - 1 + windows * tuning.stagger
 }
 
 proof fn count_grows(powers: [F64?], from: Int, size: Int) {

@@ -200,17 +200,17 @@ pub spec fn Band.has_added(self, power: F64?, earlier: Band) -> Bool {
     }
 }
 
-// Lost readings are no evidence, and change none.
+// Lost readings are no evidence, and change none. The noise stays as it was, unless it's forgotten.
 pub spec fn Band.has_skipped(self, count: Int, earlier: Band) -> Bool {
   @tuning() == earlier.tuning()
     and identical(@powers(), earlier.powers() + all_lost(count))
+    and (@tracker.noise() is none or @tracker.noise() == earlier.tracker.noise())
     and @waiting.size == min(earlier.waiting.size + count, @tuning().smoothing - 1)
     and every frame in 0..@powers().size { @evidence_at(frame) == earlier.evidence_at(frame) }
 }
 
 pub spec fn Band.has_judged_one(self, earlier: Band) -> Bool {
-  @tuning() == earlier.tuning()
-    and identical(@powers(), earlier.powers())
+  identical(@tracker, earlier.tracker)
     and @waiting.size == earlier.waiting.size - 1
     and every frame in 0..@powers().size { @evidence_at(frame) == earlier.evidence_at(frame) }
 }

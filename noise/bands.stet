@@ -88,6 +88,7 @@ pub spec fn Bands.has_judged(self, count: Int, earlier: Bands) -> Bool {
     and @pushed == earlier.pushed
     and @waiting == earlier.waiting - count
     and identical(powers_of(@all), powers_of(earlier.all))
+    and (every at, band in @all { identical(band.tracker, earlier.all[at].tracker) })
     and every at, band in @all {
       every frame in 0..@pushed {
         band.evidence_at(frame) == earlier.all[at].evidence_at(frame)

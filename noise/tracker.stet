@@ -66,6 +66,7 @@ pub fn Tracker.lose(edit self, count: Int) {
   require count >= 1
 
   claim @tuning == old @tuning and identical(@powers, old @powers + all_lost(count))
+  claim @noise() is none or @noise() == (old self).noise()
 
   proof remembered_after_loss(@powers, count, @tuning.hold)
   if count <= @hold_left {
