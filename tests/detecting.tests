@@ -86,6 +86,28 @@ test "a slow climb is never activity, however far it goes" {
   expect detect(settings_for(4), climb) == []
 }
 
+// Steady readings that gain this many decibels in each absorb time.
+fn climbing(bands: Int, db: F64) -> Scene {
+  Scene {
+    bands,
+    readings: List.filled_by(4000 * bands, at => power_of(db * F64(at / bands) / 1000.0)),
+  }
+}
+
+test "a climb starts a segment at twice the margin in each absorb time, or less in many bands" {
+  (bands, ignored, kept) = each((1, 4.0, 4.1), (4, 2.5, 2.6), (32, 2.0, 2.1))
+  expect climbing(bands, ignored).activity() == []
+  expect climbing(bands, kept).activity() != []
+}
+
+test "a climb of well over the margin keeps a segment going until it has levelled off" {
+  var scene = climbing(1, 3.0)
+  scene.raise(0, 1500, 1520, 30.0)
+  scene.readings.grow_by(2000, scene.readings[3999])
+  [(onset, offset)] = scene.activity() else panic("there isn't just one segment")
+  expect onset == 1500 and 4000 <= offset < 5000
+}
+
 test "bad readings are refused" {
   var detector = Detector.new(settings_for(2))
   expect detector.push([1.0, 1.0, 1.0]) fails :partial_frame

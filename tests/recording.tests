@@ -29,6 +29,41 @@ test "a recorder that drops and saves as early as it may keeps exactly the segme
   expect saved == scene.segments().flat_map(positions)
 }
 
+test "so does one that loses input, and it's asked for lost samples just where a segment says" {
+  var scene = Scene.steady(1, 1500)
+  for (from, to) in [(200, 700), (731, 740), (900, 901), (1490, 1500)] {
+    scene.raise(0, from, to, 30.0)
+  }
+
+  for (from, to) in [(195, 197), (300, 320), (400, 500), (705, 706), (901, 1200), (1495, 1500)] {
+    scene.lose(0, from, to)
+  }
+
+  var detector = Detector.new(settings_for(1)), segments = List<Segment>()
+  var saved = List<Int>(), held_from = 0
+  for power in scene.readings {
+    for segment in if power == 0.0 { detector.skip(1) } else { detector.push([power]) } {
+      save(edit saved, edit held_from, segment.start, segment.end)
+      segments.push(segment)
+    }
+
+    if detector.ongoing() is some(ongoing) {
+      save(edit saved, edit held_from, ongoing.start, ongoing.offset)
+    }
+
+    held_from = max(held_from, detector.keep_from())
+  }
+
+  for segment in detector.finish() {
+    save(edit saved, edit held_from, segment.start, segment.end)
+    segments.push(segment)
+  }
+
+  expect saved == segments.flat_map(positions)
+  expect segments.map(segment => segment.lost_samples) == [20 * hop, 0, 0, 0, 0]
+  expect saved.count(sample => scene.readings[sample / hop] == 0.0) == 20 * hop
+}
+
 fn save(edit saved: List<Int>, edit held_from: Int, start: Int, end: Int) {
   for sample in max(start, held_from)..end { saved.push(sample) }
   held_from = max(held_from, end)

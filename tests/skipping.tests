@@ -1,6 +1,6 @@
 // Streams of one band with frames that are skipped. The background reads 1, and a call reads 1,000.
 import activity { BadSkip, Detector, Segment, Settings }
-import ./scenes { edges, hop, marks, settings_for }
+import ./scenes { Scene, edges, hop, marks, settings_for }
 
 const plain = settings_for(1)
 
@@ -110,4 +110,38 @@ test "a recorder that sleeps gets its segment, and can drop all of its audio" {
 test "a refused skip says what was wrong" {
   expect "{BadSkip.negative}" == "the number of frames to skip can't be negative"
   expect "{BadSkip.stream_too_long}" == "the stream has more samples than an Int can count"
+}
+
+type Frames = Int where 0 <= it <= 40
+
+test "it makes no difference how a hole is divided among skips and zeros" (
+  rounds: [(Frames, Frames, [(Frames, Bool)])],
+  hold: Frames,
+) {
+  settings = Settings { ..plain, zero_is_lost: true, tail: 500ms, hold_time: hold * 30ms }
+  var whole = Detector.new(settings), divided = Detector.new(settings)
+  for (quiet, call, pieces) in rounds {
+    expect divided.play([:quiet(quiet), :call(call)]) == whole.play([:quiet(quiet), :call(call)])
+    segments = pieces.flat_map(((frames, is_skip)) => {
+      if is_skip { divided.skip(frames) } else { divided.push(List.filled(frames, 0.0)) }
+    })
+
+    expect segments == whole.skip(pieces.sum(piece => piece.0))
+    expect divided.ongoing() == whole.ongoing() and divided.keep_from() == whole.keep_from()
+    expect divided.noise_db(0) == whole.noise_db(0)
+  }
+
+  expect divided.finish() == whole.finish()
+}
+
+test "however often steady noise is lost, none is kept, and it reads as if the losses were cut out" {
+  (real, lost) = each((1, 1), (3, 5), (7, 40), (200, 8), (500, 999))
+  noise = Scene.noisy(1, 6000, each(1, 32)).readings
+  var detector = Detector.new(plain), unbroken = Detector.new(plain)
+  for readings in noise.chunks(real) {
+    expect detector.push(readings) + detector.skip(lost) + unbroken.push(readings) == []
+    expect detector.noise_db(0) == unbroken.noise_db(0)
+  }
+
+  expect detector.finish() == []
 }
