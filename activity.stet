@@ -9,7 +9,7 @@ pub module
 must only panic explicitly
 
 import ./in_step {
-  are_in_step, in_step_after_adding, in_step_after_skipping, lost_in, lost_in_more,
+  are_in_step, in_step_after_adding, in_step_after_judging, in_step_after_skipping, lost_in,
 }
 import ./noise/background { Tuning }
 import ./noise/band { Frame }
@@ -172,7 +172,7 @@ pub fn Detector.push(edit self, readings: [F64]) -> List<Segment> fails BadReadi
 }
 
 // Passes over frames in which every band was lost, and returns the segments that this completes.
-// They keep their sample positions. Its time doesn't depend on how many there are.
+// They keep their sample positions. A huge skip takes no longer than one of `smoothing` frames.
 pub fn Detector.skip(edit self, frames: Int) -> List<Segment> fails BadSkip {
   spec samples = (old self).samples_pushed() + frames * (old self).spacing().hop
 
@@ -342,16 +342,16 @@ pub fn detect(chosen: Settings, readings: [F64]) -> List<Segment> fails BadSetti
 
 // Judges this many of the frames that are waiting, and returns the segments that they complete.
 fn cut_waiting(edit bands: Bands, edit segmenter: Segmenter, count: Int) -> List<Segment> {
-  proved require 0 <= count <= bands.waiting and are_in_step(bands, segmenter)
-  proved require bands.pushed * segmenter.cutter.spacing.hop <= Int.max_value()
+  require 0 <= count <= bands.waiting and segmenter.cutter.has_room_for(count)
 
-  claim are_in_step(bands, segmenter) and bands.has_judged(count, old bands)
-  claim segmenter.has_returned(result, old segmenter)
+  claim if are_in_step(old bands, old segmenter) { are_in_step(bands, segmenter) }
+  claim bands.has_judged(count, old bands) and segmenter.has_returned(result, old segmenter)
 
   var segments = List<Segment>()
   for done in 0..count {
-    invariant are_in_step(bands, segmenter) and bands.has_judged(done, old bands)
-    invariant segmenter.has_returned(segments, old segmenter)
+    invariant if are_in_step(old bands, old segmenter) { are_in_step(bands, segmenter) }
+    invariant bands.has_judged(done, old bands) and segmenter.has_returned(segments, old segmenter)
+    invariant segmenter.frames.size == old segmenter.frames.size + done
 
     if cut_oldest(edit bands, edit segmenter) is some(segment) { segments.push(segment) }
   }
@@ -361,27 +361,15 @@ fn cut_waiting(edit bands: Bands, edit segmenter: Segmenter, count: Int) -> List
 
 // Judges the oldest frame that's waiting, and returns the segment that this completes, if any.
 fn cut_oldest(edit bands: Bands, edit segmenter: Segmenter) -> Segment? {
-  proved require bands.waiting > 0 and are_in_step(bands, segmenter)
-  proved require bands.pushed * segmenter.cutter.spacing.hop <= Int.max_value()
+  require bands.waiting > 0 and segmenter.cutter.has_room_for(1)
 
-  claim are_in_step(bands, segmenter) and bands.has_judged(1, old bands)
-  claim segmenter.has_returned(as_list(result), old segmenter)
+  claim if are_in_step(old bands, old segmenter) { are_in_step(bands, segmenter) }
+  claim bands.has_judged(1, old bands) and segmenter.has_returned(as_list(result), old segmenter)
+  claim segmenter.frames.size == old segmenter.frames.size + 1
 
-  spec hop = segmenter.cutter.spacing.hop
-  prove segmenter.cutter.position + hop <= bands.pushed * hop
   is_hole = bands.is_oldest_lost()
   frame = bands.judge_oldest()
-  prove identical(powers_of(bands.all), powers_of(old bands.all))
-  prove if is_hole { frame.size == 0 }
-  prove are_frames_of(segmenter.frames + [frame], bands.all)
-  proof lost_in_more(
-    powers_of(bands.all),
-    powers_of(bands.all),
-    segmenter.frames.size,
-    1,
-    is_hole,
-    hop,
-  )
+  proof in_step_after_judging(bands, old bands, segmenter, frame, is_hole)
   if is_hole { segmenter.skip(1) } else { segmenter.step(frame) }
 }
 

@@ -1,7 +1,7 @@
 // How what the segmenter has been told agrees with what the bands know, and why it still does as
-// frames are added and skipped. There's no code here.
+// frames are added, judged and skipped. There's no code here.
 import ./noise/band { Frame }
-import ./noise/bands { Bands, are_frames_of, is_hole, powers_of }
+import ./noise/bands { Bands, are_frames_of, is_frame_of, is_hole, powers_of }
 import ./segments/cutter { repeated }
 import ./segments/segmenter { Segmenter }
 
@@ -47,6 +47,30 @@ pub proof fn in_step_after_adding(bands: Bands, earlier: Bands, segmenter: Segme
     true,
     segmenter.cutter.spacing.hop,
   )
+}
+
+// What the segmenter will have once it's told of the frame that has just been judged.
+pub proof fn in_step_after_judging(
+  bands: Bands,
+  earlier: Bands,
+  segmenter: Segmenter,
+  frame: Frame,
+  is_lost: Bool,
+) {
+  spec judged = earlier.pushed - earlier.waiting
+  spec hop = segmenter.cutter.spacing.hop
+
+  require bands.has_judged(1, earlier) and is_frame_of(frame, earlier.all, judged)
+  require is_lost == is_hole(powers_of(earlier.all), judged)
+
+  claim if is_lost { frame.size == 0 }
+  claim if are_in_step(earlier, segmenter) {
+    are_frames_of(segmenter.frames + [frame], bands.all)
+      and segmenter.cutter.lost + repeated(is_lost, hop)
+        == lost_in(powers_of(bands.all), judged + 1, hop)
+  }
+
+  lost_in_more(powers_of(bands.all), powers_of(bands.all), judged, 1, is_lost, hop)
 }
 
 // The segmenter was told of the first `passed` of the skipped frames, and the others are waiting.
@@ -96,7 +120,7 @@ proof fn same_holes(bands: Bands, earlier: Bands) {
 }
 
 // The recording has grown, and the next few frames are either all a hole or all not.
-pub proof fn lost_in_more(
+proof fn lost_in_more(
   recording: [[F64?]],
   earlier: [[F64?]],
   frames: Int,

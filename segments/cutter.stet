@@ -38,7 +38,9 @@ pub data Open {
 
 // The activity goes on to this offset, so the pause becomes part of it.
 fn Open.extended_to(self, offset: Int) -> Open {
-  proved require @offset <= offset and 0 <= @lost_samples + @lost_in_pause <= offset
+  require @offset <= offset
+    and 0 <= @lost_samples <= offset
+    and 0 <= @lost_in_pause <= offset - @lost_samples
 
   Open {
     ..self,
@@ -173,7 +175,7 @@ pub fn Cutter.step(edit self, verdict: Verdict) -> Span? {
 
 // Passes over frames that were lost, and returns the span that this completes, if any.
 pub fn Cutter.skip(edit self, frames: Int) -> Span? {
-  proved require frames >= 1 and @position + frames * @spacing.hop <= Int.max_value()
+  require frames >= 1 and @has_room_for(frames)
 
   claim @spacing == old @spacing and @position == old @position + frames * @spacing.hop
   claim @verdicts == old @verdicts + repeated(Verdict.quiet, frames)
@@ -241,6 +243,11 @@ pub fn Cutter.keep_from(self) -> Int { @open?.start else @next_start(@last_end) 
 // Where a span would start if its activity began with the next frame.
 fn Cutter.next_start(self, last_end: Int) -> Int {
   max(@position - @spacing.lead_in, max(last_end, @hole_end else 0))
+}
+
+// Whether an Int could count the samples, with this many more frames.
+pub fn Cutter.has_room_for(self, frames: Int) -> Bool {
+  i128(@position) + i128(frames) * @spacing.hop <= Int.max_value()
 }
 
 // Whether the latest frame is part of a span's activity.

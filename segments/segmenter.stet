@@ -104,7 +104,7 @@ pub fn Segmenter.step(edit self, frame: Frame) -> Segment? {
 // Passes over frames in which every band was lost, and returns the segment that this completes, if
 // any.
 pub fn Segmenter.skip(edit self, count: Int) -> Segment? {
-  proved require count >= 1 and @cutter.position + count * @cutter.spacing.hop <= Int.max_value()
+  require count >= 1 and @cutter.has_room_for(count)
 
   claim @cutter.spacing == old @cutter.spacing and @margin == old @margin
   claim @frames == old @frames + repeated(Frame(), count)
