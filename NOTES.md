@@ -2,8 +2,8 @@
 
 ## Open questions
 - **Is a call clipped if only its own band is lost?** The ticket marks an edge as clipped only at a
-  hole, where every band is lost. So a call that's cut short by zeros in its band alone isn't marked,
-  and its length reads short. Marking it would take a flag for each of a segment's bands.
+  hole, where every band is lost. So a call that's cut short by zeros in its band alone isn't
+  marked, and its length reads short. Marking it would take a flag for each of a segment's bands.
 
 ## Rules that always hold
 1. My segments come out in order, and no sample is in two of them.
@@ -23,15 +23,16 @@
     zeros.
 
 ## Other rules
-- A band's first `smoothing - 1` real readings are never activity, since there's no floor yet. A sound
-  that begins in them, or before, is background until its first pause. It's the same after the band
-  has forgotten its noise.
+- A band's first `smoothing - 1` real readings are never activity, since there's no floor yet. A
+  sound that begins in them, or before, is background until its first pause. It's the same after the
+  band has forgotten its noise.
 - Each frame is judged `smoothing - 1` frames late, counting lost ones, by the averages that are
-  complete by then. So a sound that begins just before a loss has fewer averages, and has to be louder.
+  complete by then. So a sound that begins just before a loss has fewer averages, and has to be
+  louder.
 - The hold time isn't rounded down: a loss is forgotten with the first frame that makes it last that
   long. One real reading starts the count again.
-- Without `zero_is_lost`, 0 is a real reading, at -3,300 dB. After `smoothing` zeros in a row the floor
-  is there, so whatever follows is one segment until it's absorbed. A brief dip does the same.
+- Without `zero_is_lost`, 0 is a real reading, at -3,300 dB. After `smoothing` zeros in a row the
+  floor is there, so whatever follows is one segment until it's absorbed. A brief dip does the same.
 - Each band of each channel is a band of its own, and the stream gets one series of segments.
 - While little is known of the noise's roughness, sounds have to be louder, up to the bound in
   README.md. That's so for a few dozen frames after the stream starts or the background falls, when
@@ -39,15 +40,16 @@
 - In a band that's never quiet for long, or whose background has just fallen, `noise_db` reads high
   and strengths read low, by about 1 dB in a wide band and up to 5 dB in a single bin.
 - Crackle whose clicks are 15 dB or so above the noise between them is often kept, however steady.
-- If a tail and the next lead-in both want a sample, the tail gets it. A tail stops at the next onset.
+- If a tail and the next lead-in both want a sample, the tail gets it. A tail stops at the next
+  onset.
 - A peak of the noise can count as part of a sound if one average has both, so in noise an edge may
   be up to `smoothing - 1` frames further out. One within the gap prolongs a segment. A single bin
   has about one in ten hours, so with hundreds of bins and a gap of minutes, raise `margin_db`.
 - A strength is that of an average, so a sound that's shorter than the smoothing reads low. Levels
   and `margin_db` are rounded to 0.01 dB.
 - Bands of equal strength are listed by their number.
-- A segment is returned once its gap and tail have passed, plus `smoothing - 1` frames, or as soon as
-  the next one begins. A tail that stops at a hole has passed once the hole's first frame has. There's
-  no limit on a segment's length.
-- A lead-in or a tail stops at the nearest hole, however short, and doesn't go on beyond it. An end of
-  the stream doesn't count as clipping.
+- A segment is returned once its gap and tail have passed, plus `smoothing - 1` frames, or as soon
+  as the next one begins. A tail that stops at a hole has passed once the hole's first frame has.
+  There's no limit on a segment's length.
+- A lead-in or a tail stops at the nearest hole, however short, and doesn't go on beyond it. An end
+  of the stream doesn't count as clipping.

@@ -29,12 +29,56 @@ fn main() {
 That prints `30400..43200: 20 dB in band 1`. demo/main.stet starts from audio, and
 `stet run demo/main.stet` runs it.
 
+## Lost input
+
+When a buffer overruns or the unit sleeps, say how many frames were lost with `skip`. Positions stay
+exact, and each band keeps what it knows of its noise.
+
+```stet
+import field/activity { Detector, Settings }
+
+fn main() {
+  // Sleeps are shorter than the hold time, so a call is found as soon as the recorder wakes.
+  var detector = Detector.new(Settings { bands: 1, sample_rate: 16_000, hop: 160, hold_time: 10m })
+  (background, call) = (List.filled(200, 1.0), List.filled(30, 1000.0))
+
+  var segments = detector.push(background + call)
+  segments.append(detector.skip(8))  // It drops out for 80 ms, in the middle of a call.
+  segments.append(detector.push(call + background))
+  segments.append(detector.skip(30_000))  // It sleeps for five minutes, and wakes during another.
+  segments.append(detector.push(call + background))
+  segments.append(detector.finish())
+
+  for segment in segments {
+    is_clipped = segment.is_onset_clipped or segment.is_offset_clipped
+    samples = "{segment.start}..{segment.end}"
+    Console.print("{samples}: {segment.lost_samples} lost, clipped: {is_clipped}")
+  }
+}
+```
+
+That prints `30400..46080: 1280 lost, clipped: false`, and then
+`4874880..4882880: 0 lost, clipped: true`.
+
+- If lost input reaches you as zeros, set `zero_is_lost`. A reading of 0 is then a lost reading of
+  that band alone, for `push` and `detect`. Otherwise it's real silence, and the noise that follows
+  it is kept.
+- A band goes on as if its lost readings had been cut out, and only its real ones count toward
+  `absorb_time`. Once it has been lost for `hold_time` without a break, it forgets its noise, and
+  begins again as at the start of a stream.
+- A *hole* is a run of frames in which every band is lost, by either means. It's a pause like any
+  other, so it splits a segment just if the pause reaches the gap. A lead-in or a tail stops at one.
+- A segment's `lost_samples` is how many of its samples are in holes. `is_onset_clipped` says that
+  its onset comes directly after a hole, and `is_offset_clipped` that its offset comes directly
+  before one.
+
 ## Calls
 
 | Call | What it does |
 |-|-|
 | `Detector.new(settings)` | Starts a stream. It fails with the name of a bad setting. |
 | `push(readings)` | Takes whole frames of linear powers (not decibels), and returns the segments that they complete. |
+| `skip(frames)` | Passes over frames in which every band was lost, and returns the segments that this completes. |
 | `finish()` | Ends the stream, and returns the rest. |
 | `keep_from()` | The first sample that a later segment could need. Drop the audio before it. |
 | `ongoing()` | The segment that has begun, if any, so that a long one can be saved as it goes. |
@@ -51,9 +95,11 @@ with its peak above its own noise, strongest first, and `strength_db` is the fir
 | `sample_rate`, `hop` | | Samples in a second, and in a frame. For a reading a minute, use 1 and 60. |
 | `gap` | 300ms | A shorter pause never splits a segment, and any other does. |
 | `lead_in`, `tail` | 100ms, 200ms | What's kept before and after the activity. |
-| `absorb_time` | 10s | A lasting rise is background by this long after it began. So is any unbroken sound, from about seven eighths of this. |
+| `absorb_time` | 10s | A lasting rise is background by this long after it levels off. So is any unbroken sound, from about seven eighths of this. |
 | `smoothing` | 8 | Frames in an average. More finds fainter sounds, and fewer finds shorter ones. |
 | `margin_db` | 2.0 | How far above the noise's peaks a band has to be. Raise it to keep less. |
+| `zero_is_lost` | false | Whether a reading of 0 is lost input, and not silence. |
+| `hold_time` | `absorb_time` | A band that's lost for this long forgets its noise. With 0s, it forgets at any loss. |
 
 The defaults find a sound that's about 6 dB above the noise in a wide band, and 12 dB in one bin of
 a spectrum. It takes about 8 and 16 dB if the band is never quiet for long, or its background fell a
@@ -62,6 +108,13 @@ second ago. Single bins are rough, so with those:
 - set `margin_db` to 4 if the frames overlap by more than half, and don't overlap them by more than
   three quarters, or steady noise is kept even so
 - leave out the bins at 0 Hz and at half the sample rate, which are rougher still.
+
+A background that climbs by less than the margin in each `absorb_time` is never kept. With the
+defaults that's 2 dB in 10 s, or 12 dB a minute. A faster climb can keep a segment from ending until
+it levels off. It starts one at just over 4 dB in 10 s if it's in one band, 2.5 dB if it's in four,
+and 2 dB if it's in dozens. In noise it takes up to about 1.5 dB more.
+
+A sound that's going when a stream starts is background until its first pause.
 
 ## How it works
 
@@ -75,21 +128,30 @@ second ago. Single bins are rough, so with those:
 4. The bands' evidence is added up. A margin's worth starts a segment, and any keeps it going.
 
 Memory doesn't grow with the stream, and time goes by the number of readings and the smoothing.
-bench/main.stet takes about 20 s and 2 MB for a day of 32 bands at 100 frames a second.
+A skip of any length takes no longer than a push of about `smoothing` frames. bench/main.stet takes
+about 20 s and 2 MB for a day of 32 bands at 100 frames a second.
+
+There's no limit on `bands`, and a number that memory can't hold ends the program. Each takes about
+1.1 KB with the default smoothing. In general it's 0.8 KB, and 50 to 100 bytes for each frame of
+`smoothing`.
 
 ## What's proved
 
-These hold of what `push` and `finish` return, however the stream is divided into pushes. A level is
-in hundredths of a decibel, and an average is the level of the mean of `smoothing` readings in a
-row.
+These hold of what `push`, `skip` and `finish` return, however the stream is divided among them. A
+level is in hundredths of a decibel, and an average is the level of the mean of `smoothing` real
+readings in a row, since the band last forgot its noise. A band's `absorb_time` counts only its real
+readings.
 
 **Positions**
 - Segments come out in order and never overlap.
-- Each has exactly its lead-in and tail, rounded up to whole samples, unless a neighbor or an end of
-  the stream is in the way.
+- Each has exactly its lead-in and tail, rounded up to whole samples, unless a neighbor, a hole or
+  an end of the stream is in the way.
 - A segment's activity begins with a frame whose evidence adds up to the margin, and ends with one
   that has some, on their exact samples. Every frame with that much is in a segment's activity.
-- A pause that's shorter than the gap never splits a segment, and any other does.
+- A pause that's shorter than the gap never splits a segment, and any other does. A hole counts as
+  a pause.
+- No segment starts or ends in a hole. Each has the exact count of its samples in holes, and its
+  onset or offset is marked as clipped just when it's next to one.
 
 **Bands**
 - A segment lists just the bands that had evidence during its activity, and there's at least one.
@@ -97,19 +159,25 @@ row.
   number, and `strength_db` is the first one's.
 
 **Readings**
-- A band has evidence only where its reading, and an average that includes it, are more than the
-  margin above one of its own averages from within `absorb_time`. So a segment's activity can't end
-  on a frame that every band has absorbed, and no band is blamed that didn't rise.
+- A lost reading is never evidence. A band has evidence only where its reading, and an average that
+  includes it, are more than the margin above one of its own averages from within `absorb_time`. So
+  a segment's activity can't end on a frame that every band has absorbed, and no band is blamed that
+  didn't rise.
 - However rough the noise, a frame is kept and its band is listed if its reading, and an average
   that includes it, are far enough above one of the band's recent averages. Recent means within
-  seven eighths of `absorb_time`, less `smoothing + 7` frames.
+  seven eighths of `absorb_time`, less `smoothing + 7` frames. Here and above, the average that
+  includes it has to be complete by `smoothing - 1` frames later, counting lost ones.
 - For `detect`, those two are also proved in plain numbers. If every band's readings stay the same
-  from some frame on, activity ends less than `absorb_time` later. And with the default margin and a
-  smoothing of 8 or more, 21.3 dB is far enough.
+  from some frame on, activity ends less than `absorb_time` later. If some of them are lost, it ends
+  with a reading of a band that has had less than that of real ones. And with the default margin and
+  a smoothing of 8 or more, 21.3 dB is far enough.
 
 **Calls**
 - A push is refused exactly when it has part of a frame, a reading that's negative or isn't finite,
   or more samples than an Int can count. It then changes nothing.
+- A skip is refused exactly when it's negative, or makes more samples than an Int can count. It then
+  changes nothing, and nor does a skip of 0. Any other leaves each band's `noise_db` as it was, or
+  makes it none.
 - Settings are accepted if their counts are at least 1, their times aren't negative and fit in an
   Int of samples, `absorb_time` is at least `smoothing + 7` frames and `margin_db` is from 0.01 to
   6,000. With such settings, `detect` refuses just what a first push would.
@@ -117,9 +185,10 @@ row.
 - `ongoing()` is the activity of the frames judged so far. The next segment has the same start and
   onset, and an offset that's no earlier. It's returned by the time its gap and tail have been
   judged.
-- `noise_db(band)` is none for just the first `smoothing - 1` frames. It's then no lower than the
-  lowest of that band's averages from within `absorb_time`, and at most a bound above any recent
-  one. The bound is loose: 17.3 dB at the default smoothing.
+- `noise_db(band)` is none just until the band has had `smoothing` real readings, since the stream
+  began or it was last lost for `hold_time`. It's then no lower than the lowest of that band's
+  averages from within `absorb_time`, so lost input can't drag it down. It's at most a bound above
+  any recent one. The bound is loose: 17.3 dB at the default smoothing.
 - No index, sum or contract can fail, except that `noise_db` checks its band as it runs and panics
   for one that doesn't exist, and counts of frames are checked for overflow. Running out of memory
   isn't covered.
@@ -131,15 +200,20 @@ decibels. They put bounds on a band's noise and threshold, and don't say where b
 lie. So these are only tested:
 - Those steps are right, from the smallest power to the largest, and an average lies between its
   readings.
-- A rise that wavers or is noisy is absorbed in time, and a slow climb is never activity.
+- A rise that wavers or is noisy is absorbed in time, and climbs are kept only at the rates above.
 - Sounds a few decibels over the noise are found, and loud ones on their exact frames. That
   includes sounds among louder ones, and just after the background falls.
 - Steady noise isn't kept. That's a matter of chance: in an hour of 50 single bins, trials gave no
   false segments, even when the frames overlapped by half.
 - `noise_db` is near the noise's mean, and so a strength is near the sound's.
-- The size of the pushes makes no difference, and `keep_from()` is as late as it can be.
+- The size of the pushes makes no difference, and nor does how a hole is divided among skips and
+  zeros.
+- Through a loss that's shorter than `hold_time`, `noise_db` is exactly as if it had been cut out.
+- `keep_from()` is as late as the frames judged so far allow. A segment whose tail stops at a hole
+  is returned once that and its gap have been judged.
+- A huge skip returns at once.
 - A bad setting is refused by its name.
 
 tests/plain.tests is a slow version of the whole package. On generated streams and settings, all
-that a detector says after each push has to equal what that says. It has the same noise formulas, so
-it catches a slip in them, and can't show that they're well chosen.
+that a detector says after each push or skip has to equal what that says. It has the same noise
+formulas, so it catches a slip in them, and can't show that they're well chosen.
