@@ -30,23 +30,9 @@ pub proof fn in_step_after_adding(bands: Bands, earlier: Bands, segmenter: Segme
 
   claim are_in_step(bands, segmenter)
 
-  judged = segmenter.frames.size
-  prove every at, band in bands.all {
-    every frame in 0..judged {
-      band.evidence_at(frame) == earlier.all[at].evidence_at(frame)
-    }
-  }
-
   prove are_frames_of(segmenter.frames, bands.all)
+
   same_holes(bands, earlier)
-  lost_in_more(
-    powers_of(bands.all),
-    powers_of(earlier.all),
-    judged,
-    0,
-    true,
-    segmenter.cutter.spacing.hop,
-  )
 }
 
 // What the segmenter will have once it's told of the frame that has just been judged.
@@ -134,9 +120,4 @@ proof fn lost_in_more(
 
   claim lost_in(recording, frames + count, hop)
     == lost_in(earlier, frames, hop) + repeated(is_lost, count * hop)
-
-  prove every sample in 0..frames * hop { 0 <= sample / hop < frames }
-  prove every sample in frames * hop..(frames + count) * hop {
-    frames <= sample / hop < frames + count
-  }
 }

@@ -214,9 +214,7 @@ proof fn ends_in_time(
       }
     }
   } by {
-    prove chosen.hop >= 1
     if frame >= from {
-      prove every at in from..frame + 1 { powers[at] is not none }
       all_are_real(powers[..frame + 1], from)
       rises_in_time(powers, frame, from, chosen, tuning)
     }
@@ -236,11 +234,11 @@ proof fn rises_in_time(powers: [F64?], frame: Int, from: Int, chosen: Settings, 
 
   claim is_within_absorb_time(powers, frame, from, chosen)
 
+  // With this many, every average that the frame is judged by would be the same, so none could
+  // rise.
   count = count_real(powers[..frame + 1], from)
   if count >= tuning.smoothing - 1 + windows * tuning.stagger and powers[frame] is some(power) {
     level = average_from(repeated(power, tuning.smoothing), 0, tuning.smoothing)
-    prove frame >= from
-    prove every at in from..powers.size { powers[at] is none or identical(powers[at], some(power)) }
     averages_are_steady(powers[..frame + 1], from, power, tuning)
     prove every around in frame..powers.size {
       if averages_at(powers[..around + 1], tuning.smoothing, tuning.hold).last() is some(average) {
@@ -248,15 +246,9 @@ proof fn rises_in_time(powers: [F64?], frame: Int, from: Int, chosen: Settings, 
       }
     } by {
       count_grows(powers[..around + 1], from, frame + 1)
-      prove identical(powers[..around + 1][..frame + 1], powers[..frame + 1])
       averages_are_steady(powers[..around + 1], from, power, tuning)
     }
-
-    prove false
   }
-
-  prove chosen.hop >= 1
-  prove count < tuning.smoothing - 1 + windows * tuning.stagger
 }
 
 proof fn count_grows(powers: [F64?], from: Int, size: Int) {
@@ -275,14 +267,7 @@ proof fn averages_are_steady(powers: [F64?], from: Int, power: F64, tuning: Tuni
     averages[at] == average_from(repeated(power, tuning.smoothing), 0, tuning.smoothing)
   }
 
-  kept = remembered(powers, tuning.hold)
   steady_is_remembered(powers, from, power, tuning.hold)
-  prove every at in max(averages.size - count, 0)..averages.size {
-    identical(
-      kept[at..at + tuning.smoothing],
-      repeated(power, tuning.smoothing)[0..tuning.smoothing],
-    )
-  }
 }
 
 proof fn steady_is_remembered(powers: [F64?], from: Int, power: F64, hold: Int) {

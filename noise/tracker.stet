@@ -136,13 +136,7 @@ proof fn remembered_after_loss(powers: [F64?], count: Int, hold: Int) {
   )
   decreases count
 
-  all = powers + all_lost(count)
-  if count > 1 {
-    remembered_after_loss(powers, count - 1, hold)
-    prove identical(all[..all.size - 1], powers + all_lost(count - 1))
-  } else {
-    prove identical(all[..all.size - 1], powers)
-  }
+  if count > 1 { remembered_after_loss(powers, count - 1, hold) }
 }
 
 // The noise is at least one of the band's recent averages, and never far above any.

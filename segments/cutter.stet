@@ -382,11 +382,6 @@ proof fn still_fits(
     or every verdict in more { verdict == :quiet }
 
   claim fits(onset, offset, verdicts + more, spacing)
-
-  prove offset <= verdicts.size * spacing.hop
-  prove every to in 0..=verdicts.size + more.size {
-    if to * spacing.hop <= offset { to <= verdicts.size }
-  }
 }
 
 spec fn has_no_long_pause(onset: Int, offset: Int, verdicts: [Verdict], spacing: Spacing) -> Bool {
