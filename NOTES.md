@@ -29,8 +29,8 @@
 - Each frame is judged `smoothing - 1` frames late, counting lost ones, by the averages that are
   complete by then. So a sound that begins just before a loss has fewer averages, and has to be
   louder.
-- The hold time isn't rounded down: a loss is forgotten with the first frame that makes it last that
-  long. One real reading starts the count again.
+- A band forgets its noise on the first frame that makes its loss last the hold time, and `noise_db`
+  is none from then. One real reading starts the count again.
 - Without `zero_is_lost`, 0 is a real reading, at -3,300 dB. After `smoothing` zeros in a row the
   floor is there, so whatever follows is one segment until it's absorbed. A brief dip does the same.
 - Each band of each channel is a band of its own, and the stream gets one series of segments.
@@ -45,6 +45,7 @@
 - A peak of the noise can count as part of a sound if one average has both, so in noise an edge may
   be up to `smoothing - 1` frames further out. One within the gap prolongs a segment. A single bin
   has about one in ten hours, so with hundreds of bins and a gap of minutes, raise `margin_db`.
+  Averages reach across a hole, so such a peak may be on its far side, and be a segment of its own.
 - A strength is that of an average, so a sound that's shorter than the smoothing reads low. Levels
   and `margin_db` are rounded to 0.01 dB.
 - Bands of equal strength are listed by their number.

@@ -112,7 +112,7 @@ second ago. Single bins are rough, so with those:
 A background that climbs by less than the margin in each `absorb_time` is never kept. With the
 defaults that's 2 dB in 10 s, or 12 dB a minute. A faster climb can keep a segment from ending until
 it levels off. It starts one at just over 4 dB in 10 s if it's in one band, 2.5 dB if it's in four,
-and 2 dB if it's in dozens. In noise it takes up to about 1.5 dB more.
+and 2 dB if it's in dozens. In trials with noise it took up to 1.5 dB more.
 
 A sound that's going when a stream starts is background until its first pause.
 
@@ -200,7 +200,8 @@ decibels. They put bounds on a band's noise and threshold, and don't say where b
 lie. So these are only tested:
 - Those steps are right, from the smallest power to the largest, and an average lies between its
   readings.
-- A rise that wavers or is noisy is absorbed in time, and climbs are kept only at the rates above.
+- A rise that wavers or is noisy is absorbed in time, and a smooth climb is kept only at the rates
+  above.
 - Sounds a few decibels over the noise are found, and loud ones on their exact frames. That
   includes sounds among louder ones, and just after the background falls.
 - Steady noise isn't kept. That's a matter of chance: in an hour of 50 single bins, trials gave no
