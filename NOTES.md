@@ -1,26 +1,29 @@
 # Notes
 
 ## Open questions
-- **Is a call clipped if only its own band is lost?** The ticket marks an edge as clipped only at a
-  hole, where every band is lost. So a call that's cut short by zeros in its band alone isn't
-  marked, and its length reads short. Marking it would take a flag for each of a segment's bands.
+None.
 
 ## Rules that always hold
 1. My segments come out in order, and no sample is in two of them.
 2. A segment's positions are exact: it holds its activity, with the lead-in and tail that I chose,
-   cut short only by a neighbor, a hole or an end of the stream.
+   cut short only by a neighbor, a hole or an end of the stream. What's left out isn't a neighbor.
 3. A pause shorter than my gap never splits a segment, whether or not it has a hole in it.
 4. A lasting steady rise in the background stops counting as activity within the absorb time. That
    runs from when it levels off, and counts only the band's real readings.
-5. What clearly stands above the noise is never dropped, and steady noise isn't kept.
+5. What clearly stands above the noise is never dropped, unless its activity is shorter than I asked
+   for, and steady noise isn't kept.
 6. How I divide the stream into pushes makes no difference, and a refused push or skip changes
    nothing.
 7. A segment names just the bands that stood out during its activity, and there's at least one.
-8. What `ongoing()` and `keep_from()` tell me is never taken back by a later segment.
+8. What `ongoing()` and `keep_from()` tell me is never taken back by a later segment, or by one
+   that's left out.
 9. Lost input is never taken for a sound, and never lowers my floor.
 10. No segment starts or ends in a hole, and positions after one are exact.
 11. It makes no difference how I divide a hole among skips, or, with `zero_is_lost`, among skips and
     zeros.
+12. I'm never given a segment whose activity is shorter than `shortest_activity`.
+13. That setting never costs me activity that's long enough, and never changes its onset, offset,
+    strength or bands. At 0 it changes no answer.
 
 ## Other rules
 - A band's first `smoothing - 1` real readings are never activity, since there's no floor yet. A
@@ -41,7 +44,7 @@
   and strengths read low, by about 1 dB in a wide band and up to 5 dB in a single bin.
 - Crackle whose clicks are 15 dB or so above the noise between them is often kept, however steady.
 - If a tail and the next lead-in both want a sample, the tail gets it. A tail stops at the next
-  onset.
+  segment's onset.
 - A peak of the noise can count as part of a sound if one average has both, so in noise an edge may
   be up to `smoothing - 1` frames further out. One within the gap prolongs a segment. A single bin
   has about one in ten hours, so with hundreds of bins and a gap of minutes, raise `margin_db`.
@@ -50,7 +53,8 @@
   and `margin_db` are rounded to 0.01 dB.
 - Bands of equal strength are listed by their number.
 - A segment is returned once its gap and tail have passed, plus `smoothing - 1` frames, or as soon
-  as the next one begins. A tail that stops at a hole has passed once the hole's first frame has.
-  There's no limit on a segment's length.
+  as the next one is long enough to keep. If activity begins in its tail, it waits until that's kept
+  or left out. A tail that stops at a hole has passed once the hole's first frame has. There's no
+  limit on a segment's length.
 - A lead-in or a tail stops at the nearest hole, however short, and doesn't go on beyond it. An end
   of the stream doesn't count as clipping.
