@@ -2,14 +2,17 @@
 //
 // A hole is a run of frames that were lost. It counts as quiet, and no lead-in or tail goes into
 // it.
+//
+// Activity begins as a candidate, and becomes the open span once it's long enough. If its gap
+// passes first it's left out, and the spans around it are padded as if it had been quiet.
 
 // A strong frame can start a segment. A faint one can only keep a segment going, so that a sound
 // which hovers around the threshold isn't chopped up.
 pub type Verdict = quiet | faint | strong
 
 // These are all counts of samples. The shortest pause is one sample, so that's the least gap.
-pub data Spacing { hop: Int, gap: Int, lead_in: Int, tail: Int }
-  where hop >= 1 and gap >= 1 and lead_in >= 0 and tail >= 0
+pub data Spacing { hop: Int, gap: Int, lead_in: Int, tail: Int, shortest_activity: Int = 0 }
+  where hop >= 1 and gap >= 1 and lead_in >= 0 and tail >= 0 and shortest_activity >= 0
 
 // The activity is `onset..offset`, and `start..end` adds the lead-in and the tail.
 pub data Span {
@@ -51,6 +54,20 @@ fn Open.extended_to(self, offset: Int) -> Open {
   }
 }
 
+// The pause goes on through a hole of the samples `from..to`.
+fn Open.with_hole(self, from: Int, to: Int) -> Open {
+  require @offset <= from <= to and 0 <= @lost_in_pause <= from
+
+  Open { ..self, next_hole: @next_hole else from, lost_in_pause: @lost_in_pause + (to - from) }
+}
+
+// Whether a sound that began at this position would be part of it.
+fn Open.is_within_gap(self, position: Int, spacing: Spacing) -> Bool {
+  require @offset <= position
+
+  position - @offset < spacing.gap
+}
+
 // The most samples that its tail can have.
 fn Open.tail(self, spacing: Spacing) -> Int {
   if @next_hole is some(hole) { min(spacing.tail, hole - @offset) } else { spacing.tail }
@@ -82,6 +99,11 @@ pub type Cutter {
   pub readonly spacing: Spacing,
   pub readonly position: Int = 0,  // The first sample of the next frame.
   pub readonly open: Open? = none,
+
+  // Activity that's too short so far. If it began in the open span's tail, that span has to wait,
+  // since its tail stops there only if the candidate is kept.
+  pub readonly candidate: Open? = none,
+
   pub readonly last_end: Int = 0,  // The end of the last span that was returned.
   hole_end: Int? = none,  // The end of the last hole.
   pub readonly spans: ProofOnly<List<Span>> = proof_only([]),  // All that have been returned.
@@ -147,15 +169,24 @@ pub fn Cutter.step(edit self, verdict: Verdict) -> Span? {
 
   from = @position
   to = from + @spacing.hop
-  var open = @open, completed: Span? = none
-  if @open is some(current) and from - current.offset < @spacing.gap and verdict != :quiet {
+  var open = @open, candidate = @candidate, completed: Span? = none
+  if @open is some(current) and current.is_within_gap(from, @spacing) and verdict != :quiet {
     open = current.extended_to(to)
+  } else if @candidate is some(current) and verdict != :quiet {
+    candidate = current.extended_to(to)
   } else if verdict == :strong {
     // If the tail and the next lead-in both want a sample, the tail gets it.
-    completed = @unfinished()
-    start = @next_start(completed?.end else @last_end)
-    open = Open { start, onset: from, offset: to, is_onset_clipped: @hole_end == from }
-  } else if @open is some(current) and current.is_over(to, @spacing) {
+    start = @next_start(@unfinished()?.end else @last_end)
+    candidate = Open { start, onset: from, offset: to, is_onset_clipped: @hole_end == from }
+  } else if @candidate is some(current) and not current.is_within_gap(to, @spacing) {
+    candidate = none
+  }
+
+  if candidate is some(next) and next.offset - next.onset >= @spacing.shortest_activity {
+    completed = open?.ending_by(next.onset, @spacing)
+    open = next
+    candidate = none
+  } else if candidate is none and open is some(current) and current.is_over(to, @spacing) {
     completed = current.ending_by(to, @spacing)
     open = none
   }
@@ -164,6 +195,7 @@ pub fn Cutter.step(edit self, verdict: Verdict) -> Span? {
     ..self,
     position: to,
     open,
+    candidate,
     last_end: completed?.end else @last_end,
     spans: proof_only(if completed is some(span) { @spans + [span] } else { @spans }),
     verdicts: proof_only(@verdicts + [verdict]),
@@ -195,26 +227,19 @@ pub fn Cutter.skip(edit self, frames: Int) -> Span? {
 
   samples = frames * @spacing.hop
   to = @position + samples
-  var open = @open, completed: Span? = none
-  if @open is some(current) {
-    paused = Open {
-      ..current,
-      next_hole: current.next_hole else @position,
-      lost_in_pause: current.lost_in_pause + samples,
-    }
-
-    if paused.is_over(to, @spacing) {
-      completed = paused.ending_by(to, @spacing)
-      open = none
-    } else {
-      open = paused
-    }
+  var open = @open?.with_hole(@position, to), candidate: Open? = none, completed: Span? = none
+  if @candidate is some(current) and current.is_within_gap(to, @spacing) {
+    candidate = current.with_hole(@position, to)
+  } else if open is some(current) and current.is_over(to, @spacing) {
+    completed = current.ending_by(to, @spacing)
+    open = none
   }
 
   self = Cutter {
     ..self,
     position: to,
     open,
+    candidate,
     last_end: completed?.end else @last_end,
     hole_end: to,
     spans: proof_only(if completed is some(span) { @spans + [span] } else { @spans }),
@@ -225,7 +250,8 @@ pub fn Cutter.skip(edit self, frames: Int) -> Span? {
   completed
 }
 
-// The open span as it would be if the stream ended here, with as much of its tail as has arrived.
+// The open span as it would be if the stream ended here, with as much of its tail as has arrived. A
+// candidate would be left out.
 pub fn Cutter.unfinished(self) -> Span? {
   spec all = if result is some(span) { @spans + [span] } else { @spans }
 
@@ -238,7 +264,9 @@ pub fn Cutter.unfinished(self) -> Span? {
 }
 
 // No span that's still to be returned starts before this.
-pub fn Cutter.keep_from(self) -> Int { @open?.start else @next_start(@last_end) }
+pub fn Cutter.keep_from(self) -> Int {
+  @open?.start else @candidate?.start else @next_start(@last_end)
+}
 
 // Where a span would start if its activity began with the next frame.
 fn Cutter.next_start(self, last_end: Int) -> Int {

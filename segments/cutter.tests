@@ -57,7 +57,32 @@ test "a span whose tail has met a hole waits only for its gap" {
   expect cutter.skip(1) == Span { start: 0, onset: 0, offset: 10, end: 10, is_offset_clipped: true }
 }
 
-// A plain version that sees the whole stream. It finds the activity first, and then pads it.
+test "activity is kept once it's as long as the shortest, counting its pauses and faint frames" {
+  spacing = Spacing { ..bare, shortest_activity: 30 }
+  expect cut_picture(spacing, ".##...###...#.+...+#+") == [(60, 90), (120, 150)]
+  expect cut_picture(Spacing { ..spacing, shortest_activity: 31 }, ".##...###...#.+") == []
+}
+
+test "what's left out doesn't cut a lead-in or a tail short" {
+  spacing = Spacing { ..bare, lead_in: 45, tail: 55, shortest_activity: 20 }
+  expect cut_picture(spacing, ".#...##...#......") == [(5, 125)]
+  expect cut_picture(spacing, ".#...##...#") == [(5, 110)]
+  expect cut_picture(spacing, ".#...##...#..#") == [(5, 100), (100, 140)]
+}
+
+test "a span waits for a candidate in its tail, and a hole can settle both" {
+  var cutter = Cutter.new(Spacing { ..bare, tail: 45, shortest_activity: 20 })
+  for verdict in [Verdict.strong, :strong, :quiet, :quiet, :quiet, :strong] {
+    expect cutter.step(verdict) is none
+  }
+
+  expect cutter.skip(2) is none and cutter.keep_from() == 0
+  expect cutter.skip(1) == Span { start: 0, onset: 0, offset: 20, end: 60 }
+  expect cutter.unfinished() is none and cutter.keep_from() == 90
+}
+
+// A plain version that sees the whole stream. It finds the activity first, and then pads what's
+// long enough.
 fn plain_cut(spacing: Spacing, verdicts: [Verdict]) -> List<Span> {
   var runs = List<(Int, Int)>()
   for frame, verdict in verdicts {
@@ -70,6 +95,7 @@ fn plain_cut(spacing: Spacing, verdicts: [Verdict]) -> List<Span> {
     }
   }
 
+  runs.retain(((onset, offset)) => offset - onset >= spacing.shortest_activity)
   var spans = List<Span>()
   for at, (onset, offset) in runs {
     earliest = spans.last()?.end else 0
@@ -82,7 +108,14 @@ fn plain_cut(spacing: Spacing, verdicts: [Verdict]) -> List<Span> {
 }
 
 test "every short stream is cut as the plain version cuts it" {
-  spacing = Spacing { hop: 2, gap: each(1, 4, 5), lead_in: each(0, 3), tail: each(0, 3, 7) }
+  spacing = Spacing {
+    hop: 2,
+    gap: each(1, 4, 5),
+    lead_in: each(0, 3),
+    tail: each(0, 3, 7),
+    shortest_activity: each(0, 4, 5),
+  }
+
   for number in 0..3.pow(7) {
     verdicts = List.filled_by(7, at => Verdict.all[number / 3.pow(at) % 3])
     expect cut(spacing, verdicts) == plain_cut(spacing, verdicts)
@@ -91,7 +124,21 @@ test "every short stream is cut as the plain version cuts it" {
 
 type Few = Int where 0 <= it <= 12
 
-test "so are longer ones" (verdicts: [Verdict], hop: Few, gap: Few, lead_in: Few, tail: Few) {
-  spacing = Spacing { hop: hop + 1, gap: gap + 1, lead_in, tail }
+test "so are longer ones" (
+  verdicts: [Verdict],
+  hop: Few,
+  gap: Few,
+  lead_in: Few,
+  tail: Few,
+  shortest: Few,
+) {
+  spacing = Spacing {
+    hop: hop + 1,
+    gap: gap + 1,
+    lead_in,
+    tail,
+    shortest_activity: each(0, 3 * shortest),
+  }
+
   expect cut(spacing, verdicts) == plain_cut(spacing, verdicts)
 }
