@@ -267,8 +267,8 @@ pub fn Detector.finish(take self) -> List<Segment> {
 // No segment that's still to come has a sample before this, so a recorder can drop those.
 pub fn Detector.keep_from(self) -> Int { @segmenter.cutter.keep_from() }
 
-// The next segment, if it has begun. A recorder can save its samples up to the offset at once, and
-// needn't hold all of a long one in memory.
+// The next segment, if it has begun and is long enough to keep. A recorder can save its samples up
+// to the offset at once, and needn't hold all of a long one in memory.
 pub fn Detector.ongoing(self) -> Ongoing? {
   // With those that were returned, it accounts for every frame that has been judged.
   claim every frame, verdict in @verdicts() {

@@ -39,6 +39,9 @@ pub data Settings {
   // A band that's lost for this long without a break forgets its noise. With none, it's the absorb
   // time.
   hold_time: Duration? = none,
+
+  // A segment is left out if it's shorter than this from its onset to its offset, however loud.
+  shortest_activity: Duration = 0s,
 }
 
 pub type Setting =
@@ -52,6 +55,7 @@ pub type Setting =
   | smoothing
   | margin_db
   | hold_time
+  | shortest_activity
 
 pub type BadSetting = too_small(Setting) | too_large(Setting) | not_a_number(Setting)
 
@@ -60,7 +64,8 @@ BadSetting is Shown {
     match self {
       :too_small(:absorb_time) => "absorb_time must be at least smoothing + {windows - 1} frames"
       :too_small(:margin_db) => "margin_db must be at least 0.01"
-      :too_small(:gap | :lead_in | :tail | :hold_time) => "{@setting().name} can't be negative"
+      :too_small(:gap | :lead_in | :tail | :hold_time | :shortest_activity) =>
+        "{@setting().name} can't be negative"
       :too_small(setting) => "{setting.name} must be at least 1"
       :too_large(setting) => "{setting.name} is too large"
       :not_a_number(setting) => "{setting.name} isn't a number"
@@ -95,6 +100,7 @@ internal fn Settings.plan(self) -> Plan fails BadSetting {
     gap: max(@samples_in(:gap, @gap, :ceiling), 1),
     lead_in: @samples_in(:lead_in, @lead_in, :ceiling),
     tail: @samples_in(:tail, @tail, :ceiling),
+    shortest_activity: @samples_in(:shortest_activity, @shortest_activity, :ceiling),
   }
 
   absorb_frames = @samples_in(:absorb_time, @absorb_time, :floor) / @hop

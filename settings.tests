@@ -10,8 +10,8 @@ test "the defaults, at a rate that doesn't divide evenly" {
 }
 
 test "times are rounded up to whole samples" {
-  plan = Settings { ..audio, gap: 0s, lead_in: 1ms, tail: 0s }.plan()
-  expect plan.spacing == Spacing { hop: 512, gap: 1, lead_in: 45, tail: 0 }
+  plan = Settings { ..audio, gap: 0s, lead_in: 1ms, tail: 0s, shortest_activity: 2ms }.plan()
+  expect plan.spacing == Spacing { hop: 512, gap: 1, lead_in: 45, tail: 0, shortest_activity: 89 }
 }
 
 test "the margin is rounded to a hundredth of a decibel" {
@@ -47,6 +47,10 @@ test "a bad setting is refused by name" {
   expect refusal(Settings { ..audio, lead_in: -1us }) == "lead_in can't be negative"
   expect refusal(Settings { ..audio, tail: -1us }) == "tail can't be negative"
   expect refusal(Settings { ..audio, hold_time: -1us }) == "hold_time can't be negative"
+  expect refusal(Settings { ..audio, shortest_activity: -1us })
+    == "shortest_activity can't be negative"
+  expect refusal(Settings { ..audio, sample_rate: 1 << 58, shortest_activity: 1m })
+    == "shortest_activity is too large"
   expect refusal(Settings { ..audio, absorb_time: -1us }).starts_with("absorb_time")
   expect refusal(Settings { ..audio, sample_rate: 1 << 58, hold_time: 1m })
     == "hold_time is too large"

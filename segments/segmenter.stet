@@ -32,7 +32,8 @@ pub data Segment {
 pub type Segmenter {
   pub readonly margin: Rise,
   pub readonly cutter: Cutter,
-  tally: Tally = Tally.new(),
+  tally: Tally = Tally.new(),  // That of the open segment.
+  candidate_tally: Tally = Tally.new(),
   pub readonly frames: ProofOnly<List<Frame>> = proof_only([]),      // All that it has been given.
   pub readonly segments: ProofOnly<List<Segment>> = proof_only([]),  // All that have been returned.
 }
@@ -69,6 +70,7 @@ pub fn Segmenter.step(edit self, frame: Frame) -> Segment? {
   claim if result is some(segment) { segment.start >= (old @cutter).keep_from() }
 
   excess = frame.sum(((_, evidence)) => i128(evidence.excess))
+  had_candidate = @cutter.candidate is not none
   span = @cutter.step(verdict(excess, @margin))
   @frames = proof_only(@frames + [frame])
 
@@ -84,8 +86,16 @@ pub fn Segmenter.step(edit self, frame: Frame) -> Segment? {
 
   // This frame may begin the next segment, so the last one takes its tally first.
   completed = span.map(done => segment_of(done, @tally.drain()))
+
+  // The candidate has either become the open segment, or been left out.
+  if had_candidate and @cutter.candidate is none {
+    tally = replace(edit @candidate_tally, Tally.new())
+    if @cutter.is_active() { @tally = tally }
+  }
+
   spec earlier_peaks = @tally.peaks
   if @cutter.is_active() { @tally.add(frame) }
+  if @cutter.candidate is not none { @candidate_tally.add(frame) }
   prove if @cutter.is_active() { frame.size > 0 and @tally.peaks.has(frame[0].0) }
 
   // The tally had the peaks of the earlier frames, and now has this one's too.
@@ -118,6 +128,7 @@ pub fn Segmenter.skip(edit self, count: Int) -> Segment? {
   claim if result is some(segment) { segment.start >= (old @cutter).keep_from() }
 
   span = @cutter.skip(count)
+  if @cutter.candidate is none { @candidate_tally = Tally.new() }
   @frames = proof_only(@frames + repeated(Frame(), count))
   completed = span.map(done => segment_of(done, @tally.drain()))
   @segments = proof_only(@segments + as_list(completed))

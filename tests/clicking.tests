@@ -1,0 +1,113 @@
+// Streams with sounds that are too short to keep. The background reads 1, and a sound reads 1,000.
+import activity { BandStrength, Detector, Ongoing, Segment, Settings, detect }
+import ./scenes { Scene, edges, hop, marks, settings_for }
+
+const picky = Settings { ..settings_for(1), shortest_activity: 50ms }
+
+// One band with a sound in each range of frames `from..to`, and then 200 frames of background.
+fn stream(sounds: [(Int, Int)]) -> List<F64> {
+  var scene = Scene.steady(1, (sounds.last()?.1 else 0) + 200)
+  for (from, to) in sounds { scene.raise(0, from, to, 30.0) }
+  scene.readings
+}
+
+const click_and_call = stream([(200, 201), (300, 350)])
+
+test "a click is left out and a call is kept, in a whole recording and in a stream" {
+  segments = detect(picky, click_and_call)
+  expect segments.map(edges) == [(46_400, 48_000, 56_000, 59_200)]
+  expect segments[0].strength_db == 30.0
+
+  var detector = Detector.new(picky)
+  expect click_and_call.flat_map(power => detector.push([power])) + detector.finish() == segments
+
+  all = detect(Settings { ..picky, shortest_activity: 0s }, click_and_call)
+  expect all.map(edges) == [(30_400, 32_000, 32_160, 35_360), (46_400, 48_000, 56_000, 59_200)]
+  expect all == detect(settings_for(1), click_and_call)
+}
+
+test "activity that's exactly the shortest is kept" {
+  expect detect(picky, stream([(200, 205)])).map(edges) == [(30_400, 32_000, 32_800, 36_000)]
+  expect detect(picky, stream([(200, 204)])) == []
+  expect detect(Settings { ..picky, shortest_activity: 50_001us }, stream([(200, 205)])) == []
+}
+
+test "clicks that are closer than the gap add up to a segment" {
+  expect detect(picky, stream([(200, 201), (230, 231)])).map(edges)
+    == [(30_400, 32_000, 36_960, 40_160)]
+  expect detect(picky, stream([(200, 201), (231, 232)])) == []
+}
+
+test "a click that's close to a call stays part of it" {
+  expect detect(picky, stream([(280, 281), (300, 350)])).map(edges)
+    == [(43_200, 44_800, 56_000, 59_200)]
+}
+
+test "a click that's left out lends the next segment neither its band nor its strength" {
+  var scene = Scene.steady(2, 550)
+  scene.raise(0, 200, 201, 60.0)
+  scene.raise(1, 300, 350, 30.0)
+  segments = detect(Settings { ..picky, bands: 2 }, scene.readings)
+  expect segments.map(edges) == [(46_400, 48_000, 56_000, 59_200)]
+  expect segments[0].strength_db == 30.0
+  expect segments[0].bands == [BandStrength { band: 1, strength_db: 30.0 }]
+}
+
+// The readings, a hole of this many frames, and the rest.
+fn with_hole(before: [F64], frames: Int, after: [F64]) -> List<Segment> {
+  var detector = Detector.new(picky)
+  detector.push(before) + detector.skip(frames) + detector.push(after) + detector.finish()
+}
+
+test "a hole counts toward the length if it's inside the activity, and not if it's after it" {
+  clicks = stream([(200, 201), (204, 205)])
+  joined = with_hole(clicks[..201], 3, clicks[204..])
+  expect joined.map(edges) == [(30_400, 32_000, 32_800, 36_000)]
+  expect joined.map(marks) == [(480, false, false)]
+  expect with_hole(stream([(200, 204)])[..204], 96, stream([])) == []
+}
+
+test "a call that's cut off by the end of the stream is measured in the same way" {
+  call = stream([(200, 250)])
+  expect detect(picky, call[..205]).map(edges) == [(30_400, 32_000, 32_800, 32_800)]
+  expect detect(picky, call[..204]) == []
+}
+
+test "a negative shortest activity is refused, and one of an hour is accepted" {
+  expect Detector.new(Settings { ..picky, shortest_activity: -1ms }) fails :too_small(
+    :shortest_activity
+  )
+  expect detect(Settings { ..picky, shortest_activity: 1h }, click_and_call) == []
+}
+
+test "a sound isn't ongoing until it's long enough, and its audio is held until that's known" {
+  var detector = Detector.new(picky)
+  for frame, power in click_and_call[..340] {
+    expect detector.push([power]) == []
+    judged = max(frame + 1 - 7, 0)
+    call = Ongoing { start: 290 * hop, onset: 300 * hop, offset: judged * hop }
+    expect detector.ongoing() == if judged >= 305 { some(call) } else { none }
+    first_needed = if 200 <= judged < 231 { 190 } else { (judged - 10).clamp(0, 290) }
+    expect detector.keep_from() == first_needed * hop
+  }
+}
+
+test "a click in a call's lead-in or tail changes nothing about the call" {
+  roomy = Settings { ..picky, bands: 2, lead_in: 1s, tail: 1s }
+  var scene = Scene.steady(2, 550)
+  scene.raise(1, 300, 350, 30.0)
+  alone = detect(roomy, scene.readings)
+  expect alone.map(edges) == [(32_000, 48_000, 56_000, 72_000)]
+
+  for frame in [250, 400, 449] { scene.raise(0, frame, frame + 1, 60.0) }
+  expect detect(roomy, scene.readings) == alone
+}
+
+test "two minutes of drips give just the call among them" {
+  var scene = Scene.noisy(1, 12_000, 32)
+  for second in 1..120 { scene.raise(0, second * 100, second * 100 + 1, 30.0) }
+  scene.raise(0, 6045, 6055, 15.0)
+  expect scene.segments().size == 120
+  expect detect(picky, scene.readings).map(segment => (segment.onset, segment.offset))
+    == [(6045 * hop, 6055 * hop)]
+}
