@@ -1,7 +1,7 @@
 // Compares all that a detector says, after every push, with the plain version.
 import activity { Detector, Ongoing, Segment, Settings }
 import random
-import ./plain { Choices, hop, is_hole, judge_band, segments_of }
+import ./plain { Choices, Judged, hop, is_hole, judge_band, runs_in, segments_of }
 import ./scenes { power_of }
 
 // A sample is a millisecond. The absorb time has up to 7 frames that are too few for a stagger.
@@ -16,6 +16,7 @@ fn settings_of(choices: Choices, bands: Int, spare: Int) -> Settings {
     absorb_time: (choices.smoothing - 1 + 8 * choices.stagger + spare) * hop * 1ms,
     smoothing: choices.smoothing,
     margin_db: F64(choices.margin) / 100.0,
+    shortest_activity: choices.shortest_activity * 1ms,
   }
 }
 
@@ -47,6 +48,14 @@ fn made_up_losses(frames: Int, edit rng: random.Rng) -> List<Bool> {
   losses
 }
 
+// How many of the frames are known to be in a segment or not. The rest are activity that's too
+// short so far, and could still grow.
+fn count_decided(judged: [List<Judged>], frames: Int, choices: Choices) -> Int {
+  (from, to) = runs_in(judged, frames, choices).last() else return frames
+  can_grow = (frames - to) * hop < max(choices.gap, 1)
+  if can_grow and (to - from) * hop < choices.shortest_activity { from } else { frames }
+}
+
 // The stream has been cut off at this position, so a tail that ends before it has met a hole.
 fn is_ongoing(last: Segment, position: Int, choices: Choices) -> Bool {
   pause = position - last.offset
@@ -57,7 +66,7 @@ fn is_ongoing(last: Segment, position: Int, choices: Choices) -> Bool {
 type Losses = nowhere | in_zeros | in_skips | in_both
 
 // Returns the segments.
-fn compare(seed: Int, losses: Losses) -> List<Segment> {
+fn compare(seed: Int, losses: Losses, shortest_activity: Int = 0) -> List<Segment> {
   var rng = random.new(seed)
   var choices = Choices {
     gap: rng.below(40),
@@ -67,6 +76,7 @@ fn compare(seed: Int, losses: Losses) -> List<Segment> {
     smoothing: 1 + rng.below(9),
     margin: [1, 50, 200, 200, 625][rng.below(5)],
     hold: 0,
+    shortest_activity,
   }
 
   frames = rng.below(700)
@@ -123,7 +133,7 @@ fn compare(seed: Int, losses: Losses) -> List<Segment> {
     }
 
     // The last segment so far is ongoing until its gap and its tail have passed.
-    settled = max(pushed - choices.smoothing + 1, 0)
+    settled = count_decided(judged, max(pushed - choices.smoothing + 1, 0), choices)
     var so_far = segments_of(judged, settled, choices), ongoing: Ongoing? = none
     after_hole = (List
           .filled_by(settled, frame => is_hole(judged, frame))
@@ -163,4 +173,37 @@ test "it agrees on a fixed set of streams, which have plenty of segments" {
     expect found.count(segment => segment.is_onset_clipped) > 20
     expect found.count(segment => segment.is_offset_clipped) > 20
   }
+}
+
+type Shortest = Int where 1 <= it <= 90
+
+test "it agrees when short activity is left out" (seed: Int, losses: Losses, shortest: Shortest) {
+  _ = compare(seed, losses, shortest)
+}
+
+fn unpadded(segment: Segment) -> Segment {
+  Segment { ..segment, start: segment.onset, end: segment.offset }
+}
+
+test "the segments that are long enough are kept as they were, with all of their samples" {
+  losses = each(Losses.all)
+  var left_out = 0, longer_lead_ins = 0, longer_tails = 0
+  for seed in 0..200 {
+    shortest = 4 + seed % 30
+    all = compare(seed, losses)
+    expected = all.filter(segment => segment.offset - segment.onset >= shortest)
+    kept = compare(seed, losses, shortest)
+    expect kept.map(unpadded) == expected.map(unpadded)
+
+    left_out += all.size - kept.size
+    for at, segment in kept {
+      // A tail that has grown may take samples from the next lead-in.
+      expect segment.start <= max(expected[at].start, kept.get(at - 1)?.end else 0)
+      expect segment.end >= expected[at].end
+      longer_lead_ins += Int(segment.start < expected[at].start)
+      longer_tails += Int(segment.end > expected[at].end)
+    }
+  }
+
+  expect left_out > 50 and longer_lead_ins > 5 and longer_tails > 5
 }

@@ -14,6 +14,7 @@ pub data Choices {
   smoothing: Int,
   margin: Int,
   hold: Int,
+  shortest_activity: Int,
 }
 
 // Levels are in hundredths of a decibel.
@@ -153,8 +154,8 @@ fn judge_real(all: [F64?], frames: [Int], choices: Choices) -> List<Judged> {
   })
 }
 
-// The segments of a stream that ends after this many of the bands' frames.
-pub fn segments_of(bands: [List<Judged>], frames: Int, choices: Choices) -> List<Segment> {
+// All of the activity in this many of the bands' frames, however short, as ranges of frames.
+pub fn runs_in(bands: [List<Judged>], frames: Int, choices: Choices) -> List<(Int, Int)> {
   var runs = List<(Int, Int)>()
   for frame in 0..frames {
     excess = bands.sum(band => band[frame].excess)
@@ -165,6 +166,13 @@ pub fn segments_of(bands: [List<Judged>], frames: Int, choices: Choices) -> List
     }
   }
 
+  runs
+}
+
+// The segments of a stream that ends after this many of the bands' frames.
+pub fn segments_of(bands: [List<Judged>], frames: Int, choices: Choices) -> List<Segment> {
+  runs = runs_in(bands, frames, choices)
+    .filter(((from, to)) => (to - from) * hop >= choices.shortest_activity)
   holes = List.filled_by(frames, frame => frame).filter(frame => is_hole(bands, frame))
   var segments = List<Segment>()
   for at, (from, to) in runs {
