@@ -18,7 +18,8 @@ import ./noise/level { decibels }
 import ./noise/tracker { all_lost, is_noise_of, remembered }
 import ./promises { are_true_to, follow_readings }
 import ./segments/cutter {
-  Open, Spacing, Verdict, are_apart, are_marked, are_padded, fits, holds, is_lost,
+  Open, Spacing, Verdict, are_apart, are_long_enough, are_marked, are_padded, ends_too_soon, fits,
+  holds, is_lost,
 }
 import ./segments/segmenter {
   Segmenter, are_segments_of, as_list, has_its_bands, spans_of, verdicts_on,
@@ -239,7 +240,7 @@ pub fn Detector.finish(take self) -> List<Segment> {
   )
   claim are_marked(spans_of(all), (old self).lost())
   claim (old self).has_segments(all)
-  claim are_true_to(all, (old self).recording(), (old self).tuning(), (old self).spacing().hop)
+  claim are_true_to(all, (old self).recording(), (old self).tuning(), (old self).spacing())
   claim if (old self).ongoing() is some(was) { was.is_continued(result, none) }
   claim every segment in result { segment.start >= (old self).keep_from() }
 
@@ -275,15 +276,25 @@ pub fn Detector.ongoing(self) -> Ongoing? {
     if verdict == :strong {
       (any segment in @segments() { holds(segment.onset, segment.offset, frame, @spacing().hop) })
         or result is some(now) and holds(now.onset, now.offset, frame, @spacing().hop)
+        or ends_too_soon(frame, @verdicts(), @spacing())
     }
   }
 
   claim if result is some(now) { fits(now.onset, now.offset, @verdicts(), @spacing()) }
+  claim if result is some(now) { now.offset - now.onset >= @spacing().shortest_activity }
 
-  // A segment is returned as soon as its gap and its tail have passed, and been judged.
+  // A segment is returned as soon as its gap and its tail have passed, and been judged. It waits
+  // longer only for activity that began in its tail, and may yet turn out to be long enough.
   claim if result is some(now) {
     judged = @samples_pushed() - (@tuning().smoothing - 1) * @spacing().hop
     judged - now.offset < max(@spacing().gap, @spacing().tail)
+      or any frame, verdict in @verdicts() {
+        onset = frame * @spacing().hop
+        verdict == :strong
+          and @spacing().gap <= onset - now.offset < @spacing().tail
+          and ends_too_soon(frame, @verdicts(), @spacing())
+          and judged - onset < @spacing().shortest_activity + @spacing().gap
+      }
   }
 
   Open { start, onset, offset, .. } = try @segmenter.cutter.open
@@ -323,14 +334,18 @@ pub fn detect(chosen: Settings, readings: [F64]) -> List<Segment> fails BadSetti
     are_marked(spans_of(result), lost) and any spacing: Spacing {
       chosen.is_met_by(spacing)
         and are_apart(spans_of(result), spacing.gap)
+        and are_long_enough(spans_of(result), spacing)
         and are_padded(spans_of(result), spacing, readings.size / chosen.bands * chosen.hop, lost)
     }
   }
 
   claim if succeeds {
     any tuning: Tuning {
-      chosen.is_tuned_by(tuning)
-        and are_true_to(result, columns(readings, chosen), tuning, chosen.hop)
+      any spacing: Spacing {
+        chosen.is_tuned_by(tuning)
+          and chosen.is_met_by(spacing)
+          and are_true_to(result, columns(readings, chosen), tuning, spacing)
+      }
     }
   }
 
@@ -353,6 +368,8 @@ fn cut_waiting(edit bands: Bands, edit segmenter: Segmenter, count: Int) -> List
     invariant bands.has_judged(done, old bands) and segmenter.has_returned(segments, old segmenter)
     invariant segmenter.frames.size == old segmenter.frames.size + done
 
+    prove segmenter.cutter.position
+      == old segmenter.cutter.position + done * segmenter.cutter.spacing.hop
     if cut_oldest(edit bands, edit segmenter) is some(segment) { segments.push(segment) }
   }
 

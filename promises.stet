@@ -3,7 +3,7 @@
 import ./noise/background { Tuning }
 import ./noise/band { Band, Frame, is_above_floor, is_loud }
 import ./noise/bands { are_frames_of, powers_of }
-import ./segments/cutter { Spacing, holds }
+import ./segments/cutter { Spacing, holds, long_enough_is_kept }
 import ./segments/segmenter { Segment, are_segments_of, spans_of, verdict_on, verdicts_on }
 
 // The recording has a list of readings for each band, with none for one that was lost.
@@ -11,25 +11,56 @@ pub spec fn are_true_to(
   segments: [Segment],
   recording: [[F64?]],
   tuning: Tuning,
-  hop: Int,
+  spacing: Spacing,
 ) -> Bool {
-  keep_all_that_is_loud(segments, recording, tuning, hop) and every segment in segments {
-    ends_above_floor(segment, recording, tuning, hop)
-      and blames_only_rises(segment, recording, tuning, hop)
+  keep_all_that_is_loud(segments, recording, tuning, spacing) and every segment in segments {
+    ends_above_floor(segment, recording, tuning, spacing.hop)
+      and blames_only_rises(segment, recording, tuning, spacing.hop)
   }
 }
 
+// A frame that's loud is kept if it's part of a sound that's long enough. With a shortest activity
+// of one frame or less, it's such a sound by itself.
 pub spec fn keep_all_that_is_loud(
   segments: [Segment],
   recording: [[F64?]],
   tuning: Tuning,
-  hop: Int,
+  spacing: Spacing,
 ) -> Bool {
   every band, powers in recording {
-    every frame in 0..powers.size {
-      if is_loud(powers, frame, tuning) { is_kept(segments, band, frame, hop) }
+    every to in 0..=powers.size {
+      every from in 0..to {
+        every frame in from..to {
+          if is_long_sound(recording, from, to, tuning, spacing)
+              and is_loud(powers, frame, tuning) {
+            is_kept(segments, band, frame, spacing.hop)
+          }
+        }
+      }
     }
   }
+}
+
+// The frames `from..to` last long enough, and begin and end with one that's loud in some band. No
+// pause between such frames reaches the gap.
+pub spec fn is_long_sound(
+  recording: [[F64?]],
+  from: Int,
+  to: Int,
+  tuning: Tuning,
+  spacing: Spacing,
+) -> Bool {
+  (to - from) * spacing.hop >= spacing.shortest_activity
+    and is_any_loud(recording, from, tuning)
+    and every pause in from..to {
+      any next in pause..to {
+        (next - pause) * spacing.hop < spacing.gap and is_any_loud(recording, next, tuning)
+      }
+    }
+}
+
+spec fn is_any_loud(recording: [[F64?]], frame: Int, tuning: Tuning) -> Bool {
+  any powers in recording { is_loud(powers, frame, tuning) }
 }
 
 // The frame is in a segment's activity, and the band is among that segment's.
@@ -77,18 +108,38 @@ pub proof fn follow_readings(
   require are_frames_of(frames, bands)
     and are_segments_of(segments, frames, lost, spacing, tuning.margin)
 
-  claim are_true_to(segments, powers_of(bands), tuning, spacing.hop)
+  claim are_true_to(segments, powers_of(bands), tuning, spacing)
 
   recording = powers_of(bands)
   verdicts = verdicts_on(frames, tuning.margin)
   prove every number, band in bands {
     every frame in 0..frames.size {
-      if is_loud(band.powers(), frame, tuning) { is_kept(segments, number, frame, spacing.hop) }
+      if is_loud(band.powers(), frame, tuning) {
+        verdicts[frame] == :strong and any item in frames[frame] { item.0 == number }
+      }
     }
   } by {
     prove band.evidence_at(frame) is some(evidence) and evidence.excess >= tuning.margin
     prove any item in frames[frame] { item.0 == number and item.1.excess >= tuning.margin }
-    prove verdicts[frame] == :strong
+  }
+
+  prove every frame in 0..frames.size {
+    if is_any_loud(recording, frame, tuning) { verdicts[frame] == :strong }
+  }
+
+  prove every number, band in bands {
+    every to in 0..=frames.size {
+      every from in 0..to {
+        every frame in from..to {
+          if is_long_sound(recording, from, to, tuning, spacing)
+              and is_loud(band.powers(), frame, tuning) {
+            is_kept(segments, number, frame, spacing.hop)
+          }
+        }
+      }
+    }
+  } by {
+    long_enough_is_kept(spans_of(segments), verdicts, from, to, spacing)
     prove any span in spans_of(segments) { holds(span.onset, span.offset, frame, spacing.hop) }
   }
 
@@ -108,4 +159,25 @@ pub proof fn follow_readings(
         and is_above_floor(recording[frame[0].0], last, tuning)
     }
   }
+}
+
+// Frames that are all loud in one band have no pause, so they only need to last long enough.
+pub proof fn unbroken_is_kept(
+  segments: [Segment],
+  recording: [[F64?]],
+  band: Int,
+  from: Int,
+  to: Int,
+  tuning: Tuning,
+  spacing: Spacing,
+) {
+  require keep_all_that_is_loud(segments, recording, tuning, spacing)
+  require 0 <= band < recording.size and 0 <= from < to <= recording[band].size
+  require (to - from) * spacing.hop >= spacing.shortest_activity
+  require every frame in from..to { is_loud(recording[band], frame, tuning) }
+
+  claim every frame in from..to { is_kept(segments, band, frame, spacing.hop) }
+
+  prove every frame in from..to { is_any_loud(recording, frame, tuning) }
+  prove is_long_sound(recording, from, to, tuning, spacing)
 }

@@ -5,8 +5,8 @@ import ./noise/background { Tuning }
 import ./noise/band { averages_at, is_above_floor, is_loud, rises_by }
 import ./noise/floor { windows }
 import ./noise/tracker { average_from, remembered }
-import ./promises { ends_above_floor, is_kept }
-import ./segments/cutter { repeated }
+import ./promises { ends_above_floor, is_kept, keep_all_that_is_loud, unbroken_is_kept }
+import ./segments/cutter { Spacing, repeated }
 
 pub type Call = push(List<F64>) | skip(Int)
 
@@ -24,6 +24,14 @@ pub fn record(chosen: Settings, calls: [Call]) -> List<Segment> {
     every later in 1..result.size {
       pause = result[later].onset - result[later - 1].offset
       pause * 1_000_000 >= chosen.gap.micros() * chosen.sample_rate
+    }
+  }
+
+  // No segment's activity is shorter than was asked for.
+  claim if succeeds {
+    every segment in result {
+      (segment.offset - segment.onset) * 1_000_000
+        >= chosen.shortest_activity.micros() * chosen.sample_rate
     }
   }
 
@@ -67,12 +75,16 @@ pub fn detect_all(chosen: Settings, readings: [F64]) -> List<Segment> {
     }
   }
 
-  // However rough the noise, a frame is kept if its reading, and an average that includes it, are
-  // 21.3 dB above a recent average.
+  // However rough the noise, frames that last the shortest activity are kept if each one's reading,
+  // and an average that includes it, are 21.3 dB above a recent average.
   claim if succeeds and chosen.smoothing >= 8 and chosen.margin_db == 2.0 {
     every band, powers in columns(readings, chosen) {
-      every frame in 0..powers.size {
-        if is_far_above(powers, frame, chosen) { is_kept(result, band, frame, chosen.hop) }
+      every to in 0..=powers.size {
+        every from in 0..to {
+          if is_long_and_far_above(powers, from, to, chosen) {
+            every frame in from..to { is_kept(result, band, frame, chosen.hop) }
+          }
+        }
       }
     }
   }
@@ -127,6 +139,28 @@ pub fn detect_all(chosen: Settings, readings: [F64]) -> List<Segment> {
     is_loud_by_default(powers, frame, chosen, tuning)
   }
 
+  prove every tuning: Tuning {
+    every spacing: Spacing {
+      every band, powers in recording {
+        every to in 0..=powers.size {
+          every from in 0..to {
+            if chosen.is_tuned_by(tuning)
+                and chosen.is_met_by(spacing)
+                and chosen.smoothing >= 8
+                and chosen.margin_db == 2.0
+                and keep_all_that_is_loud(segments, recording, tuning, spacing)
+                and is_long_and_far_above(powers, from, to, chosen) {
+              every frame in from..to { is_kept(segments, band, frame, chosen.hop) }
+            }
+          }
+        }
+      }
+    }
+  } by {
+    prove every at in from..to { is_loud(powers, at, tuning) }
+    unbroken_is_kept(segments, recording, band, from, to, tuning, spacing)
+  }
+
   segments
 }
 
@@ -175,6 +209,11 @@ spec fn count_real(powers: [F64?], from: Int) -> Int {
 
   if powers.size <= max(from, 0) { return 0 }
   count_real(powers[..powers.size - 1], from) + Int(powers[powers.size - 1] is not none)
+}
+
+spec fn is_long_and_far_above(powers: [F64?], from: Int, to: Int, chosen: Settings) -> Bool {
+  (to - from) * chosen.hop * 1_000_000 >= chosen.shortest_activity.micros() * chosen.sample_rate
+    and every frame in from..to { is_far_above(powers, frame, chosen) }
 }
 
 spec fn is_far_above(powers: [F64?], frame: Int, chosen: Settings) -> Bool {

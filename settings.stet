@@ -148,7 +148,14 @@ internal spec fn Settings.are_sensible(self) -> Bool {
     and @sample_rate >= 1
     and @hop >= 1
     and @smoothing >= 1
-    and (every time in [@gap, @lead_in, @tail, @absorb_time, @hold_time else @absorb_time] {
+    and (every time in [
+      @gap,
+      @lead_in,
+      @tail,
+      @absorb_time,
+      @hold_time else @absorb_time,
+      @shortest_activity,
+    ] {
       0 <= time.micros() * @sample_rate <= Int.max_value() * 1_000_000
     })
     and (@smoothing + 7) * @hop * 1_000_000 <= @absorb_time.micros() * @sample_rate
@@ -160,6 +167,7 @@ internal spec fn Settings.is_met_by(self, spacing: Spacing) -> Bool {
     and @sample_rate >= 1
     and is_rounded_up(spacing.lead_in, @lead_in, @sample_rate)
     and is_rounded_up(spacing.tail, @tail, @sample_rate)
+    and is_rounded_up(spacing.shortest_activity, @shortest_activity, @sample_rate)
     and if @gap == 0s { spacing.gap == 1 } else { is_rounded_up(spacing.gap, @gap, @sample_rate) }
 }
 

@@ -124,23 +124,46 @@ pub type Cutter {
     is_lead_in(open.start, open.onset, max(open.onset - @spacing.lead_in, @last_end), @lost)
       and open.offset <= @position
       and open.is_true_to(@lost)
-      and not open.is_over(@position, @spacing)
+      and open.offset - open.onset >= @spacing.shortest_activity
+      and if @candidate is some(next) {
+        open.offset + @spacing.gap <= next.onset and not open.is_over(next.onset, @spacing)
+      } else {
+        not open.is_over(@position, @spacing)
+      }
   } else if @spans.last() is some(last) {
     last.end == last.offset + @spacing.tail or is_lost(@lost, last.end)
   }
 
+  claim if @candidate is some(next) {
+    earliest = if @open is none {
+      max(next.onset - @spacing.lead_in, @last_end)
+    } else {
+      next.onset
+    }
+
+    is_lead_in(next.start, next.onset, earliest, @lost)
+      and next.offset <= @position < next.offset + @spacing.gap
+      and next.is_true_to(@lost)
+      and next.offset - next.onset < @spacing.shortest_activity
+  }
+
+  claim are_long_enough(@spans, @spacing)
   claim every span in @spans { fits(span.onset, span.offset, @verdicts, @spacing) }
   claim if @open is some(open) { fits(open.onset, open.offset, @verdicts, @spacing) }
+  claim if @candidate is some(next) { fits(next.onset, next.offset, @verdicts, @spacing) }
   claim every frame, verdict in @verdicts {
     if verdict == :strong {
       (any span in @spans { holds(span.onset, span.offset, frame, @spacing.hop) })
         or @open is some(open) and holds(open.onset, open.offset, frame, @spacing.hop)
+        or @candidate is some(next) and holds(next.onset, next.offset, frame, @spacing.hop)
+        or was_left_out(frame, @verdicts, @spacing)
     }
   }
 
 pub fn Cutter.new(spacing: Spacing) -> Cutter {
   claim result.spacing == spacing and result.position == 0
-  claim result.open is none and result.spans == [] and result.verdicts == [] and result.lost == []
+  claim result.open is none and result.candidate is none
+  claim result.spans == [] and result.verdicts == [] and result.lost == []
 
   Cutter { spacing }
 }
@@ -166,6 +189,9 @@ pub fn Cutter.step(edit self, verdict: Verdict) -> Span? {
   } by {
     still_fits(span.onset, span.offset, @verdicts, [verdict], @spacing)
   }
+
+  proof stays_true(@open, @lost, @spacing.hop)
+  proof stays_true(@candidate, @lost, @spacing.hop)
 
   from = @position
   to = from + @spacing.hop
@@ -281,6 +307,9 @@ pub fn Cutter.has_room_for(self, frames: Int) -> Bool {
 // Whether the latest frame is part of a span's activity.
 pub fn Cutter.is_active(self) -> Bool { @open is some(open) and open.offset == @position }
 
+// Whether it's part of the candidate's.
+pub fn Cutter.is_candidate_active(self) -> Bool { @candidate?.offset == @position }
+
 // The first of the spans, or else the one that's open after them, is this one or a longer version.
 pub spec fn Open.is_continued(self, spans: [Span], open: Open?) -> Bool {
   if spans.first() is some(span) {
@@ -291,7 +320,7 @@ pub spec fn Open.is_continued(self, spans: [Span], open: Open?) -> Bool {
 }
 
 // No activity that's still to be returned begins before this.
-pub spec fn Cutter.next_onset(self) -> Int { @open?.onset else @position }
+pub spec fn Cutter.next_onset(self) -> Int { @open?.onset else @candidate?.onset else @position }
 
 // The spans are in order and don't overlap, and no two have a pause shorter than the gap between
 // them.
@@ -352,6 +381,24 @@ spec fn Open.is_true_to(self, lost: [Bool]) -> Bool {
     and if @next_hole is some(hole) { is_lost(lost, hole) } else { true }
 }
 
+// After more real samples it's still true, whether they're part of its pause or of its activity.
+proof fn stays_true(activity: Open?, lost: [Bool], samples: Int) {
+  spec all = lost + repeated(false, samples)
+
+  require samples >= 1 and if activity is some(open) { open.is_true_to(lost) } else { true }
+
+  claim if activity is some(open) {
+    open.is_true_to(all)
+      and is_activity(
+        open.onset,
+        all.size,
+        open.lost_samples + open.lost_in_pause,
+        open.is_onset_clipped,
+        all,
+      )
+  }
+}
+
 pub spec fn is_lost(lost: [Bool], sample: Int) -> Bool { 0 <= sample < lost.size and lost[sample] }
 
 spec fn is_intact(lost: [Bool], from: Int, to: Int) -> Bool {
@@ -370,14 +417,73 @@ pub spec fn repeated<T: Exact>(item: T, count: Int) -> [T] {
 
 pub spec fn end_before(spans: [Span], at: Int) -> Int { spans.get(at - 1)?.end else 0 }
 
-// Every strong frame is in a span's activity, and each span's activity fits the verdicts.
+// Every strong frame is in a span's activity, unless what follows it ends too soon. Each span's
+// activity fits the verdicts, and is long enough.
 pub spec fn are_cut_from(spans: [Span], verdicts: [Verdict], spacing: Spacing) -> Bool {
-  (every span in spans { fits(span.onset, span.offset, verdicts, spacing) })
+  are_long_enough(spans, spacing)
+    and (every span in spans { fits(span.onset, span.offset, verdicts, spacing) })
     and every frame, verdict in verdicts {
       if verdict == :strong {
-        any span in spans { holds(span.onset, span.offset, frame, spacing.hop) }
+        (any span in spans { holds(span.onset, span.offset, frame, spacing.hop) })
+          or ends_too_soon(frame, verdicts, spacing)
       }
     }
+}
+
+pub spec fn are_long_enough(spans: [Span], spacing: Spacing) -> Bool {
+  every span in spans { span.offset - span.onset >= spacing.shortest_activity }
+}
+
+// Activity that began with this frame would be too short, going by the verdicts so far. That's
+// never so if the shortest activity is 0.
+pub spec fn ends_too_soon(frame: Int, verdicts: [Verdict], spacing: Spacing) -> Bool {
+  any last in frame..verdicts.size {
+    (last + 1 - frame) * spacing.hop < spacing.shortest_activity
+      and is_quiet_for_gap((last + 1) * spacing.hop, verdicts, spacing)
+  }
+}
+
+// The same, once the whole gap has passed, so that no later verdict can change it.
+spec fn was_left_out(frame: Int, verdicts: [Verdict], spacing: Spacing) -> Bool {
+  any last in frame..verdicts.size {
+    (last + 1 - frame) * spacing.hop < spacing.shortest_activity
+      and is_quiet_for_gap((last + 1) * spacing.hop, verdicts, spacing)
+      and (last + 1) * spacing.hop + spacing.gap <= verdicts.size * spacing.hop
+  }
+}
+
+spec fn is_quiet_for_gap(offset: Int, verdicts: [Verdict], spacing: Spacing) -> Bool {
+  every frame, verdict in verdicts {
+    if offset <= frame * spacing.hop < offset + spacing.gap { verdict == :quiet }
+  }
+}
+
+// Activity that's long enough is never lost. If the frames `from..to` begin with a strong one, end
+// with one that isn't quiet and have no pause that reaches the gap, one span has them all.
+pub proof fn long_enough_is_kept(
+  spans: [Span],
+  verdicts: [Verdict],
+  from: Int,
+  to: Int,
+  spacing: Spacing,
+) {
+  require are_cut_from(spans, verdicts, spacing) and 0 <= from < to <= verdicts.size
+  require verdicts[from] == :strong and (to - from) * spacing.hop >= spacing.shortest_activity
+  require every pause in from..to {
+    any next in pause..to {
+      (next - pause) * spacing.hop < spacing.gap and verdicts[next] != :quiet
+    }
+  }
+
+  claim any span in spans {
+    span.onset <= from * spacing.hop and to * spacing.hop <= span.offset
+  }
+
+  prove every last in from..to - 1 {
+    not is_quiet_for_gap((last + 1) * spacing.hop, verdicts, spacing)
+  }
+
+  prove not ends_too_soon(from, verdicts, spacing)
 }
 
 pub spec fn holds(onset: Int, offset: Int, frame: Int, hop: Int) -> Bool {
@@ -391,9 +497,7 @@ pub spec fn fits(onset: Int, offset: Int, verdicts: [Verdict], spacing: Spacing)
     and (any frame, verdict in verdicts {
       (frame + 1) * spacing.hop == offset and verdict != :quiet
     })
-    and (every frame, verdict in verdicts {
-      if offset <= frame * spacing.hop < offset + spacing.gap { verdict == :quiet }
-    })
+    and is_quiet_for_gap(offset, verdicts, spacing)
     and has_no_long_pause(onset, offset, verdicts, spacing)
 }
 

@@ -47,6 +47,12 @@ pub type Segmenter {
     @tally.peaks.is_empty()
   }
 
+  claim if @cutter.candidate is some(next) {
+    are_peaks(@candidate_tally.peaks, next.onset, next.offset, @frames, @cutter.spacing.hop)
+  } else {
+    @candidate_tally.peaks.is_empty()
+  }
+
 pub fn Segmenter.new(spacing: Spacing, margin: Rise) -> Segmenter {
   claim result.cutter.spacing == spacing and result.margin == margin
   claim result.frames == [] and result.segments.size == 0 and result.cutter.lost == []
@@ -79,13 +85,35 @@ pub fn Segmenter.step(edit self, frame: Frame) -> Segment? {
   prove if @cutter.open is some(open) {
     every at, earlier in old @frames {
       if holds(open.onset, open.offset, at, hop) and earlier.size > 0 {
-        old @cutter.open is some(was) and span is none and holds(was.onset, was.offset, at, hop)
+        if had_candidate and @cutter.is_active() {
+          old @cutter.candidate is some(was) and holds(was.onset, was.offset, at, hop)
+        } else {
+          old @cutter.open is some(was) and span is none and holds(was.onset, was.offset, at, hop)
+        }
+      }
+    }
+  }
+
+  prove if @cutter.candidate is some(next) {
+    every at, earlier in old @frames {
+      if holds(next.onset, next.offset, at, hop) and earlier.size > 0 {
+        old @cutter.candidate is some(was) and holds(was.onset, was.offset, at, hop)
       }
     }
   }
 
   // This frame may begin the next segment, so the last one takes its tally first.
+  prove if span is some(done) {
+    old @cutter.open is some(was) and (done.onset, done.offset) == (was.onset, was.offset)
+  }
+
   completed = span.map(done => segment_of(done, @tally.drain()))
+  prove every segment in as_list(completed) { has_its_bands(segment, old @frames, hop) }
+  prove every segment in @segments + as_list(completed) {
+    has_its_bands(segment, @frames, hop)
+  } by {
+    still_has_its_bands(segment, old @frames, [frame], hop)
+  }
 
   // The candidate has either become the open segment, or been left out.
   if had_candidate and @cutter.candidate is none {
@@ -94,8 +122,9 @@ pub fn Segmenter.step(edit self, frame: Frame) -> Segment? {
   }
 
   spec earlier_peaks = @tally.peaks
+  spec candidate_peaks = @candidate_tally.peaks
   if @cutter.is_active() { @tally.add(frame) }
-  if @cutter.candidate is not none { @candidate_tally.add(frame) }
+  if @cutter.is_candidate_active() { @candidate_tally.add(frame) }
   prove if @cutter.is_active() { frame.size > 0 and @tally.peaks.has(frame[0].0) }
 
   // The tally had the peaks of the earlier frames, and now has this one's too.
@@ -104,6 +133,22 @@ pub fn Segmenter.step(edit self, frame: Frame) -> Segment? {
   } by {
     if @cutter.open is some(open) {
       peaks_follow(@tally.peaks, earlier_peaks, open.onset, open.offset, old @frames, frame, hop)
+    }
+  }
+
+  prove if @cutter.candidate is some(next) {
+    are_peaks(@candidate_tally.peaks, next.onset, next.offset, @frames, hop)
+  } by {
+    if @cutter.candidate is some(next) {
+      peaks_follow(
+        @candidate_tally.peaks,
+        candidate_peaks,
+        next.onset,
+        next.offset,
+        old @frames,
+        frame,
+        hop,
+      )
     }
   }
 
@@ -230,6 +275,12 @@ pub spec fn has_its_bands(segment: Segment, frames: [Frame], hop: Int) -> Bool {
         }
       }
     }
+}
+
+proof fn still_has_its_bands(segment: Segment, frames: [Frame], more: [Frame], hop: Int) {
+  require has_its_bands(segment, frames, hop) and hop >= 1 and segment.offset <= frames.size * hop
+
+  claim has_its_bands(segment, frames + more, hop)
 }
 
 spec fn are_peaks(
