@@ -1,7 +1,11 @@
 # Notes
 
 ## Open questions
-None.
+- **Should noise beside a click count toward its length?** The ticket measures from the onset to the
+  offset, and leaves those as they were. In single bins, a loud click makes noise peaks within
+  `smoothing - 1` frames of it count as activity. So with 256 bins, 528 of 600 drips of 10 ms were
+  still kept at 50 ms. README.md says what to do. A cure would move edges, or measure something
+  else.
 
 ## Rules that always hold
 1. My segments come out in order, and no sample is in two of them.

@@ -29,6 +29,25 @@ fn main() {
 That prints `30400..43200: 20 dB in band 1`. demo/main.stet starts from audio, and
 `stet run demo/main.stet` runs it.
 
+## Clicks
+
+To leave out drips and other clicks, set `shortest_activity`, as in `shortest_activity: 50ms`. A
+segment whose activity is shorter than that is left out, however loud it is.
+
+- Its length runs from its onset to its offset, even if a hole or the end of the stream cut it
+  short. Pauses and holes inside it count, and its lead-in and tail don't.
+- The gap joins sounds first, so a click that's close to a call stays part of it. **Clicks that come
+  closer together than the gap can still add up to a segment.**
+- A segment that's kept has the same onset, offset, strength and bands as without the setting.
+  What's left out doesn't cut its lead-in or tail short, so those may have a click in them.
+- In single bins of a spectrum, the noise beside a loud click can add up to `smoothing - 1` frames
+  to each end of it. In a trial with 600 drips of 10 ms, a setting of 50 ms kept none in 32 bands of
+  8 bins each, but 133 in 32 single bins and 528 in 256. So use wider bands, or a setting of twice
+  `smoothing` frames, which kept 2 at most.
+- `ongoing()` reports a segment only once it's long enough. While that's undecided, `keep_from()`
+  holds its audio, which can take up to `shortest_activity` and the gap. If it began in the tail of
+  the segment before, that one waits too.
+
 ## Lost input
 
 When a buffer overruns or the unit sleeps, say how many frames were lost with `skip`. Positions stay
@@ -70,7 +89,8 @@ That prints `30400..46080: 1280 lost, clipped: false`, and then
   other, so it splits a segment just if the pause reaches the gap. A lead-in or a tail stops at one.
 - A segment's `lost_samples` is how many of its samples are in holes. `is_onset_clipped` says that
   its onset comes directly after a hole, and `is_offset_clipped` that its offset comes directly
-  before one.
+  before one. Only a hole marks an edge, so a call that's cut short by a loss in its own band alone
+  isn't marked.
 
 ## Calls
 
@@ -81,7 +101,7 @@ That prints `30400..46080: 1280 lost, clipped: false`, and then
 | `skip(frames)` | Passes over frames in which every band was lost, and returns the segments that this completes. |
 | `finish()` | Ends the stream, and returns the rest. |
 | `keep_from()` | The first sample that a later segment could need. Drop the audio before it. |
-| `ongoing()` | The segment that has begun, if any, so that a long one can be saved as it goes. |
+| `ongoing()` | The segment that has begun and is long enough, if any, so that a long one can be saved as it goes. |
 | `noise_db(band)` | A band's present noise, in decibels above a reading of 1. |
 | `detect(settings, readings)` | Does a whole recording in one call. |
 
@@ -100,6 +120,7 @@ with its peak above its own noise, strongest first, and `strength_db` is the fir
 | `margin_db` | 2.0 | How far above the noise's peaks a band has to be. Raise it to keep less. |
 | `zero_is_lost` | false | Whether a reading of 0 is lost input, and not silence. |
 | `hold_time` | `absorb_time` | A band that's lost for this long forgets its noise. With 0s, it forgets at any loss. |
+| `shortest_activity` | 0s | A segment that's shorter than this, from its onset to its offset, is left out. |
 
 The defaults find a sound that's about 6 dB above the noise in a wide band, and 12 dB in one bin of
 a spectrum. It takes about 8 and 16 dB if the band is never quiet for long, or its background fell a
@@ -125,7 +146,8 @@ A sound that's going when a stream starts is background until its first pause.
    stretch may have sounds in it, so the scatter in the lulls near the floor limits the allowance.
 3. A reading is evidence as far as both it and an average around it pass the threshold. So edges
    stay sharp, and each frame is judged `smoothing - 1` frames late.
-4. The bands' evidence is added up. A margin's worth starts a segment, and any keeps it going.
+4. The bands' evidence is added up. A margin's worth starts a segment, and any keeps it going. It's
+   left out if its gap passes before it's long enough.
 
 Memory doesn't grow with the stream, and time goes by the number of readings and the smoothing.
 A skip of any length takes no longer than a push of about `smoothing` frames. bench/main.stet takes
@@ -145,9 +167,12 @@ readings.
 **Positions**
 - Segments come out in order and never overlap.
 - Each has exactly its lead-in and tail, rounded up to whole samples, unless a neighbor, a hole or
-  an end of the stream is in the way.
+  an end of the stream is in the way. What's left out is never in the way.
 - A segment's activity begins with a frame whose evidence adds up to the margin, and ends with one
-  that has some, on their exact samples. Every frame with that much is in a segment's activity.
+  that has some, on their exact samples.
+- No segment's activity is shorter than `shortest_activity`. Every frame whose evidence adds up to
+  the margin is in a segment's activity, unless the activity from that frame on is shorter than
+  that.
 - A pause that's shorter than the gap never splits a segment, and any other does. A hole counts as
   a pause.
 - No segment starts or ends in a hole. Each has the exact count of its samples in holes, and its
@@ -166,11 +191,14 @@ readings.
 - However rough the noise, a frame is kept and its band is listed if its reading, and an average
   that includes it, are far enough above one of the band's recent averages. Recent means within
   seven eighths of `absorb_time`, less `smoothing + 7` frames. Here and above, the average that
-  includes it has to be complete by `smoothing - 1` frames later, counting lost ones.
+  includes it has to be complete by `smoothing - 1` frames later, counting lost ones. If
+  `shortest_activity` is more than a frame, it has to be among such frames, in any bands, that span
+  that long with no pause that reaches the gap.
 - For `detect`, those two are also proved in plain numbers. If every band's readings stay the same
   from some frame on, activity ends less than `absorb_time` later. If some of them are lost, it ends
   with a reading of a band that has had less than that of real ones. And with the default margin and
-  a smoothing of 8 or more, 21.3 dB is far enough.
+  a smoothing of 8 or more, 21.3 dB is far enough, in one band for `shortest_activity` without a
+  break.
 
 **Calls**
 - A push is refused exactly when it has part of a frame, a reading that's negative or isn't finite,
@@ -182,9 +210,10 @@ readings.
   Int of samples, `absorb_time` is at least `smoothing + 7` frames and `margin_db` is from 0.01 to
   6,000. With such settings, `detect` refuses just what a first push would.
 - No later segment starts before `keep_from()`.
-- `ongoing()` is the activity of the frames judged so far. The next segment has the same start and
-  onset, and an offset that's no earlier. It's returned by the time its gap and tail have been
-  judged.
+- `ongoing()` is the activity of the frames judged so far, once that's long enough. The next segment
+  has the same start and onset, and an offset that's no earlier. It's returned by the time its gap
+  and tail have been judged, unless activity that began in its tail is too short so far. Then it's
+  returned by the time `shortest_activity` and the gap have been judged, from where that began.
 - `noise_db(band)` is none just until the band has had `smoothing` real readings, since the stream
   began or it was last lost for `hold_time`. It's then no lower than the lowest of that band's
   averages from within `absorb_time`, so lost input can't drag it down. It's at most a bound above
@@ -212,6 +241,8 @@ lie. So these are only tested:
 - Through a loss that's shorter than `hold_time`, `noise_db` is exactly as if it had been cut out.
 - `keep_from()` is as late as the frames judged so far allow. A segment whose tail stops at a hole
   is returned once that and its gap have been judged.
+- A stream's segments are those that it has with a `shortest_activity` of 0, less the short ones,
+  apart from their lead-ins and tails. The proofs are about one run, and don't compare two.
 - A huge skip returns at once.
 - A bad setting is refused by its name.
 

@@ -111,3 +111,14 @@ test "two minutes of drips give just the call among them" {
   expect detect(picky, scene.readings).map(segment => (segment.onset, segment.offset))
     == [(6045 * hop, 6055 * hop)]
 }
+
+test "in many single bins a click measures long, and it takes twice the smoothing to leave it out" {
+  var scene = Scene.noisy(32, 6000, 1)
+  for second in 1..60 {
+    for band in 0..32 { scene.add_tone(band, second * 100, second * 100 + 1, 30.0) }
+  }
+
+  expect scene.segments().size == 59
+  expect detect(Settings { ..picky, bands: 32 }, scene.readings).size > 5
+  expect detect(Settings { ..picky, bands: 32, shortest_activity: 160ms }, scene.readings) == []
+}
