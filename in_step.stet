@@ -89,7 +89,6 @@ pub proof fn in_step_after_skipping(
   }
 
   prove are_frames_of(before.frames, bands.all)
-  prove are_frames_of(segmenter.frames, bands.all)
   same_holes(bands, earlier)
   lost_in_more(powers_of(bands.all), powers_of(earlier.all), judged, passed, true, hop)
 }

@@ -178,6 +178,5 @@ pub proof fn unbroken_is_kept(
 
   claim every frame in from..to { is_kept(segments, band, frame, spacing.hop) }
 
-  prove every frame in from..to { is_any_loud(recording, frame, tuning) }
   prove is_long_sound(recording, from, to, tuning, spacing)
 }

@@ -157,7 +157,6 @@ pub fn detect_all(chosen: Settings, readings: [F64]) -> List<Segment> {
       }
     }
   } by {
-    prove every at in from..to { is_loud(powers, at, tuning) }
     unbroken_is_kept(segments, recording, band, from, to, tuning, spacing)
   }
 

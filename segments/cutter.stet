@@ -482,8 +482,6 @@ pub proof fn long_enough_is_kept(
   prove every last in from..to - 1 {
     not is_quiet_for_gap((last + 1) * spacing.hop, verdicts, spacing)
   }
-
-  prove not ends_too_soon(from, verdicts, spacing)
 }
 
 pub spec fn holds(onset: Int, offset: Int, frame: Int, hop: Int) -> Bool {
