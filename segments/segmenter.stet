@@ -102,11 +102,11 @@ pub fn Segmenter.step(edit self, frame: Frame) -> Segment? {
     }
   }
 
-  // This frame may begin the next segment, so the last one takes its tally first.
   prove if span is some(done) {
     old @cutter.open is some(was) and (done.onset, done.offset) == (was.onset, was.offset)
   }
 
+  // This frame may begin the next segment, so the last one takes its tally first.
   completed = span.map(done => segment_of(done, @tally.drain()))
   prove every segment in as_list(completed) { has_its_bands(segment, old @frames, hop) }
   prove every segment in @segments + as_list(completed) {
@@ -176,6 +176,16 @@ pub fn Segmenter.skip(edit self, count: Int) -> Segment? {
   if @cutter.candidate is none { @candidate_tally = Tally.new() }
   @frames = proof_only(@frames + repeated(Frame(), count))
   completed = span.map(done => segment_of(done, @tally.drain()))
+
+  // Lost frames change no segment's bands.
+  spec hop = @cutter.spacing.hop
+  prove every segment in as_list(completed) { has_its_bands(segment, old @frames, hop) }
+  prove every segment in @segments + as_list(completed) {
+    has_its_bands(segment, @frames, hop)
+  } by {
+    still_has_its_bands(segment, old @frames, repeated(Frame(), count), hop)
+  }
+
   @segments = proof_only(@segments + as_list(completed))
   completed
 }
