@@ -159,10 +159,17 @@ There's no limit on `bands`, and a number that memory can't hold ends the progra
 
 ## What's proved
 
-These hold of what `push`, `skip` and `finish` return, however the stream is divided among them. A
-level is in hundredths of a decibel, and an average is the level of the mean of `smoothing` real
-readings in a row, since the band last forgot its noise. A band's `absorb_time` counts only its real
-readings.
+These hold of what `push`, `skip` and `finish` return, however the stream is divided among them.
+
+- *Evidence* is how far a band stands above its threshold in one frame, and a *pause* is a run of
+  frames in which no band has any. So a sound that has been absorbed counts as a pause.
+- An *average* is the mean of `smoothing` real readings in a row, since the band last forgot its
+  noise. A *recent* one is from within seven eighths of `absorb_time`, less `smoothing + 7` frames.
+- A band's `absorb_time` counts only its real readings, and levels are rounded to 0.01 dB.
+
+**It isn't proved that noise is told from sound.** The rules on positions and bands take the
+evidence as given. Those on readings put only wide bounds on it, which would allow ordinary noise to
+be kept and its bands to be listed, or a sound of 20 dB to be missed.
 
 **Positions**
 - Segments come out in order and never overlap.
@@ -184,21 +191,19 @@ readings.
   number, and `strength_db` is the first one's.
 
 **Readings**
-- A lost reading is never evidence. A band has evidence only where its reading, and an average that
-  includes it, are more than the margin above one of its own averages from within `absorb_time`. So
-  a segment's activity can't end on a frame that every band has absorbed, and no band is blamed that
-  didn't rise.
-- However rough the noise, a frame is kept and its band is listed if its reading, and an average
-  that includes it, are far enough above one of the band's recent averages. Recent means within
-  seven eighths of `absorb_time`, less `smoothing + 7` frames. Here and above, the average that
-  includes it has to be complete by `smoothing - 1` frames later, counting lost ones. If
-  `shortest_activity` is more than a frame, it has to be among such frames, in any bands, that span
-  that long with no pause that reaches the gap.
-- For `detect`, those two are also proved in plain numbers. If every band's readings stay the same
-  from some frame on, activity ends less than `absorb_time` later. If some of them are lost, it ends
-  with a reading of a band that has had less than that of real ones. And with the default margin and
-  a smoothing of 8 or more, 21.3 dB is far enough, in one band for `shortest_activity` without a
-  break.
+- A lost reading is never evidence.
+- A band has evidence only where its reading, and an average that includes it, are more than the
+  margin above its lowest average from within `absorb_time`.
+- A loud frame is kept and its band is listed, however rough the noise. A frame is *loud* if its
+  reading, and an average that includes it, are far enough above the band's lowest recent average.
+  The average that includes it has to be complete by `smoothing - 1` frames later, counting lost
+  ones. If `shortest_activity` is more than a frame, it has to be among loud frames, in any bands,
+  that span that long with no break that reaches the gap.
+- For `detect`, with the default margin and a smoothing of 8 or more, 21.3 dB is far enough, if one
+  band stays that loud for `shortest_activity`.
+- For `detect`, a lasting rise is absorbed in time if it's perfectly steady. Once every band's
+  readings stay exactly the same, activity ends less than `absorb_time` later. If some of them are
+  lost, only a band's real ones count toward that time.
 
 **Calls**
 - A push is refused exactly when it has part of a frame, a reading that's negative or isn't finite,
@@ -211,13 +216,14 @@ readings.
   6,000. With such settings, `detect` refuses just what a first push would.
 - No later segment starts before `keep_from()`.
 - `ongoing()` is the activity of the frames judged so far, once that's long enough. The next segment
-  has the same start and onset, and an offset that's no earlier. It's returned by the time its gap
-  and tail have been judged, unless activity that began in its tail is too short so far. Then it's
-  returned by the time `shortest_activity` and the gap have been judged, from where that began.
+  has the same start and onset, and an offset that's no earlier.
+- A segment is returned by the time its gap and tail have been judged. If activity begins in its
+  tail, it may wait until `shortest_activity` and the gap have been judged from there.
 - `noise_db(band)` is none just until the band has had `smoothing` real readings, since the stream
-  began or it was last lost for `hold_time`. It's then no lower than the lowest of that band's
-  averages from within `absorb_time`, so lost input can't drag it down. It's at most a bound above
-  any recent one. The bound is loose: 17.3 dB at the default smoothing.
+  began or it was last lost for `hold_time`.
+- After that it's no lower than the band's lowest average from within `absorb_time`, so lost input
+  can't drag it down. Nor is it far above the lowest recent one, but that bound is loose: 17.3 dB at
+  the default smoothing.
 - No index, sum or contract can fail, except that `noise_db` checks its band as it runs and panics
   for one that doesn't exist, and counts of frames are checked for overflow. Running out of memory
   isn't covered.
@@ -229,12 +235,14 @@ decibels. They put bounds on a band's noise and threshold, and don't say where b
 lie. So these are only tested:
 - Those steps are right, from the smallest power to the largest, and an average lies between its
   readings.
-- A rise that wavers or is noisy is absorbed in time, and a smooth climb is kept only at the rates
-  above.
+- A rise that's noisy, or wavers by less than the margin, is absorbed in time. One that swings
+  slowly by more may never be. A smooth climb is kept only at the rates above.
 - Sounds a few decibels over the noise are found, and loud ones on their exact frames. That
   includes sounds among louder ones, and just after the background falls.
 - Steady noise isn't kept. That's a matter of chance: in an hour of 50 single bins, trials gave no
-  false segments, even when the frames overlapped by half.
+  false segments, even when the frames overlapped by half. The tests use only noise whose frames are
+  independent. Noise that changes more slowly than the frames, as in a narrow filter, is often kept:
+  see REVIEWS.md.
 - `noise_db` is near the noise's mean, and so a strength is near the sound's.
 - The size of the pushes makes no difference, and nor does how a hole is divided among skips and
   zeros.
