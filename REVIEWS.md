@@ -63,3 +63,61 @@ Each of these was seen, and may be wanted. The first three lose sound without wa
 
 The other gaps that README.md names are as it says. Two drips 290 ms apart make a segment, a call
 that's cut short by a loss in its own band isn't marked, and 10^13 bands end the program.
+
+## 2027-01-09, a second review, of 7ed7893
+
+The code is as it was for the first review, so that one's bug is still there. Cases have the same
+defaults as above. The noise has independent frames, and is made as `Scene.noisy` makes it.
+
+### What was tried
+From a caller that isn't committed, these found nothing wrong:
+- Adding the package to a new program, README.md's two examples, `stet prove deps` and a release.
+  Four detectors in a list, pushed a frame at a time for an hour, and `detect` in several tasks.
+- 1,800 fresh starts in noise, with up to 1,024 bands and a `smoothing` from 1 to 32. They gave one
+  false segment.
+- 3,000 streams of rises, falls and dips, in which a `margin_db` of 4 never kept more than 2 did.
+- A day of 32 wide bands with an `absorb_time` of ten minutes, which gave no false segment.
+
+Whole days of single bins, and a radio's frame rates, found the bug.
+
+### Bug: steady noise in single bins is kept when `absorb_time` is many frames
+This isn't the first review's bug, since no frame here resembles the next.
+- **Input:** ten minutes of steady noise in one bin, with an `absorb_time` of ten minutes:
+  `detect(Settings { ..settings_for(1), absorb_time: 10m }, Scene.noisy(1, 60_000, 1, 522_897).readings)`.
+  That seed is the worst that a search of 600,000 found. The larger cases below need no search.
+- **Right answer:** no segments, or next to none, and a `noise_db` near 0. Rule 5 in NOTES.md says
+  that steady noise isn't kept. README.md says that `noise_db` is near the noise's mean, and asks
+  single bins for an `absorb_time` of "several hundred frames or more", with no upper limit.
+- **What it did:** it gave 43 segments of up to 9 dB, and kept 34 s. Halfway through, `noise_db` was
+  -4.74, though the readings' mean is 1.00. With an `absorb_time` of 10 s it gave one segment.
+- **A radio meets it with the default settings.** Take two minutes of 1,024 bins at 10,000 frames a
+  second, as from a receiver of 10 million samples a second. Seeds 1, 2 and 3 kept 20%, 13% and 15%
+  of pure noise, and each had a segment of about 15 s. With 12 bursts of 0.5 s and 20 dB in one bin,
+  it kept 40 s where 9.6 s is right. One burst's activity lasted 16 s, and listed 21 bands.
+- A day of 256 bins at 100 frames a second gave 158 and 29 false segments for seeds 1 and 2, with an
+  `absorb_time` of ten minutes. Seed 1 gave 8 with the default.
+- With a `margin_db` of 4, the one bin kept nothing, and nor did the radio or the day with seed 1.
+  Nor did that radio with a `smoothing` of 16.
+
+### For the owner to decide
+Each of these was seen, and may be wanted. The first two can lose sound without warning.
+1. **Should a short `absorb_time` cut a sound so early?** README.md's table says that an unbroken
+   sound lasts about seven eighths of it. With a reading a minute, one is cut after 7 minutes of an
+   `absorb_time` of 22, and after 15 of 30. Only the section on proofs allows for that.
+2. **Should `shortest_activity` allow for the length of a frame?** With 50 ms, in one wide band of
+   audio through a Hann window of 512 samples and a hop of 256, 51 of 200 tones of 50 ms and 10 dB
+   were left out. All were found at 0. With a window of 1,024, 133 of 200 drips of 10 ms were kept at
+   a hop of 256, and 160 at 512. README.md warns of neither.
+3. **Should a faint pulse keep a segment from ever ending?** Band 1 is 3 dB up for 20 frames in each
+   40, which alone gives no segment. One call in band 0, in frames 2000 to 2049, then gives activity
+   from 2000 to 29940, where the pulses stop. So half a second keeps 279 s.
+4. **Should a slow climb be kept by a recorder that sleeps?** Take README.md's `hold_time` of ten
+   minutes, and wake for 5 s after each sleep of five minutes. A background that climbs by 1 dB a
+   minute has 55 of its 60 s kept. README.md says that a climb under 12 dB a minute never is, and
+   doesn't say there that time asleep doesn't count. With the default `hold_time`, none is kept.
+5. **Should a sound before a sleep make a segment after it?** With that `hold_time`, a sound of 30 dB
+   in every band runs up to a skip of five minutes, and only noise follows. A false segment of up to
+   12 dB came on waking in 196 of 200 trials with 256 single bins, 41 with 32, and none with 32 wide
+   bands. NOTES.md says that this may happen, but not that it's usual.
+6. **Should the same noise in several bands add up?** Four hours of 64 single bins gave no segment.
+   With each bin given twice, as for a mono source in stereo, it gave 1, and with 8 copies, 13.
