@@ -1,5 +1,6 @@
 // Builds streams of readings for the other tests.
 import activity { Segment, Settings, detect }
+import math { tau }
 import random
 
 // A frame lasts 10 ms, and has 160 samples. Other settings are the defaults, so the gap is 30
@@ -26,6 +27,34 @@ pub fn Scene.noisy(bands: Int, frames: Int, bins: Int, seed: Int = 1) -> Scene {
   Scene { bands, readings }
 }
 
+// White noise through 26 third-octave filters, from 20 Hz to 6.3 kHz, each with a mean power of 1.
+// The low ones ring for several frames.
+pub fn Scene.filtered(frames: Int, seed: Int = 1) -> Scene {
+  var rng = random.new(seed), scene = Scene.steady(26, frames)
+  samples = List.filled_by(frames * hop, _ => rng.normal())
+  for band in 0..26 {
+    angle = tau * 1000.0 * power_of(F64(band - 17)) / 16_000.0
+    width = angle.sin() / (2.0 * 4.32)
+    gain = width / (1.0 + width)
+    (ringing, damping) = (2.0 * angle.cos() / (1.0 + width), (1.0 - width) / (1.0 + width))
+    var last = 0.0, before_last = 0.0
+    for frame in 0..frames {
+      var total = 0.0
+      for at in frame * hop..(frame + 1) * hop {
+        next = samples[at] + ringing * last - damping * before_last
+        output = gain * (next - before_last)
+        total += output * output
+        before_last = last
+        last = next
+      }
+
+      scene.readings[frame * 26 + band] = total / F64(hop) / gain
+    }
+  }
+
+  scene
+}
+
 // Adds a steady tone to noise with a power of 1, so that the two come to this many decibels.
 pub fn Scene.add_tone(edit self, band: Int, from: Int, to: Int, db: F64) {
   for frame in from..to { @readings[frame * @bands + band] += power_of(db) - 1.0 }
@@ -48,6 +77,12 @@ pub fn Scene.segments(self) -> List<Segment> { detect(settings_for(@bands), @rea
 // Each segment's activity, as a range of frames.
 pub fn Scene.activity(self) -> List<(Int, Int)> {
   @segments().map(segment => (segment.onset / hop, segment.offset / hop))
+}
+
+// The share of the stream that's in a segment.
+pub fn Scene.kept(self, settings: Settings) -> F64 {
+  samples = detect(settings, @readings).sum(segment => segment.end - segment.start)
+  F64(samples) / F64(@readings.size / @bands * hop)
 }
 
 pub fn edges(segment: Segment) -> (Int, Int, Int, Int) {
