@@ -1,4 +1,5 @@
 // Steady noise isn't kept, even if its frames resemble each other or the absorb time is long.
+import activity { Detector, Settings }
 import ./scenes { Scene, hop, settings_for }
 
 test "noise in narrow filters isn't kept, and a call in it is found in its own band" {
@@ -19,4 +20,13 @@ test "noise in narrow filters isn't kept, and a call in it is found in its own b
   }
 
   expect segments.count(segment => segment.bands.size > 1) <= 5
+}
+
+// In this noise, one average happens to be about 15 dB below the mean.
+test "a rare low in a single bin doesn't make the rest of a long absorb time stand out" {
+  readings = Scene.noisy(1, 60_000, 1, seed: 522_897).readings
+  var detector = Detector.new(Settings { ..settings_for(1), absorb_time: 10m })
+  first_half = detector.push(readings[..30_000])
+  expect detector.noise_db(0) is some(db) and db.abs() < 1.5
+  expect (first_half + detector.push(readings[30_000..]) + detector.finish()).size <= 2
 }
