@@ -1,6 +1,6 @@
 // What's found in a band that's never quiet for long, or whose background has just fallen.
-import activity { Detector }
-import ./scenes { Scene, settings_for }
+import activity { Detector, Settings, detect }
+import ./scenes { Scene, edges, hop, settings_for }
 
 test "a long song isn't split at its short pauses, and its soft notes aren't lost" {
   var scene = Scene.steady(1, 3300)
@@ -31,4 +31,39 @@ test "rough calls that leave only short pauses aren't taken for the noise" {
   var detector = Detector.new(settings_for(1))
   _ = detector.push(scene.readings)
   expect detector.noise_db(0) is some(db) and db.abs() < 1.5
+}
+
+// Some background, a phrase of readings over and over, and 200 frames of background.
+fn song(before: Size, times: Size, phrase: [(Size, F64)]) -> List<F64> {
+  once = phrase.flat_map(((frames, power)) => List.filled(frames, power))
+  List.filled(before, 1.0) + List.filled(times, once).flat_map(all => all) + List.filled(200, 1.0)
+}
+
+test "songs whose pauses are barely longer than an average stay whole" {
+  expect detect(settings_for(1), song(1000, 100, [(20, 30.0), (10, 1.0)])).map(edges)
+    == [(158_400, 160_000, 638_400, 641_600)]
+  expect detect(settings_for(1), song(1000, 30, [(50, 10_000.0), (40, 25.0), (12, 1.0)])).map(edges)
+    == [(158_400, 160_000, 647_680, 650_880)]
+}
+
+// README.md gives these. A wide band has 32 bins.
+test "the faintest calls that are promised are found, however long the absorb time" {
+  (bins, db, length, pause) = each(
+    (1, 12.0, 30, 470),
+    (1, 16.0, 35, 35),
+    (1, 16.0, 80, 20),
+    (32, 6.0, 30, 470),
+    (32, 8.0, 35, 35),
+    (32, 8.0, 80, 20),
+  )
+  settings = Settings { ..settings_for(1), gap: 100ms, absorb_time: each(10s, 10m) }
+  var scene = Scene.noisy(1, 30_000, bins)
+  onsets = List.filled_by(29_000 / (length + pause), at => 500 + at * (length + pause))
+  for onset in onsets { scene.add_tone(0, onset, onset + length, db) }
+
+  segments = detect(settings, scene.readings)
+  expect segments.size == onsets.size
+  for at, onset in onsets {
+    expect segments[at].onset <= onset * hop and segments[at].offset >= (onset + length) * hop
+  }
 }
