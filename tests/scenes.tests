@@ -27,6 +27,21 @@ pub fn Scene.noisy(bands: Int, frames: Int, bins: Int, seed: Int = 1) -> Scene {
   Scene { bands, readings }
 }
 
+// One such band, in which this share of each bin's amplitude is carried into the next frame.
+pub fn Scene.ringing(frames: Int, bins: Int, carried: F64, seed: Int = 1) -> Scene {
+  var rng = random.new(seed), readings = List.filled(frames, 0.0)
+  fresh = (1.0 - carried * carried).sqrt()
+  for _ in 0..2 * bins {
+    var amplitude = rng.normal()
+    for edit reading in readings {
+      amplitude = carried * amplitude + fresh * rng.normal()
+      reading += amplitude * amplitude / F64(2 * bins)
+    }
+  }
+
+  Scene { bands: 1, readings }
+}
+
 // White noise through 26 third-octave filters, from 20 Hz to 6.3 kHz, each with a mean power of 1.
 // The low ones ring for several frames.
 pub fn Scene.filtered(frames: Int, seed: Int = 1) -> Scene {

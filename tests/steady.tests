@@ -1,5 +1,5 @@
 // Steady noise isn't kept, even if its frames resemble each other or the absorb time is long.
-import activity { Detector, Settings }
+import activity { Detector, Settings, detect }
 import ./scenes { Scene, hop, settings_for }
 
 test "noise in narrow filters isn't kept, and a call in it is found in its own band" {
@@ -29,4 +29,47 @@ test "a rare low in a single bin doesn't make the rest of a long absorb time sta
   first_half = detector.push(readings[..30_000])
   expect detector.noise_db(0) is some(db) and db.abs() < 1.5
   expect (first_half + detector.push(readings[30_000..]) + detector.finish()).size <= 2
+}
+
+type Bins = Int where 1 <= it <= 4
+type Tenths = Int where 0 <= it <= 7
+type Smoothing = Int where 8 <= it <= 32
+type Doublings = Int where 0 <= it <= 12
+type Deviations = Int where 0 <= it <= 6
+
+// Makes one average as rare a low as this many standard deviations. A long enough absorb time has
+// such a low in it, and 6 takes about a billion frames.
+fn Scene.add_low(edit self, from: Int, smoothing: Int, bins: Int, deviations: Int) {
+  mean = (1.0 - F64(deviations) / (3.0 * F64(bins * smoothing).sqrt())).powi(3)
+  total = @readings[from..from + smoothing].sum()
+  for at in from..from + smoothing { @readings[at] *= mean * F64(smoothing) / total }
+}
+
+test "whatever its roughness, its ringing and the absorb time, next to no steady noise is kept" (
+  bins: Bins,
+  carried: Tenths,
+  smoothing: Smoothing,
+  absorb: Doublings,
+  low: Deviations,
+  has_calls: Bool,
+  seed: Int,
+) {
+  var scene = Scene.ringing(20_000, bins, F64(carried) / 10.0, seed)
+  scene.add_low(700, smoothing, bins, low)
+  calls = if has_calls { List.filled_by(19, at => 1000 * (at + 1)) } else { [] }
+  for onset in calls { scene.add_tone(0, onset, onset + 50, 30.0) }
+
+  settings = Settings { ..settings_for(1), smoothing, absorb_time: (1 << absorb) * 10s }
+  var is_kept = List.filled(20_000, false)
+  for segment in detect(settings, scene.readings) {
+    for frame in segment.start / hop..segment.end / hop { is_kept[frame] = true }
+  }
+
+  // A call has its lead-in and tail, and each edge can be up to an average further out.
+  for onset in calls {
+    expect is_kept[onset..onset + 50].all(kept => kept)
+    for frame in onset - 10 - smoothing..onset + 70 + smoothing { is_kept[frame] = false }
+  }
+
+  expect is_kept.count(kept => kept) < 200
 }
