@@ -1,11 +1,11 @@
 # Notes
 
 ## Open questions
-- **Should noise beside a click count toward its length?** The ticket measures from the onset to the
-  offset, and leaves those as they were. In single bins, a loud click makes noise peaks within
-  `smoothing - 1` frames of it count as activity. So with 256 bins, 528 of 600 drips of 10 ms were
-  still kept at 50 ms. README.md says what to do. A cure would move edges, or measure something
-  else.
+- **Which wins if steady noise itself spans 21.3 dB?** Steady noise isn't to be kept however long
+  `absorb_time` is, but whatever is 21.3 dB above the lowest recent average is proved to be kept. The
+  proved rule wins. A single bin has a low that's deep enough, about 16 dB under its mean, once in
+  tens of billions of frames, and its peaks are then kept until that's forgotten. Noise that's
+  rougher or slower meets it sooner. A higher `margin_db` cures it.
 
 ## Rules that always hold
 1. My segments come out in order, and no sample is in two of them.
@@ -15,7 +15,7 @@
 4. A lasting steady rise in the background stops counting as activity within the absorb time. That
    runs from when it levels off, and counts only the band's real readings.
 5. What clearly stands above the noise is never dropped, unless its activity is shorter than I asked
-   for, and steady noise isn't kept.
+   for. Steady noise isn't kept, however long my absorb time, unless it's as slow as README.md says.
 6. How I divide the stream into pushes makes no difference, and a refused push or skip changes
    nothing.
 7. A segment names just the bands that stood out during its activity, and there's at least one.
@@ -45,7 +45,9 @@
   README.md. That's so for a few dozen frames after the stream starts or the background falls, when
   `absorb_time` is under about 100 frames, and when a band's pauses are all under about 20 frames.
 - In a band that's never quiet for long, or whose background has just fallen, `noise_db` reads high
-  and strengths read low, by about 1 dB in a wide band and up to 5 dB in a single bin.
+  and strengths read low, by about 1 dB in a wide band and up to 6 dB in a single bin.
+- In rough noise, sounds that come and go just under the threshold count as part of the noise. Other
+  sounds then have to be louder, up to the bound in README.md.
 - Crackle whose clicks are 15 dB or so above the noise between them is often kept, however steady.
 - If a tail and the next lead-in both want a sample, the tail gets it. A tail stops at the next
   segment's onset.

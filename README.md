@@ -92,6 +92,22 @@ That prints `30400..46080: 1280 lost, clipped: false`, and then
   before one. Only a hole marks an edge, so a call that's cut short by a loss in its own band alone
   isn't marked.
 
+## Slow noise
+
+Noise in a narrow filter is allowed for, though one frame's reading resembles the next. Ten minutes
+of it in third-octave filters from 20 Hz up, at 100 frames a second, kept under 0.1%. A false segment
+is likeliest in a stream's first few seconds.
+
+**Noise that changes more slowly than that can't be told from sound, and may be kept.** That's noise
+whose level wanders by several decibels, while it hardly changes from one frame to the next. In
+trials, a meter that was read twice for each update kept under 0.1%, but one that was read three
+times kept 11%, and four times 20%. Single bins whose frames overlapped by seven eighths kept 26%.
+
+- Give each frame new information. Push a meter's reading once for each update, or average several
+  readings into one frame, and raise `hop` to match.
+- Failing that, raise `margin_db`. At 6 the meter that was read three times kept 0.2%. More
+  `smoothing` doesn't always help.
+
 ## Calls
 
 | Call | What it does |
@@ -126,8 +142,7 @@ The defaults find a sound that's about 6 dB above the noise in a wide band, and 
 a spectrum. It takes about 8 and 16 dB if the band is never quiet for long, or its background fell a
 second ago. Single bins are rough, so with those:
 - keep `smoothing` at 8 or more, and `absorb_time` at several hundred frames or more
-- set `margin_db` to 4 if the frames overlap by more than half, and don't overlap them by more than
-  three quarters, or steady noise is kept even so
+- don't overlap the frames by more than three quarters
 - leave out the bins at 0 Hz and at half the sample rate, which are rougher still.
 
 A background that climbs by less than the margin in each `absorb_time` is never kept. With the
@@ -144,6 +159,7 @@ A sound that's going when a stream starts is background until its first pause.
 2. A minimum is below the noise's mean and far below its peaks. The band's threshold allows for
    that by how much its readings scatter in the quietest recent stretch, and adds the margin. That
    stretch may have sounds in it, so the scatter in the lulls near the floor limits the allowance.
+   Where the lulls are rough, the mean and the scatter of the averages between sounds can raise it.
 3. A reading is evidence as far as both it and an average around it pass the threshold. So edges
    stay sharp, and each frame is judged `smoothing - 1` frames late.
 4. The bands' evidence is added up. A margin's worth starts a segment, and any keeps it going. It's
@@ -222,8 +238,8 @@ be kept and its bands to be listed, or a sound of 20 dB to be missed.
 - `noise_db(band)` is none just until the band has had `smoothing` real readings, since the stream
   began or it was last lost for `hold_time`.
 - After that it's no lower than the band's lowest average from within `absorb_time`, so lost input
-  can't drag it down. Nor is it far above the lowest recent one, but that bound is loose: 17.3 dB at
-  the default smoothing.
+  can't drag it down. Nor is it far above the lowest recent one, but that bound is loose: 17.3 dB with
+  a smoothing of 8 or more.
 - No index, sum or contract can fail, except that `noise_db` checks its band as it runs and panics
   for one that doesn't exist, and counts of frames are checked for overflow. Running out of memory
   isn't covered.
@@ -240,9 +256,8 @@ lie. So these are only tested:
 - Sounds a few decibels over the noise are found, and loud ones on their exact frames. That
   includes sounds among louder ones, and just after the background falls.
 - Steady noise isn't kept. That's a matter of chance: in an hour of 50 single bins, trials gave no
-  false segments, even when the frames overlapped by half. The tests use only noise whose frames are
-  independent. Noise that changes more slowly than the frames, as in a narrow filter, is often kept:
-  see REVIEWS.md.
+  false segments, even when the frames overlapped by half. The tests include narrow filters, noise
+  that rings, and absorb times of hours. slow/radio.stet tries 1,024 bins at 10,000 frames a second.
 - `noise_db` is near the noise's mean, and so a strength is near the sound's.
 - The size of the pushes makes no difference, and nor does how a hole is divided among skips and
   zeros.

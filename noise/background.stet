@@ -1,4 +1,5 @@
 // Says what one band's noise is, and how high a level has to be to stand out from it.
+import ./calm { Calm }
 import ./floor { Floor, Stagger, is_at_most_last, windows }
 import ./level { Level, Rise }
 import ./roughness { Roughness, greatest_deviation_for }
@@ -15,7 +16,17 @@ pub data Tuning {
 const floor_to_mean = 6
 const mean_to_peaks = 4
 
-pub type Background { pub readonly floor: Floor, pub readonly margin: Rise, roughness: Roughness }
+// In noise that rings, an average of more readings than this may be little steadier.
+const steadiest_smoothing = 8
+
+pub type Background {
+  pub readonly floor: Floor,
+  pub readonly margin: Rise,
+  roughness: Roughness,
+  calm: Calm,
+  widest_allowance: Int,
+} where widest_allowance >= 0
+  claim @widest_allowance == widest_allowance_for(@roughness.smoothing)
 
 pub fn Background.new(tuning: Tuning, first: Level) -> Background {
   claim result.floor.seen == [first]
@@ -25,6 +36,8 @@ pub fn Background.new(tuning: Tuning, first: Level) -> Background {
     floor: Floor.new(tuning.stagger, first),
     margin: tuning.margin,
     roughness: Roughness.new(tuning.stagger, tuning.smoothing, first),
+    calm: Calm.new(tuning.smoothing, first),
+    widest_allowance: widest_allowance_for(tuning.smoothing),
   }
 }
 
@@ -36,47 +49,53 @@ pub fn Background.add(edit self, level: Level, jitter: F64) {
 
   @floor.add(level)
   @roughness.add(level, jitter, @floor.level())
+  @calm.follow(@floor.level())
+  if @calm.is_sample_due() { @calm.add_sample(level, @estimate().peaks) }
 }
 
-// The noise's mean level. A floor is a minimum, so it's lower than that. The quietest stretch's
-// mean is nearer, but may have activity in it, so it counts only as far as the lulls explain.
-pub fn Background.noise(self) -> Int {
-  claim is_near_floor(
-    result,
-    @floor.seen,
-    @floor.stagger,
-    widest_allowance_for(@roughness.smoothing),
-  )
+// The noise's mean level, and the level that its peaks reach.
+pub data Estimate { noise: Int, peaks: Int }
 
-  floor = @floor.level()
-  @roughness.quietest.mean.clamp(floor, floor + floor_to_mean * @roughness.lull_deviation())
+// Each way of measuring the noise can take it to be lower than it is, so the higher counts.
+pub fn Background.estimate(self) -> Estimate {
+  spec allowance = widest_allowance_for(@roughness.smoothing)
+
+  claim is_near_floor(result.noise, @floor.seen, @floor.stagger, allowance)
+  claim is_near_floor(result.peaks, @floor.seen, @floor.stagger, allowance)
+  claim result.peaks >= result.noise
+
+  (one, other) = (@estimate_by_jitter(), @estimate_by_calm())
+  Estimate { noise: max(one.noise, other.noise), peaks: max(one.peaks, other.peaks) }
 }
 
-// Only a level above this is evidence of activity.
-pub fn Background.threshold(self) -> Int {
-  claim is_near_floor(
-    result - @margin,
-    @floor.seen,
-    @floor.stagger,
-    widest_allowance_for(@roughness.smoothing),
-  )
-  claim result >= @noise() + @margin
-
+fn Background.estimate_by_jitter(self) -> Estimate {
+  // A floor is a minimum, so it's lower than the mean. The quietest stretch's mean is nearer, but
+  // may have activity in it, so it counts only as far as the lulls explain.
+  (floor, lull_deviation) = (@floor.level(), @roughness.lull_deviation())
+  noise = @roughness.quietest.mean.clamp(floor, floor + floor_to_mean * lull_deviation)
   deviation = min(@roughness.quietest.deviation, @roughness.greatest_deviation)
-  peaks = @noise() + mean_to_peaks * deviation
+  peaks = noise + mean_to_peaks * deviation
 
   // When a hum stops, the floor falls at once to noise that may be rougher than the quietest
   // stretch. So a level under that stretch's mean doesn't start a segment,
   unmeasured = @roughness.quietest.mean - 2 * @margin
 
   // unless the lulls show that the noise can't reach so high.
-  highest = @floor.level() + (floor_to_mean + mean_to_peaks) * @roughness.lull_deviation()
-  min(max(peaks, unmeasured), highest) + @margin
+  highest = floor + (floor_to_mean + mean_to_peaks) * lull_deviation
+  Estimate { noise, peaks: min(max(peaks, unmeasured), highest) }
+}
+
+// A faint sound is calm too, and could raise the peaks until they hid louder ones. So the mean
+// can't pass the quietest stretch's, and this counts only as far as the lulls are rough.
+fn Background.estimate_by_calm(self) -> Estimate {
+  highest = @floor.level() + @roughness.share_of(@widest_allowance)
+  noise = min(min(@calm.mean, @roughness.quietest.mean), highest)
+  Estimate { noise, peaks: min(noise + @calm.rise_to_peaks, highest) }
 }
 
 // The furthest above the floor that the noise's peaks are ever taken to be.
-pub spec fn widest_allowance_for(smoothing: Int) -> Int {
-  (floor_to_mean + mean_to_peaks) * greatest_deviation_for(smoothing)
+pub fn widest_allowance_for(smoothing: Int) -> Int {
+  (floor_to_mean + mean_to_peaks) * greatest_deviation_for(min(smoothing, steadiest_smoothing))
 }
 
 pub spec fn Background.uses_tuning(self, tuning: Tuning) -> Bool {

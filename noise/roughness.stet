@@ -40,10 +40,15 @@ pub fn greatest_deviation_for(smoothing: Int) -> Rise {
 // The jitter of some frames, added up.
 data Scatter { frames: Int = 0, jitter: F64 = 0.0 }
 
-fn Scatter.deviation(self, smoothing: Int) -> Rise {
+fn Scatter.mean_jitter(self) -> F64 {
   caution = if @frames < enough_frames { cautious_frames } else { 0.0 }
-  deviation_of((@jitter + caution * greatest_jitter) / (F64(@frames) + caution), smoothing)
+  (@jitter + caution * greatest_jitter) / (F64(@frames) + caution)
 }
+
+fn Scatter.deviation(self, smoothing: Int) -> Rise { deviation_of(@mean_jitter(), smoothing) }
+
+// The lulls of noise in a narrow filter have at least about this jitter, even if it rings.
+const narrow_jitter = 0.35
 
 // A level is in a lull if it's within this many of the greatest deviations above the floor.
 const floor_to_lull = 2
@@ -133,6 +138,17 @@ pub fn Roughness.lull_deviation(self) -> Rise {
   claim result <= @greatest_deviation
 
   min(@lulls.scatters[windows - 1].deviation(@smoothing), @greatest_deviation)
+}
+
+// How much of the widest allowance the lulls are rough enough to need. It falls away quickly, since
+// the edges of sounds give even a smooth band's lulls some jitter.
+pub fn Roughness.share_of(self, widest: Int) -> Int {
+  require widest >= 0
+
+  claim 0 <= result <= widest
+
+  ratio = @lulls.scatters[windows - 1].mean_jitter() / narrow_jitter
+  (F64(widest) * ratio * ratio).to_int_clamped(0, widest)
 }
 
 fn Roughness.stretch(self, frames: Int) -> Stretch {

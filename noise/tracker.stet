@@ -1,11 +1,11 @@
 // Averages one band's readings, and follows the background of those averages. It goes on as if lost
 // readings had been cut out, unless there are so many in a row that it begins again.
-import ./background { Background, Tuning, is_near_floor, widest_allowance_for }
+import ./background { Background, Estimate, Tuning, is_near_floor, widest_allowance_for }
 import ./level { Level, level_of, silence }
 import ./roughness
 
 // What was known when a reading came in. It's judged by this and not by a later background, which
-// may have fallen since.
+// may have fallen since. Only a level above the threshold is evidence of activity.
 pub data Surroundings { smoothed: Level, noise: Int, threshold: Int }
 
 pub type Tracker {
@@ -58,7 +58,8 @@ pub fn Tracker.add(edit self, power: F64) -> Surroundings? {
   }
 
   background = @background else never
-  Surroundings { smoothed, noise: background.noise(), threshold: background.threshold() }
+  Estimate { noise, peaks } = background.estimate()
+  Surroundings { smoothed, noise, threshold: peaks + @tuning.margin }
 }
 
 // Takes note that the next few readings were lost.
@@ -84,7 +85,7 @@ pub fn Tracker.noise(self) -> Int? {
   claim (result is none) == (@kept().size < @tuning.smoothing)
   claim if result is some(noise) { is_noise_of(noise, @kept(), @tuning) }
 
-  @background.map(background => background.noise())
+  @background.map(background => background.estimate().noise)
 }
 
 // A running sum would be quicker, but one huge reading would leave its rounding error in it.

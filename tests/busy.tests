@@ -21,6 +21,17 @@ test "a call is found soon after a loud background stops" {
   expect scene.activity() == [(stop + 100, stop + 130)]
 }
 
+test "a song that begins as a loud background stops isn't measured against that" {
+  var scene = Scene.noisy(1, 3000, 1)
+  scene.raise(0, 0, 1200, 40.0)
+  for onset in 1225..2950 by 70 { scene.add_tone(0, onset, onset + 45, 16.0) }
+
+  var detector = Detector.new(settings_for(1))
+  segments = detector.push(scene.readings)
+  expect detector.noise_db(0) is some(db) and db.abs() < 6.0
+  expect segments.last() is some(song) and song.onset < 1400 * hop and song.offset >= 2950 * hop
+}
+
 test "rough calls that leave only short pauses aren't taken for the noise" {
   var scene = Scene.noisy(1, 3000, 32)
   calls = Scene.noisy(1, 3000, 1, seed: 2)

@@ -35,8 +35,8 @@ fn deviation(jitter: F64, smoothing: Int) -> Int {
   (434.0 * (jitter / 0.564) / F64(smoothing).sqrt()).to_int_clamped(0, 640_000)
 }
 
-// The deviation of these averages, going by the newest two readings of each.
-fn measure(powers: [F64], which: [Int], smoothing: Int) -> Int {
+// The mean jitter between the newest two readings of each of these averages.
+fn measure(powers: [F64], which: [Int], smoothing: Int) -> F64 {
   var jitter = 0.0
   for first in which {
     (a, b) = (powers[first + smoothing - 2], powers[first + smoothing - 1])
@@ -45,13 +45,14 @@ fn measure(powers: [F64], which: [Int], smoothing: Int) -> Int {
   }
 
   caution = if which.size < 64 { 4.0 } else { 0.0 }
-  deviation((jitter + caution * 0.637) / (F64(which.size) + caution), smoothing)
+  (jitter + caution * 0.637) / (F64(which.size) + caution)
 }
 
 // The mean and the deviation of the averages `from..to`.
 fn stretch(powers: [F64], averages: [Int], from: Int, to: Int, smoothing: Int) -> (Int, Int) {
   mean = (F64(averages[from..to].sum()) / F64(to - from)).round().to_int() else never
-  (mean, measure(powers, List.filled_by(to - from, at => from + at), smoothing))
+  which = List.filled_by(to - from, at => from + at)
+  (mean, deviation(measure(powers, which, smoothing), smoothing))
 }
 
 // The floor, once each average is known.
@@ -77,8 +78,44 @@ fn lulls_in(averages: [Int], floors: [Int], reach: Int) -> List<Int> {
   lulls
 }
 
-// The noise and the threshold, once the average with the last of these floors is known.
-fn background(powers: [F64], averages: [Int], floors: [Int], choices: Choices) -> (Int, Int) {
+// The mean and the deviation of the calm averages, going by every `smoothing`th one. Each is judged
+// by the peaks from before it was sampled, and counts once those are known.
+fn calm_of(averages: [Int], floors: [Int], peaks: [Int], smoothing: Int) -> (F64, F64) {
+  var mean = -330_000.0, scatter = 0.0, weight = 2
+  var shift = 0, measured = 0, not_calm = 0
+  for at in 1..floors.size {
+    if (floors[at] - floors[shift]).abs() > 350 {
+      if floors[at] > floors[shift] { mean = 310_000.0 }
+      shift = at
+      measured = 0
+      not_calm = 0
+      weight = min(weight, 10)
+    }
+
+    if at % smoothing != 0 or at == peaks.size { continue }
+    not_calm += Int(averages[at] > peaks[at])
+    if measured == 0 and not_calm >= 12 { mean = -330_000.0 }
+    four = List.filled_by(4, back => at - back * smoothing)
+    if four.any(one => one < max(shift, 1) or averages[one] > peaks[one]) { continue }
+
+    measured += 1
+    weight += 1
+    later = F64(averages[four[1]])
+    mean = if measured == 1 { later } else { mean + (later - mean) / F64(min(measured, 8)) }
+    scatter += ((later - F64(averages[four[2]])).abs() / 1.128 - scatter) / F64(min(weight, 64))
+  }
+
+  (mean, scatter)
+}
+
+// The noise and its peaks, once the average with the last of these floors is known.
+fn background(
+  powers: [F64],
+  averages: [Int],
+  floors: [Int],
+  peaks_so_far: [Int],
+  choices: Choices,
+) -> (Int, Int) {
   Choices { stagger, smoothing, margin, .. } = choices
   last = floors.size - 1
   complete = last / stagger
@@ -95,10 +132,17 @@ fn background(powers: [F64], averages: [Int], floors: [Int], choices: Choices) -
   }
 
   lulls = lulls_in(averages, floors, 2 * roughest).filter(at => at > oldest * stagger)
-  at_floor = min(measure(powers, lulls, smoothing), roughest)
+  jitter = measure(powers, lulls, smoothing)
+  at_floor = min(deviation(jitter, smoothing), roughest)
   noise = mean.clamp(floor, floor + 6 * at_floor)
-  peaks = max(noise + 4 * min(measured, roughest), mean - 2 * margin)
-  (noise, min(peaks, floor + 10 * at_floor) + margin)
+  peaks = min(max(noise + 4 * min(measured, roughest), mean - 2 * margin), floor + 10 * at_floor)
+
+  widest = 10 * deviation(0.637, min(smoothing, 8))
+  highest = floor + (F64(widest) * (jitter / 0.35) * (jitter / 0.35)).to_int_clamped(0, widest)
+  (calm_mean, scatter) = calm_of(averages, floors, peaks_so_far, smoothing)
+  calm_noise = min(calm_mean.round().to_int() else never, min(mean, highest))
+  calm_peaks = min(calm_noise + ((3.5 * scatter).to_int() else never), highest)
+  (max(noise, calm_noise), max(peaks, calm_peaks))
 }
 
 // What became of one reading. It stood out if its excess isn't 0.
@@ -138,17 +182,23 @@ fn judge_real(all: [F64?], frames: [Int], choices: Choices) -> List<Judged> {
   powers = frames.filter_map(frame => all[frame])
   averages = averages_of(powers, choices.smoothing)
   floors = floors_of(averages, choices.stagger)
+  var earlier_peaks = List<Int>()
+  for last in 0..averages.size {
+    earlier_peaks.push(background(powers, averages, floors[..last + 1], earlier_peaks, choices).1)
+  }
+
   List.filled_by(powers.size, at => {
     last = at - choices.smoothing + 1
     if last < 0 { return Judged { noise_db: none } }
-    (noise, threshold) = background(powers, averages, floors[..last + 1], choices)
+    (noise, peaks) =
+      background(powers, averages, floors[..last + 1], earlier_peaks[..last + 1], choices)
     in_time = frames[at..].first_items(choices.smoothing)
       .count(frame => frame < frames[at] + choices.smoothing)
     support = averages[last..last + in_time].max() else never
     height = min(support, level(powers[at]))
     Judged {
       noise_db: F64(noise) / 100.0,
-      excess: max(height - threshold, 0),
+      excess: max(height - peaks - choices.margin, 0),
       strength: height - noise,
     }
   })

@@ -1,6 +1,6 @@
 // Steady noise isn't kept, even if its frames resemble each other or the absorb time is long.
 import activity { Detector, Settings, detect }
-import ./scenes { Scene, hop, settings_for }
+import ./scenes { Scene, hop, power_of, settings_for }
 
 test "noise in narrow filters isn't kept, and a call in it is found in its own band" {
   set_time_limit(120s)
@@ -22,6 +22,13 @@ test "noise in narrow filters isn't kept, and a call in it is found in its own b
   expect segments.count(segment => segment.bands.size > 1) <= 5
 }
 
+test "a lasting rise in narrow filters is absorbed in time" {
+  var scene = Scene.filtered(3000, seed: each(1..=4))
+  db = each(6.0, 20.0)
+  for band in 0..26 { scene.raise(band, 1100, 3000, db) }
+  expect scene.activity().all(((_, offset)) => offset < 2100)
+}
+
 // In this noise, one average happens to be about 15 dB below the mean.
 test "a rare low in a single bin doesn't make the rest of a long absorb time stand out" {
   readings = Scene.noisy(1, 60_000, 1, seed: 522_897).readings
@@ -38,9 +45,11 @@ type Doublings = Int where 0 <= it <= 12
 type Deviations = Int where 0 <= it <= 6
 
 // Makes one average as rare a low as this many standard deviations. A long enough absorb time has
-// such a low in it, and 6 takes about a billion frames.
+// such a low in it, and 6 takes about a billion frames. It goes no lower than 13 dB under the mean,
+// or the noise's own peaks would come near the 21.3 dB that has to be kept.
 fn Scene.add_low(edit self, from: Int, smoothing: Int, bins: Int, deviations: Int) {
-  mean = (1.0 - F64(deviations) / (3.0 * F64(bins * smoothing).sqrt())).powi(3)
+  rare = (1.0 - F64(deviations) / (3.0 * F64(bins * smoothing).sqrt())).powi(3)
+  mean = max(rare, power_of(-13.0))
   total = @readings[from..from + smoothing].sum()
   for at in from..from + smoothing { @readings[at] *= mean * F64(smoothing) / total }
 }
