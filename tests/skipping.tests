@@ -5,13 +5,14 @@ import ./scenes { Scene, edges, hop, marks, settings_for }
 const plain = settings_for(1)
 
 // Some frames of a stream.
-type Part = quiet(Size) | call(Size) | hole(Int)
+type Part = quiet(Size) | call(Size) | hole(Int) | reading(F64)
 
 fn Detector.play(edit self, parts: [Part]) -> List<Segment> {
   parts.flat_map(part => match part {
     :quiet(frames) => @push(List.filled(frames, 1.0))
     :call(frames) => @push(List.filled(frames, 1000.0))
     :hole(frames) => @skip(frames)
+    :reading(power) => @push([power])
   })
 }
 
@@ -64,6 +65,43 @@ test "the noise is remembered through a hole that's shorter than the hold time" 
     .play_out([:quiet(300), :hole(1000), :call(50)])
   expect longer.map(edges) == [(208_000, 208_000, 216_000, 219_200)]
   expect longer.map(marks) == [(0, true, false)]
+}
+
+const sleepy = Settings { ..plain, hold_time: 10m }
+
+fn after_call(parts: [Part]) -> List<Segment> {
+  var detector = Detector.new(sleepy)
+  detector.play([:quiet(200), :call(30)]) + detector.play_out(parts)
+}
+
+test "a call helps a faint reading after a hole only if that's shorter than the gap" {
+  call = (30_400, 32_000, 36_800, 36_800)
+  expect after_call([:hole(30_000), :quiet(2), :reading(4.0)]).map(edges) == [call]
+  expect after_call([:hole(30), :reading(4.0)]).map(edges) == [call]
+  expect after_call([:hole(29), :reading(4.0)]).map(edges) == [(30_400, 32_000, 41_600, 44_800)]
+  expect after_call([:hole(3), :quiet(2), :reading(4.0)]).map(edges)
+    == [(30_400, 32_000, 37_760, 40_960)]
+}
+
+test "a call is found from its first frame on waking, however soon the next sleep comes" {
+  long = after_call([:hole(30_000), :call(30)])[1..]
+  expect long.map(edges) == [(4_836_800, 4_836_800, 4_841_600, 4_844_800)]
+  expect long.map(marks) == [(0, true, false)]
+
+  short = after_call([:hole(30_000), :call(1), :hole(30_000)])[1..]
+  expect short.map(edges) == [(4_836_800, 4_836_800, 4_836_960, 4_836_960)]
+}
+
+test "a sound that runs into a sleep doesn't make a segment of the noise on waking" {
+  false_alarms = List.filled_by(50, seed => seed).count(seed => {
+    var scene = Scene.noisy(256, 430, 1, seed)
+    for band in 0..256 { scene.raise(band, 300, 330, 30.0) }
+    var detector = Detector.new(Settings { ..sleepy, bands: 256 })
+    _ = detector.push(scene.readings[..256 * 330]) + detector.skip(30_000)
+    detector.push(scene.readings[256 * 330..]) + detector.finish() != []
+  })
+
+  expect false_alarms <= 2
 }
 
 test "the absorb time counts only real readings" {
