@@ -1,6 +1,6 @@
 // What becomes of a band whose input is lost. The background reads 1, and a call reads 1,000.
 import activity { Detector, Segment, Settings, detect }
-import ./scenes { Scene, edges, hop, marks, settings_for }
+import ./scenes { Scene, edges, hop, marks, power_of, settings_for }
 
 fn lossy(bands: Int) -> Settings { Settings { ..settings_for(bands), zero_is_lost: true } }
 
@@ -106,4 +106,37 @@ test "frames are a hole only if every band is lost" {
   with_holes = detect(lossy(2), scene.readings)
   expect with_holes.map(edges) == [(30_400, 32_000, 48_000, 48_000)]
   expect with_holes.map(marks) == [(3 * hop, false, true)]
+}
+
+type Frames = Int where 0 <= it <= 12
+type Smoothing = Int where 1 <= it <= 12
+type Decibels = Int where 0 <= it <= 30
+
+// A reading of so many decibels, after a loss of so many frames.
+data Later { lost: Frames, db: Decibels }
+
+test "once a band has been lost for the gap, what it heard before makes no difference" (
+  sound: [Decibels],
+  gap: Frames,
+  longer: Frames,
+  later: [Later],
+  smoothing: Smoothing,
+  is_hole: Bool,
+) {
+  heard = sound.first_items(20).map(db => power_of(F64(db)))
+  loss = run(max(gap, 1) + longer, 0.0)
+  rest = later.first_items(20).flat_map(one => run(one.lost / 4, 0.0) + [power_of(F64(one.db))])
+  woke = (300 + heard.size + loss.size) * hop
+
+  // The other band is lost along with this one, or else never.
+  settings = Settings { ..lossy(2), gap: gap * 10ms, smoothing }
+  found = [heard, run(heard.size, 1.0)].map(before => {
+    powers = run(300, 1.0) + before + loss + rest
+    readings = powers.flat_map(power => [power, if is_hole { min(power, 1.0) } else { 1.0 }])
+    detect(settings, readings)
+      .filter(segment => segment.offset > woke)
+      .map(segment => (segment.onset, segment.offset, segment.strength_db))
+  })
+
+  expect found[0] == found[1]
 }
