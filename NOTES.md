@@ -21,7 +21,8 @@
 7. A segment names just the bands that stood out during its activity, and there's at least one.
 8. What `ongoing()` and `keep_from()` tell me is never taken back by a later segment, or by one
    that's left out.
-9. Lost input is never taken for a sound, and never lowers my floor.
+9. Lost input is never taken for a sound, and never lowers my floor. Once a band has been lost for
+   as long as the gap, no sound from before that helps its later readings to count.
 10. No segment starts or ends in a hole, and positions after one are exact.
 11. It makes no difference how I divide a hole among skips, or, with `zero_is_lost`, among skips and
     zeros.
@@ -36,6 +37,9 @@
 - Each frame is judged `smoothing - 1` frames late, counting lost ones, by the averages that are
   complete by then. So a sound that begins just before a loss has fewer averages, and has to be
   louder.
+- After a loss as long as the gap, the band's noise stands in for the earlier readings in the averages
+  that later ones are judged by. So a sound that's heard for a few frames between two such losses
+  counts as a sound of that length. The noise itself is still measured across the loss.
 - A band forgets its noise on the first frame that makes its loss last the hold time, and `noise_db`
   is none from then. One real reading starts the count again.
 - Without `zero_is_lost`, 0 is a real reading, at -3,300 dB. After `smoothing` zeros in a row the
@@ -54,7 +58,7 @@
 - A peak of the noise can count as part of a sound if one average has both, so in noise an edge may
   be up to `smoothing - 1` frames further out. One within the gap prolongs a segment. A single bin
   has about one in ten hours, so with hundreds of bins and a gap of minutes, raise `margin_db`.
-  Averages reach across a hole, so such a peak may be on its far side, and be a segment of its own.
+  Averages reach across a hole that's shorter than the gap, so such a peak may be on its far side.
 - A strength is that of an average, so a sound that's shorter than the smoothing reads low. Levels
   and `margin_db` are rounded to 0.01 dB.
 - Bands of equal strength are listed by their number.

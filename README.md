@@ -85,6 +85,8 @@ That prints `30400..46080: 1280 lost, clipped: false`, and then
 - A band goes on as if its lost readings had been cut out, and only its real ones count toward
   `absorb_time`. Once it has been lost for `hold_time` without a break, it forgets its noise, and
   begins again as at the start of a stream.
+- Once a band has been lost for as long as the gap, a sound from before the loss doesn't help its
+  later readings to count. They have to be loud enough by themselves.
 - A *hole* is a run of frames in which every band is lost, by either means. It's a pause like any
   other, so it splits a segment just if the pause reaches the gap. A lead-in or a tail stops at one.
 - A segment's `lost_samples` is how many of its samples are in holes. `is_onset_clipped` says that
@@ -213,7 +215,8 @@ be kept and its bands to be listed, or a sound of 20 dB to be missed.
 - A loud frame is kept and its band is listed, however rough the noise. A frame is *loud* if its
   reading, and an average that includes it, are far enough above the band's lowest recent average.
   The average that includes it has to be complete by `smoothing - 1` frames later, counting lost
-  ones. If `shortest_activity` is more than a frame, it has to be among loud frames, in any bands,
+  ones. If the frame comes within an average of a loss as long as the gap, that average has to be
+  far enough whatever came before its last such loss. If `shortest_activity` is more than a frame, it has to be among loud frames, in any bands,
   that span that long with no break that reaches the gap.
 - For `detect`, with the default margin and a smoothing of 8 or more, 21.3 dB is far enough, if one
   band stays that loud for `shortest_activity`.

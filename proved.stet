@@ -218,9 +218,12 @@ spec fn is_long_and_far_above(powers: [F64?], from: Int, to: Int, chosen: Settin
 spec fn is_far_above(powers: [F64?], frame: Int, chosen: Settings) -> Bool {
   any count: Int {
     any hold: Int {
-      is_recent(count, chosen)
-        and chosen.is_held_for(hold)
-        and rises_by(powers, frame, chosen.smoothing, hold, 2130, count)
+      any bridge: Int {
+        is_recent(count, chosen)
+          and chosen.is_held_for(hold)
+          and chosen.is_just_under(chosen.gap, bridge)
+          and rises_by(powers, frame, chosen.smoothing, hold, bridge, 2130, count)
+      }
     }
   }
 }
@@ -336,5 +339,9 @@ proof fn is_loud_by_default(powers: [F64?], frame: Int, chosen: Settings, tuning
 
   prove every hold: Int {
     if chosen.is_held_for(hold) { hold == tuning.hold }
+  }
+
+  prove every bridge: Int {
+    if chosen.is_just_under(chosen.gap, bridge) { bridge == tuning.bridge }
   }
 }

@@ -111,7 +111,13 @@ internal fn Settings.plan(self) -> Plan fails BadSetting {
     bands: @bands,
     zero_is_lost: @zero_is_lost,
     spacing,
-    tuning: Tuning { smoothing: @smoothing, stagger, margin: @margin(), hold: @hold() },
+    tuning: Tuning {
+      smoothing: @smoothing,
+      stagger,
+      margin: @margin(),
+      hold: @hold(),
+      bridge: (spacing.gap - 1) / @hop,
+    },
   }
 }
 
@@ -181,11 +187,16 @@ internal spec fn Settings.is_tuned_by(self, tuning: Tuning) -> Bool {
     and tuning.margin >= 1
     and (@margin_db * 100.0).round().to_int() == tuning.margin
     and @is_held_for(tuning.hold)
+    and @is_just_under(@gap, tuning.bridge)
 }
 
-// A loss of one more frame than this is the shortest that lasts the hold time.
 internal spec fn Settings.is_held_for(self, frames: Int) -> Bool {
-  time = (@hold_time else @absorb_time).micros() * @sample_rate
+  @is_just_under(@hold_time else @absorb_time, frames)
+}
+
+// A loss of one more frame than this is the shortest that lasts that long.
+internal spec fn Settings.is_just_under(self, duration: Duration, frames: Int) -> Bool {
+  time = duration.micros() * @sample_rate
   (frames == 0 or 0 < frames and frames * @hop * 1_000_000 < time)
     and time <= (frames + 1) * @hop * 1_000_000
 }

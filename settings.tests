@@ -5,7 +5,7 @@ test "the defaults, at a rate that doesn't divide evenly" {
     bands: 4,
     zero_is_lost: false,
     spacing: Spacing { hop: 512, gap: 13_230, lead_in: 4410, tail: 8820 },
-    tuning: Tuning { smoothing: 8, stagger: 106, margin: 200, hold: 861 },
+    tuning: Tuning { smoothing: 8, stagger: 106, margin: 200, hold: 861, bridge: 25 },
   }
 }
 

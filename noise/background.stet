@@ -8,8 +8,9 @@ pub data Tuning {
   smoothing: Int,  // How many readings each level is the average of.
   stagger: Stagger,
   margin: Rise,
-  hold: Int,  // How many readings in a row a band can lose, and still remember its noise.
-} where smoothing >= 1 and hold >= 0
+  hold: Int,    // How many readings in a row a band can lose, and still remember its noise.
+  bridge: Int,  // How many it can lose, and still have those before help those after to count.
+} where smoothing >= 1 and hold >= 0 and bridge >= 0
 
 // These are in standard deviations, and were chosen by trials on Gaussian noise. They're the
 // furthest that a floor sinks below the noise's mean, and how far its peaks rise above that.

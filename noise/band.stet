@@ -3,10 +3,16 @@
 // Averaging a few readings steadies the noise, but it also smears the edges of a sound. So a
 // reading counts only as far as both it and some average that includes it stand out. That keeps the
 // edges sharp, and means that a reading waits until the last such average is known.
+//
+// After a loss that's too long to bridge, a reading has to stand out without the help of any sound
+// from before that.
 import ./background { Tuning, widest_allowance_for }
 import ./floor { windows }
 import ./level { Level, Rise, level_of, silence }
-import ./tracker { Surroundings, Tracker, all_lost, averages_of, is_true_to, remembered }
+import ./tracker {
+  Surroundings, Tracker, all_lost, averages_of, is_true_to, is_unaided_in, padded_average,
+  remembered,
+}
 
 // How far a reading is above the threshold, and above the noise, in hundredths of a decibel.
 pub data Evidence { excess: Rise, strength: Rise } where excess >= 1
@@ -73,11 +79,12 @@ pub fn Band.judge_oldest(edit self) -> Evidence? {
   // If the oldest is real, every average that ends with a waiting reading includes it. A band that
   // has forgotten it needs more readings than can be waiting before it has another average.
   spec frame = @history.size - @waiting.size
+  is_waking = @waiting[0].surroundings?.is_waking else false
   var support: Level = silence
   for done, reading in @waiting {
-    invariant support == highest(@history, frame, frame + done)
+    invariant support == highest(@history, frame, frame + done, is_waking)
 
-    if reading.surroundings is some(then) { support = max(support, then.smoothed) }
+    if reading.surroundings is some(then) { support = max(support, support_from(then, is_waking)) }
   }
 
   oldest = @waiting.pop_front() else never
@@ -86,6 +93,12 @@ pub fn Band.judge_oldest(edit self) -> Evidence? {
   level = min(support, level_of(try oldest.power))
   if level <= then.threshold { return none }
   Evidence { excess: level - then.threshold, strength: level - then.noise }
+}
+
+// The average that a reading is judged by. Later losses make no difference to one that isn't
+// waking.
+fn support_from(then: Surroundings, is_waking: Bool) -> Level {
+  if is_waking { then.unaided } else { then.smoothed }
 }
 
 pub fn Band.is_oldest_lost(self) -> Bool {
@@ -115,30 +128,35 @@ pub spec fn Band.evidence_at(self, frame: Int) -> Evidence? {
 
   if not 0 <= frame < @history.size { return none }
   then = try @history[frame]
-  level = min(highest(@history, frame, frame + @tuning().smoothing), level_of(try @powers()[frame]))
+  support = highest(@history, frame, frame + @tuning().smoothing, then.is_waking)
+  level = min(support, level_of(try @powers()[frame]))
   if level <= then.threshold { return none }
   Evidence { excess: level - then.threshold, strength: level - then.noise }
 }
 
 // The highest average that one of the frames `from..to` completed.
-spec fn highest(history: [Surroundings?], from: Int, to: Int) -> Level {
-  claim every at in from..to { smoothed_at(history, at) <= result }
-  claim result == silence or any at in from..to { smoothed_at(history, at) == result }
+spec fn highest(history: [Surroundings?], from: Int, to: Int, is_waking: Bool) -> Level {
+  claim every at in from..to { support_at(history, at, is_waking) <= result }
+  claim result == silence or any at in from..to { support_at(history, at, is_waking) == result }
   decreases max(to - from, 0)
 
   if to <= from { return silence }
-  max(highest(history, from, to - 1), smoothed_at(history, to - 1))
+  max(highest(history, from, to - 1, is_waking), support_at(history, to - 1, is_waking))
 }
 
-spec fn smoothed_at(history: [Surroundings?], frame: Int) -> Level {
-  if 0 <= frame < history.size and history[frame] is some(then) { then.smoothed } else { silence }
+spec fn support_at(history: [Surroundings?], frame: Int, is_waking: Bool) -> Level {
+  if 0 <= frame < history.size and history[frame] is some(then) {
+    support_from(then, is_waking)
+  } else {
+    silence
+  }
 }
 
 // These are the surroundings of the last of the readings.
 spec fn is_known_from(surroundings: Surroundings?, powers: [F64?], tuning: Tuning) -> Bool {
   averages = averages_at(powers, tuning.smoothing, tuning.hold)
   then = surroundings else return averages.size == 0
-  is_true_to(then, averages, tuning)
+  is_true_to(then, averages, tuning) and is_unaided_in(then, powers, tuning)
 }
 
 // The reading, and an average that includes it, are more than the margin above one of the averages
@@ -149,6 +167,7 @@ pub spec fn is_above_floor(powers: [F64?], frame: Int, tuning: Tuning) -> Bool {
     frame,
     tuning.smoothing,
     tuning.hold,
+    none,
     tuning.margin + 1,
     windows * tuning.stagger,
   )
@@ -158,16 +177,19 @@ pub spec fn is_above_floor(powers: [F64?], frame: Int, tuning: Tuning) -> Bool {
 pub spec fn is_loud(powers: [F64?], frame: Int, tuning: Tuning) -> Bool {
   rise = widest_allowance_for(tuning.smoothing) + 2 * tuning.margin
   count = (windows - 1) * tuning.stagger + 1
-  tuning.margin >= 1 and rises_by(powers, frame, tuning.smoothing, tuning.hold, rise, count)
+  tuning.margin >= 1
+    and rises_by(powers, frame, tuning.smoothing, tuning.hold, tuning.bridge, rise, count)
 }
 
 // The frame's reading is real. It, and an average that was completed within `smoothing` frames and
-// so includes it, are both this far above one of the last `count` averages when it came in.
+// so includes it, are both this far above one of the last `count` averages when it came in. With a
+// bridge, the average has to be so without help from before a longer loss than that.
 pub spec fn rises_by(
   powers: [F64?],
   frame: Int,
   smoothing: Int,
   hold: Int,
+  bridge: Int?,
   rise: Int,
   count: Int,
 ) -> Bool {
@@ -179,7 +201,20 @@ pub spec fn rises_by(
     level_of(power) >= least and any around in frame..min(frame + smoothing, powers.size) {
       averages_at(powers[..around + 1], smoothing, hold).last() is some(average)
         and average >= least
+        and if bridge is some(most) {
+          remembered(powers[..frame + 1], most).size >= smoothing
+            or needs_no_help(powers[..around + 1], smoothing, hold, most, least)
+        }
     }
+  }
+}
+
+// Either the last average doesn't reach back across a loss that's longer than the bridge, or it
+// would be this high whatever level had come before that.
+spec fn needs_no_help(powers: [F64?], smoothing: Int, hold: Int, bridge: Int, least: Int) -> Bool {
+  awake = remembered(powers, bridge).size
+  awake >= smoothing or every before: Int {
+    padded_average(remembered(powers, hold), awake, smoothing, before) >= least
   }
 }
 

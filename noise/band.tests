@@ -1,5 +1,5 @@
 // The tests begin with 100 equal readings, which is enough to show that the noise is smooth.
-const tuning = Tuning { smoothing: 4, stagger: 80, margin: 200, hold: 50 }
+const tuning = Tuning { smoothing: 4, stagger: 80, margin: 200, hold: 50, bridge: 29 }
 
 fn judge(powers: [F64]) -> List<Evidence?> {
   var band = Band.new(tuning), judged = List<Evidence?>()

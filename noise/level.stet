@@ -15,6 +15,8 @@ pub fn level_of(power: F64) -> Level {
   (1000.0 * power.log10()).round().to_int_clamped(silence, loudest)
 }
 
+pub fn power_at(level: Int) -> F64 { F64(10).pow(F64(level) / 1000.0) }
+
 pub fn decibels(hundredths: Int) -> F64 {
   claim if 0 <= hundredths <= 640_000 { 0.0 <= result <= 6401.0 }
 
@@ -24,4 +26,5 @@ pub fn decibels(hundredths: Int) -> F64 {
 expect level_of(1.0) == 0 and level_of(2.0) == 301 and level_of(0.001) == -3000
 expect level_of(0.0) == silence and level_of(F64.from_bits(1)) == -323_306
 expect level_of(F64.max_value()) == 308_255
+expect power_at(0) == 1.0 and power_at(silence) == 0.0 and level_of(power_at(-301)) == -301
 expect decibels(-301) == -3.01

@@ -1,4 +1,4 @@
-const tuning = Tuning { smoothing: 4, stagger: 80, margin: 200, hold: 50 }
+const tuning = Tuning { smoothing: 4, stagger: 80, margin: 200, hold: 50, bridge: 29 }
 
 test "the average of equal powers is that power, however large or small" {
   smoothing = each(1..=40)

@@ -187,14 +187,38 @@ fn judge_real(all: [F64?], frames: [Int], choices: Choices) -> List<Judged> {
     earlier_peaks.push(background(powers, averages, floors[..last + 1], earlier_peaks, choices).1)
   }
 
+  backgrounds = List.filled_by(averages.size, last => {
+    background(powers, averages, floors[..last + 1], earlier_peaks[..last + 1], choices)
+  })
+
+  // Each reading's position among those since a loss as long as the gap.
+  var awake = List<Int>()
+  for at, frame in frames {
+    is_first = at == 0 or (frame - frames[at - 1] - 1) * hop >= max(choices.gap, 1)
+    awake.push(if is_first { 0 } else { awake[at - 1] + 1 })
+  }
+
+  // The averages again, with the noise for any reading from before such a loss, if that's lower.
+  unaided = List.filled_by(averages.size, first => {
+    noise = F64(10).pow(F64(backgrounds[first].0) / 1000.0)
+    last = first + choices.smoothing - 1
+    own = List.filled_by(choices.smoothing, at => if first + at < last - awake[last] {
+      noise
+    } else {
+      powers[first + at]
+    })
+
+    min(averages[first], averages_of(own, choices.smoothing)[0])
+  })
+
   List.filled_by(powers.size, at => {
     last = at - choices.smoothing + 1
     if last < 0 { return Judged { noise_db: none } }
-    (noise, peaks) =
-      background(powers, averages, floors[..last + 1], earlier_peaks[..last + 1], choices)
+    (noise, peaks) = backgrounds[last]
     in_time = frames[at..].first_items(choices.smoothing)
       .count(frame => frame < frames[at] + choices.smoothing)
-    support = averages[last..last + in_time].max() else never
+    usable = if awake[at] < choices.smoothing - 1 { unaided[..] } else { averages[..] }
+    support = usable[last..last + in_time].max() else never
     height = min(support, level(powers[at]))
     Judged {
       noise_db: F64(noise) / 100.0,

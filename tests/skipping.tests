@@ -92,6 +92,16 @@ test "a call is found from its first frame on waking, however soon the next slee
   expect short.map(edges) == [(4_836_800, 4_836_800, 4_836_960, 4_836_960)]
 }
 
+test "a sound between two sleeps needs to be no louder than it would without the first" {
+  sound = List.filled(each(1..=9), Part.reading(each(3.0, 4.0, 6.0, 14.0, 20.0, 1000.0)))
+  found = [Part.hole(30_000), :quiet(100)].map(before => {
+    after_call([before] + sound + [:hole(30_000)])[1..]
+      .map(segment => (segment.offset - segment.onset, segment.strength_db))
+  })
+
+  expect found[0] == found[1]
+}
+
 test "a sound that runs into a sleep doesn't make a segment of the noise on waking" {
   false_alarms = List.filled_by(50, seed => seed).count(seed => {
     var scene = Scene.noisy(256, 430, 1, seed)
