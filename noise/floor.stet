@@ -28,6 +28,12 @@ pub fn Floor.new(stagger: Stagger, first: Level) -> Floor {
 pub fn Floor.add(edit self, level: Level) {
   claim @stagger == old @stagger and @seen == old @seen + [level]
 
+  // This only saves time. Most levels aren't the lowest in the newest window, or so in any other.
+  if @newest_size < @stagger and level >= @lows[0] {
+    self = Floor { ..self, newest_size: @newest_size + 1, seen: proof_only(@seen + [level]) }
+    return
+  }
+
   var lows = @lows, newest_size = @newest_size
   if newest_size == @stagger {
     for age in reverse 1..windows { lows[age] = lows[age - 1] }
