@@ -94,6 +94,23 @@ That prints `30400..46080: 1280 lost, clipped: false`, and then
   before one. Only a hole marks an edge, so a call that's cut short by a loss in its own band alone
   isn't marked.
 
+## Long sounds
+
+A sound that goes on without a break becomes background, and the rest of it is lost. To find the time
+that you can count on, take `smoothing + 7` frames from `absorb_time`. With the default margin:
+- A sound that's 22 dB above the noise is kept for three quarters of what's left, for any smoothing.
+  Single bins need 8 or more, as above.
+- With a smoothing of 8 or more, it's kept for seven eighths.
+- A fainter one gets the three quarters too, if what's left is 512 frames or more. With less, it may
+  be cut sooner or missed.
+
+| A frame | `smoothing` | `absorb_time` | Three quarters | Seven eighths |
+|-|-|-|-|-|
+| 10 ms | 8 | 10 s | 7.3 s | 8.6 s |
+| 10 ms | 200 | 10 s | 5.9 s | 6.9 s |
+| a minute | 8 | 22 minutes | 5 minutes | 6 minutes |
+| a minute | 8 | 60 minutes | 33 minutes | 39 minutes |
+
 ## Slow noise
 
 Noise in a narrow filter is allowed for, though one frame's reading resembles the next. Ten minutes
@@ -133,7 +150,7 @@ with its peak above its own noise, strongest first, and `strength_db` is the fir
 | `sample_rate`, `hop` | | Samples in a second, and in a frame. For a reading a minute, use 1 and 60. |
 | `gap` | 300ms | A shorter pause never splits a segment, and any other does. |
 | `lead_in`, `tail` | 100ms, 200ms | What's kept before and after the activity. |
-| `absorb_time` | 10s | A lasting rise is background by this long after it levels off. So is any unbroken sound, from about seven eighths of this. |
+| `absorb_time` | 10s | A lasting rise is background by this long after it levels off. So is any unbroken sound, of which you can count on 3/4 × (`absorb_time` - (`smoothing` + 7) frames). If that's only a few hundred frames, it has to be loud: see Long sounds. |
 | `smoothing` | 8 | Frames in an average. More finds fainter sounds, and fewer finds shorter ones. |
 | `margin_db` | 2.0 | How far above the noise's peaks a band has to be. Raise it to keep less. |
 | `zero_is_lost` | false | Whether a reading of 0 is lost input, and not silence. |
@@ -182,7 +199,7 @@ These hold of what `push`, `skip` and `finish` return, however the stream is div
 - *Evidence* is how far a band stands above its threshold in one frame, and a *pause* is a run of
   frames in which no band has any. So a sound that has been absorbed counts as a pause.
 - An *average* is the mean of `smoothing` real readings in a row, since the band last forgot its
-  noise. A *recent* one is from within seven eighths of `absorb_time`, less `smoothing + 7` frames.
+  noise. A *recent* one is from within 7/8 × (`absorb_time` - (`smoothing` + 7) frames).
 - A band's `absorb_time` counts only its real readings, and levels are rounded to 0.01 dB.
 
 **It isn't proved that noise is told from sound.** The rules on positions and bands take the
@@ -256,6 +273,7 @@ lie. So these are only tested:
   readings.
 - A rise that's noisy, or wavers by less than the margin, is absorbed in time. One that swings
   slowly by more may never be. A smooth climb is kept only at the rates above.
+- An unbroken sound is kept for the three quarters above. Only the seven eighths is proved.
 - Sounds a few decibels over the noise are found, and loud ones on their exact frames. That
   includes sounds among louder ones, and just after the background falls.
 - Steady noise isn't kept. That's a matter of chance: in an hour of 50 single bins, trials gave no

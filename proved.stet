@@ -228,9 +228,10 @@ spec fn is_far_above(powers: [F64?], frame: Int, chosen: Settings) -> Bool {
   }
 }
 
-// This many frames, with an average and 7 more, fit in seven eighths of the absorb time.
+// The oldest of this many averages is no further back than seven eighths of what's left of the
+// absorb time, after an average and 7 more frames.
 spec fn is_recent(count: Int, chosen: Settings) -> Bool {
-  8 * (count + chosen.smoothing + 7) * chosen.hop * 1_000_000
+  (8 * (count - 1) + 7 * (chosen.smoothing + 7)) * chosen.hop * 1_000_000
     <= 7 * chosen.absorb_time.micros() * chosen.sample_rate
 }
 
@@ -334,7 +335,7 @@ proof fn is_loud_by_default(powers: [F64?], frame: Int, chosen: Settings, tuning
   prove tuning.margin == 200
   prove chosen.hop >= 1
   prove every count: Int {
-    if is_recent(count, chosen) { count <= 7 * tuning.stagger }
+    if is_recent(count, chosen) { count <= 7 * tuning.stagger + 1 }
   }
 
   prove every hold: Int {

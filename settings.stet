@@ -21,8 +21,8 @@ pub data Settings {
   lead_in: Duration = 100ms,
   tail: Duration = 200ms,
 
-  // A lasting rise has become background by this long after it levels off. Choose one that's well
-  // above the longest unbroken sound that you want to keep.
+  // A lasting rise has become background by this long after it levels off. So has an unbroken
+  // sound, for which you can count on three quarters of what's left after `smoothing + 7` frames.
   absorb_time: Duration = 10s,
 
   // How many frames are averaged. More finds fainter sounds in rough noise, and fewer finds shorter

@@ -1,0 +1,39 @@
+// How long a sound is kept before it becomes background. The background reads 1.
+import activity { Settings, detect }
+import ./scenes { Scene, hop, power_of, settings_for }
+
+test "with a reading a minute, a call is kept for as long as README.md says" {
+  (absorb_time, minutes) = each((22m, 7), (60m, 42))
+  settings = Settings { bands: 1, sample_rate: 1, hop: 60, absorb_time }
+  readings = List.filled(200, 1.0) + List.filled(200, 1000.0) + List.filled(200, 1.0)
+  [call] = detect(settings, readings) else panic("there isn't just one segment")
+  expect call.onset == 200 * 60 and call.offset - call.onset >= minutes * 60
+}
+
+type Smoothing = Int where 1 <= it <= 40
+type Frames = Int where 0 <= it <= 700
+type Decibels = Int where 6 <= it <= 60
+
+test "whatever the smoothing, a sound is kept for as long as README.md says" (
+  smoothing: Smoothing,
+  left: Frames,
+  delay: Frames,
+  db: Decibels,
+) {
+  absorb_frames = smoothing + 7 + left
+  from = absorb_frames + delay
+  readings = List.filled(from, 1.0) + List.filled(2 * absorb_frames, power_of(F64(db)))
+  settings = Settings { ..settings_for(1), smoothing, absorb_time: absorb_frames * 10ms }
+  kept = (detect(settings, readings).first()?.offset else (from * hop)) / hop - from
+  eighths = if db >= 22 and smoothing >= 8 { 7 } else if db >= 22 or left >= 512 { 6 } else { 0 }
+  expect 8 * kept >= eighths * left and kept < absorb_frames
+}
+
+test "so is the faintest sound that's promised in noise" {
+  (bins, db) = each((1, 12.0), (32, 6.0))
+  from = 1200 + 8 * each(0..16)
+  var scene = Scene.noisy(1, 2600, bins)
+  scene.add_tone(0, from, 2600, db)
+  [(onset, offset)] = scene.activity() else panic("there isn't just one segment")
+  expect onset <= from and 739 <= offset - from < 1000
+}
