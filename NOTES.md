@@ -32,8 +32,8 @@
 
 ## Other rules
 - A band's first `smoothing - 1` real readings are never activity, since there's no floor yet. A
-  sound that begins in them, or before, is background until its first pause. It's the same after the
-  band has forgotten its noise.
+  sound that begins in them, or before, is background until its first pause of `smoothing` frames.
+  It's the same after the band has forgotten its noise.
 - Each frame is judged `smoothing - 1` frames late, counting lost ones, by the averages that are
   complete by then. So a sound that begins just before a loss has fewer averages, and has to be
   louder.

@@ -111,6 +111,17 @@ that you can count on, take `smoothing + 7` frames from `absorb_time`. With the 
 | a minute | 8 | 22 minutes | 5 minutes | 6 minutes |
 | a minute | 8 | 60 minutes | 33 minutes | 39 minutes |
 
+**A pause that's shorter than `smoothing` frames is no break.** So a song of 200 ms notes with pauses
+of 50 ms is an unbroken sound, and with the defaults the last 20 s of 30 are lost. To keep it whole,
+do either of these:
+- Set `smoothing` to fewer frames than its pauses have, such as 4 for that song. Faint notes need
+  pauses of about 20 frames, and single bins need a smoothing of 8.
+- Set `absorb_time` so that the time above is longer than the song, such as a minute.
+
+It's the same at the start of a stream, or after a band has forgotten its noise. A sound that's
+already going is background until its first pause of `smoothing` frames. Only less smoothing helps
+there, and a longer `absorb_time` doesn't.
+
 ## Slow noise
 
 Noise in a narrow filter is allowed for, though one frame's reading resembles the next. Ten minutes
@@ -151,7 +162,7 @@ with its peak above its own noise, strongest first, and `strength_db` is the fir
 | `gap` | 300ms | A shorter pause never splits a segment, and any other does. |
 | `lead_in`, `tail` | 100ms, 200ms | What's kept before and after the activity. |
 | `absorb_time` | 10s | A lasting rise is background by this long after it levels off. So is any unbroken sound, of which you can count on 3/4 × (`absorb_time` - (`smoothing` + 7) frames). If that's only a few hundred frames, it has to be loud: see Long sounds. |
-| `smoothing` | 8 | Frames in an average. More finds fainter sounds, and fewer finds shorter ones. |
+| `smoothing` | 8 | Frames in an average. More finds fainter sounds, and fewer finds shorter ones. A pause that's shorter than this is no break in a sound. |
 | `margin_db` | 2.0 | How far above the noise's peaks a band has to be. Raise it to keep less. |
 | `zero_is_lost` | false | Whether a reading of 0 is lost input, and not silence. |
 | `hold_time` | `absorb_time` | A band that's lost for this long forgets its noise. With 0s, it forgets at any loss. |
@@ -168,8 +179,6 @@ A background that climbs by less than the margin in each `absorb_time` is never 
 defaults that's 2 dB in 10 s, or 12 dB a minute. A faster climb can keep a segment from ending until
 it levels off. It starts one at just over 4 dB in 10 s if it's in one band, 2.5 dB if it's in four,
 and 2 dB if it's in dozens. In trials with noise it took up to 1.5 dB more.
-
-A sound that's going when a stream starts is background until its first pause.
 
 ## How it works
 

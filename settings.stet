@@ -26,7 +26,7 @@ pub data Settings {
   absorb_time: Duration = 10s,
 
   // How many frames are averaged. More finds fainter sounds in rough noise, and fewer finds shorter
-  // ones.
+  // ones. A pause that's shorter than this is no break in a sound.
   smoothing: Int = 8,
 
   // How far a band has to be above the top of its noise to count as evidence. A segment starts when

@@ -57,6 +57,24 @@ test "songs whose pauses are barely longer than an average stay whole" {
     == [(158_400, 160_000, 647_680, 650_880)]
 }
 
+test "a pause that's shorter than the smoothing is no break, and either of two settings helps" {
+  readings = song(1000, 120, [(20, 1000.0), (5, 1.0)])
+  expect detect(settings_for(1), readings).all(segment => segment.offset < 2000 * hop)
+
+  settings = each(
+    Settings { ..settings_for(1), smoothing: 4 },
+    Settings { ..settings_for(1), absorb_time: 1m },
+  )
+  expect detect(settings, readings).map(edges) == [(158_400, 160_000, 639_200, 642_400)]
+}
+
+test "at the start of a stream, only less smoothing makes such a pause a break" {
+  readings = song(0, 120, [(20, 1000.0), (5, 1.0)])
+  expect detect(Settings { ..settings_for(1), absorb_time: each(10s, 1m) }, readings) == []
+  segments = detect(Settings { ..settings_for(1), smoothing: each(4, 5) }, readings)
+  expect segments.map(segment => (segment.onset, segment.offset)) == [(25 * hop, 2995 * hop)]
+}
+
 // README.md gives these. A wide band has 32 bins.
 test "the faintest calls that are promised are found, however long the absorb time" {
   (bins, db, length, pause) = each(
