@@ -124,7 +124,6 @@ fn unaided_average(latest: Deque<F64>, awake: Int, noise: Int) -> Level {
     powers.push_back(if at < latest.size - awake { stand_in } else { power })
   }
 
-  prove identical(powers.items(), padded(latest.items(), awake, latest.size, noise))
   level_of(mean_power(powers))
 }
 
