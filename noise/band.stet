@@ -79,7 +79,7 @@ pub fn Band.judge_oldest(edit self) -> Evidence? {
   // If the oldest is real, every average that ends with a waiting reading includes it. A band that
   // has forgotten it needs more readings than can be waiting before it has another average.
   spec frame = @history.size - @waiting.size
-  is_waking = @waiting[0].surroundings?.is_waking else false
+  is_waking = @waiting[0].surroundings?.unaided is not none
   var support: Level = silence
   for done, reading in @waiting {
     invariant support == highest(@history, frame, frame + done, is_waking)
@@ -98,7 +98,7 @@ pub fn Band.judge_oldest(edit self) -> Evidence? {
 // The average that a reading is judged by. Later losses make no difference to one that isn't
 // waking.
 fn support_from(then: Surroundings, is_waking: Bool) -> Level {
-  if is_waking { then.unaided } else { then.smoothed }
+  if is_waking { then.unaided else then.smoothed } else { then.smoothed }
 }
 
 pub fn Band.is_oldest_lost(self) -> Bool {
@@ -128,7 +128,7 @@ pub spec fn Band.evidence_at(self, frame: Int) -> Evidence? {
 
   if not 0 <= frame < @history.size { return none }
   then = try @history[frame]
-  support = highest(@history, frame, frame + @tuning().smoothing, then.is_waking)
+  support = highest(@history, frame, frame + @tuning().smoothing, then.unaided is not none)
   level = min(support, level_of(try @powers()[frame]))
   if level <= then.threshold { return none }
   Evidence { excess: level - then.threshold, strength: level - then.noise }

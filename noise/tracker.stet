@@ -8,11 +8,14 @@ import ./roughness
 // may have fallen since. Only a level above the threshold is evidence of activity.
 pub data Surroundings {
   smoothed: Level,
-  is_waking: Bool,  // Whether that average reaches back across a loss that's too long to bridge.
-  unaided: Level,   // The average, without the help of any sound from before such a loss.
+
+  // If that average reaches back across a loss that's too long to bridge, the band is waking, and
+  // this is the average without the help of any sound from before the loss.
+  unaided: Level?,
+
   noise: Int,
   threshold: Int,
-} where unaided <= smoothed
+}
 
 pub type Tracker {
   pub readonly tuning: Tuning,
@@ -71,15 +74,13 @@ pub fn Tracker.add(edit self, power: F64) -> Surroundings? {
 
   background = @background else never
   Estimate { noise, peaks } = background.estimate()
-  is_waking = @awake < @tuning.smoothing
-  unaided = if is_waking {
-    min(smoothed, unaided_average(@latest, @awake, noise))
-  } else {
-    smoothed
+  var unaided: Level? = none
+  if @awake < @tuning.smoothing {
+    unaided = min(smoothed, unaided_average(@latest, @awake, noise))
   }
 
   _ = @latest.pop_front()
-  Surroundings { smoothed, is_waking, unaided, noise, threshold: peaks + @tuning.margin }
+  Surroundings { smoothed, unaided, noise, threshold: peaks + @tuning.margin }
 }
 
 // Takes note that the next few readings were lost.
@@ -206,13 +207,8 @@ pub spec fn is_true_to(then: Surroundings, averages: [Level], tuning: Tuning) ->
 pub spec fn is_unaided_in(then: Surroundings, powers: [F64?], tuning: Tuning) -> Bool {
   awake = remembered(powers, tuning.bridge).size
   kept = remembered(powers, tuning.hold)
-  then.is_waking == (awake < tuning.smoothing)
-    and then.unaided
-      == if then.is_waking {
-        min(then.smoothed, padded_average(kept, awake, tuning.smoothing, then.noise))
-      } else {
-        then.smoothed
-      }
+  if awake >= tuning.smoothing { return then.unaided is none }
+  then.unaided == min(then.smoothed, padded_average(kept, awake, tuning.smoothing, then.noise))
 }
 
 // The average of the last `count` readings, if all but the last `real` of them were at this level.
