@@ -2,9 +2,9 @@
 
 ## Open questions
 - **Which wins if steady noise itself spans 21.3 dB?** Steady noise isn't to be kept however long
-  `absorb_time` is, but whatever is 21.3 dB above the lowest recent average is proved to be kept. The
-  proved rule wins. A single bin has a low that's deep enough, about 16 dB under its mean, once in
-  tens of billions of frames, and its peaks are then kept until that's forgotten. Noise that's
+  `absorb_time` is, but whatever is 21.3 dB above the lowest recent average is proved to be kept.
+  The proved rule wins. A single bin has a low that's deep enough, about 16 dB under its mean, once
+  in tens of billions of frames, and its peaks are then kept until that's forgotten. Noise that's
   rougher or slower meets it sooner. A higher `margin_db` cures it.
 
 ## Rules that always hold
@@ -37,9 +37,9 @@
 - Each frame is judged `smoothing - 1` frames late, counting lost ones, by the averages that are
   complete by then. So a sound that begins just before a loss has fewer averages, and has to be
   louder.
-- After a loss as long as the gap, the band's noise stands in for the earlier readings in the averages
-  that later ones are judged by. So a sound that's heard for a few frames between two such losses
-  counts as a sound of that length. The noise itself is still measured across the loss.
+- After a loss as long as the gap, the band's noise stands in for the earlier readings in the
+  averages that later ones are judged by. So a sound that's heard for a few frames between two such
+  losses counts as a sound of that length. The noise itself is still measured across the loss.
 - A band forgets its noise on the first frame that makes its loss last the hold time, and `noise_db`
   is none from then. One real reading starts the count again.
 - Without `zero_is_lost`, 0 is a real reading, at -3,300 dB. After `smoothing` zeros in a row the
@@ -49,7 +49,8 @@
   README.md. That's so for a few dozen frames after the stream starts or the background falls, when
   `absorb_time` is under about 100 frames, and when a band's pauses are all under about 20 frames.
 - In a band that's never quiet for long, or whose background has just fallen, `noise_db` reads high
-  and strengths read low, by about 1 dB in a wide band and up to 6 dB in a single bin.
+  and strengths read low, by about 1 dB in a wide band and up to 6 dB in a single bin. For the
+  first second or so after a fall, it can be twice that.
 - In rough noise, sounds that come and go just under the threshold count as part of the noise. Other
   sounds then have to be louder, up to the bound in README.md.
 - Crackle whose clicks are 15 dB or so above the noise between them is often kept, however steady.

@@ -96,10 +96,10 @@ That prints `30400..46080: 1280 lost, clipped: false`, and then
 
 ## Long sounds
 
-A sound that goes on without a break becomes background, and the rest of it is lost. To find the time
-that you can count on, take `smoothing + 7` frames from `absorb_time`. With the default margin:
+A sound that goes on without a break becomes background, and the rest of it is lost. To find the
+time that you can count on, take `smoothing + 7` frames from `absorb_time`. With the default margin:
 - A sound that's 22 dB above the noise is kept for three quarters of what's left, for any smoothing.
-  Single bins need 8 or more, as above.
+  Single bins need 8 or more.
 - With a smoothing of 8 or more, it's kept for seven eighths.
 - A fainter one gets the three quarters too, if what's left is 512 frames or more. With less, it may
   be cut sooner or missed.
@@ -111,9 +111,9 @@ that you can count on, take `smoothing + 7` frames from `absorb_time`. With the 
 | a minute | 8 | 22 minutes | 5 minutes | 6 minutes |
 | a minute | 8 | 60 minutes | 33 minutes | 39 minutes |
 
-**A pause that's shorter than `smoothing` frames is no break.** So a song of 200 ms notes with pauses
-of 50 ms is an unbroken sound, and with the defaults the last 20 s of 30 are lost. To keep it whole,
-do either of these:
+**A pause that's shorter than `smoothing` frames is no break.** So a song of 200 ms notes with
+pauses of 50 ms is an unbroken sound, and with the defaults the last 20 s of 30 are lost. To keep it
+whole, do either of these:
 - Set `smoothing` to fewer frames than its pauses have, such as 4 for that song. Faint notes need
   pauses of about 20 frames, and single bins need a smoothing of 8.
 - Set `absorb_time` so that the time above is longer than the song, such as a minute.
@@ -125,8 +125,8 @@ there, and a longer `absorb_time` doesn't.
 ## Slow noise
 
 Noise in a narrow filter is allowed for, though one frame's reading resembles the next. Ten minutes
-of it in third-octave filters from 20 Hz up, at 100 frames a second, kept under 0.1%. A false segment
-is likeliest in a stream's first few seconds.
+of it in third-octave filters from 20 Hz up, at 100 frames a second, kept under 0.1%. A false
+segment is likeliest in a stream's first few seconds.
 
 **Noise that changes more slowly than that can't be told from sound, and may be kept.** That's noise
 whose level wanders by several decibels, while it hardly changes from one frame to the next. In
@@ -198,7 +198,7 @@ A skip of any length takes no longer than a push of about `smoothing` frames. be
 about 20 s and 2 MB for a day of 32 bands at 100 frames a second.
 
 There's no limit on `bands`, and a number that memory can't hold ends the program. Each takes about
-1.1 KB with the default smoothing. In general it's 0.8 KB, and 50 to 100 bytes for each frame of
+1.4 KB with the default smoothing. In general it's 0.9 KB, and 70 to 140 bytes for each frame of
 `smoothing`.
 
 ## What's proved
@@ -242,8 +242,9 @@ be kept and its bands to be listed, or a sound of 20 dB to be missed.
   reading, and an average that includes it, are far enough above the band's lowest recent average.
   The average that includes it has to be complete by `smoothing - 1` frames later, counting lost
   ones. If the frame comes within an average of a loss as long as the gap, that average has to be
-  far enough whatever came before its last such loss. If `shortest_activity` is more than a frame, it has to be among loud frames, in any bands,
-  that span that long with no break that reaches the gap.
+  far enough whatever came before its last such loss. If `shortest_activity` is more than a frame,
+  it has to be among loud frames, in any bands, that span that long with no break that reaches the
+  gap.
 - For `detect`, with the default margin and a smoothing of 8 or more, 21.3 dB is far enough, if one
   band stays that loud for `shortest_activity`.
 - For `detect`, a lasting rise is absorbed in time if it's perfectly steady. Once every band's
@@ -267,8 +268,8 @@ be kept and its bands to be listed, or a sound of 20 dB to be missed.
 - `noise_db(band)` is none just until the band has had `smoothing` real readings, since the stream
   began or it was last lost for `hold_time`.
 - After that it's no lower than the band's lowest average from within `absorb_time`, so lost input
-  can't drag it down. Nor is it far above the lowest recent one, but that bound is loose: 17.3 dB with
-  a smoothing of 8 or more.
+  can't drag it down. Nor is it far above the lowest recent one, but that bound is loose: 17.3 dB
+  with a smoothing of 8 or more.
 - No index, sum or contract can fail, except that `noise_db` checks its band as it runs and panics
   for one that doesn't exist, and counts of frames are checked for overflow. Running out of memory
   isn't covered.
@@ -282,7 +283,8 @@ lie. So these are only tested:
   readings.
 - A rise that's noisy, or wavers by less than the margin, is absorbed in time. One that swings
   slowly by more may never be. A smooth climb is kept only at the rates above.
-- An unbroken sound is kept for the three quarters above. Only the seven eighths is proved.
+- An unbroken sound is kept for the times under Long sounds. The seven eighths is proved only for
+  one that's 21.3 dB above the average just before it.
 - Sounds a few decibels over the noise are found, and loud ones on their exact frames. That
   includes sounds among louder ones, and just after the background falls.
 - Steady noise isn't kept. That's a matter of chance: in an hour of 50 single bins, trials gave no
