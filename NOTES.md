@@ -1,11 +1,7 @@
 # Notes
 
 ## Open questions
-- **Which wins if steady noise itself spans 21.3 dB?** Steady noise isn't to be kept however long
-  `absorb_time` is, but whatever is 21.3 dB above the lowest recent average is proved to be kept.
-  The proved rule wins. A single bin has a low that's deep enough, about 16 dB under its mean, once
-  in tens of billions of frames, and its peaks are then kept until that's forgotten. Noise that's
-  rougher or slower meets it sooner. A higher `margin_db` cures it.
+None.
 
 ## Rules that always hold
 1. My segments come out in order, and no sample is in two of them.
@@ -15,7 +11,8 @@
 4. A lasting steady rise in the background stops counting as activity within the absorb time. That
    runs from when it levels off, and counts only the band's real readings.
 5. What clearly stands above the noise is never dropped, unless its activity is shorter than I asked
-   for. Steady noise isn't kept, however long my absorb time, unless it's as slow as README.md says.
+   for. Steady noise isn't kept, however long my absorb time, unless it's as slow as README.md says,
+   or itself spans the 21.3 dB that's proved to be kept.
 6. How I divide the stream into pushes makes no difference, and a refused push or skip changes
    nothing.
 7. A segment names just the bands that stood out during its activity, and there's at least one.
@@ -53,6 +50,9 @@
   first second or so after a fall, it can be twice that.
 - In rough noise, sounds that come and go just under the threshold count as part of the noise. Other
   sounds then have to be louder, up to the bound in README.md.
+- If steady noise itself spans 21.3 dB, the proved rule wins, and its peaks are kept until the low
+  is forgotten. A single bin has a low that's deep enough, about 16 dB under its mean, once in tens
+  of billions of frames, and rougher or slower noise sooner. A higher `margin_db` cures it.
 - Crackle whose clicks are 15 dB or so above the noise between them is often kept, however steady.
 - If a tail and the next lead-in both want a sample, the tail gets it. A tail stops at the next
   segment's onset.
