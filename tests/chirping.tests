@@ -1,0 +1,56 @@
+// Calls are found beside a chirp that comes and goes in their band, whether or not that's kept.
+import ./scenes { Scene, power_of }
+
+// A steady tone that sounds for `length` frames, and then pauses, over and over.
+data Chirp { db: F64, length: Int, pause: Int }
+
+fn Chirp.sounds_in(self, frame: Int) -> Bool { frame % (@length + @pause) < @length }
+
+// Each call lasts 30 frames, and the chirp adds nothing during it.
+data Call { onset: Int, db: F64 }
+
+fn calls_of(db: F64, count: Size, first: Int = 2000, period: Int = 503) -> List<Call> {
+  List.filled_by(count, at => Call { onset: first + period * at, db })
+}
+
+fn Scene.add_chirp_and_calls(edit self, chirp: Chirp, calls: [Call]) {
+  var tones = List.filled_by(@readings.size, frame => {
+    if chirp.sounds_in(frame) { chirp.db } else { 0.0 }
+  })
+
+  for call in calls {
+    for frame in call.onset..call.onset + 30 { tones[frame] = call.db }
+  }
+
+  for frame, db in tones { @readings[frame] += power_of(db) - 1.0 }
+}
+
+// How many of the calls have some of their frames in a segment's activity.
+fn Scene.count_found(self, calls: [Call]) -> Int {
+  found = @activity()
+  calls.count(call => found.any(((from, to)) => from < call.onset + 30 and call.onset < to))
+}
+
+test "a faint chirp doesn't hide calls of 16 dB" {
+  (bins, db, length) = each(
+    (1, 6.0, 10),
+    (2, 6.0, 10),
+    (4, 6.0, 10),
+    (1, 6.0, 16),
+    (2, 6.0, 16),
+    (1, 8.0, 10),
+    (4, 8.0, 10),
+  )
+  calls = calls_of(16.0, 115)
+  var scene = Scene.noisy(1, 60_000, bins, seed: each(1..=4))
+  scene.add_chirp_and_calls(Chirp { db, length, pause: length }, calls)
+  expect scene.count_found(calls) >= 104
+}
+
+test "with no chirp, every call of 12 dB is found in one bin, and of 6 dB in a wide band" {
+  (bins, db) = each((1, 12.0), (32, 6.0))
+  calls = calls_of(db, 115)
+  var scene = Scene.noisy(1, 60_000, bins)
+  for call in calls { scene.add_tone(0, call.onset, call.onset + 30, db) }
+  expect scene.count_found(calls) == 115
+}
