@@ -54,3 +54,47 @@ test "with no chirp, every call of 12 dB is found in one bin, and of 6 dB in a w
   for call in calls { scene.add_tone(0, call.onset, call.onset + 30, db) }
   expect scene.count_found(calls) == 115
 }
+
+type Bins = Int where 1 <= it <= 4
+type Tenths = Int where 0 <= it <= 80
+type Length = Int where 1 <= it <= 60
+type Pause = Int where 10 <= it <= 60
+type Period = Int where 90 <= it <= 510
+
+test "whatever the chirp within README.md's limit, nine in ten calls of 16 dB are found" (
+  bins: Bins,
+  under_limit: Tenths,
+  length: Length,
+  pause: Pause,
+  period: Period,
+  seed: Int,
+) {
+  calls = calls_of(16.0, 100, first: period, period: period)
+  var scene = Scene.noisy(1, 101 * period, bins, seed)
+  scene.add_chirp_and_calls(Chirp { db: 8.0 - F64(under_limit) / 10.0, length, pause }, calls)
+  expect scene.count_found(calls) >= 90
+}
+
+test "calls that are too faint to be promised don't add to the chirp, and hide the others" {
+  (bins, db) = each((1, 8.0), (2, 6.0), (4, 8.0))
+  calls = calls_of(16.0, 60)
+  fainter = calls_of(each(9.0, 11.0, 13.0), 60, first: 2250)
+  var scene = Scene.noisy(1, 33_000, bins)
+  scene.add_chirp_and_calls(Chirp { db, length: 10, pause: 10 }, calls + fainter)
+  expect scene.count_found(calls) >= 54
+}
+
+// A wide band has 32 bins, and keeps a chirp of much more than 3 dB.
+test "nor does a chirp hide the fainter calls that are promised in a quiet band, or a wide one" (
+  under_limit: Tenths,
+  length: Length,
+  pause: Pause,
+  seed: Int,
+) {
+  (bins, loudest, quiet, db) = each((1, 8.0, 140, 12.0), (32, 3.0, 140, 6.0), (32, 3.0, 0, 8.0))
+  chirp = Chirp { db: loudest * (1.0 - F64(under_limit) / 80.0), length, pause: quiet + pause }
+  calls = calls_of(db, 40)
+  var scene = Scene.noisy(1, 22_000, bins, seed)
+  scene.add_chirp_and_calls(chirp, calls)
+  expect scene.count_found(calls) >= 36
+}
