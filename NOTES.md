@@ -26,6 +26,8 @@ None.
 12. I'm never given a segment whose activity is shorter than `shortest_activity`.
 13. That setting never costs me activity that's long enough, and never changes its onset, offset,
     strength or bands. At 0 it changes no answer.
+14. A sound that's too faint to be kept doesn't cost me calls that are as loud as README.md
+    promises, within its limit on chirps.
 
 ## Other rules
 - A band's first `smoothing - 1` real readings are never activity, since there's no floor yet. A
@@ -48,8 +50,9 @@ None.
 - In a band that's never quiet for long, or whose background has just fallen, `noise_db` reads high
   and strengths read low, by about 1 dB in a wide band and up to 6 dB in a single bin. For the
   first second or so after a fall, it can be twice that.
-- In rough noise, sounds that come and go just under the threshold count as part of the noise. Other
-  sounds then have to be louder, up to the bound in README.md.
+- In rough noise, a sound that keeps coming and going just under the threshold counts as part of the
+  noise. Within README.md's limit on chirps, that costs no call that's promised. Beside a louder or
+  quicker one, a call may have to be 10 dB louder than the chirp, up to the proved bound.
 - If steady noise itself spans 21.3 dB, the proved rule wins, and its peaks are kept until the low
   is forgotten. A single bin has a low that's deep enough, about 16 dB under its mean, once in tens
   of billions of frames, and rougher or slower noise sooner. A higher `margin_db` cures it.

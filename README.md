@@ -188,6 +188,8 @@ and 2 dB if it's in dozens. In trials with noise it took up to 1.5 dB more.
    that by how much its readings scatter in the quietest recent stretch, and adds the margin. That
    stretch may have sounds in it, so the scatter in the lulls near the floor limits the allowance.
    Where the lulls are rough, the mean and the scatter of the averages between sounds can raise it.
+   That stops a little above the highest that they usually reach, so a chirp can't pass for noise
+   with far higher peaks.
 3. A reading is evidence as far as both it and an average around it pass the threshold. So edges
    stay sharp, and each frame is judged `smoothing - 1` frames late.
 4. The bands' evidence is added up. A margin's worth starts a segment, and any keeps it going. It's

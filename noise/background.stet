@@ -1,5 +1,6 @@
 // Says what one band's noise is, and how high a level has to be to stand out from it.
 import ./calm { Calm }
+import ./ceiling { Ceiling }
 import ./floor { Floor, Stagger, is_at_most_last, windows }
 import ./level { Level, Rise }
 import ./roughness { Roughness, greatest_deviation_for }
@@ -25,6 +26,7 @@ pub type Background {
   pub readonly margin: Rise,
   roughness: Roughness,
   calm: Calm,
+  ceiling: Ceiling,
   widest_allowance: Int,
 } where widest_allowance >= 0
   claim @widest_allowance == widest_allowance_for(@roughness.smoothing)
@@ -38,6 +40,7 @@ pub fn Background.new(tuning: Tuning, first: Level) -> Background {
     margin: tuning.margin,
     roughness: Roughness.new(tuning.stagger, tuning.smoothing, first),
     calm: Calm.new(tuning.smoothing, first),
+    ceiling: Ceiling.new(),
     widest_allowance: widest_allowance_for(tuning.smoothing),
   }
 }
@@ -50,8 +53,15 @@ pub fn Background.add(edit self, level: Level, jitter: F64) {
 
   @floor.add(level)
   @roughness.add(level, jitter, @floor.level())
-  @calm.follow(@floor.level())
-  if @calm.is_sample_due() { @calm.add_sample(level, @estimate().peaks) }
+  if @calm.has_shifted(@floor.level()) {
+    @calm.shift(@floor.level())
+    @ceiling = Ceiling.new()
+  }
+
+  if @calm.is_sample_due() {
+    @calm.add_sample(level, @estimate().peaks)
+    @ceiling.add_sample(level, @estimate_by_jitter().peaks)
+  }
 }
 
 // The noise's mean level, and the level that its peaks reach.
@@ -87,9 +97,10 @@ fn Background.estimate_by_jitter(self) -> Estimate {
 }
 
 // A faint sound is calm too, and could raise the peaks until they hid louder ones. So the mean
-// can't pass the quietest stretch's, and this counts only as far as the lulls are rough.
+// can't pass the quietest stretch's, nothing can pass the ceiling, and this counts only as far as
+// the lulls are rough.
 fn Background.estimate_by_calm(self) -> Estimate {
-  highest = @floor.level() + @roughness.share_of(@widest_allowance)
+  highest = min(@floor.level() + @roughness.share_of(@widest_allowance), @ceiling.level)
   noise = min(min(@calm.mean, @roughness.quietest.mean), highest)
   Estimate { noise, peaks: min(noise + @calm.rise_to_peaks, highest) }
 }

@@ -50,10 +50,13 @@ pub type Calm {
 
 pub fn Calm.new(smoothing: Int, floor: Level) -> Calm { Calm { smoothing, shifted_floor: floor } }
 
-// Begins to measure again if the floor has shifted. A fall may only be a rare low, so the old mean
-// stands for now. After a rise, it's taken to be as high as the other measures allow.
-pub fn Calm.follow(edit self, floor: Level) {
-  if (floor - @shifted_floor).abs() <= greatest_drift { return }
+pub fn Calm.has_shifted(self, floor: Level) -> Bool {
+  (floor - @shifted_floor).abs() > greatest_drift
+}
+
+// Begins to measure again. A fall may only be a rare low, so the old mean stands for now. After a
+// rise, it's taken to be as high as the other measures allow.
+pub fn Calm.shift(edit self, floor: Level) {
   if floor > @shifted_floor { @mean = loudest }
   @shifted_floor = floor
   @patience_left = patience

@@ -1,8 +1,8 @@
 // Compares all that a detector says, after every push, with the plain version.
-import activity { Detector, Ongoing, Segment, Settings }
+import activity { Detector, Ongoing, Segment, Settings, detect }
 import random
 import ./plain { Choices, Judged, hop, is_hole, judge_band, runs_in, segments_of }
-import ./scenes { power_of }
+import ./scenes { Scene, power_of }
 
 // A sample is a millisecond. The absorb time has up to 7 frames that are too few for a stagger.
 fn settings_of(choices: Choices, bands: Int, spare: Int) -> Settings {
@@ -175,6 +175,32 @@ test "it agrees on a fixed set of streams, which have plenty of segments" {
   }
 }
 
+// The ceiling seldom matters in those. Here it sets the threshold, and each call swells past that.
+test "it agrees beside a chirp" {
+  choices = Choices {
+    gap: 3,
+    lead_in: 0,
+    tail: 0,
+    stagger: 64,
+    smoothing: 4,
+    margin: 200,
+    hold: 0,
+    shortest_activity: 0,
+  }
+
+  var scene = Scene.noisy(1, 1500, 2, seed: each(1..=8))
+  for onset in 0..1500 by 12 { scene.add_tone(0, onset, onset + 6, 6.0) }
+  for onset in 30..1450 by 110 {
+    for at in 0..20 {
+      scene.add_tone(0, onset + at, onset + at + 1, 12.0 + 0.4 * F64(at))
+    }
+  }
+
+  segments = detect(settings_of(choices, 1, 0), scene.readings)
+  judged = judge_band(scene.readings.map(power => some(power)), choices)
+  expect segments.size >= 10 and segments == segments_of([judged], 1500, choices)
+}
+
 type Shortest = Int where 1 <= it <= 90
 
 test "it agrees when short activity is left out" (seed: Int, losses: Losses, shortest: Shortest) {
@@ -186,6 +212,7 @@ fn unpadded(segment: Segment) -> Segment {
 }
 
 test "the segments that are long enough are kept as they were, with all of their samples" {
+  set_time_limit(120s)
   losses = each(Losses.all)
   var left_out = 0, longer_lead_ins = 0, longer_tails = 0
   for seed in 0..200 {

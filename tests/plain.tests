@@ -108,14 +108,43 @@ fn calm_of(averages: [Int], floors: [Int], peaks: [Int], smoothing: Int) -> (F64
   (mean, scatter)
 }
 
-// The noise and its peaks, once the average with the last of these floors is known.
+// The highest that the calm averages can put the peaks. It goes by the same samples, since the
+// floor last shifted, but judges them by the jitter alone.
+fn ceiling_of(averages: [Int], floors: [Int], peaks_by_jitter: [Int], smoothing: Int) -> Int {
+  var shift = 0
+  for at, floor in floors {
+    if (floor - floors[shift]).abs() > 350 { shift = at }
+  }
+
+  var counted = List<Int>()
+  for at in max(shift, 1) + 2 * smoothing..peaks_by_jitter.size {
+    three = [at - 2 * smoothing, at - smoothing, at]
+    if at % smoothing == 0 and three.all(one => averages[one] <= peaks_by_jitter[one] + 500) {
+      counted.push(averages[three[1]])
+    }
+  }
+
+  if counted.size < 4 { return 310_000 }
+  all_tops = List.filled_by(max(counted.size / 16, 1), span => {
+    lowest_first = counted[16 * span..].first_items(16).sorted()
+    2 * lowest_first[lowest_first.size - 1] - lowest_first[lowest_first.size - 2]
+  })
+
+  tops = all_tops.last_items(7).sorted()
+  tops[tops.size / 2] + 270
+}
+
+data Background { noise: Int, peaks: Int, peaks_by_jitter: Int }
+
+// The background once the average with the last of these floors is known. An average is sampled
+// only once its own background is among those so far.
 fn background(
   powers: [F64],
   averages: [Int],
   floors: [Int],
-  peaks_so_far: [Int],
+  so_far: [Background],
   choices: Choices,
-) -> (Int, Int) {
+) -> Background {
   Choices { stagger, smoothing, margin, .. } = choices
   last = floors.size - 1
   complete = last / stagger
@@ -138,11 +167,18 @@ fn background(
   peaks = min(max(noise + 4 * min(measured, roughest), mean - 2 * margin), floor + 10 * at_floor)
 
   widest = 10 * deviation(0.637, min(smoothing, 8))
-  highest = floor + (F64(widest) * (jitter / 0.35) * (jitter / 0.35)).to_int_clamped(0, widest)
-  (calm_mean, scatter) = calm_of(averages, floors, peaks_so_far, smoothing)
+  highest = min(
+    floor + (F64(widest) * (jitter / 0.35) * (jitter / 0.35)).to_int_clamped(0, widest),
+    ceiling_of(averages, floors, so_far.map(then => then.peaks_by_jitter), smoothing),
+  )
+  (calm_mean, scatter) = calm_of(averages, floors, so_far.map(then => then.peaks), smoothing)
   calm_noise = min(calm_mean.round().to_int() else never, min(mean, highest))
   calm_peaks = min(calm_noise + ((3.5 * scatter).to_int() else never), highest)
-  (max(noise, calm_noise), max(peaks, calm_peaks))
+  Background {
+    noise: max(noise, calm_noise),
+    peaks: max(peaks, calm_peaks),
+    peaks_by_jitter: peaks,
+  }
 }
 
 // What became of one reading. It stood out if its excess isn't 0.
@@ -182,13 +218,13 @@ fn judge_real(all: [F64?], frames: [Int], choices: Choices) -> List<Judged> {
   powers = frames.filter_map(frame => all[frame])
   averages = averages_of(powers, choices.smoothing)
   floors = floors_of(averages, choices.stagger)
-  var earlier_peaks = List<Int>()
+  var unsampled = List<Background>()
   for last in 0..averages.size {
-    earlier_peaks.push(background(powers, averages, floors[..last + 1], earlier_peaks, choices).1)
+    unsampled.push(background(powers, averages, floors[..last + 1], unsampled, choices))
   }
 
   backgrounds = List.filled_by(averages.size, last => {
-    background(powers, averages, floors[..last + 1], earlier_peaks[..last + 1], choices)
+    background(powers, averages, floors[..last + 1], unsampled[..last + 1], choices)
   })
 
   // Each reading's position among those since a loss as long as the gap.
@@ -200,7 +236,7 @@ fn judge_real(all: [F64?], frames: [Int], choices: Choices) -> List<Judged> {
 
   // The averages again, with the noise for any reading from before such a loss, if that's lower.
   unaided = List.filled_by(averages.size, first => {
-    noise = F64(10).pow(F64(backgrounds[first].0) / 1000.0)
+    noise = F64(10).pow(F64(backgrounds[first].noise) / 1000.0)
     last = first + choices.smoothing - 1
     own = List.filled_by(choices.smoothing, at => if first + at < last - awake[last] {
       noise
@@ -214,7 +250,7 @@ fn judge_real(all: [F64?], frames: [Int], choices: Choices) -> List<Judged> {
   List.filled_by(powers.size, at => {
     last = at - choices.smoothing + 1
     if last < 0 { return Judged { noise_db: none } }
-    (noise, peaks) = backgrounds[last]
+    Background { noise, peaks, .. } = backgrounds[last]
     in_time = frames[at..].first_items(choices.smoothing)
       .count(frame => frame < frames[at] + choices.smoothing)
     usable = if awake[at] < choices.smoothing - 1 { unaided[..] } else { averages[..] }
