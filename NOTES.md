@@ -51,8 +51,9 @@ None.
   and strengths read low, by about 1 dB in a wide band and up to 6 dB in a single bin. For the
   first second or so after a fall, it can be twice that.
 - In rough noise, a sound that keeps coming and going just under the threshold counts as part of the
-  noise. Within README.md's limit on chirps, that costs no call that's promised. Beside a louder or
-  quicker one, a call may have to be 10 dB louder than the chirp, up to the proved bound.
+  noise. Beside a chirp of up to 8 dB whose pauses last 10 frames, 16 dB is still enough, except
+  just after the background falls. Beside a louder or quicker one, a call may have to be 10 dB
+  louder than the chirp, up to the proved bound.
 - If steady noise itself spans 21.3 dB, the proved rule wins, and its peaks are kept until the low
   is forgotten. A single bin has a low that's deep enough, about 16 dB under its mean, once in tens
   of billions of frames, and rougher or slower noise sooner. A higher `margin_db` cures it.

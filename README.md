@@ -170,7 +170,19 @@ with its peak above its own noise, strongest first, and `strength_db` is the fir
 
 The defaults find a sound that's about 6 dB above the noise in a wide band, and 12 dB in one bin of
 a spectrum. It takes about 8 and 16 dB if the band is never quiet for long, or its background fell a
-second ago. Single bins are rough, so with those:
+second ago.
+
+In a band of one to four bins, at least nine in ten calls of 16 dB are found beside a chirp, such as
+a cricket's, **of up to 8 dB, whose pauses last 10 frames or more**. The chirp itself may be kept or
+not. If its pauses last 150 frames, the band counts as quiet, and 12 dB will do.
+- **A louder or quicker chirp may be taken for slow noise, and hide calls without warning.** A call
+  may then have to be 10 dB louder than the chirp, and 16 dB at the least.
+- It never has to be more than the proved 21.3 dB above the band's lowest recent average. If the
+  chirp often pauses for 8 frames or more, 21.3 dB above the noise is enough.
+- Beside a chirp, a fall in the background takes longer to get over. A call may need 19 dB after one
+  second, and 16 dB is enough again after six.
+
+Single bins are rough, so with those:
 - keep `smoothing` at 8 or more, and `absorb_time` at several hundred frames or more
 - don't overlap the frames by more than three quarters
 - leave out the bins at 0 Hz and at half the sample rate, which are rougher still.
@@ -200,7 +212,7 @@ A skip of any length takes no longer than a push of about `smoothing` frames. be
 about 20 s and 2 MB for a day of 32 bands at 100 frames a second.
 
 There's no limit on `bands`, and a number that memory can't hold ends the program. Each takes about
-1.4 KB with the default smoothing. In general it's 0.9 KB, and 70 to 140 bytes for each frame of
+1.5 KB with the default smoothing. In general it's 1 KB, and 70 to 140 bytes for each frame of
 `smoothing`.
 
 ## What's proved
@@ -288,7 +300,7 @@ lie. So these are only tested:
 - An unbroken sound is kept for the times under Long sounds. The seven eighths is proved only for
   one that's 21.3 dB above the average just before it.
 - Sounds a few decibels over the noise are found, and loud ones on their exact frames. That
-  includes sounds among louder ones, and just after the background falls.
+  includes sounds among louder ones, beside a chirp, and just after the background falls.
 - Steady noise isn't kept. That's a matter of chance: in an hour of 50 single bins, trials gave no
   false segments, even when the frames overlapped by half. The tests include narrow filters, noise
   that rings, and absorb times of hours. slow/radio.stet tries 1,024 bins at 10,000 frames a second.

@@ -98,3 +98,32 @@ test "nor does a chirp hide the fainter calls that are promised in a quiet band,
   scene.add_chirp_and_calls(chirp, calls)
   expect scene.count_found(calls) >= 36
 }
+
+type Decibels = Int where 6 <= it <= 30
+type AnyPause = Int where 1 <= it <= 60
+
+test "beside a louder or quicker chirp, calls are found if they're as loud as README.md says" (
+  bins: Bins,
+  db: Decibels,
+  length: Length,
+  pause: AnyPause,
+  seed: Int,
+) {
+  louder = F64(db + 10)
+  calls = calls_of(if pause >= 8 { min(louder, 21.3) } else { louder }, 40)
+  var scene = Scene.noisy(1, 22_000, bins, seed)
+  scene.add_chirp_and_calls(Chirp { db: F64(db), length, pause }, calls)
+  expect scene.count_found(calls) >= 36
+}
+
+test "so they are beside a chirp, one second and six seconds after the background falls" {
+  (delay, db) = each((100, 19.0), (600, 16.0))
+  calls = calls_of(db, 30, period: 2503)
+  var scene = Scene.noisy(1, 75_000, each(1, 4))
+  for at, call in calls {
+    scene.raise(0, call.onset - delay - 1200, call.onset - delay, F64(at + 1))
+  }
+
+  scene.add_chirp_and_calls(Chirp { db: each(6.0, 8.0), length: 10, pause: 10 }, calls)
+  expect scene.count_found(calls) >= 27
+}
