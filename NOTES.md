@@ -1,7 +1,9 @@
 # Notes
 
 ## Open questions
-None.
+- **Must 16 dB be enough beside a chirp, a second after the background falls?** It's promised for
+  each alone. With both, a call may need 19 dB, and README.md gives that as part of the limit on
+  chirps. Lowering the threshold sooner would let more of a narrow filter's peaks count.
 
 ## Rules that always hold
 1. My segments come out in order, and no sample is in two of them.
