@@ -122,3 +122,24 @@ test "in many single bins a click measures long, and it takes twice the smoothin
   expect detect(Settings { ..picky, bands: 32 }, scene.readings).size > 5
   expect detect(Settings { ..picky, bands: 32, shortest_activity: 160ms }, scene.readings) == []
 }
+
+test "a faint rise that starts nothing can make a drip long enough to keep" {
+  settings = Settings { ..picky, bands: 2 }
+  var scene = Scene.steady(2, 3000)
+  scene.set(0, 1100, 1101, 1000.0)
+  expect detect(settings, scene.readings) == []
+
+  scene.set(1, 1000, 3000, 2.0)
+  [segment] = detect(settings, scene.readings) else panic("there isn't just one segment")
+  expect edges(segment) == (174_400, 176_000, 318_560, 321_760) and segment.strength_db == 21.0
+  expect segment.bands.map(entry => entry.band) == [0, 1]
+}
+
+test "a hole as long as the gap can cut a call into pieces that are too short" {
+  (before, after) = (stream([(200, 204)])[..204], stream([(0, 4)]))
+  expect with_hole(before, 30, after) == []
+
+  joined = with_hole(before, 29, after)
+  expect joined.map(edges) == [(30_400, 32_000, 37_920, 41_120)] and joined[0].strength_db == 30.0
+  expect joined.map(marks) == [(4640, false, false)]
+}

@@ -1,5 +1,5 @@
 import activity { BadReadings, Detector, Segment, Settings, detect }
-import ./scenes { Scene, hop, power_of, settings_for }
+import ./scenes { Scene, edges, hop, power_of, settings_for }
 
 test "a sound is found to the sample, with its lead-in and tail" {
   var scene = Scene.steady(2, 400)
@@ -154,4 +154,34 @@ test "neither the size of the pushes nor a refused one makes a difference" (
 
   segments.append(detector.push(readings[done..]))
   expect segments + detector.finish() == detect(settings, readings)
+}
+
+test "a call at the start of a stream needs a whole average of background before it" {
+  found = [7, 8].map(onset => {
+    var scene = Scene.steady(1, onset + 250)
+    scene.raise(0, onset, onset + 50, 30.0)
+    scene.segments()
+  })
+
+  expect found[0] == []
+  expect found[1].map(edges) == [(0, 1280, 9280, 12_480)] and found[1][0].strength_db == 19.62
+}
+
+test "a faint pulse that starts nothing can keep a call's segment going" {
+  var scene = Scene.steady(2, 6200)
+  for onset in 1000..6000 by 40 { scene.set(1, onset, onset + 20, 2.0) }
+  expect scene.segments() == []
+
+  scene.set(0, 2000, 2050, 1000.0)
+  [segment] = scene.segments() else panic("there isn't just one segment")
+  expect edges(segment) == (318_400, 320_000, 956_800, 960_000) and segment.strength_db == 30.0
+  expect segment.bands.map(entry => entry.band) == [0, 1]
+}
+
+test "what follows a brief dip is kept until it's absorbed" {
+  var scene = Scene.steady(1, 4020)
+  scene.set(0, 2000, 2020, 0.01)
+  segments = detect(Settings { ..settings_for(1), zero_is_lost: each(false, true) }, scene.readings)
+  expect segments.map(edges) == [(321_600, 323_200, 477_280, 480_480)]
+  expect segments[0].strength_db == 16.64
 }

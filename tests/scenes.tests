@@ -80,10 +80,12 @@ pub fn Scene.raise(edit self, band: Int, from: Int, to: Int, db: F64) {
   for frame in from..to { @readings[frame * @bands + band] *= power_of(db) }
 }
 
-// Makes one band read 0 for the frames `from..to`.
-pub fn Scene.lose(edit self, band: Int, from: Int, to: Int) {
-  for frame in from..to { @readings[frame * @bands + band] = 0.0 }
+// Makes one band read this power for the frames `from..to`.
+pub fn Scene.set(edit self, band: Int, from: Int, to: Int, power: F64) {
+  for frame in from..to { @readings[frame * @bands + band] = power }
 }
+
+pub fn Scene.lose(edit self, band: Int, from: Int, to: Int) { @set(band, from, to, 0.0) }
 
 pub fn power_of(db: F64) -> F64 { F64(10).pow(db / 10.0) }
 

@@ -193,3 +193,20 @@ test "however often steady noise is lost, none is kept, and it reads as if the l
 
   expect detector.finish() == []
 }
+
+test "a climb during a sleep is kept on waking, if the band remembers its noise" {
+  found = [plain, sleepy].map(settings => {
+    var detector = Detector.new(settings)
+    detector.play([:quiet(500), :hole(30_000)])
+      + detector.push(List.filled(500, 4.0))
+      + detector.skip(30_000)
+      + detector.push(List.filled(1000, 4.0))
+      + detector.finish()
+  })
+
+  expect found[0] == []
+  expect found[1].map(edges)
+    == [(4_880_000, 4_880_000, 4_960_000, 4_960_000), (9_760_000, 9_760_000, 9_819_360, 9_822_560)]
+  expect found[1].map(marks) == [(0, true, true), (0, true, false)]
+  expect found[1].all(segment => segment.strength_db == 6.02)
+}
