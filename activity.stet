@@ -11,11 +11,11 @@ must only panic explicitly
 import ./in_step {
   are_in_step, in_step_after_adding, in_step_after_judging, in_step_after_skipping, lost_in,
 }
-import ./noise/background { Tuning }
 import ./noise/band { Frame }
 import ./noise/bands { Bands, are_frames_of, powers_of }
 import ./noise/level { decibels }
 import ./noise/tracker { all_lost, is_noise_of, remembered }
+import ./noise/tuning { Tuning }
 import ./promises { are_true_to, follow_readings }
 import ./segments/cutter {
   Open, Spacing, Verdict, are_apart, are_long_enough, are_marked, are_padded, ends_too_soon, fits,

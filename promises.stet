@@ -1,10 +1,10 @@
 // What a recorder relies on, in terms of its readings alone, and why that follows from how frames
 // are judged and cut. There's no code here.
-import ./noise/background { Tuning }
 import ./noise/band { Band, Frame, is_above_floor, is_loud }
 import ./noise/bands { are_frames_of, powers_of }
+import ./noise/tuning { Tuning }
 import ./segments/cutter { Spacing, holds, long_enough_is_kept }
-import ./segments/segmenter { Segment, are_segments_of, spans_of, verdict_on, verdicts_on }
+import ./segments/segmenter { Segment, are_segments_of, spans_of, verdicts_on }
 
 // The recording has a list of readings for each band, with none for one that was lost.
 pub spec fn are_true_to(

@@ -1,7 +1,7 @@
 // What a caller chooses, and how that's turned into counts of samples and frames.
-import ./noise/background { Tuning }
 import ./noise/floor { windows }
 import ./noise/level { Rise }
+import ./noise/tuning { Tuning }
 import ./segments/cutter { Spacing }
 
 pub data Settings {

@@ -1,17 +1,10 @@
 // Says what one band's noise is, and how high a level has to be to stand out from it.
 import ./calm { Calm }
 import ./ceiling { Ceiling }
-import ./floor { Floor, Stagger, is_at_most_last, windows }
+import ./floor { Floor, is_at_most_last, windows }
 import ./level { Level, Rise }
 import ./roughness { Roughness, greatest_deviation_for }
-
-pub data Tuning {
-  smoothing: Int,  // How many readings each level is the average of.
-  stagger: Stagger,
-  margin: Rise,
-  hold: Int,    // How many readings in a row a band can lose, and still remember its noise.
-  bridge: Int,  // How many it can lose, and still have those before help those after to count.
-} where smoothing >= 1 and hold >= 0 and bridge >= 0
+import ./tuning { Tuning }
 
 // These are in standard deviations, and were chosen by trials on Gaussian noise. They're the
 // furthest that a floor sinks below the noise's mean, and how far its peaks rise above that.

@@ -6,13 +6,14 @@
 //
 // After a loss that's too long to bridge, a reading has to stand out without the help of any sound
 // from before that.
-import ./background { Tuning, widest_allowance_for }
+import ./background { widest_allowance_for }
 import ./floor { windows }
 import ./level { Level, Rise, level_of, silence }
 import ./tracker {
   Surroundings, Tracker, all_lost, averages_of, is_true_to, is_unaided_in, padded_average,
   remembered,
 }
+import ./tuning { Tuning }
 
 // How far a reading is above the threshold, and above the noise, in hundredths of a decibel.
 pub data Evidence { excess: Rise, strength: Rise } where excess >= 1

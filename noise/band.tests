@@ -1,11 +1,11 @@
 // The tests begin with 100 equal readings, which is enough to show that the noise is smooth.
-const tuning = Tuning { smoothing: 4, stagger: 80, margin: 200, hold: 50, bridge: 29 }
+const usual = Tuning { smoothing: 4, stagger: 80, margin: 200, hold: 50, bridge: 29 }
 
 fn judge(powers: [F64]) -> List<Evidence?> {
-  var band = Band.new(tuning), judged = List<Evidence?>()
+  var band = Band.new(usual), judged = List<Evidence?>()
   for power in powers {
     band.add(power)
-    if band.waiting.size == tuning.smoothing { judged.push(band.judge_oldest()) }
+    if band.waiting.size == usual.smoothing { judged.push(band.judge_oldest()) }
   }
 
   while not band.waiting.is_empty() { judged.push(band.judge_oldest()) }

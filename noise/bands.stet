@@ -1,6 +1,6 @@
 // Takes all of a stream's bands through its frames together.
-import ./background { Tuning }
 import ./band { Band, Frame }
+import ./tuning { Tuning }
 
 pub type Bands {
   pub readonly all: List<Band>,

@@ -1,8 +1,9 @@
 // Averages one band's readings, and follows the background of those averages. It goes on as if lost
 // readings had been cut out, unless there are so many in a row that it begins again.
-import ./background { Background, Estimate, Tuning, is_near_floor, widest_allowance_for }
+import ./background { Background, Estimate, is_near_floor, widest_allowance_for }
 import ./level { Level, level_of, power_at, silence }
 import ./roughness
+import ./tuning { Tuning }
 
 // What was known when a reading came in. It's judged by this and not by a later background, which
 // may have fallen since. Only a level above the threshold is evidence of activity.

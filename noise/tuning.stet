@@ -1,0 +1,11 @@
+// The caller's settings, as the counts and levels that every part of a band goes by.
+import ./floor { Stagger }
+import ./level { Rise }
+
+pub data Tuning {
+  smoothing: Int,  // How many readings each level is the average of.
+  stagger: Stagger,
+  margin: Rise,
+  hold: Int,    // How many readings in a row a band can lose, and still remember its noise.
+  bridge: Int,  // How many it can lose, and still have those before help those after to count.
+} where smoothing >= 1 and hold >= 0 and bridge >= 0
