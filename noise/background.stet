@@ -1,9 +1,21 @@
 // Says what one band's noise is, and how high a level has to be to stand out from it.
-import ./calm { Calm }
-import ./ceiling { Ceiling }
+//
+// The Floor is the lowest recent level. The noise's mean is above that, and its peaks are higher
+// still. How far is estimated in two ways, and each can come out too low, so the higher counts.
+//
+// 1. By jitter. The Roughness measures how much each reading differs from the one before, which
+//    says how far their averages should roam. Sounds hardly disturb that.
+// 2. By survey. The Survey measures how far the averages do roam. That's needed if one reading
+//    resembles the next, so that the jitter is misleadingly small, or if the windows are so long
+//    that the floor sinks far below the mean. Its Calm gives the estimate. But a faint sound can
+//    pass for noise there, so its Ceiling limits that, and so does the Roughness.
+//
+// The result is never below the floor, or further above it than the widest allowance. That's what
+// the proofs rely on. Where it lies in between was chosen by trials, and is only tested.
 import ./floor { Floor, is_at_most_last, windows }
 import ./level { Level, Rise }
 import ./roughness { Roughness, greatest_deviation_for }
+import ./survey { Survey }
 import ./tuning { Tuning }
 
 // These are in standard deviations, and were chosen by trials on Gaussian noise. They're the
@@ -18,8 +30,7 @@ pub type Background {
   pub readonly floor: Floor,
   pub readonly margin: Rise,
   roughness: Roughness,
-  calm: Calm,
-  ceiling: Ceiling,
+  survey: Survey,
   widest_allowance: Int,
 } where widest_allowance >= 0
   claim @widest_allowance == widest_allowance_for(@roughness.smoothing)
@@ -32,8 +43,7 @@ pub fn Background.new(tuning: Tuning, first: Level) -> Background {
     floor: Floor.new(tuning.stagger, first),
     margin: tuning.margin,
     roughness: Roughness.new(tuning.stagger, tuning.smoothing, first),
-    calm: Calm.new(tuning.smoothing, first),
-    ceiling: Ceiling.new(),
+    survey: Survey.new(tuning.smoothing, first),
     widest_allowance: widest_allowance_for(tuning.smoothing),
   }
 }
@@ -46,21 +56,15 @@ pub fn Background.add(edit self, level: Level, jitter: F64) {
 
   @floor.add(level)
   @roughness.add(level, jitter, @floor.level())
-  if @calm.has_shifted(@floor.level()) {
-    @calm.shift(@floor.level())
-    @ceiling = Ceiling.new()
-  }
-
-  if @calm.is_sample_due() {
-    @calm.add_sample(level, @estimate().peaks)
-    @ceiling.add_sample(level, @estimate_by_jitter().peaks)
+  @survey.advance(@floor.level())
+  if @survey.is_sample_due() {
+    @survey.add_sample(level, @estimate().peaks, @estimate_by_jitter().peaks)
   }
 }
 
 // The noise's mean level, and the level that its peaks reach.
 pub data Estimate { noise: Int, peaks: Int }
 
-// Each way of measuring the noise can take it to be lower than it is, so the higher counts.
 pub fn Background.estimate(self) -> Estimate {
   spec allowance = widest_allowance_for(@roughness.smoothing)
 
@@ -68,7 +72,7 @@ pub fn Background.estimate(self) -> Estimate {
   claim is_near_floor(result.peaks, @floor.seen, @floor.stagger, allowance)
   claim result.peaks >= result.noise
 
-  (one, other) = (@estimate_by_jitter(), @estimate_by_calm())
+  (one, other) = (@estimate_by_jitter(), @estimate_by_survey())
   Estimate { noise: max(one.noise, other.noise), peaks: max(one.peaks, other.peaks) }
 }
 
@@ -92,10 +96,11 @@ fn Background.estimate_by_jitter(self) -> Estimate {
 // A faint sound is calm too, and could raise the peaks until they hid louder ones. So the mean
 // can't pass the quietest stretch's, nothing can pass the ceiling, and this counts only as far as
 // the lulls are rough.
-fn Background.estimate_by_calm(self) -> Estimate {
-  highest = min(@floor.level() + @roughness.share_of(@widest_allowance), @ceiling.level)
-  noise = min(min(@calm.mean, @roughness.quietest.mean), highest)
-  Estimate { noise, peaks: min(noise + @calm.rise_to_peaks, highest) }
+fn Background.estimate_by_survey(self) -> Estimate {
+  var highest = @floor.level() + @roughness.share_of(@widest_allowance)
+  if @survey.ceiling.level is some(ceiling) { highest = min(highest, ceiling) }
+  noise = @survey.calm.mean_up_to(min(@roughness.quietest.mean, highest))
+  Estimate { noise, peaks: min(noise + @survey.calm.rise_to_peaks, highest) }
 }
 
 // The furthest above the floor that the noise's peaks are ever taken to be.

@@ -1,38 +1,0 @@
-// The peaks that the jitter gives are at 500, so a sample above 1,000 is a sound.
-fn Ceiling.add_samples(edit self, count: Int, level: Level) {
-  for _ in 0..count { @add_sample(level, 500) }
-}
-
-test "there's no ceiling until four samples have neighbors on both sides" {
-  var ceiling = Ceiling.new()
-  ceiling.add_samples(5, 100)
-  expect ceiling.level == loudest
-  ceiling.add_samples(1, 900)
-  expect ceiling.level == 370
-}
-
-test "one high sample suggests a long tail, and two that are alike don't" {
-  (count, level) = each((1, 1370), (2, 870))
-  var ceiling = Ceiling.new()
-  ceiling.add_samples(5, 100)
-  ceiling.add_samples(count, 600)
-  ceiling.add_samples(1, 100)
-  expect ceiling.level == level
-}
-
-test "a sound doesn't raise the ceiling, and nor do its edges" {
-  (sound, level) = each((1001, 370), (1000, 1370))
-  var ceiling = Ceiling.new()
-  for sample in [100, 100, 100, 900, sound, 900, 100, 100, 100] { ceiling.add_samples(1, sample) }
-  expect ceiling.level == level
-}
-
-test "the ceiling moves once most of the last seven spans have" {
-  level = each(-800, 800)
-  var ceiling = Ceiling.new()
-  ceiling.add_samples(1 + 10 * 16, 0)
-  ceiling.add_samples(4 * 16, level)
-  expect ceiling.level == 270
-  ceiling.add_samples(1, level)
-  expect ceiling.level == level + 270
-}
