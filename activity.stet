@@ -14,7 +14,8 @@ import ./in_step {
 import ./noise/band { Frame }
 import ./noise/bands { Bands, are_frames_of, powers_of }
 import ./noise/level { decibels }
-import ./noise/tracker { all_lost, is_noise_of, remembered }
+import ./noise/losses { all_lost, remembered }
+import ./noise/tracker { is_noise_of }
 import ./noise/tuning { Tuning }
 import ./promises { are_true_to, follow_readings }
 import ./segments/cutter {

@@ -1,9 +1,10 @@
 // What holds of a whole stream, however it's divided into pushes and skips. This file is only here
 // for its proofs, and the package's users can't import it.
 import ./activity { Detector, Segment, Settings, columns, detect }
+import ./noise/average { average_from }
 import ./noise/band { averages_at, is_above_floor, is_loud, rises_by }
 import ./noise/floor { windows }
-import ./noise/tracker { average_from, remembered }
+import ./noise/losses { remembered }
 import ./noise/tuning { Tuning }
 import ./promises { ends_above_floor, is_kept, keep_all_that_is_loud, unbroken_is_kept }
 import ./segments/cutter { Spacing, repeated }

@@ -6,13 +6,12 @@
 //
 // After a loss that's too long to bridge, a reading has to stand out without the help of any sound
 // from before that.
+import ./average { averages_of }
 import ./background { widest_allowance_for }
 import ./floor { windows }
 import ./level { Level, Rise, level_of, silence }
-import ./tracker {
-  Surroundings, Tracker, all_lost, averages_of, is_true_to, is_unaided_in, padded_average,
-  remembered,
-}
+import ./losses { all_lost, remembered }
+import ./tracker { Surroundings, Tracker, is_true_to, is_unaided_in, padded_average }
 import ./tuning { Tuning }
 
 // How far a reading is above the threshold, and above the noise, in hundredths of a decibel.

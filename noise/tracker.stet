@@ -1,7 +1,9 @@
 // Averages one band's readings, and follows the background of those averages. It goes on as if lost
 // readings had been cut out, unless there are so many in a row that it begins again.
+import ./average { averages_of, mean_of, mean_power }
 import ./background { Background, Estimate, is_near_floor, widest_allowance_for }
-import ./level { Level, level_of, power_at, silence }
+import ./level { Level, level_of, power_at }
+import ./losses { all_lost, lost_at_end, remembered, remembered_after_loss }
 import ./roughness
 import ./tuning { Tuning }
 
@@ -129,57 +131,7 @@ fn unaided_average(latest: Deque<F64>, awake: Int, noise: Int) -> Level {
   level_of(mean_power(powers))
 }
 
-// A running sum would be quicker, but one huge reading would leave its rounding error in it.
-fn mean_power(powers: Deque<F64>) -> F64 {
-  claim identical(result, mean_of(powers.items()))
-
-  share = 1.0 / F64(powers.size)
-  total = total_power(powers, 1.0)
-
-  // Scaling first would round the smallest powers away, so that's only for a total that overflows.
-  if total.is_finite() { return total * share }
-  min(total_power(powers, share), F64.max_value())
-}
-
-fn total_power(powers: Deque<F64>, weight: F64) -> F64 {
-  claim identical(result, total_of(powers.items(), weight))
-
-  var total = 0.0
-  for power in powers { total += power * weight }
-  total
-}
-
 pub spec fn Tracker.kept(self) -> [F64] { remembered(@powers, @tuning.hold) }
-
-// The real readings since the last run of more than `hold` lost ones.
-pub spec fn remembered(powers: [F64?], hold: Int) -> [F64] {
-  if powers.size == 0 { return [] }
-  earlier = remembered(powers[..powers.size - 1], hold)
-  if powers[powers.size - 1] is some(power) { return earlier + [power] }
-  if lost_at_end(powers) > hold { [] } else { earlier }
-}
-
-spec fn lost_at_end(powers: [F64?]) -> Int {
-  claim result >= 0
-
-  if powers.size == 0 or powers[powers.size - 1] is not none { return 0 }
-  lost_at_end(powers[..powers.size - 1]) + 1
-}
-
-pub spec fn all_lost(count: Int) -> [F64?] { range_list(0, max(count, 0)).map(_ => none) }
-
-proof fn remembered_after_loss(powers: [F64?], count: Int, hold: Int) {
-  require count >= 1
-
-  claim lost_at_end(powers + all_lost(count)) == lost_at_end(powers) + count
-  claim identical(
-    remembered(powers + all_lost(count), hold),
-    if lost_at_end(powers) + count > hold { [] } else { remembered(powers, hold) },
-  )
-  decreases count
-
-  if count > 1 { remembered_after_loss(powers, count - 1, hold) }
-}
 
 // The noise is at least one of the band's recent averages, and never far above any.
 pub spec fn is_noise_of(noise: Int, powers: [F64], tuning: Tuning) -> Bool {
@@ -189,11 +141,6 @@ pub spec fn is_noise_of(noise: Int, powers: [F64], tuning: Tuning) -> Bool {
     tuning.stagger,
     widest_allowance_for(tuning.smoothing),
   )
-}
-
-pub spec fn averages_of(powers: [F64], smoothing: Int) -> [Level] {
-  range_list(0, max(powers.size - smoothing + 1, 0))
-    .map(first => average_from(powers, first, smoothing))
 }
 
 pub spec fn is_true_to(then: Surroundings, averages: [Level], tuning: Tuning) -> Bool {
@@ -221,24 +168,4 @@ spec fn padded(powers: [F64], real: Int, count: Int, level: Int) -> [F64] {
   range_list(0, max(count, 0)).map(at => {
     if at < count - real { power_at(level) } else { powers.get(powers.size - count + at) else 0.0 }
   })
-}
-
-// The level of the mean of `count` readings.
-pub spec fn average_from(powers: [F64], first: Int, count: Int) -> Level {
-  if 0 <= first <= first + count <= powers.size {
-    level_of(mean_of(powers[first..first + count]))
-  } else {
-    silence
-  }
-}
-
-spec fn mean_of(powers: [F64]) -> F64 {
-  share = 1.0 / F64(min(powers.size, Int.max_value()))
-  total = total_of(powers, 1.0)
-  if total.is_finite() { total * share } else { min(total_of(powers, share), F64.max_value()) }
-}
-
-spec fn total_of(powers: [F64], weight: F64) -> F64 {
-  last = powers.last() else return 0.0
-  total_of(powers[..powers.size - 1], weight) + last * weight
 }
