@@ -1,7 +1,8 @@
 // What a recorder relies on, in terms of its readings alone, and why that follows from how frames
 // are judged and cut. There's no code here.
-import ./noise/band { Band, Frame, is_above_floor, is_loud }
+import ./noise/band { Band, Frame }
 import ./noise/bands { are_frames_of, powers_of }
+import ./noise/rises { is_above_floor, is_loud }
 import ./noise/tuning { Tuning }
 import ./segments/cutter { Spacing, holds, long_enough_is_kept }
 import ./segments/segmenter { Segment, are_segments_of, spans_of, verdicts_on }

@@ -1,11 +1,11 @@
 // What holds of a whole stream, however it's divided into pushes and skips. This file is only here
 // for its proofs, and the package's users can't import it.
 import ./activity { Detector, Segment, Settings, columns, detect }
-import ./noise/average { average_from }
-import ./noise/band { averages_at, is_above_floor, is_loud, rises_by }
+import ./noise/average { average_from, averages_at }
 import ./noise/floor { windows }
 import ./noise/losses { remembered }
-import ./noise/tuning { Tuning }
+import ./noise/rises { is_above_floor, is_loud, rises_unaided }
+import ./noise/tuning { Averaging, Tuning }
 import ./promises { ends_above_floor, is_kept, keep_all_that_is_loud, unbroken_is_kept }
 import ./segments/cutter { Spacing, repeated }
 
@@ -218,13 +218,10 @@ spec fn is_long_and_far_above(powers: [F64?], from: Int, to: Int, chosen: Settin
 
 spec fn is_far_above(powers: [F64?], frame: Int, chosen: Settings) -> Bool {
   any count: Int {
-    any hold: Int {
-      any bridge: Int {
-        is_recent(count, chosen)
-          and chosen.is_held_for(hold)
-          and chosen.is_just_under(chosen.gap, bridge)
-          and rises_by(powers, frame, chosen.smoothing, hold, bridge, 2130, count)
-      }
+    any averaging: Averaging {
+      is_recent(count, chosen)
+        and chosen.is_averaged_by(averaging)
+        and rises_unaided(powers, frame, 2130, count, averaging)
     }
   }
 }
@@ -284,7 +281,7 @@ proof fn rises_in_time(powers: [F64?], frame: Int, from: Int, chosen: Settings, 
     level = average_from(repeated(power, tuning.smoothing), 0, tuning.smoothing)
     averages_are_steady(powers[..frame + 1], from, power, tuning)
     prove every around in frame..powers.size {
-      if averages_at(powers[..around + 1], tuning.smoothing, tuning.hold).last() is some(average) {
+      if averages_at(powers[..around + 1], tuning.averaging()).last() is some(average) {
         average == level
       }
     } by {
@@ -304,7 +301,7 @@ proof fn averages_are_steady(powers: [F64?], from: Int, power: F64, tuning: Tuni
   require from >= 0
     and every at in from..powers.size { powers[at] is none or identical(powers[at], some(power)) }
 
-  spec averages = averages_at(powers, tuning.smoothing, tuning.hold)
+  spec averages = averages_at(powers, tuning.averaging())
   spec count = count_real(powers, from) - tuning.smoothing + 1
   claim every at in max(averages.size - count, 0)..averages.size {
     averages[at] == average_from(repeated(power, tuning.smoothing), 0, tuning.smoothing)
@@ -339,11 +336,7 @@ proof fn is_loud_by_default(powers: [F64?], frame: Int, chosen: Settings, tuning
     if is_recent(count, chosen) { count <= 7 * tuning.stagger + 1 }
   }
 
-  prove every hold: Int {
-    if chosen.is_held_for(hold) { hold == tuning.hold }
-  }
-
-  prove every bridge: Int {
-    if chosen.is_just_under(chosen.gap, bridge) { bridge == tuning.bridge }
+  prove every averaging: Averaging {
+    if chosen.is_averaged_by(averaging) { averaging == tuning.averaging() }
   }
 }

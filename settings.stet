@@ -1,7 +1,7 @@
 // What a caller chooses, and how that's turned into counts of samples and frames.
 import ./noise/floor { windows }
 import ./noise/level { Rise }
-import ./noise/tuning { Tuning }
+import ./noise/tuning { Averaging, Tuning }
 import ./segments/cutter { Spacing }
 
 pub data Settings {
@@ -182,20 +182,20 @@ internal spec fn Settings.is_met_by(self, spacing: Spacing) -> Bool {
 internal spec fn Settings.is_tuned_by(self, tuning: Tuning) -> Bool {
   frames = tuning.smoothing - 1 + windows * tuning.stagger
   time = @absorb_time.micros() * @sample_rate
-  tuning.smoothing == @smoothing
+  @is_averaged_by(tuning.averaging())
     and frames * @hop * 1_000_000 <= time < (frames + windows) * @hop * 1_000_000
     and tuning.margin >= 1
     and (@margin_db * 100.0).round().to_int() == tuning.margin
-    and @is_held_for(tuning.hold)
-    and @is_just_under(@gap, tuning.bridge)
 }
 
-internal spec fn Settings.is_held_for(self, frames: Int) -> Bool {
-  @is_just_under(@hold_time else @absorb_time, frames)
+internal spec fn Settings.is_averaged_by(self, averaging: Averaging) -> Bool {
+  averaging.smoothing == @smoothing
+    and @is_just_under(@hold_time else @absorb_time, averaging.hold)
+    and @is_just_under(@gap, averaging.bridge)
 }
 
 // A loss of one more frame than this is the shortest that lasts that long.
-internal spec fn Settings.is_just_under(self, duration: Duration, frames: Int) -> Bool {
+spec fn Settings.is_just_under(self, duration: Duration, frames: Int) -> Bool {
   time = duration.micros() * @sample_rate
   (frames == 0 or 0 < frames and frames * @hop * 1_000_000 < time)
     and time <= (frames + 1) * @hop * 1_000_000

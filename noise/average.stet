@@ -1,5 +1,7 @@
 // Averages a few readings in a row.
 import ./level { Level, level_of, silence }
+import ./losses { remembered }
+import ./tuning { Averaging }
 
 // A running sum would be quicker, but one huge reading would leave its rounding error in it.
 pub fn mean_power(powers: Deque<F64>) -> F64 {
@@ -44,4 +46,11 @@ pub spec fn mean_of(powers: [F64]) -> F64 {
 spec fn total_of(powers: [F64], weight: F64) -> F64 {
   last = powers.last() else return 0.0
   total_of(powers[..powers.size - 1], weight) + last * weight
+}
+
+// The averages that a band remembers, up to the one that the last reading completed. There are none
+// if that reading was lost.
+pub spec fn averages_at(powers: [F64?], averaging: Averaging) -> [Level] {
+  if powers.size == 0 or powers[powers.size - 1] is none { return [] }
+  averages_of(remembered(powers, averaging.hold), averaging.smoothing)
 }

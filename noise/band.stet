@@ -3,15 +3,11 @@
 // Averaging a few readings steadies the noise, but it also smears the edges of a sound. So a
 // reading counts only as far as both it and some average that includes it stand out. That keeps the
 // edges sharp, and means that a reading waits until the last such average is known.
-//
-// After a loss that's too long to bridge, a reading has to stand out without the help of any sound
-// from before that.
-import ./average { averages_of }
-import ./background { widest_allowance_for }
-import ./floor { windows }
+import ./average { averages_at }
 import ./level { Level, Rise, level_of, silence }
-import ./losses { all_lost, remembered }
-import ./tracker { Surroundings, Tracker, is_true_to, is_unaided_in, padded_average }
+import ./losses { all_lost }
+import ./rises { is_above_floor, is_loud }
+import ./tracker { Surroundings, Tracker, is_true_to }
 import ./tuning { Tuning }
 
 // How far a reading is above the threshold, and above the noise, in hundredths of a decibel.
@@ -79,12 +75,14 @@ pub fn Band.judge_oldest(edit self) -> Evidence? {
   // If the oldest is real, every average that ends with a waiting reading includes it. A band that
   // has forgotten it needs more readings than can be waiting before it has another average.
   spec frame = @history.size - @waiting.size
-  is_waking = @waiting[0].surroundings?.unaided is not none
+  is_waking = @waiting[0].surroundings?.average.is_waking == true
   var support: Level = silence
   for done, reading in @waiting {
     invariant support == highest(@history, frame, frame + done, is_waking)
 
-    if reading.surroundings is some(then) { support = max(support, support_from(then, is_waking)) }
+    if reading.surroundings is some(then) {
+      support = max(support, then.average.support(is_waking))
+    }
   }
 
   oldest = @waiting.pop_front() else never
@@ -93,12 +91,6 @@ pub fn Band.judge_oldest(edit self) -> Evidence? {
   level = min(support, level_of(try oldest.power))
   if level <= then.threshold { return none }
   Evidence { excess: level - then.threshold, strength: level - then.noise }
-}
-
-// The average that a reading is judged by. Later losses make no difference to one that isn't
-// waking.
-fn support_from(then: Surroundings, is_waking: Bool) -> Level {
-  if is_waking { then.unaided else then.smoothed } else { then.smoothed }
 }
 
 pub fn Band.is_oldest_lost(self) -> Bool {
@@ -128,7 +120,7 @@ pub spec fn Band.evidence_at(self, frame: Int) -> Evidence? {
 
   if not 0 <= frame < @history.size { return none }
   then = try @history[frame]
-  support = highest(@history, frame, frame + @tuning().smoothing, then.unaided is not none)
+  support = highest(@history, frame, frame + @tuning().smoothing, then.average.is_waking)
   level = min(support, level_of(try @powers()[frame]))
   if level <= then.threshold { return none }
   Evidence { excess: level - then.threshold, strength: level - then.noise }
@@ -146,7 +138,7 @@ spec fn highest(history: [Surroundings?], from: Int, to: Int, is_waking: Bool) -
 
 spec fn support_at(history: [Surroundings?], frame: Int, is_waking: Bool) -> Level {
   if 0 <= frame < history.size and history[frame] is some(then) {
-    support_from(then, is_waking)
+    then.average.support(is_waking)
   } else {
     silence
   }
@@ -154,75 +146,10 @@ spec fn support_at(history: [Surroundings?], frame: Int, is_waking: Bool) -> Lev
 
 // These are the surroundings of the last of the readings.
 spec fn is_known_from(surroundings: Surroundings?, powers: [F64?], tuning: Tuning) -> Bool {
-  averages = averages_at(powers, tuning.smoothing, tuning.hold)
+  averages = averages_at(powers, tuning.averaging())
   then = surroundings else return averages.size == 0
-  is_true_to(then, averages, tuning) and is_unaided_in(then, powers, tuning)
-}
-
-// The reading, and an average that includes it, are more than the margin above one of the averages
-// in the longest window.
-pub spec fn is_above_floor(powers: [F64?], frame: Int, tuning: Tuning) -> Bool {
-  rises_by(
-    powers,
-    frame,
-    tuning.smoothing,
-    tuning.hold,
-    none,
-    tuning.margin + 1,
-    windows * tuning.stagger,
-  )
-}
-
-// The same, by enough to start a segment however rough the noise, and within the shortest window.
-pub spec fn is_loud(powers: [F64?], frame: Int, tuning: Tuning) -> Bool {
-  rise = widest_allowance_for(tuning.smoothing) + 2 * tuning.margin
-  count = (windows - 1) * tuning.stagger + 1
-  tuning.margin >= 1
-    and rises_by(powers, frame, tuning.smoothing, tuning.hold, tuning.bridge, rise, count)
-}
-
-// The frame's reading is real. It, and an average that was completed within `smoothing` frames and
-// so includes it, are both this far above one of the last `count` averages when it came in. With a
-// bridge, the average has to be so without help from before a longer loss than that.
-pub spec fn rises_by(
-  powers: [F64?],
-  frame: Int,
-  smoothing: Int,
-  hold: Int,
-  bridge: Int?,
-  rise: Int,
-  count: Int,
-) -> Bool {
-  if not 0 <= frame < powers.size { return false }
-  power = powers[frame] else return false
-  averages = averages_at(powers[..frame + 1], smoothing, hold)
-  any earlier in max(averages.size - count, 0)..averages.size {
-    least = averages[earlier] + rise
-    level_of(power) >= least and any around in frame..min(frame + smoothing, powers.size) {
-      averages_at(powers[..around + 1], smoothing, hold).last() is some(average)
-        and average >= least
-        and if bridge is some(most) {
-          remembered(powers[..frame + 1], most).size >= smoothing
-            or needs_no_help(powers[..around + 1], smoothing, hold, most, least)
-        }
-    }
-  }
-}
-
-// Either the last average doesn't reach back across a loss that's longer than the bridge, or it
-// would be this high whatever level had come before that.
-spec fn needs_no_help(powers: [F64?], smoothing: Int, hold: Int, bridge: Int, least: Int) -> Bool {
-  awake = remembered(powers, bridge).size
-  awake >= smoothing or every before: Int {
-    padded_average(remembered(powers, hold), awake, smoothing, before) >= least
-  }
-}
-
-// The averages that the band remembers, up to the one that the last reading completed. There are
-// none if that reading was lost.
-pub spec fn averages_at(powers: [F64?], smoothing: Int, hold: Int) -> [Level] {
-  if powers.size == 0 or powers[powers.size - 1] is none { return [] }
-  averages_of(remembered(powers, hold), smoothing)
+  is_true_to(then, averages, tuning)
+    and then.average.is_unaided_in(powers, then.noise, tuning.averaging())
 }
 
 // A frame's evidence is final once every average that includes it is known.
