@@ -115,8 +115,8 @@ internal fn Settings.plan(self) -> Plan fails BadSetting {
       smoothing: @smoothing,
       stagger,
       margin: @margin(),
-      hold: @hold(),
-      bridge: (spacing.gap - 1) / @hop,
+      hold: @frames_under(:hold_time, @hold_time else @absorb_time),
+      bridge: @frames_under(:gap, @gap),
     },
   }
 }
@@ -127,14 +127,15 @@ fn Settings.samples_in(self, setting: Setting, time: Duration, rounding: Round) 
   time.micros().mul_div(@sample_rate, 1_000_000, rounding) else fail :too_large(setting)
 }
 
-// The most frames that last less than the hold time.
-fn Settings.hold(self) -> Int fails BadSetting {
+// The most frames that last less than this time, or 0 if even one lasts that long.
+fn Settings.frames_under(self, setting: Setting, time: Duration) -> Int fails BadSetting {
   require @sample_rate >= 1 and @hop >= 1
 
-  time = @hold_time else @absorb_time
-  if time < 0s { fail :too_small(:hold_time) }
+  claim if succeeds { @is_just_under(time, result) }
+
+  if time < 0s { fail :too_small(setting) }
   samples = max(i128(time.micros()) * @sample_rate - 1, 0) / 1_000_000
-  (Int.of(samples) else fail :too_large(:hold_time)) / @hop
+  (Int.of(samples) else fail :too_large(setting)) / @hop
 }
 
 fn Settings.margin(self) -> Rise fails BadSetting {
