@@ -18,13 +18,14 @@ import ./noise/losses { all_lost, remembered }
 import ./noise/tracker { is_noise_of }
 import ./noise/tuning { Tuning }
 import ./promises { are_true_to, follow_readings }
-import ./segments/cutter {
-  Open, Spacing, Verdict, are_apart, are_long_enough, are_marked, are_padded, ends_too_soon, fits,
-  holds, is_lost,
+import ./promises/positions {
+  are_apart, are_long_enough, are_marked, are_padded, ends_too_soon, fits, holds, is_lost,
 }
+import ./segments/draft { Draft }
 import ./segments/segmenter {
   Segmenter, are_segments_of, as_list, has_its_bands, spans_of, verdicts_on,
 }
+import ./segments/span { Spacing, Verdict }
 import ./segments/tally
 import ./settings { Plan }
 
@@ -298,7 +299,7 @@ pub fn Detector.ongoing(self) -> Ongoing? {
       }
   }
 
-  Open { start, onset, offset, .. } = try @segmenter.cutter.open
+  Draft { start, onset, offset, .. } = try @segmenter.cutter.open
   Ongoing { start, onset, offset }
 }
 

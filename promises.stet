@@ -4,8 +4,10 @@ import ./noise/band { Band, Frame }
 import ./noise/bands { are_frames_of, powers_of }
 import ./noise/rises { is_above_floor, is_loud }
 import ./noise/tuning { Tuning }
-import ./segments/cutter { Spacing, holds, long_enough_is_kept }
+import ./promises/positions { holds }
+import ./proofs/cutting { long_enough_is_kept }
 import ./segments/segmenter { Segment, are_segments_of, spans_of, verdicts_on }
+import ./segments/span { Spacing }
 
 // The recording has a list of readings for each band, with none for one that was lost.
 pub spec fn are_true_to(

@@ -2,7 +2,7 @@
 import ./noise/floor { windows }
 import ./noise/level { Rise }
 import ./noise/tuning { Averaging, Tuning }
-import ./segments/cutter { Spacing }
+import ./segments/span { Spacing }
 
 pub data Settings {
   // How many readings each frame has. With several channels, count every band of every channel.

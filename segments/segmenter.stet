@@ -1,9 +1,9 @@
 // Turns the bands' evidence about each frame into segments.
 import ../noise/band { Frame }
 import ../noise/level { Rise, decibels }
-import ./cutter {
-  Cutter, Spacing, Span, Verdict, are_apart, are_cut_from, are_marked, are_padded, holds, repeated,
-}
+import ../promises/positions { are_apart, are_cut_from, are_marked, are_padded, holds }
+import ./cutter { Cutter, repeated }
+import ./span { Spacing, Span, Verdict }
 import ./tally { BandStrength, Tally, is_raised, is_strongest_first }
 
 // Positions count samples from the start of the stream. The samples to keep are `start..end`, and
