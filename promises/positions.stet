@@ -88,19 +88,13 @@ pub spec fn are_long_enough(spans: [Span], spacing: Spacing) -> Bool {
 // Activity that began with this frame would be too short, going by the verdicts so far. That's
 // never so if the shortest activity is 0.
 pub spec fn ends_too_soon(frame: Int, verdicts: [Verdict], spacing: Spacing) -> Bool {
-  any last in frame..verdicts.size {
-    (last + 1 - frame) * spacing.hop < spacing.shortest_activity
-      and is_quiet_for_gap((last + 1) * spacing.hop, verdicts, spacing)
-  }
+  any last in frame..verdicts.size { is_short_run(frame, last, verdicts, spacing) }
 }
 
-// The same, once the whole gap has passed, so that no later verdict can change it.
-pub spec fn was_left_out(frame: Int, verdicts: [Verdict], spacing: Spacing) -> Bool {
-  any last in frame..verdicts.size {
-    (last + 1 - frame) * spacing.hop < spacing.shortest_activity
-      and is_quiet_for_gap((last + 1) * spacing.hop, verdicts, spacing)
-      and (last + 1) * spacing.hop + spacing.gap <= verdicts.size * spacing.hop
-  }
+// The frames `first..=last` are too short to keep, and nothing has followed them within the gap.
+pub spec fn is_short_run(first: Int, last: Int, verdicts: [Verdict], spacing: Spacing) -> Bool {
+  (last + 1 - first) * spacing.hop < spacing.shortest_activity
+    and is_quiet_for_gap((last + 1) * spacing.hop, verdicts, spacing)
 }
 
 pub spec fn is_quiet_for_gap(offset: Int, verdicts: [Verdict], spacing: Spacing) -> Bool {

@@ -7,7 +7,7 @@
 // passes first it's left out, and the spans around it are padded as if it had been quiet.
 import ../promises/positions {
   are_apart, are_cut_from, are_long_enough, are_marked, are_padded, end_before, fits, holds,
-  is_intact, is_lead_in, is_lost, was_left_out,
+  is_intact, is_lead_in, is_lost, is_short_run,
 }
 import ../proofs/cutting { still_fits }
 import ./draft { Draft, stays_true }
@@ -233,4 +233,13 @@ pub spec fn Cutter.next_onset(self) -> Int { @open?.onset else @candidate?.onset
 
 pub spec fn repeated<T: Exact>(item: T, count: Int) -> [T] {
   range_list(0, max(count, 0)).map(_ => item)
+}
+
+// Activity that began with this frame was too short, and its whole gap has passed, so no later
+// verdict can change that.
+spec fn was_left_out(frame: Int, verdicts: [Verdict], spacing: Spacing) -> Bool {
+  any last in frame..verdicts.size {
+    is_short_run(frame, last, verdicts, spacing)
+      and (last + 1) * spacing.hop + spacing.gap <= verdicts.size * spacing.hop
+  }
 }
