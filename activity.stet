@@ -14,13 +14,14 @@ import ./in_step {
 import ./noise/band { Frame }
 import ./noise/bands { Bands, are_frames_of, powers_of }
 import ./noise/level { decibels }
-import ./noise/losses { all_lost, remembered }
+import ./noise/losses { remembered }
 import ./noise/tracker { is_noise_of }
 import ./noise/tuning { Tuning }
 import ./promises { are_true_to, follow_readings }
 import ./promises/positions {
   are_apart, are_long_enough, are_marked, are_padded, ends_too_soon, fits, holds, is_lost,
 }
+import ./proofs/lists { repeated }
 import ./segments/draft { Draft }
 import ./segments/segmenter {
   Segmenter, are_segments_of, as_list, has_its_bands, spans_of, verdicts_on,
@@ -203,7 +204,7 @@ pub fn Detector.skip(edit self, frames: Int) -> List<Segment> fails BadSkip {
   claim @tuning() == (old self).tuning() and @zero_is_lost() == (old self).zero_is_lost()
   claim if succeeds {
     every band in 0..@band_count() {
-      identical(@powers(band), (old self).powers(band) + all_lost(frames))
+      identical(@powers(band), (old self).powers(band) + repeated(none, frames))
     }
   }
 

@@ -2,7 +2,7 @@
 // frames are added, judged and skipped. There's no code here.
 import ./noise/band { Frame }
 import ./noise/bands { Bands, are_frames_of, is_frame_of, is_hole, powers_of }
-import ./segments/cutter { repeated }
+import ./proofs/lists { repeated }
 import ./segments/segmenter { Segmenter }
 
 // The segmenter has been given just the frames that have been judged.

@@ -7,7 +7,7 @@ import ./noise/losses { remembered }
 import ./noise/rises { is_above_floor, is_loud, rises_unaided }
 import ./noise/tuning { Averaging, Tuning }
 import ./promises { ends_above_floor, is_kept, keep_all_that_is_loud, unbroken_is_kept }
-import ./segments/cutter { repeated }
+import ./proofs/lists { repeated }
 import ./segments/span { Spacing }
 
 pub type Call = push(List<F64>) | skip(Int)

@@ -3,9 +3,9 @@
 // Averaging a few readings steadies the noise, but it also smears the edges of a sound. So a
 // reading counts only as far as both it and some average that includes it stand out. That keeps the
 // edges sharp, and means that a reading waits until the last such average is known.
+import ../proofs/lists { repeated }
 import ./average { averages_at }
 import ./level { Level, Rise, level_of, silence }
-import ./losses { all_lost }
 import ./rises { is_above_floor, is_loud }
 import ./tracker { Surroundings, Tracker, is_true_to }
 import ./tuning { Tuning }
@@ -165,7 +165,7 @@ pub spec fn Band.has_added(self, power: F64?, earlier: Band) -> Bool {
 // Lost readings are no evidence, and change none. The noise stays as it was, unless it's forgotten.
 pub spec fn Band.has_skipped(self, count: Int, earlier: Band) -> Bool {
   @tuning() == earlier.tuning()
-    and identical(@powers(), earlier.powers() + all_lost(count))
+    and identical(@powers(), earlier.powers() + repeated(none, count))
     and (@tracker.noise() is none or @tracker.noise() == earlier.tracker.noise())
     and @waiting.size == min(earlier.waiting.size + count, @tuning().smoothing - 1)
     and every frame in 0..@powers().size { @evidence_at(frame) == earlier.evidence_at(frame) }

@@ -1,4 +1,5 @@
 // Terms for claims about a band's readings, in which a lost one is none. There's no code here.
+import ../proofs/lists { repeated }
 
 // The real readings since the last run of more than `hold` lost ones.
 pub spec fn remembered(powers: [F64?], hold: Int) -> [F64] {
@@ -15,14 +16,12 @@ pub spec fn lost_at_end(powers: [F64?]) -> Int {
   lost_at_end(powers[..powers.size - 1]) + 1
 }
 
-pub spec fn all_lost(count: Int) -> [F64?] { range_list(0, max(count, 0)).map(_ => none) }
-
 pub proof fn remembered_after_loss(powers: [F64?], count: Int, hold: Int) {
   require count >= 1
 
-  claim lost_at_end(powers + all_lost(count)) == lost_at_end(powers) + count
+  claim lost_at_end(powers + repeated(none, count)) == lost_at_end(powers) + count
   claim identical(
-    remembered(powers + all_lost(count), hold),
+    remembered(powers + repeated(none, count), hold),
     if lost_at_end(powers) + count > hold { [] } else { remembered(powers, hold) },
   )
   decreases count

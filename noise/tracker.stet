@@ -1,9 +1,10 @@
 // Averages one band's readings, and follows the background of those averages. It goes on as if lost
 // readings had been cut out, unless there are so many in a row that it begins again.
+import ../proofs/lists { repeated }
 import ./average { averages_of, mean_power }
 import ./background { Background, Estimate, is_near_floor, widest_allowance_for }
 import ./level { Level, level_of }
-import ./losses { all_lost, lost_at_end, remembered, remembered_after_loss }
+import ./losses { lost_at_end, remembered, remembered_after_loss }
 import ./roughness
 import ./tuning { Tuning }
 import ./waking { Average, Waking }
@@ -75,7 +76,7 @@ pub fn Tracker.add(edit self, power: F64) -> Surroundings? {
 pub fn Tracker.lose(edit self, count: Int) {
   require count >= 1
 
-  claim @tuning == old @tuning and identical(@powers, old @powers + all_lost(count))
+  claim @tuning == old @tuning and identical(@powers, old @powers + repeated(none, count))
   claim @noise() is none or @noise() == (old self).noise()
 
   proof remembered_after_loss(@powers, count, @tuning.hold)
@@ -88,7 +89,7 @@ pub fn Tracker.lose(edit self, count: Int) {
     @background = none
   }
 
-  @powers = proof_only(@powers + all_lost(count))
+  @powers = proof_only(@powers + repeated(none, count))
 }
 
 // The noise's mean level, once there's been a whole average.

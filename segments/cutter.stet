@@ -10,6 +10,7 @@ import ../promises/positions {
   is_intact, is_lead_in, is_lost, is_short_run,
 }
 import ../proofs/cutting { still_fits }
+import ../proofs/lists { repeated }
 import ./draft { Draft, stays_true }
 import ./span { Spacing, Span, Verdict }
 
@@ -230,10 +231,6 @@ pub fn Cutter.is_candidate_active(self) -> Bool { @candidate?.offset == @positio
 
 // No activity that's still to be returned begins before this.
 pub spec fn Cutter.next_onset(self) -> Int { @open?.onset else @candidate?.onset else @position }
-
-pub spec fn repeated<T: Exact>(item: T, count: Int) -> [T] {
-  range_list(0, max(count, 0)).map(_ => item)
-}
 
 // Activity that began with this frame was too short, and its whole gap has passed, so no later
 // verdict can change that.

@@ -1,6 +1,6 @@
 // A span whose end isn't known yet. A Cutter has up to two: the open span, and the candidate.
 import ../promises/positions { count_lost, is_activity, is_intact, is_lost }
-import ./cutter { repeated }
+import ../proofs/lists { repeated }
 import ./span { Spacing, Span }
 
 pub data Draft {

@@ -1,7 +1,8 @@
 // What a Cutter does with a whole stream of verdicts. This file is here for its proofs, and for the
 // tests.
 import ../promises/positions { are_apart, are_cut_from, are_padded }
-import ./cutter { Cutter, repeated }
+import ../proofs/lists { repeated }
+import ./cutter { Cutter }
 import ./span { Spacing, Span, Verdict }
 
 pub fn cut(spacing: Spacing, verdicts: [Verdict]) -> List<Span> {

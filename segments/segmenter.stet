@@ -2,7 +2,8 @@
 import ../noise/band { Frame }
 import ../noise/level { Rise, decibels }
 import ../promises/positions { are_apart, are_cut_from, are_marked, are_padded, holds }
-import ./cutter { Cutter, repeated }
+import ../proofs/lists { repeated }
+import ./cutter { Cutter }
 import ./span { Spacing, Span, Verdict }
 import ./tally { BandStrength, Tally, is_raised, is_strongest_first }
 
