@@ -21,11 +21,11 @@ import ./promises { are_true_to, follow_readings }
 import ./promises/positions {
   are_apart, are_long_enough, are_marked, are_padded, ends_too_soon, fits, holds, is_lost,
 }
+import ./promises/strengths { has_its_bands }
 import ./proofs/lists { repeated }
 import ./segments/draft { Draft }
-import ./segments/segmenter {
-  Segmenter, are_segments_of, as_list, has_its_bands, spans_of, verdicts_on,
-}
+import ./segments/segment { as_list, spans_of }
+import ./segments/segmenter { Segmenter, are_segments_of, verdicts_on }
 import ./segments/span { Spacing, Verdict }
 import ./segments/tally
 import ./settings { Plan }
@@ -34,7 +34,7 @@ pub type Settings = settings.Settings
 pub type Setting = settings.Setting
 pub type BadSetting = settings.BadSetting
 pub type BandStrength = tally.BandStrength
-pub type Segment = segmenter.Segment
+pub type Segment = segment.Segment
 
 // A segment that isn't complete. Its start and onset are final, and its offset can only grow.
 pub data Ongoing { start: Int, onset: Int, offset: Int }

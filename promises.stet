@@ -6,7 +6,8 @@ import ./noise/rises { is_above_floor, is_loud }
 import ./noise/tuning { Tuning }
 import ./promises/positions { holds }
 import ./proofs/cutting { long_enough_is_kept }
-import ./segments/segmenter { Segment, are_segments_of, spans_of, verdicts_on }
+import ./segments/segment { Segment, spans_of }
+import ./segments/segmenter { are_segments_of, verdicts_on }
 import ./segments/span { Spacing }
 
 // The recording has a list of readings for each band, with none for one that was lost.

@@ -1,34 +1,14 @@
 // Turns the bands' evidence about each frame into segments.
 import ../noise/band { Frame }
-import ../noise/level { Rise, decibels }
+import ../noise/level { Rise }
 import ../promises/positions { are_apart, are_cut_from, are_marked, are_padded, holds }
+import ../promises/strengths { has_its_bands }
 import ../proofs/lists { repeated }
+import ../proofs/tallying { are_peaks, peaks_follow, still_has_its_bands }
 import ./cutter { Cutter }
-import ./span { Spacing, Span, Verdict }
-import ./tally { BandStrength, Tally, is_raised, is_strongest_first }
-
-// Positions count samples from the start of the stream. The samples to keep are `start..end`, and
-// `onset..offset` is the activity without its lead-in and tail. Neither range includes its end.
-pub data Segment {
-  start: Int,
-  onset: Int,
-  offset: Int,
-  end: Int,
-  strength_db: F64,           // That of the strongest band.
-  bands: List<BandStrength>,  // Those that stood out during the activity, strongest first.
-
-  // How many of its samples are in holes, where every band was lost. They're all inside the
-  // activity.
-  lost_samples: Int = 0,
-
-  // Whether the onset comes directly after a hole, and the offset directly before one. If so, the
-  // sound may have been longer.
-  is_onset_clipped: Bool = false,
-  is_offset_clipped: Bool = false,
-}
-  where 0 <= start <= onset < offset <= end
-    and bands.size >= 1
-    and strength_db == bands[0].strength_db
+import ./segment { Segment, as_list, segment_of, spans_of }
+import ./span { Spacing, Verdict }
+import ./tally { Tally }
 
 pub type Segmenter {
   pub readonly margin: Rise,
@@ -213,23 +193,6 @@ fn verdict(excess: i128, margin: Int) -> Verdict {
   if excess == 0 { :quiet } else if excess < margin { :faint } else { :strong }
 }
 
-fn segment_of(span: Span, take bands: List<BandStrength>) -> Segment {
-  require bands.size >= 1 and bands[0].strength_db.is_finite()
-
-  Span { start, onset, offset, end, lost_samples, is_onset_clipped, is_offset_clipped } = span
-  Segment {
-    start,
-    onset,
-    offset,
-    end,
-    strength_db: bands[0].strength_db,
-    bands,
-    lost_samples,
-    is_onset_clipped,
-    is_offset_clipped,
-  }
-}
-
 // It has returned just these since then, and has taken back nothing that it had said.
 pub spec fn Segmenter.has_returned(self, segments: [Segment], earlier: Segmenter) -> Bool {
   @cutter.spacing == earlier.cutter.spacing
@@ -267,93 +230,4 @@ pub spec fn verdicts_on(frames: [Frame], margin: Int) -> [Verdict] {
 pub spec fn verdict_on(frame: Frame, margin: Int) -> Verdict {
   if frame.size == 0 { return :quiet }
   if frame.sum(((_, evidence)) => evidence.excess) >= margin { :strong } else { :faint }
-}
-
-// The segment lists just the bands that stood out during its activity, each with its greatest
-// strength there.
-pub spec fn has_its_bands(segment: Segment, frames: [Frame], hop: Int) -> Bool {
-  is_strongest_first(segment.bands)
-    and (every entry in segment.bands {
-      any peak: Rise {
-        entry.strength_db == decibels(peak)
-          and is_peak(entry.band, peak, segment.onset, segment.offset, frames, hop)
-      }
-    })
-    and every at, frame in frames {
-      if holds(segment.onset, segment.offset, at, hop) {
-        every item in frame {
-          any entry in segment.bands { entry.band == item.0 }
-        }
-      }
-    }
-}
-
-proof fn still_has_its_bands(segment: Segment, frames: [Frame], more: [Frame], hop: Int) {
-  require has_its_bands(segment, frames, hop) and hop >= 1 and segment.offset <= frames.size * hop
-
-  claim has_its_bands(segment, frames + more, hop)
-}
-
-spec fn are_peaks(
-  peaks: Map<Int, Rise>,
-  onset: Int,
-  offset: Int,
-  frames: [Frame],
-  hop: Int,
-) -> Bool {
-  (every band, peak in peaks { is_peak(band, peak, onset, offset, frames, hop) })
-    and every at, frame in frames {
-      if holds(onset, offset, at, hop) {
-        every item in frame { peaks.has(item.0) }
-      }
-    }
-}
-
-proof fn peaks_follow(
-  peaks: Map<Int, Rise>,
-  earlier: Map<Int, Rise>,
-  onset: Int,
-  offset: Int,
-  frames: [Frame],
-  frame: Frame,
-  hop: Int,
-) {
-  require are_peaks(earlier, onset, offset, frames, hop)
-  require if holds(onset, offset, frames.size, hop) {
-    is_raised(peaks, earlier, frame)
-  } else {
-    identical(peaks, earlier)
-  }
-
-  claim are_peaks(peaks, onset, offset, frames + [frame], hop)
-}
-
-spec fn is_peak(band: Int, peak: Int, onset: Int, offset: Int, frames: [Frame], hop: Int) -> Bool {
-  (any at, frame in frames {
-    holds(onset, offset, at, hop)
-      and any item in frame { item.0 == band and item.1.strength == peak }
-  })
-    and every at, frame in frames {
-      if holds(onset, offset, at, hop) {
-        every item in frame { item.0 != band or item.1.strength <= peak }
-      }
-    }
-}
-
-pub spec fn spans_of(segments: [Segment]) -> [Span] { segments.map(segment => span_of(segment)) }
-
-pub spec fn span_of(segment: Segment) -> Span {
-  Span {
-    start: segment.start,
-    onset: segment.onset,
-    offset: segment.offset,
-    end: segment.end,
-    lost_samples: segment.lost_samples,
-    is_onset_clipped: segment.is_onset_clipped,
-    is_offset_clipped: segment.is_offset_clipped,
-  }
-}
-
-pub spec fn as_list(found: Segment?) -> [Segment] {
-  if found is some(segment) { [segment] } else { [] }
 }

@@ -1,6 +1,7 @@
 // Keeps the strength of each band that has had a part in the open segment.
 import ../noise/band { Evidence, Frame }
 import ../noise/level { Rise, decibels }
+import ../promises/strengths { is_strongest_first }
 
 // The strength is the most that the band's smoothed level stood above its noise.
 pub data BandStrength { band: Int, strength_db: F64 }
@@ -39,16 +40,6 @@ pub fn Tally.drain(edit self) -> List<BandStrength> {
 
   @peaks.clear()
   bands
-}
-
-pub spec fn is_strongest_first(bands: [BandStrength]) -> Bool {
-  every later in 0..bands.size {
-    every earlier in 0..later {
-      (a, b) = (bands[earlier], bands[later])
-      a.band != b.band
-        and (a.strength_db > b.strength_db or a.strength_db == b.strength_db and a.band < b.band)
-    }
-  }
 }
 
 // Each band's peak is the greatest of its earlier one and its strength in the frame.
