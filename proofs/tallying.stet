@@ -3,10 +3,17 @@ import ../noise/band { Frame }
 import ../noise/level { Rise }
 import ../promises/positions { holds }
 import ../promises/strengths { has_its_bands, is_peak }
+import ../segments/draft { Draft, has_frame }
 import ../segments/segment { Segment }
-import ../segments/tally { is_raised }
+import ../segments/tally { Tally, is_raised }
 
-pub spec fn are_peaks(
+// The tally has each band's peak in those of the frames that are in the draft's activity.
+pub spec fn is_tally_of(tally: Tally, draft: Draft?, frames: [Frame], hop: Int) -> Bool {
+  found = draft else return tally.peaks.is_empty()
+  are_peaks(tally.peaks, found.onset, found.offset, frames, hop)
+}
+
+spec fn are_peaks(
   peaks: Map<Int, Rise>,
   onset: Int,
   offset: Int,
@@ -21,27 +28,28 @@ pub spec fn are_peaks(
     }
 }
 
-pub proof fn peaks_follow(
-  peaks: Map<Int, Rise>,
-  earlier: Map<Int, Rise>,
-  onset: Int,
-  offset: Int,
+pub proof fn tally_follows(
+  tally: Tally,
+  earlier: Tally,
+  draft: Draft?,
   frames: [Frame],
   frame: Frame,
   hop: Int,
 ) {
-  require are_peaks(earlier, onset, offset, frames, hop)
-  require if holds(onset, offset, frames.size, hop) {
-    is_raised(peaks, earlier, frame)
+  require is_tally_of(earlier, draft, frames, hop)
+  require if has_frame(draft, frames.size, hop) {
+    is_raised(tally.peaks, earlier.peaks, frame)
   } else {
-    identical(peaks, earlier)
+    identical(tally.peaks, earlier.peaks)
   }
 
-  claim are_peaks(peaks, onset, offset, frames + [frame], hop)
+  claim is_tally_of(tally, draft, frames + [frame], hop)
 }
 
-pub proof fn still_has_its_bands(segment: Segment, frames: [Frame], more: [Frame], hop: Int) {
-  require has_its_bands(segment, frames, hop) and hop >= 1 and segment.offset <= frames.size * hop
+pub proof fn still_have_their_bands(segments: [Segment], frames: [Frame], more: [Frame], hop: Int) {
+  require hop >= 1 and every segment in segments {
+    has_its_bands(segment, frames, hop) and segment.offset <= frames.size * hop
+  }
 
-  claim has_its_bands(segment, frames + more, hop)
+  claim every segment in segments { has_its_bands(segment, frames + more, hop) }
 }

@@ -103,6 +103,24 @@ pub fn Cutter.step(edit self, verdict: Verdict) -> Span? {
   claim @keep_from() >= (old self).keep_from()
   claim if result is some(span) { span.start >= (old self).keep_from() }
 
+  // What's returned is the open span as it was. Any draft is new, or else grew from an earlier one.
+  claim if result is some(span) {
+    old @open is some(was) and (span.onset, span.offset) == (was.onset, was.offset)
+  }
+
+  claim if @candidate is some(next) { next.grew_from(old @candidate, old @verdicts, @spacing.hop) }
+  claim if @open is some(open) {
+    was = if old @candidate is not none and open.offset == @position {
+      old @candidate
+    } else if result is none {
+      old @open
+    } else {
+      none
+    }
+
+    open.grew_from(was, old @verdicts, @spacing.hop)
+  }
+
   prove every span in @spans {
     fits(span.onset, span.offset, @verdicts + [verdict], @spacing)
   } by {
@@ -222,12 +240,6 @@ fn Cutter.next_start(self, last_end: Int) -> Int {
 pub fn Cutter.has_room_for(self, frames: Int) -> Bool {
   i128(@position) + i128(frames) * @spacing.hop <= Int.max_value()
 }
-
-// Whether the latest frame is part of a span's activity.
-pub fn Cutter.is_active(self) -> Bool { @open is some(open) and open.offset == @position }
-
-// Whether it's part of the candidate's.
-pub fn Cutter.is_candidate_active(self) -> Bool { @candidate?.offset == @position }
 
 // No activity that's still to be returned begins before this.
 pub spec fn Cutter.next_onset(self) -> Int { @open?.onset else @candidate?.onset else @position }

@@ -1,7 +1,7 @@
 // A span whose end isn't known yet. A Cutter has up to two: the open span, and the candidate.
-import ../promises/positions { count_lost, is_activity, is_intact, is_lost }
+import ../promises/positions { count_lost, holds, is_activity, is_intact, is_lost }
 import ../proofs/lists { repeated }
-import ./span { Spacing, Span }
+import ./span { Spacing, Span, Verdict }
 
 pub data Draft {
   start: Int,
@@ -79,6 +79,20 @@ pub spec fn Draft.is_continued(self, spans: [Span], open: Draft?) -> Bool {
   } else {
     open is some(now) and now.start == @start and now.onset == @onset and now.offset >= @offset
   }
+}
+
+// Of these frames, those in its activity that aren't quiet are just those in the earlier draft's.
+pub spec fn Draft.grew_from(self, earlier: Draft?, verdicts: [Verdict], hop: Int) -> Bool {
+  every frame, verdict in verdicts {
+    if verdict != :quiet {
+      has_frame(self, frame, hop) == has_frame(earlier, frame, hop)
+    }
+  }
+}
+
+// There is such a draft, and the frame is in its activity.
+pub spec fn has_frame(draft: Draft?, frame: Int, hop: Int) -> Bool {
+  draft is some(found) and holds(found.onset, found.offset, frame, hop)
 }
 
 pub spec fn Draft.is_true_to(self, lost: [Bool]) -> Bool {

@@ -1,11 +1,12 @@
 // Turns the bands' evidence about each frame into segments.
 import ../noise/band { Frame }
 import ../noise/level { Rise }
-import ../promises/positions { are_apart, are_cut_from, are_marked, are_padded, holds }
+import ../promises/positions { are_apart, are_cut_from, are_marked, are_padded }
 import ../promises/strengths { has_its_bands }
 import ../proofs/lists { repeated }
-import ../proofs/tallying { are_peaks, peaks_follow, still_has_its_bands }
+import ../proofs/tallying { is_tally_of, still_have_their_bands, tally_follows }
 import ./cutter { Cutter }
+import ./draft { Draft, has_frame }
 import ./segment { Segment, as_list, segment_of, spans_of }
 import ./span { Spacing, Verdict }
 import ./tally { Tally }
@@ -13,7 +14,7 @@ import ./tally { Tally }
 pub type Segmenter {
   pub readonly margin: Rise,
   pub readonly cutter: Cutter,
-  tally: Tally = Tally.new(),  // That of the open segment.
+  open_tally: Tally = Tally.new(),
   candidate_tally: Tally = Tally.new(),
   pub readonly frames: ProofOnly<List<Frame>> = proof_only([]),      // All that it has been given.
   pub readonly segments: ProofOnly<List<Segment>> = proof_only([]),  // All that have been returned.
@@ -21,18 +22,9 @@ pub type Segmenter {
   claim @cutter.spans == spans_of(@segments)
   claim every segment in @segments { has_its_bands(segment, @frames, @cutter.spacing.hop) }
   claim @cutter.verdicts == verdicts_on(@frames, @margin)
-  claim if @cutter.open is some(open) {
-    are_peaks(@tally.peaks, open.onset, open.offset, @frames, @cutter.spacing.hop)
-      and not @tally.peaks.is_empty()
-  } else {
-    @tally.peaks.is_empty()
-  }
-
-  claim if @cutter.candidate is some(next) {
-    are_peaks(@candidate_tally.peaks, next.onset, next.offset, @frames, @cutter.spacing.hop)
-  } else {
-    @candidate_tally.peaks.is_empty()
-  }
+  claim is_tally_of(@open_tally, @cutter.open, @frames, @cutter.spacing.hop)
+  claim is_tally_of(@candidate_tally, @cutter.candidate, @frames, @cutter.spacing.hop)
+  claim @cutter.open is none or not @open_tally.peaks.is_empty()
 
 pub fn Segmenter.new(spacing: Spacing, margin: Rise) -> Segmenter {
   claim result.cutter.spacing == spacing and result.margin == margin
@@ -45,95 +37,32 @@ pub fn Segmenter.new(spacing: Spacing, margin: Rise) -> Segmenter {
 pub fn Segmenter.step(edit self, frame: Frame) -> Segment? {
   require @cutter.position <= Int.max_value() - @cutter.spacing.hop
 
-  claim @cutter.spacing == old @cutter.spacing and @margin == old @margin
   claim @frames == old @frames + [frame]
   claim @cutter.lost == old @cutter.lost + repeated(false, @cutter.spacing.hop)
-  claim identical(@segments, old @segments + as_list(result))
-  claim if old @cutter.open is some(was) {
-    was.is_continued(spans_of(as_list(result)), @cutter.open)
-  }
-
-  claim @cutter.keep_from() >= (old @cutter).keep_from()
-  claim if result is some(segment) { segment.start >= (old @cutter).keep_from() }
+  claim @has_returned(as_list(result), old self)
 
   excess = frame.sum(((_, evidence)) => i128(evidence.excess))
   had_candidate = @cutter.candidate is not none
   span = @cutter.step(verdict(excess, @margin))
-  @frames = proof_only(@frames + [frame])
-
-  // If the activity has grown, no band stood out in the pause that it crossed.
-  spec hop = @cutter.spacing.hop
-  prove if @cutter.open is some(open) {
-    every at, earlier in old @frames {
-      if holds(open.onset, open.offset, at, hop) and earlier.size > 0 {
-        if had_candidate and @cutter.is_active() {
-          old @cutter.candidate is some(was) and holds(was.onset, was.offset, at, hop)
-        } else {
-          old @cutter.open is some(was) and span is none and holds(was.onset, was.offset, at, hop)
-        }
-      }
-    }
-  }
-
-  prove if @cutter.candidate is some(next) {
-    every at, earlier in old @frames {
-      if holds(next.onset, next.offset, at, hop) and earlier.size > 0 {
-        old @cutter.candidate is some(was) and holds(was.onset, was.offset, at, hop)
-      }
-    }
-  }
-
-  prove if span is some(done) {
-    old @cutter.open is some(was) and (done.onset, done.offset) == (was.onset, was.offset)
-  }
 
   // This frame may begin the next segment, so the last one takes its tally first.
-  completed = span.map(done => segment_of(done, @tally.drain()))
-  prove every segment in as_list(completed) { has_its_bands(segment, old @frames, hop) }
-  prove every segment in @segments + as_list(completed) {
-    has_its_bands(segment, @frames, hop)
-  } by {
-    still_has_its_bands(segment, old @frames, [frame], hop)
-  }
+  completed = span.map(done => segment_of(done, @open_tally.drain()))
 
   // The candidate has either become the open segment, or been left out.
   if had_candidate and @cutter.candidate is none {
     tally = replace(edit @candidate_tally, Tally.new())
-    if @cutter.is_active() { @tally = tally }
+    if @cutter.open?.offset == @cutter.position { @open_tally = tally }
   }
 
-  spec earlier_peaks = @tally.peaks
-  spec candidate_peaks = @candidate_tally.peaks
-  if @cutter.is_active() { @tally.add(frame) }
-  if @cutter.is_candidate_active() { @candidate_tally.add(frame) }
-  prove if @cutter.is_active() { frame.size > 0 and @tally.peaks.has(frame[0].0) }
-
-  // The tally had the peaks of the earlier frames, and now has this one's too.
-  prove if @cutter.open is some(open) {
-    are_peaks(@tally.peaks, open.onset, open.offset, @frames, hop)
-  } by {
-    if @cutter.open is some(open) {
-      peaks_follow(@tally.peaks, earlier_peaks, open.onset, open.offset, old @frames, frame, hop)
-    }
-  }
-
-  prove if @cutter.candidate is some(next) {
-    are_peaks(@candidate_tally.peaks, next.onset, next.offset, @frames, hop)
-  } by {
-    if @cutter.candidate is some(next) {
-      peaks_follow(
-        @candidate_tally.peaks,
-        candidate_peaks,
-        next.onset,
-        next.offset,
-        old @frames,
-        frame,
-        hop,
-      )
-    }
+  add_if_active(edit @open_tally, @cutter.open, frame, @cutter, @frames)
+  add_if_active(edit @candidate_tally, @cutter.candidate, frame, @cutter, @frames)
+  prove if @cutter.open?.offset == @cutter.position {
+    frame.size > 0 and @open_tally.peaks.has(frame[0].0)
   }
 
   @segments = proof_only(@segments + as_list(completed))
+  proof still_have_their_bands(@segments, @frames, [frame], @cutter.spacing.hop)
+  @frames = proof_only(@frames + [frame])
   completed
 }
 
@@ -142,32 +71,19 @@ pub fn Segmenter.step(edit self, frame: Frame) -> Segment? {
 pub fn Segmenter.skip(edit self, count: Int) -> Segment? {
   require count >= 1 and @cutter.has_room_for(count)
 
-  claim @cutter.spacing == old @cutter.spacing and @margin == old @margin
-  claim @frames == old @frames + repeated(Frame(), count)
-  claim @cutter.lost == old @cutter.lost + repeated(true, count * @cutter.spacing.hop)
-  claim identical(@segments, old @segments + as_list(result))
-  claim if old @cutter.open is some(was) {
-    was.is_continued(spans_of(as_list(result)), @cutter.open)
-  }
+  spec lost = repeated(Frame(), count)
 
-  claim @cutter.keep_from() >= (old @cutter).keep_from()
-  claim if result is some(segment) { segment.start >= (old @cutter).keep_from() }
+  claim @frames == old @frames + lost
+  claim @cutter.lost == old @cutter.lost + repeated(true, count * @cutter.spacing.hop)
+  claim @has_returned(as_list(result), old self)
 
   span = @cutter.skip(count)
+  completed = span.map(done => segment_of(done, @open_tally.drain()))
   if @cutter.candidate is none { @candidate_tally = Tally.new() }
-  @frames = proof_only(@frames + repeated(Frame(), count))
-  completed = span.map(done => segment_of(done, @tally.drain()))
-
-  // Lost frames change no segment's bands.
-  spec hop = @cutter.spacing.hop
-  prove every segment in as_list(completed) { has_its_bands(segment, old @frames, hop) }
-  prove every segment in @segments + as_list(completed) {
-    has_its_bands(segment, @frames, hop)
-  } by {
-    still_has_its_bands(segment, old @frames, repeated(Frame(), count), hop)
-  }
 
   @segments = proof_only(@segments + as_list(completed))
+  proof still_have_their_bands(@segments, @frames, lost, @cutter.spacing.hop)
+  @frames = proof_only(@frames + lost)
   completed
 }
 
@@ -184,7 +100,26 @@ pub fn Segmenter.finish(take self) -> Segment? {
   claim if result is some(segment) { segment.start >= (old @cutter).keep_from() }
 
   span = try @cutter.unfinished()
-  segment_of(span, @tally.drain())
+  segment_of(span, @open_tally.drain())
+}
+
+// Adds the frame that the cutter has just taken to a draft's tally, if it's part of that activity.
+inline fn add_if_active(
+  edit tally: Tally,
+  draft: Draft?,
+  frame: Frame,
+  cutter: Cutter,
+  earlier: ProofOnly<List<Frame>>,
+) {
+  spec hop = cutter.spacing.hop
+
+  proved require is_tally_of(tally, draft, earlier, hop)
+  proved require (draft?.offset == cutter.position) == has_frame(draft, earlier.size, hop)
+
+  claim is_tally_of(tally, draft, earlier + [frame], hop)
+
+  if draft?.offset == cutter.position { tally.add(frame) }
+  proof tally_follows(tally, old tally, draft, earlier, frame, hop)
 }
 
 // The excess is summed over the bands, so several can together start a segment that none would

@@ -1,4 +1,4 @@
-// Keeps the strength of each band that has had a part in the open segment.
+// Keeps the strength of each band that has had a part in one draft's activity.
 import ../noise/band { Evidence, Frame }
 import ../noise/level { Rise, decibels }
 import ../promises/strengths { is_strongest_first }
