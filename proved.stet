@@ -6,7 +6,7 @@ import ./noise/floor { windows }
 import ./noise/losses { remembered }
 import ./noise/rises { is_above_floor, is_loud, rises_unaided }
 import ./noise/tuning { Averaging, Tuning }
-import ./promises { ends_above_floor, is_kept, keep_all_that_is_loud, unbroken_is_kept }
+import ./promises { is_kept, keep_all_that_is_loud, unbroken_is_kept }
 import ./proofs/lists { repeated }
 import ./segments/span { Spacing }
 
@@ -55,18 +55,7 @@ pub fn record(chosen: Settings, calls: [Call]) -> List<Segment> {
 // windows and thresholds could hide in them.
 pub fn detect_all(chosen: Settings, readings: [F64]) -> List<Segment> {
   // Whatever came before, readings that stay the same aren't activity for as long as `absorb_time`.
-  claim if succeeds {
-    every from in 0..readings.size {
-      if is_steady_from(columns(readings, chosen), from) {
-        every segment in result {
-          (segment.offset - from * chosen.hop) * 1_000_000
-            < chosen.absorb_time.micros() * chosen.sample_rate
-        }
-      }
-    }
-  }
-
-  // It's the same if some of them are lost, going by the time of those that are real.
+  // If some of them are lost, that goes by the time of those that are real.
   claim if succeeds {
     every from in 0..readings.size {
       if (every powers in columns(readings, chosen) { is_steady_when_real(powers, from) }) {
@@ -93,21 +82,6 @@ pub fn detect_all(chosen: Settings, readings: [F64]) -> List<Segment> {
 
   segments = detect(chosen, readings)
   spec recording = columns(readings, chosen)
-
-  prove every tuning: Tuning {
-    every from in 0..readings.size {
-      every segment in segments {
-        if chosen.is_tuned_by(tuning)
-            and is_steady_from(recording, from)
-            and ends_above_floor(segment, recording, tuning, chosen.hop) {
-          (segment.offset - from * chosen.hop) * 1_000_000
-            < chosen.absorb_time.micros() * chosen.sample_rate
-        }
-      }
-    }
-  } by {
-    ends_in_time(segment, recording, from, chosen, tuning)
-  }
 
   prove every tuning: Tuning {
     every from in 0..readings.size {
@@ -163,14 +137,6 @@ pub fn detect_all(chosen: Settings, readings: [F64]) -> List<Segment> {
   }
 
   segments
-}
-
-spec fn is_steady_from(recording: [[F64?]], from: Int) -> Bool {
-  every powers in recording { is_steady(powers, from) }
-}
-
-spec fn is_steady(powers: [F64?], from: Int) -> Bool {
-  from >= 0 and every frame in from..powers.size { identical(powers[frame], powers[from]) }
 }
 
 spec fn is_steady_when_real(powers: [F64?], from: Int) -> Bool {
@@ -232,40 +198,6 @@ spec fn is_far_above(powers: [F64?], frame: Int, chosen: Settings) -> Bool {
 spec fn is_recent(count: Int, chosen: Settings) -> Bool {
   (8 * (count - 1) + 7 * (chosen.smoothing + 7)) * chosen.hop * 1_000_000
     <= 7 * chosen.absorb_time.micros() * chosen.sample_rate
-}
-
-proof fn ends_in_time(
-  segment: Segment,
-  recording: [[F64?]],
-  from: Int,
-  chosen: Settings,
-  tuning: Tuning,
-) {
-  require chosen.is_tuned_by(tuning) and is_steady_from(recording, from)
-  require ends_above_floor(segment, recording, tuning, chosen.hop)
-
-  claim (segment.offset - from * chosen.hop) * 1_000_000
-    < chosen.absorb_time.micros() * chosen.sample_rate
-
-  prove every powers in recording {
-    every frame in 0..powers.size {
-      if is_above_floor(powers, frame, tuning) {
-        (frame + 1 - from) * chosen.hop * 1_000_000
-          < chosen.absorb_time.micros() * chosen.sample_rate
-      }
-    }
-  } by {
-    if frame >= from {
-      all_are_real(powers[..frame + 1], from)
-      rises_in_time(powers, frame, from, chosen, tuning)
-    }
-  }
-}
-
-proof fn all_are_real(powers: [F64?], from: Int) {
-  require 0 <= from <= powers.size and every at in from..powers.size { powers[at] is not none }
-
-  claim count_real(powers, from) == powers.size - from
 }
 
 // Once the longest window has only steady readings, its averages are all the same.
