@@ -4,9 +4,10 @@ import ./activity { Detector, Segment, Settings, columns, detect }
 import ./noise/average { average_from, averages_at }
 import ./noise/floor { windows }
 import ./noise/losses { remembered }
-import ./noise/rises { is_above_floor, is_loud, rises_unaided }
 import ./noise/tuning { Averaging, Tuning }
-import ./promises { is_kept, keep_all_that_is_loud, unbroken_is_kept }
+import ./promises/readings { is_kept, keep_all_that_is_loud }
+import ./promises/rises { is_above_floor, is_loud, rises_unaided }
+import ./proofs/keeping { unbroken_is_kept }
 import ./proofs/lists { repeated }
 import ./segments/span { Spacing }
 

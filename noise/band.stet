@@ -3,10 +3,10 @@
 // Averaging a few readings steadies the noise, but it also smears the edges of a sound. So a
 // reading counts only as far as both it and some average that includes it stand out. That keeps the
 // edges sharp, and means that a reading waits until the last such average is known.
+import ../promises/rises { is_above_floor, is_loud }
 import ../proofs/lists { repeated }
 import ./average { averages_at }
 import ./level { Level, Rise, level_of, silence }
-import ./rises { is_above_floor, is_loud }
 import ./tracker { Surroundings, Tracker, is_true_to }
 import ./tuning { Tuning }
 

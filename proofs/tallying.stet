@@ -1,8 +1,8 @@
 // Why a tally has the peaks of its activity, and a segment keeps its bands. There's no code here.
 import ../noise/band { Frame }
 import ../noise/level { Rise }
+import ../promises/evidence { has_its_bands, is_peak }
 import ../promises/positions { holds }
-import ../promises/strengths { has_its_bands, is_peak }
 import ../segments/draft { Draft, has_frame }
 import ../segments/segment { Segment }
 import ../segments/tally { Tally, is_raised }

@@ -1,8 +1,7 @@
 // Turns the bands' evidence about each frame into segments.
 import ../noise/band { Frame }
 import ../noise/level { Rise }
-import ../promises/positions { are_apart, are_cut_from, are_marked, are_padded }
-import ../promises/strengths { has_its_bands }
+import ../promises/evidence { are_segments_of, has_its_bands, verdicts_on }
 import ../proofs/lists { repeated }
 import ../proofs/tallying { is_tally_of, still_have_their_bands, tally_follows }
 import ./cutter { Cutter }
@@ -140,29 +139,4 @@ pub spec fn Segmenter.has_returned(self, segments: [Segment], earlier: Segmenter
     } else {
       true
     }
-}
-
-// These are the segments of a whole stream.
-pub spec fn are_segments_of(
-  segments: [Segment],
-  frames: [Frame],
-  lost: [Bool],
-  spacing: Spacing,
-  margin: Int,
-) -> Bool {
-  are_apart(spans_of(segments), spacing.gap)
-    and are_padded(spans_of(segments), spacing, frames.size * spacing.hop, lost)
-    and are_marked(spans_of(segments), lost)
-    and are_cut_from(spans_of(segments), verdicts_on(frames, margin), spacing)
-    and every segment in segments { has_its_bands(segment, frames, spacing.hop) }
-}
-
-pub spec fn verdicts_on(frames: [Frame], margin: Int) -> [Verdict] {
-  frames.map(frame => verdict_on(frame, margin))
-}
-
-// A margin's worth of evidence can start a segment, and any at all keeps one going.
-pub spec fn verdict_on(frame: Frame, margin: Int) -> Verdict {
-  if frame.size == 0 { return :quiet }
-  if frame.sum(((_, evidence)) => evidence.excess) >= margin { :strong } else { :faint }
 }

@@ -1,7 +1,7 @@
 // Keeps the strength of each band that has had a part in one draft's activity.
 import ../noise/band { Evidence, Frame }
 import ../noise/level { Rise, decibels }
-import ../promises/strengths { is_strongest_first }
+import ../promises/evidence { is_strongest_first }
 
 // The strength is the most that the band's smoothed level stood above its noise.
 pub data BandStrength { band: Int, strength_db: F64 }

@@ -1,10 +1,10 @@
 // What it takes for a reading to count, in terms of its band's readings alone. A lost one is none.
-import ./average { averages_at }
-import ./background { widest_allowance_for }
-import ./floor { windows }
-import ./level { level_of }
-import ./tuning { Averaging, Tuning }
-import ./waking { is_waking, needs_no_help }
+import ../noise/average { averages_at }
+import ../noise/background { widest_allowance_for }
+import ../noise/floor { windows }
+import ../noise/level { level_of }
+import ../noise/tuning { Averaging, Tuning }
+import ../noise/waking { is_waking, needs_no_help }
 
 // A reading can count only if it, and an average that includes it, are more than the margin above
 // one of the averages in the longest window.

@@ -1,9 +1,9 @@
 // How what the segmenter has been told agrees with what the bands know, and why it still does as
 // frames are added, judged and skipped. There's no code here.
-import ./noise/band { Frame }
-import ./noise/bands { Bands, are_frames_of, is_frame_of, is_hole, powers_of }
-import ./proofs/lists { repeated }
-import ./segments/segmenter { Segmenter }
+import ../noise/band { Frame }
+import ../noise/bands { Bands, are_frames_of, is_frame_of, is_hole, powers_of }
+import ../segments/segmenter { Segmenter }
+import ./lists { repeated }
 
 // The segmenter has been given just the frames that have been judged.
 pub spec fn are_in_step(bands: Bands, segmenter: Segmenter) -> Bool {
