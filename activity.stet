@@ -20,7 +20,7 @@ import ./promises/evidence { are_segments_of, has_its_bands, verdicts_on }
 import ./promises/positions {
   are_apart, are_long_enough, are_marked, are_padded, ends_too_soon, fits, holds, is_lost,
 }
-import ./promises/readings { are_true_to }
+import ./promises/readings { are_true_to, are_true_under }
 import ./proofs/in_step {
   are_in_step, in_step_after_adding, in_step_after_judging, in_step_after_skipping, lost_in,
 }
@@ -345,15 +345,7 @@ pub fn detect(chosen: Settings, readings: [F64]) -> List<Segment> fails BadSetti
     }
   }
 
-  claim if succeeds {
-    any tuning: Tuning {
-      any spacing: Spacing {
-        chosen.is_tuned_by(tuning)
-          and chosen.is_met_by(spacing)
-          and are_true_to(result, columns(readings, chosen), tuning, spacing)
-      }
-    }
-  }
+  claim if succeeds { are_true_under(result, columns(readings, chosen), chosen) }
 
   var detector = Detector.new(chosen)
   segments = detector.push(readings)

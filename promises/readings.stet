@@ -2,6 +2,7 @@
 import ../noise/tuning { Tuning }
 import ../segments/segment { Segment }
 import ../segments/span { Spacing }
+import ../settings { Settings }
 import ./positions { holds }
 import ./rises { is_above_floor, is_loud }
 
@@ -15,6 +16,17 @@ pub spec fn are_true_to(
   keep_all_that_is_loud(segments, recording, tuning, spacing) and every segment in segments {
     ends_above_floor(segment, recording, tuning, spacing.hop)
       and blames_only_rises(segment, recording, tuning, spacing.hop)
+  }
+}
+
+// The same, with the tuning and the spacing that these settings ask for.
+pub spec fn are_true_under(segments: [Segment], recording: [[F64?]], chosen: Settings) -> Bool {
+  any tuning: Tuning {
+    any spacing: Spacing {
+      chosen.is_tuned_by(tuning)
+        and chosen.is_met_by(spacing)
+        and are_true_to(segments, recording, tuning, spacing)
+    }
   }
 }
 

@@ -4,9 +4,7 @@ import ../noise/bands { are_frames_of, powers_of }
 import ../noise/tuning { Tuning }
 import ../promises/evidence { are_segments_of, verdicts_on }
 import ../promises/positions { holds }
-import ../promises/readings {
-  are_true_to, ends_above_floor, is_any_loud, is_kept, is_long_sound, keep_all_that_is_loud,
-}
+import ../promises/readings { are_true_to, ends_above_floor, is_any_loud, is_kept, is_long_sound }
 import ../promises/rises { is_above_floor, is_loud }
 import ../segments/segment { Segment, spans_of }
 import ../segments/span { Spacing }
@@ -78,24 +76,4 @@ pub proof fn follow_readings(
         and is_above_floor(recording[frame[0].0], last, tuning)
     }
   }
-}
-
-// Frames that are all loud in one band have no pause, so they only need to last long enough.
-pub proof fn unbroken_is_kept(
-  segments: [Segment],
-  recording: [[F64?]],
-  band: Int,
-  from: Int,
-  to: Int,
-  tuning: Tuning,
-  spacing: Spacing,
-) {
-  require keep_all_that_is_loud(segments, recording, tuning, spacing)
-  require 0 <= band < recording.size and 0 <= from < to <= recording[band].size
-  require (to - from) * spacing.hop >= spacing.shortest_activity
-  require every frame in from..to { is_loud(recording[band], frame, tuning) }
-
-  claim every frame in from..to { is_kept(segments, band, frame, spacing.hop) }
-
-  prove is_long_sound(recording, from, to, tuning, spacing)
 }

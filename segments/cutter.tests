@@ -1,4 +1,4 @@
-import ./proved { cut }
+import ../promises/streams { cut }
 
 // In a picture, # is a strong frame, + is a faint one and . is a quiet one.
 fn cut_picture(spacing: Spacing, picture: Str) -> List<(Int, Int)> {
