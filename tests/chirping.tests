@@ -1,34 +1,16 @@
 // Calls are found beside a chirp that comes and goes in their band, whether or not that's kept.
-import ./scenes { Scene, power_of }
+import ./scenes { Scene, Tone, pulses }
 
-// A steady tone that sounds for `length` frames, and then pauses, over and over.
-data Chirp { db: F64, length: Int, pause: Int }
-
-fn Chirp.sounds_in(self, frame: Int) -> Bool { frame % (@length + @pause) < @length }
-
-// Each call lasts 30 frames, and the chirp adds nothing during it.
-data Call { onset: Int, db: F64 }
-
-fn calls_of(db: F64, count: Size, first: Int = 2000, period: Int = 503) -> List<Call> {
-  List.filled_by(count, at => Call { onset: first + period * at, db })
+// A steady tone that sounds for `length` frames, and then pauses, all through the scene. It's
+// silent during any calls that are added along with it.
+fn chirp_in(scene: Scene, db: F64, length: Int, pause: Int) -> List<Tone> {
+  frames = scene.readings.size
+  pulses(db, frames.ceil_div(length + pause), 0, length, length + pause)
+    .map(tone => Tone { ..tone, to: min(tone.to, frames) })
 }
 
-fn Scene.add_chirp_and_calls(edit self, chirp: Chirp, calls: [Call]) {
-  var tones = List.filled_by(@readings.size, frame => {
-    if chirp.sounds_in(frame) { chirp.db } else { 0.0 }
-  })
-
-  for call in calls {
-    for frame in call.onset..call.onset + 30 { tones[frame] = call.db }
-  }
-
-  for frame, db in tones { @readings[frame] += power_of(db) - 1.0 }
-}
-
-// How many of the calls have some of their frames in a segment's activity.
-fn Scene.count_found(self, calls: [Call]) -> Int {
-  found = @activity()
-  calls.count(call => found.any(((from, to)) => from < call.onset + 30 and call.onset < to))
+fn calls_of(db: F64, count: Size, first: Int = 2000, period: Int = 503) -> List<Tone> {
+  pulses(db, count, first, 30, period)
 }
 
 test "a faint chirp doesn't hide calls of 16 dB" {
@@ -43,7 +25,7 @@ test "a faint chirp doesn't hide calls of 16 dB" {
   )
   calls = calls_of(16.0, 115)
   var scene = Scene.noisy(1, 60_000, bins, seed: each(1..=4))
-  scene.add_chirp_and_calls(Chirp { db, length, pause: length }, calls)
+  scene.add_tones(0, chirp_in(scene, db, length, length) + calls)
   expect scene.count_found(calls) >= 104
 }
 
@@ -51,7 +33,7 @@ test "with no chirp, every call of 12 dB is found in one bin, and of 6 dB in a w
   (bins, db) = each((1, 12.0), (32, 6.0))
   calls = calls_of(db, 115)
   var scene = Scene.noisy(1, 60_000, bins)
-  for call in calls { scene.add_tone(0, call.onset, call.onset + 30, db) }
+  scene.add_tones(0, calls)
   expect scene.count_found(calls) == 115
 }
 
@@ -71,7 +53,7 @@ test "whatever the chirp within README.md's limit, nine in ten calls of 16 dB ar
 ) {
   calls = calls_of(16.0, 100, first: period, period: period)
   var scene = Scene.noisy(1, 101 * period, bins, seed)
-  scene.add_chirp_and_calls(Chirp { db: 8.0 - F64(under_limit) / 10.0, length, pause }, calls)
+  scene.add_tones(0, chirp_in(scene, 8.0 - F64(under_limit) / 10.0, length, pause) + calls)
   expect scene.count_found(calls) >= 90
 }
 
@@ -80,7 +62,7 @@ test "calls that are too faint to be promised don't add to the chirp, and hide t
   calls = calls_of(16.0, 60)
   fainter = calls_of(each(9.0, 11.0, 13.0), 60, first: 2250)
   var scene = Scene.noisy(1, 33_000, bins)
-  scene.add_chirp_and_calls(Chirp { db, length: 10, pause: 10 }, calls + fainter)
+  scene.add_tones(0, chirp_in(scene, db, length: 10, pause: 10) + calls + fainter)
   expect scene.count_found(calls) >= 54
 }
 
@@ -92,10 +74,10 @@ test "nor does a chirp hide the fainter calls that are promised in a quiet band,
   seed: Int,
 ) {
   (bins, loudest, quiet, db) = each((1, 8.0, 140, 12.0), (32, 3.0, 140, 6.0), (32, 3.0, 0, 8.0))
-  chirp = Chirp { db: loudest * (1.0 - F64(under_limit) / 80.0), length, pause: quiet + pause }
+  chirp_db = loudest * (1.0 - F64(under_limit) / 80.0)
   calls = calls_of(db, 40)
   var scene = Scene.noisy(1, 22_000, bins, seed)
-  scene.add_chirp_and_calls(chirp, calls)
+  scene.add_tones(0, chirp_in(scene, chirp_db, length, quiet + pause) + calls)
   expect scene.count_found(calls) >= 36
 }
 
@@ -112,7 +94,7 @@ test "beside a louder or quicker chirp, calls are found if they're as loud as RE
   louder = F64(db + 10)
   calls = calls_of(if pause >= 8 { min(louder, 21.3) } else { louder }, 40)
   var scene = Scene.noisy(1, 22_000, bins, seed)
-  scene.add_chirp_and_calls(Chirp { db: F64(db), length, pause }, calls)
+  scene.add_tones(0, chirp_in(scene, F64(db), length, pause) + calls)
   expect scene.count_found(calls) >= 36
 }
 
@@ -121,9 +103,9 @@ test "so they are beside a chirp, one second and six seconds after the backgroun
   calls = calls_of(db, 30, period: 2503)
   var scene = Scene.noisy(1, 75_000, each(1, 4))
   for at, call in calls {
-    scene.raise(0, call.onset - delay - 1200, call.onset - delay, F64(at + 1))
+    scene.raise(0, call.from - delay - 1200, call.from - delay, F64(at + 1))
   }
 
-  scene.add_chirp_and_calls(Chirp { db: each(6.0, 8.0), length: 10, pause: 10 }, calls)
+  scene.add_tones(0, chirp_in(scene, each(6.0, 8.0), length: 10, pause: 10) + calls)
   expect scene.count_found(calls) >= 27
 }

@@ -1,5 +1,6 @@
-// Builds streams of readings for the other tests.
-import activity { Segment, Settings, detect }
+// Builds the streams for the other tests. Start a Scene as steady or noisy and then change some of
+// its frames, or spell out one band in order, as in `Scene().quiet(200).call(30).skip(8)`.
+import activity { Detector, Segment, Settings, detect }
 import math { tau }
 import random
 
@@ -9,7 +10,16 @@ pub const hop = 160
 
 pub fn settings_for(bands: Int) -> Settings { Settings { bands, sample_rate: 16_000, hop } }
 
-pub data Scene { bands: Int, readings: List<F64> }
+pub const defaults = settings_for(1)
+
+// The readings leave out the frames that are skipped.
+pub data Scene { bands: Int, readings: List<F64>, skips: List<Skip> = [] }
+
+// It comes after this many of the readings.
+pub data Skip { after: Int, frames: Int }
+
+// One band, with no frames yet.
+pub fn Scene.new() -> Scene { Scene.steady(1, 0) }
 
 pub fn Scene.steady(bands: Int, frames: Int) -> Scene {
   Scene { bands, readings: List.filled(bands * frames, 1.0) }
@@ -70,9 +80,55 @@ pub fn Scene.filtered(frames: Int, seed: Int = 1) -> Scene {
   scene
 }
 
+// These add frames at the end. The background reads 1, and a call reads 1,000.
+pub fn Scene.quiet(take self, frames: Size) -> Scene { @reads(1.0, frames) }
+pub fn Scene.call(take self, frames: Size) -> Scene { @reads(1000.0, frames) }
+pub fn Scene.zeros(take self, frames: Size) -> Scene { @reads(0.0, frames) }
+
+pub fn Scene.reads(take self, power: F64, frames: Size = 1) -> Scene {
+  @readings.grow_by(frames * @bands, power)
+  self
+}
+
+pub fn Scene.skip(take self, frames: Int) -> Scene {
+  @skips.push(Skip { after: @readings.size, frames })
+  self
+}
+
+pub fn Scene.then(take self, next: Scene, times: Size = 1) -> Scene {
+  for _ in 0..times {
+    for skip in next.skips {
+      @skips.push(Skip { ..skip, after: @readings.size + skip.after })
+    }
+
+    @readings.extend(next.readings)
+  }
+
+  self
+}
+
 // Adds a steady tone to noise with a power of 1, so that the two come to this many decibels.
 pub fn Scene.add_tone(edit self, band: Int, from: Int, to: Int, db: F64) {
   for frame in from..to { @readings[frame * @bands + band] += power_of(db) - 1.0 }
+}
+
+pub data Tone { from: Int, to: Int, db: F64 }
+
+// Tones of `length` frames, one in each period.
+pub fn pulses(db: F64, count: Size, first: Int, length: Int, period: Int) -> List<Tone> {
+  List.filled_by(count, at => {
+    Tone { from: first + at * period, to: first + at * period + length, db }
+  })
+}
+
+// Where two of the tones overlap, the earlier one in the list is silent.
+pub fn Scene.add_tones(edit self, band: Int, tones: [Tone]) {
+  var added = List.filled(@readings.size / @bands, 0.0)
+  for tone in tones {
+    for frame in tone.from..tone.to { added[frame] = power_of(tone.db) - 1.0 }
+  }
+
+  for frame, power in added { @readings[frame * @bands + band] += power }
 }
 
 // Makes one band louder by this many decibels, for the frames `from..to`.
@@ -89,16 +145,39 @@ pub fn Scene.lose(edit self, band: Int, from: Int, to: Int) { @set(band, from, t
 
 pub fn power_of(db: F64) -> F64 { F64(10).pow(db / 10.0) }
 
-pub fn Scene.segments(self) -> List<Segment> { detect(settings_for(@bands), @readings) }
+// Pushes and skips the whole scene, and leaves the detector unfinished.
+pub fn Scene.play(self, edit detector: Detector) -> List<Segment> {
+  var segments = List<Segment>(), done = 0
+  for skip in @skips {
+    segments.append(detector.push(@readings[done..skip.after]) + detector.skip(skip.frames))
+    done = skip.after
+  }
 
-// Each segment's activity, as a range of frames.
-pub fn Scene.activity(self) -> List<(Int, Int)> {
-  @segments().map(segment => (segment.onset / hop, segment.offset / hop))
+  segments + detector.push(@readings[done..])
 }
 
-// The share of the stream that's in a segment.
-pub fn Scene.kept(self, settings: Settings) -> F64 {
-  samples = detect(settings, @readings).sum(segment => segment.end - segment.start)
+// The scene's own number of bands replaces that of the settings.
+pub fn Scene.segments(self, settings: Settings = defaults) -> List<Segment> {
+  chosen = Settings { ..settings, bands: @bands }
+  if @skips.is_empty() { return detect(chosen, @readings) }
+  var detector = Detector.new(chosen)
+  @play(edit detector) + detector.finish()
+}
+
+// Each segment's activity, as a range of frames.
+pub fn Scene.activity(self, settings: Settings = defaults) -> List<(Int, Int)> {
+  @segments(settings).map(segment => (segment.onset / hop, segment.offset / hop))
+}
+
+// How many of the calls have some of their frames in a segment's activity.
+pub fn Scene.count_found(self, calls: [Tone]) -> Int {
+  found = @activity()
+  calls.count(call => found.any(((from, to)) => from < call.to and call.from < to))
+}
+
+// The share of the readings that's in a segment.
+pub fn Scene.kept(self) -> F64 {
+  samples = @segments().sum(segment => segment.end - segment.start)
   F64(samples) / F64(@readings.size / @bands * hop)
 }
 

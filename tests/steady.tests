@@ -5,7 +5,7 @@ import ./scenes { Scene, hop, power_of, settings_for }
 test "noise in narrow filters isn't kept, and a call in it is found in its own band" {
   set_time_limit(120s)
   var scene = Scene.filtered(60_000)
-  expect scene.kept(settings_for(26)) < 0.02
+  expect scene.kept() < 0.02
 
   // Band 22 is at 3,162 Hz.
   onsets = List.filled_by(116, at => 2000 + 500 * at)
