@@ -1,6 +1,6 @@
 // What's found in a band that's never quiet for long, or whose background has just fallen.
 import activity { Detector, Settings, detect }
-import ./scenes { Scene, edges, hop, settings_for }
+import ./scenes { Scene, defaults, edges, hop }
 
 test "a long song isn't split at its short pauses, and its soft notes aren't lost" {
   var scene = Scene.steady(1, 3300)
@@ -26,7 +26,7 @@ test "a song that begins as a loud background stops isn't measured against that"
   scene.raise(0, 0, 1200, 40.0)
   for onset in 1225..2950 by 70 { scene.add_tone(0, onset, onset + 45, 16.0) }
 
-  var detector = Detector.new(settings_for(1))
+  var detector = Detector.new(defaults)
   segments = detector.push(scene.readings)
   expect detector.noise_db(0) is some(db) and db.abs() < 6.0
   expect segments.last() is some(song) and song.onset < 1400 * hop and song.offset >= 2950 * hop
@@ -39,39 +39,34 @@ test "rough calls that leave only short pauses aren't taken for the noise" {
     if frame % 120 < 80 { scene.readings[frame] += 1000.0 * calls.readings[frame] }
   }
 
-  var detector = Detector.new(settings_for(1))
+  var detector = Detector.new(defaults)
   _ = detector.push(scene.readings)
   expect detector.noise_db(0) is some(db) and db.abs() < 1.5
 }
 
-// Some background, a phrase of readings over and over, and 200 frames of background.
-fn song(before: Size, times: Size, phrase: [(Size, F64)]) -> List<F64> {
-  once = phrase.flat_map(((frames, power)) => List.filled(frames, power))
-  List.filled(before, 1.0) + List.filled(times, once).flat_map(all => all) + List.filled(200, 1.0)
-}
-
 test "songs whose pauses are barely longer than an average stay whole" {
-  expect detect(settings_for(1), song(1000, 100, [(20, 30.0), (10, 1.0)])).map(edges)
+  quick = Scene().reads(30.0, 20).quiet(10)
+  expect Scene().quiet(1000).then(quick, times: 100).quiet(200).segments().map(edges)
     == [(158_400, 160_000, 638_400, 641_600)]
-  expect detect(settings_for(1), song(1000, 30, [(50, 10_000.0), (40, 25.0), (12, 1.0)])).map(edges)
+
+  fading = Scene().reads(10_000.0, 50).reads(25.0, 40).quiet(12)
+  expect Scene().quiet(1000).then(fading, times: 30).quiet(200).segments().map(edges)
     == [(158_400, 160_000, 647_680, 650_880)]
 }
 
-test "a pause that's shorter than the smoothing is no break, and either of two settings helps" {
-  readings = song(1000, 120, [(20, 1000.0), (5, 1.0)])
-  expect detect(settings_for(1), readings).all(segment => segment.offset < 2000 * hop)
+const hurried_song = Scene().then(Scene().call(20).quiet(5), times: 120).quiet(200)
 
-  settings = each(
-    Settings { ..settings_for(1), smoothing: 4 },
-    Settings { ..settings_for(1), absorb_time: 1m },
-  )
-  expect detect(settings, readings).map(edges) == [(158_400, 160_000, 639_200, 642_400)]
+test "a pause that's shorter than the smoothing is no break, and either of two settings helps" {
+  scene = Scene().quiet(1000).then(hurried_song)
+  expect scene.segments().all(segment => segment.offset < 2000 * hop)
+
+  settings = each(Settings { ..defaults, smoothing: 4 }, Settings { ..defaults, absorb_time: 1m })
+  expect scene.segments(settings).map(edges) == [(158_400, 160_000, 639_200, 642_400)]
 }
 
 test "at the start of a stream, only less smoothing makes such a pause a break" {
-  readings = song(0, 120, [(20, 1000.0), (5, 1.0)])
-  expect detect(Settings { ..settings_for(1), absorb_time: each(10s, 1m) }, readings) == []
-  segments = detect(Settings { ..settings_for(1), smoothing: each(4, 5) }, readings)
+  expect hurried_song.segments(Settings { ..defaults, absorb_time: each(10s, 1m) }) == []
+  segments = hurried_song.segments(Settings { ..defaults, smoothing: each(4, 5) })
   expect segments.map(segment => (segment.onset, segment.offset)) == [(25 * hop, 2995 * hop)]
 }
 
@@ -85,7 +80,7 @@ test "the faintest calls that are promised are found, however long the absorb ti
     (32, 8.0, 35, 35),
     (32, 8.0, 80, 20),
   )
-  settings = Settings { ..settings_for(1), gap: 100ms, absorb_time: each(10s, 10m) }
+  settings = Settings { ..defaults, gap: 100ms, absorb_time: each(10s, 10m) }
   var scene = Scene.noisy(1, 30_000, bins)
   onsets = List.filled_by(29_000 / (length + pause), at => 500 + at * (length + pause))
   for onset in onsets { scene.add_tone(0, onset, onset + length, db) }

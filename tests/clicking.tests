@@ -1,17 +1,10 @@
 // Streams with sounds that are too short to keep. The background reads 1, and a sound reads 1,000.
-import activity { BandStrength, Detector, Ongoing, Segment, Settings, detect }
-import ./scenes { Scene, edges, hop, marks, settings_for }
+import activity { BandStrength, Detector, Ongoing, Settings, detect }
+import ./scenes { Scene, defaults, edges, hop, marks }
 
-const picky = Settings { ..settings_for(1), shortest_activity: 50ms }
+const picky = Settings { ..defaults, shortest_activity: 50ms }
 
-// One band with a sound in each range of frames `from..to`, and then 200 frames of background.
-fn stream(sounds: [(Int, Int)]) -> List<F64> {
-  var scene = Scene.steady(1, (sounds.last()?.1 else 0) + 200)
-  for (from, to) in sounds { scene.raise(0, from, to, 30.0) }
-  scene.readings
-}
-
-const click_and_call = stream([(200, 201), (300, 350)])
+const click_and_call = Scene().quiet(200).call(1).quiet(99).call(50).quiet(200).readings
 
 test "a click is left out and a call is kept, in a whole recording and in a stream" {
   segments = detect(picky, click_and_call)
@@ -23,23 +16,25 @@ test "a click is left out and a call is kept, in a whole recording and in a stre
 
   all = detect(Settings { ..picky, shortest_activity: 0s }, click_and_call)
   expect all.map(edges) == [(30_400, 32_000, 32_160, 35_360), (46_400, 48_000, 56_000, 59_200)]
-  expect all == detect(settings_for(1), click_and_call)
+  expect all == detect(defaults, click_and_call)
 }
 
 test "activity that's exactly the shortest is kept" {
-  expect detect(picky, stream([(200, 205)])).map(edges) == [(30_400, 32_000, 32_800, 36_000)]
-  expect detect(picky, stream([(200, 204)])) == []
-  expect detect(Settings { ..picky, shortest_activity: 50_001us }, stream([(200, 205)])) == []
+  expect Scene().quiet(200).call(5).quiet(200).segments(picky).map(edges)
+    == [(30_400, 32_000, 32_800, 36_000)]
+  expect Scene().quiet(200).call(4).quiet(200).segments(picky) == []
+  longer = Settings { ..picky, shortest_activity: 50_001us }
+  expect Scene().quiet(200).call(5).quiet(200).segments(longer) == []
 }
 
 test "clicks that are closer than the gap add up to a segment" {
-  expect detect(picky, stream([(200, 201), (230, 231)])).map(edges)
+  expect Scene().quiet(200).call(1).quiet(29).call(1).quiet(200).segments(picky).map(edges)
     == [(30_400, 32_000, 36_960, 40_160)]
-  expect detect(picky, stream([(200, 201), (231, 232)])) == []
+  expect Scene().quiet(200).call(1).quiet(30).call(1).quiet(200).segments(picky) == []
 }
 
 test "a click that's close to a call stays part of it" {
-  expect detect(picky, stream([(280, 281), (300, 350)])).map(edges)
+  expect Scene().quiet(280).call(1).quiet(19).call(50).quiet(200).segments(picky).map(edges)
     == [(43_200, 44_800, 56_000, 59_200)]
 }
 
@@ -53,24 +48,16 @@ test "a click that's left out lends the next segment neither its band nor its st
   expect segments[0].bands == [BandStrength { band: 1, strength_db: 30.0 }]
 }
 
-// The readings, a hole of this many frames, and the rest.
-fn with_hole(before: [F64], frames: Int, after: [F64]) -> List<Segment> {
-  var detector = Detector.new(picky)
-  detector.push(before) + detector.skip(frames) + detector.push(after) + detector.finish()
-}
-
 test "a hole counts toward the length if it's inside the activity, and not if it's after it" {
-  clicks = stream([(200, 201), (204, 205)])
-  joined = with_hole(clicks[..201], 3, clicks[204..])
+  joined = Scene().quiet(200).call(1).skip(3).call(1).quiet(200).segments(picky)
   expect joined.map(edges) == [(30_400, 32_000, 32_800, 36_000)]
   expect joined.map(marks) == [(480, false, false)]
-  expect with_hole(stream([(200, 204)])[..204], 96, stream([])) == []
+  expect Scene().quiet(200).call(4).skip(96).quiet(200).segments(picky) == []
 }
 
 test "a call that's cut off by the end of the stream is measured in the same way" {
-  call = stream([(200, 250)])
-  expect detect(picky, call[..205]).map(edges) == [(30_400, 32_000, 32_800, 32_800)]
-  expect detect(picky, call[..204]) == []
+  expect Scene().quiet(200).call(5).segments(picky).map(edges) == [(30_400, 32_000, 32_800, 32_800)]
+  expect Scene().quiet(200).call(4).segments(picky) == []
 }
 
 test "a negative shortest activity is refused, and one of an hour is accepted" {
@@ -136,10 +123,9 @@ test "a faint rise that starts nothing can make a drip long enough to keep" {
 }
 
 test "a hole as long as the gap can cut a call into pieces that are too short" {
-  (before, after) = (stream([(200, 204)])[..204], stream([(0, 4)]))
-  expect with_hole(before, 30, after) == []
+  expect Scene().quiet(200).call(4).skip(30).call(4).quiet(200).segments(picky) == []
 
-  joined = with_hole(before, 29, after)
+  joined = Scene().quiet(200).call(4).skip(29).call(4).quiet(200).segments(picky)
   expect joined.map(edges) == [(30_400, 32_000, 37_920, 41_120)] and joined[0].strength_db == 30.0
   expect joined.map(marks) == [(4640, false, false)]
 }

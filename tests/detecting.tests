@@ -1,5 +1,5 @@
 import activity { BadReadings, Detector, Segment, Settings, detect }
-import ./scenes { Scene, edges, hop, power_of, settings_for }
+import ./scenes { Scene, defaults, edges, hop, power_of, settings_for }
 
 test "a sound is found to the sample, with its lead-in and tail" {
   var scene = Scene.steady(2, 400)
@@ -40,7 +40,7 @@ test "bands together start a segment that none would start alone" {
 fn activity_with_margin(margin_db: F64, rises: [F64]) -> List<(Int, Int)> {
   var scene = Scene.steady(1, 400)
   for at, db in rises { scene.raise(0, 200 + 20 * at, 220 + 20 * at, db) }
-  segments = detect(Settings { ..settings_for(1), margin_db }, scene.readings)
+  segments = detect(Settings { ..defaults, margin_db }, scene.readings)
   segments.map(segment => (segment.onset / hop, segment.offset / hop))
 }
 
@@ -126,7 +126,7 @@ test "a refusal says what was wrong" {
 test "a stream is refused before its positions overflow" {
   huge = Settings { bands: 1, sample_rate: 1 << 58, hop: 1 << 58, absorb_time: 20s }
   var detector = Detector.new(huge)
-  expect detector.push(List.filled(30, 1.0) + [1e6]) == []
+  expect Scene().quiet(30).reads(1e6).play(edit detector) == []
   expect detector.push([1.0]) fails :stream_too_long
   expect detector.finish().map(segment => segment.end) == [31 << 58]
 }
@@ -157,14 +157,9 @@ test "neither the size of the pushes nor a refused one makes a difference" (
 }
 
 test "a call at the start of a stream needs a whole average of background before it" {
-  found = [7, 8].map(onset => {
-    var scene = Scene.steady(1, onset + 250)
-    scene.raise(0, onset, onset + 50, 30.0)
-    scene.segments()
-  })
-
-  expect found[0] == []
-  expect found[1].map(edges) == [(0, 1280, 9280, 12_480)] and found[1][0].strength_db == 19.62
+  expect Scene().quiet(7).call(50).quiet(200).segments() == []
+  segments = Scene().quiet(8).call(50).quiet(200).segments()
+  expect segments.map(edges) == [(0, 1280, 9280, 12_480)] and segments[0].strength_db == 19.62
 }
 
 test "a faint pulse that starts nothing can keep a call's segment going" {
@@ -179,9 +174,8 @@ test "a faint pulse that starts nothing can keep a call's segment going" {
 }
 
 test "what follows a brief dip is kept until it's absorbed" {
-  var scene = Scene.steady(1, 4020)
-  scene.set(0, 2000, 2020, 0.01)
-  segments = detect(Settings { ..settings_for(1), zero_is_lost: each(false, true) }, scene.readings)
+  settings = Settings { ..defaults, zero_is_lost: each(false, true) }
+  segments = Scene().quiet(2000).reads(0.01, 20).quiet(2000).segments(settings)
   expect segments.map(edges) == [(321_600, 323_200, 477_280, 480_480)]
   expect segments[0].strength_db == 16.64
 }

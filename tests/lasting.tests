@@ -1,11 +1,11 @@
 // How long a sound is kept before it becomes background. The background reads 1.
 import activity { Settings, detect }
-import ./scenes { Scene, hop, power_of, settings_for }
+import ./scenes { Scene, defaults, hop, power_of }
 
 test "with a reading a minute, a call is kept for as long as README.md says" {
   (absorb_time, minutes) = each((22m, 7), (60m, 42))
   settings = Settings { bands: 1, sample_rate: 1, hop: 60, absorb_time }
-  readings = List.filled(200, 1.0) + List.filled(200, 1000.0) + List.filled(200, 1.0)
+  readings = Scene().quiet(200).call(200).quiet(200).readings
   [call] = detect(settings, readings) else panic("there isn't just one segment")
   expect call.onset == 200 * 60 and call.offset - call.onset >= minutes * 60
 }
@@ -22,8 +22,8 @@ test "whatever the smoothing, a sound is kept for as long as README.md says" (
 ) {
   absorb_frames = smoothing + 7 + left
   from = absorb_frames + delay
-  readings = List.filled(from, 1.0) + List.filled(2 * absorb_frames, power_of(F64(db)))
-  settings = Settings { ..settings_for(1), smoothing, absorb_time: absorb_frames * 10ms }
+  readings = Scene().quiet(from).reads(power_of(F64(db)), 2 * absorb_frames).readings
+  settings = Settings { ..defaults, smoothing, absorb_time: absorb_frames * 10ms }
   kept = (detect(settings, readings).first()?.offset else (from * hop)) / hop - from
   eighths = if db >= 22 and smoothing >= 8 { 7 } else if db >= 22 or left >= 512 { 6 } else { 0 }
   expect 8 * kept >= eighths * left and kept < absorb_frames

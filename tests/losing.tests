@@ -1,19 +1,13 @@
 // What becomes of a band whose input is lost. The background reads 1, and a call reads 1,000.
 import activity { Detector, Segment, Settings, detect }
-import ./scenes { Scene, edges, hop, marks, power_of, settings_for }
+import ./scenes { Scene, defaults, edges, hop, marks, power_of }
 
-fn lossy(bands: Int) -> Settings { Settings { ..settings_for(bands), zero_is_lost: true } }
-
-fn run(frames: Size, power: F64) -> List<F64> { List.filled(frames, power) }
-
-fn activity(settings: Settings, readings: [F64]) -> List<(Int, Int)> {
-  detect(settings, readings).map(segment => (segment.onset / hop, segment.offset / hop))
-}
+const lossy = Settings { ..defaults, zero_is_lost: true }
 
 test "zeros that are lost leave the noise as it was, and nothing is kept" {
-  var detector = Detector.new(lossy(1))
-  expect detector.push(run(300, 1.0)) == []
-  for power in run(20, each(0.0, -0.0)) + run(200, 1.0) {
+  var detector = Detector.new(lossy)
+  expect Scene().quiet(300).play(edit detector) == []
+  for power in Scene().reads(each(0.0, -0.0), 20).quiet(200).readings {
     expect detector.push([power]) == [] and detector.noise_db(0) == 0.0
   }
 
@@ -21,7 +15,7 @@ test "zeros that are lost leave the noise as it was, and nothing is kept" {
 }
 
 test "without the setting, zeros are silence, and the background stands out from them" {
-  segments = detect(settings_for(1), run(300, 1.0) + run(20, 0.0) + run(200, 1.0))
+  segments = Scene().quiet(300).zeros(20).quiet(200).segments()
   expect segments.map(edges) == [(49_600, 51_200, 83_200, 83_200)]
   expect segments[0].strength_db == 3296.64
 }
@@ -32,7 +26,7 @@ test "a lost band doesn't hold up another, and finds a call on its first frame b
   scene.raise(0, 700, 750, 30.0)
   scene.raise(1, 200, 250, 30.0)
 
-  var detector = Detector.new(lossy(2))
+  var detector = Detector.new(Settings { ..lossy, bands: 2 })
   expect detector.push(scene.readings[..2 * 286]) == []
   segments = detector.push(scene.readings[2 * 286..2 * 287])
   expect segments.map(edges) == [(30_400, 32_000, 40_000, 43_200)]
@@ -46,7 +40,7 @@ test "a lost band doesn't hold up another, and finds a call on its first frame b
 
 test "a band forgets its noise on the frame that its loss reaches the hold time" {
   (time, frames) = each((0s, 1), (10ms, 1), (11ms, 2), (500ms, 50))
-  var detector = Detector.new(Settings { ..lossy(2), hold_time: time })
+  var detector = Detector.new(Settings { ..lossy, bands: 2, hold_time: time })
   for _ in 0..100 { _ = detector.push([1.0, 1.0]) }
 
   // One real reading starts the count again.
@@ -66,26 +60,26 @@ test "a band forgets its noise on the frame that its loss reaches the hold time"
 }
 
 test "a band that forgets still judges its earlier readings, and only by earlier averages" {
-  settings = Settings { ..lossy(1), hold_time: 0s }
-  after = [0.0] + run(200, 1000.0)
-  expect activity(settings, run(300, 1.0) + run(3, 1000.0) + after) == [(300, 303)]
-  expect activity(settings, run(300, 1.0) + [4.0] + after) == []
+  settings = Settings { ..lossy, hold_time: 0s }
+  after = Scene().zeros(1).call(200)
+  expect Scene().quiet(300).call(3).then(after).activity(settings) == [(300, 303)]
+  expect Scene().quiet(300).reads(4.0).then(after).activity(settings) == []
 }
 
 test "a reading isn't helped by an average that's completed after it has been judged" {
   lost = each(6, 7)
-  found = activity(lossy(1), run(300, 1.0) + [4.0] + run(lost, 0.0) + run(20, 1000.0))
+  found = Scene().quiet(300).reads(4.0).zeros(lost).call(20).activity(lossy)
   expect found == [(if lost == 6 { 300 } else { 308 }, 321 + lost)]
 }
 
 test "a recording that begins with a hole has no floor until it has had a whole average" {
-  readings = run(20, 0.0) + run(8, 1.0) + run(50, 1000.0) + run(200, 1.0)
-  whole = detect(lossy(1), readings)
+  scene = Scene().zeros(20).quiet(8).call(50).quiet(200)
+  whole = scene.segments(lossy)
   expect whole.map(edges) == [(3200, 4480, 12_480, 15_680)]
   expect whole.map(marks) == [(0, false, false)]
 
-  var detector = Detector.new(lossy(1)), segments = List<Segment>()
-  for frame, power in readings {
+  var detector = Detector.new(lossy), segments = List<Segment>()
+  for frame, power in scene.readings {
     segments.append(detector.push([power]))
     expect (detector.noise_db(0) is none) == (frame < 27)
   }
@@ -98,12 +92,12 @@ test "frames are a hole only if every band is lost" {
   scene.raise(0, 200, 300, 30.0)
   scene.lose(0, 230, 240)
   scene.lose(0, 300, 400)
-  segments = detect(lossy(2), scene.readings)
+  segments = scene.segments(lossy)
   expect segments.map(edges) == [(30_400, 32_000, 48_000, 51_200)]
   expect segments.map(marks) == [(0, false, false)]
 
   scene.lose(1, 237, 305)
-  with_holes = detect(lossy(2), scene.readings)
+  with_holes = scene.segments(lossy)
   expect with_holes.map(edges) == [(30_400, 32_000, 48_000, 48_000)]
   expect with_holes.map(marks) == [(3 * hop, false, true)]
 }
@@ -123,15 +117,16 @@ test "once a band has been lost for the gap, what it heard before makes no diffe
   smoothing: Smoothing,
   is_hole: Bool,
 ) {
-  heard = sound.first_items(20).map(db => power_of(F64(db)))
-  loss = run(max(gap, 1) + longer, 0.0)
-  rest = later.first_items(20).flat_map(one => run(one.lost / 4, 0.0) + [power_of(F64(one.db))])
-  woke = (300 + heard.size + loss.size) * hop
+  var heard = Scene(), rest = Scene()
+  for db in sound.first_items(20) { heard = heard.reads(power_of(F64(db))) }
+  for one in later.first_items(20) { rest = rest.zeros(one.lost / 4).reads(power_of(F64(one.db))) }
+  loss = max(gap, 1) + longer
+  woke = (300 + heard.readings.size + loss) * hop
 
   // The other band is lost along with this one, or else never.
-  settings = Settings { ..lossy(2), gap: gap * 10ms, smoothing }
-  found = [heard, run(heard.size, 1.0)].map(before => {
-    powers = run(300, 1.0) + before + loss + rest
+  settings = Settings { ..lossy, bands: 2, gap: gap * 10ms, smoothing }
+  found = [heard, Scene().quiet(heard.readings.size)].map(before => {
+    powers = Scene().quiet(300).then(before).zeros(loss).then(rest).readings
     readings = powers.flat_map(power => [power, if is_hole { min(power, 1.0) } else { 1.0 }])
     detect(settings, readings)
       .filter(segment => segment.offset > woke)

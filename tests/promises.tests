@@ -1,7 +1,7 @@
 // Tries the rules that pass through floating-point code on generated streams and settings. A frame
 // is a millisecond, and has three samples.
 import activity { Settings, detect }
-import ./scenes { power_of }
+import ./scenes { hop, power_of }
 
 const base = Settings { bands: 1, sample_rate: 3000, hop: 3 }
 

@@ -1,5 +1,5 @@
 import activity { Detector, Ongoing, Segment, Settings }
-import ./scenes { Scene, hop, settings_for }
+import ./scenes { Scene, defaults, hop, settings_for }
 
 test "a recorder that drops and saves as early as it may keeps exactly the segments' samples" {
   var scene = Scene.steady(1, 1500)
@@ -8,7 +8,7 @@ test "a recorder that drops and saves as early as it may keeps exactly the segme
   }
 
   // Each sample is its own position. The recorder holds `held_from..` in memory.
-  var detector = Detector.new(settings_for(1)), saved = List<Int>(), held_from = 0
+  var detector = Detector.new(defaults), saved = List<Int>(), held_from = 0
   for frame, power in scene.readings {
     for segment in detector.push([power]) {
       save(edit saved, edit held_from, segment.start, segment.end)
@@ -39,7 +39,7 @@ test "so does one that loses input, and it's asked for lost samples just where a
     scene.lose(0, from, to)
   }
 
-  var detector = Detector.new(settings_for(1)), segments = List<Segment>()
+  var detector = Detector.new(defaults), segments = List<Segment>()
   var saved = List<Int>(), held_from = 0
   for power in scene.readings {
     for segment in if power == 0.0 { detector.skip(1) } else { detector.push([power]) } {
@@ -74,16 +74,16 @@ fn positions(segment: Segment) -> List<Int> {
 }
 
 test "a segment is ongoing once its first frame has been judged" {
-  var detector = Detector.new(settings_for(1))
-  expect detector.push(List.filled(200, 1.0) + List.filled(7, 100.0)) == []
+  var detector = Detector.new(defaults)
+  expect Scene().quiet(200).reads(100.0, 7).play(edit detector) == []
   expect detector.ongoing() is none and detector.keep_from() == 190 * hop
   expect detector.push([100.0]) == []
   expect detector.ongoing() == Ongoing { start: 190 * hop, onset: 200 * hop, offset: 201 * hop }
 }
 
 test "however long a segment lasts, what's ongoing is its activity so far" {
-  var detector = Detector.new(Settings { ..settings_for(1), absorb_time: 10m })
-  expect detector.push(List.filled(200, 1.0) + List.filled(7, 1e4)) == []
+  var detector = Detector.new(Settings { ..defaults, absorb_time: 10m })
+  expect Scene().quiet(200).reads(1e4, 7).play(edit detector) == []
   for frame in 200..20_000 {
     expect detector.push([1e4]) == []
     expect detector.ongoing()
@@ -105,7 +105,7 @@ test "each band's noise can be read" {
 }
 
 test "the noise is its mean, and not its minimum, however rough it is" {
-  var detector = Detector.new(settings_for(1))
+  var detector = Detector.new(defaults)
   _ = detector.push(Scene.noisy(1, 2000, each(1, 4, 32)).readings)
   expect detector.noise_db(0) is some(db) and db.abs() < 1.5
 }

@@ -1,6 +1,6 @@
 // Steady noise isn't kept, even if its frames resemble each other or the absorb time is long.
 import activity { Detector, Settings, detect }
-import ./scenes { Scene, hop, power_of, settings_for }
+import ./scenes { Scene, defaults, hop, power_of }
 
 test "noise in narrow filters isn't kept, and a call in it is found in its own band" {
   set_time_limit(120s)
@@ -32,7 +32,7 @@ test "a lasting rise in narrow filters is absorbed in time" {
 // In this noise, one average happens to be about 15 dB below the mean.
 test "a rare low in a single bin doesn't make the rest of a long absorb time stand out" {
   readings = Scene.noisy(1, 60_000, 1, seed: 522_897).readings
-  var detector = Detector.new(Settings { ..settings_for(1), absorb_time: 10m })
+  var detector = Detector.new(Settings { ..defaults, absorb_time: 10m })
   first_half = detector.push(readings[..30_000])
   expect detector.noise_db(0) is some(db) and db.abs() < 1.5
   expect (first_half + detector.push(readings[30_000..]) + detector.finish()).size <= 2
@@ -68,7 +68,7 @@ test "whatever its roughness, its ringing and the absorb time, next to no steady
   calls = if has_calls { List.filled_by(19, at => 1000 * (at + 1)) } else { [] }
   for onset in calls { scene.add_tone(0, onset, onset + 50, 30.0) }
 
-  settings = Settings { ..settings_for(1), smoothing, absorb_time: (1 << absorb) * 10s }
+  settings = Settings { ..defaults, smoothing, absorb_time: (1 << absorb) * 10s }
   var is_kept = List.filled(20_000, false)
   for segment in detect(settings, scene.readings) {
     for frame in segment.start / hop..segment.end / hop { is_kept[frame] = true }
