@@ -1,5 +1,5 @@
 // Calls are found beside a chirp that comes and goes in their band, whether or not that's kept.
-import ./scenes { Scene, Tone, pulses }
+import ./scenes { Between, Scene, Tone, pulses }
 
 // A steady tone that sounds for `length` frames, and then pauses, all through the scene. It's
 // silent during any calls that are added along with it.
@@ -37,23 +37,17 @@ test "with no chirp, every call of 12 dB is found in one bin, and of 6 dB in a w
   expect scene.count_found(calls) == 115
 }
 
-type Bins = Int where 1 <= it <= 4
-type Tenths = Int where 0 <= it <= 80
-type Length = Int where 1 <= it <= 60
-type Pause = Int where 10 <= it <= 60
-type Period = Int where 90 <= it <= 510
-
 test "whatever the chirp within README.md's limit, nine in ten calls of 16 dB are found" (
-  bins: Bins,
-  under_limit: Tenths,
-  length: Length,
-  pause: Pause,
-  period: Period,
+  bins: Between<1, 4>,
+  tenths_under: Between<0, 80>,
+  length: Between<1, 60>,
+  pause: Between<10, 60>,
+  period: Between<90, 510>,
   seed: Int,
 ) {
   calls = calls_of(16.0, 100, first: period, period: period)
   var scene = Scene.noisy(1, 101 * period, bins, seed)
-  scene.add_tones(0, chirp_in(scene, 8.0 - F64(under_limit) / 10.0, length, pause) + calls)
+  scene.add_tones(0, chirp_in(scene, 8.0 - F64(tenths_under) / 10.0, length, pause) + calls)
   expect scene.count_found(calls) >= 90
 }
 
@@ -68,27 +62,24 @@ test "calls that are too faint to be promised don't add to the chirp, and hide t
 
 // A wide band has 32 bins, and keeps a chirp of much more than 3 dB.
 test "nor does a chirp hide the fainter calls that are promised in a quiet band, or a wide one" (
-  under_limit: Tenths,
-  length: Length,
-  pause: Pause,
+  tenths_under: Between<0, 80>,
+  length: Between<1, 60>,
+  pause: Between<10, 60>,
   seed: Int,
 ) {
   (bins, loudest, quiet, db) = each((1, 8.0, 140, 12.0), (32, 3.0, 140, 6.0), (32, 3.0, 0, 8.0))
-  chirp_db = loudest * (1.0 - F64(under_limit) / 80.0)
+  chirp_db = loudest * (1.0 - F64(tenths_under) / 80.0)
   calls = calls_of(db, 40)
   var scene = Scene.noisy(1, 22_000, bins, seed)
   scene.add_tones(0, chirp_in(scene, chirp_db, length, quiet + pause) + calls)
   expect scene.count_found(calls) >= 36
 }
 
-type Decibels = Int where 6 <= it <= 30
-type AnyPause = Int where 1 <= it <= 60
-
 test "beside a louder or quicker chirp, calls are found if they're as loud as README.md says" (
-  bins: Bins,
-  db: Decibels,
-  length: Length,
-  pause: AnyPause,
+  bins: Between<1, 4>,
+  db: Between<6, 30>,
+  length: Between<1, 60>,
+  pause: Between<1, 60>,
   seed: Int,
 ) {
   louder = F64(db + 10)

@@ -2,7 +2,7 @@
 import activity { Detector, Ongoing, Segment, Settings, detect }
 import random
 import ./plain { Choices, Judged, hop, is_hole, judge_band, runs_in, segments_of }
-import ./scenes { Scene, power_of }
+import ./scenes { Between, Scene, power_of }
 
 // A sample is a millisecond. The absorb time has up to 7 frames that are too few for a stagger.
 fn settings_of(choices: Choices, bands: Int, spare: Int) -> Settings {
@@ -201,9 +201,11 @@ test "it agrees beside a chirp" {
   expect segments.size >= 10 and segments == segments_of([judged], 1500, choices)
 }
 
-type Shortest = Int where 1 <= it <= 90
-
-test "it agrees when short activity is left out" (seed: Int, losses: Losses, shortest: Shortest) {
+test "it agrees when short activity is left out" (
+  seed: Int,
+  losses: Losses,
+  shortest: Between<1, 90>,
+) {
   _ = compare(seed, losses, shortest)
 }
 

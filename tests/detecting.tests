@@ -1,5 +1,5 @@
 import activity { BadReadings, Detector, Segment, Settings, detect }
-import ./scenes { Scene, defaults, edges, hop, power_of, settings_for }
+import ./scenes { Between, Scene, defaults, edges, hop, power_of, settings_for }
 
 test "a sound is found to the sample, with its lead-in and tail" {
   var scene = Scene.steady(2, 400)
@@ -131,12 +131,9 @@ test "a stream is refused before its positions overflow" {
   expect detector.finish().map(segment => segment.end) == [31 << 58]
 }
 
-type Loudness = Int where 0 <= it <= 40
-type Length = Int where 0 <= it <= 12
-
 test "neither the size of the pushes nor a refused one makes a difference" (
-  runs: [(Loudness, Loudness, Length)],
-  sizes: [Length],
+  runs: [(Between<0, 40>, Between<0, 40>, Between<0, 12>)],
+  sizes: [Between<0, 12>],
 ) {
   settings = Settings { ..settings_for(2), gap: 30ms, tail: 15ms, absorb_time: 400ms, smoothing: 3 }
   var readings = List<F64>()

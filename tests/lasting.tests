@@ -1,6 +1,6 @@
 // How long a sound is kept before it becomes background. The background reads 1.
 import activity { Settings, detect }
-import ./scenes { Scene, defaults, hop, power_of }
+import ./scenes { Between, Scene, defaults, hop, power_of }
 
 test "with a reading a minute, a call is kept for as long as README.md says" {
   (absorb_time, minutes) = each((22m, 7), (60m, 42))
@@ -10,15 +10,11 @@ test "with a reading a minute, a call is kept for as long as README.md says" {
   expect call.onset == 200 * 60 and call.offset - call.onset >= minutes * 60
 }
 
-type Smoothing = Int where 1 <= it <= 40
-type Frames = Int where 0 <= it <= 700
-type Decibels = Int where 6 <= it <= 60
-
 test "whatever the smoothing, a sound is kept for as long as README.md says" (
-  smoothing: Smoothing,
-  left: Frames,
-  delay: Frames,
-  db: Decibels,
+  smoothing: Between<1, 40>,
+  left: Between<0, 700>,
+  delay: Between<0, 700>,
+  db: Between<6, 60>,
 ) {
   absorb_frames = smoothing + 7 + left
   from = absorb_frames + delay

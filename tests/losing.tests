@@ -1,6 +1,6 @@
 // What becomes of a band whose input is lost. The background reads 1, and a call reads 1,000.
 import activity { Detector, Segment, Settings, detect }
-import ./scenes { Scene, defaults, edges, hop, marks, power_of }
+import ./scenes { Between, Scene, defaults, edges, hop, marks, power_of }
 
 const lossy = Settings { ..defaults, zero_is_lost: true }
 
@@ -102,19 +102,15 @@ test "frames are a hole only if every band is lost" {
   expect with_holes.map(marks) == [(3 * hop, false, true)]
 }
 
-type Frames = Int where 0 <= it <= 12
-type Smoothing = Int where 1 <= it <= 12
-type Decibels = Int where 0 <= it <= 30
-
 // A reading of so many decibels, after a loss of so many frames.
-data Later { lost: Frames, db: Decibels }
+data Later { lost: Between<0, 12>, db: Between<0, 30> }
 
 test "once a band has been lost for the gap, what it heard before makes no difference" (
-  sound: [Decibels],
-  gap: Frames,
-  longer: Frames,
+  sound: [Between<0, 30>],
+  gap: Between<0, 12>,
+  longer: Between<0, 12>,
   later: [Later],
-  smoothing: Smoothing,
+  smoothing: Between<1, 12>,
   is_hole: Bool,
 ) {
   var heard = Scene(), rest = Scene()

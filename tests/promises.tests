@@ -1,20 +1,18 @@
 // Tries the rules that pass through floating-point code on generated streams and settings. A frame
 // is a millisecond, and has three samples.
 import activity { Settings, detect }
-import ./scenes { hop, power_of }
+import ./scenes { Between, power_of }
 
 const base = Settings { bands: 1, sample_rate: 3000, hop: 3 }
 
-type Smoothing = Int where 1 <= it <= 10
-type Frames = Int where 0 <= it <= 60
 type Decibels = Int where -300 <= it <= 300
 
 test "whatever came before, a steady level is background within the absorb time" (
-  before: [(Decibels, Frames)],
+  before: [(Decibels, Between<0, 60>)],
   steady: Decibels,
   ripple: [u8],
-  smoothing: Smoothing,
-  spare: Frames,
+  smoothing: Between<1, 10>,
+  spare: Between<0, 60>,
 ) {
   absorb_frames = smoothing + 7 + spare
   settings = Settings { ..base, smoothing, absorb_time: absorb_frames * 1ms, gap: 0s }
@@ -31,9 +29,9 @@ test "whatever came before, a steady level is background within the absorb time"
 }
 
 test "loud sounds are found exactly, and are split just by the pauses that reach the gap" (
-  sounds: [(Frames, Frames, Bool)],
-  smoothing: Smoothing,
-  gap: Frames,
+  sounds: [(Between<0, 60>, Between<0, 60>, Bool)],
+  smoothing: Between<1, 10>,
+  gap: Between<0, 60>,
 ) {
   var readings = List.filled(2 * smoothing, 1.0), expected = List<(Int, Int)>()
   for (pause, length, is_left) in sounds {
@@ -74,7 +72,7 @@ test "however rough the past was, a sound that's 22 dB over a recent lull is kep
 
 test "any powers at all give segments with sensible strengths" (
   values: [F64],
-  smoothing: Smoothing,
+  smoothing: Between<1, 10>,
 ) {
   readings = values.filter(value => value.is_finite()).flat_map(value => [value.abs(), 1.0])
   for segment in detect(Settings { ..base, bands: 2, smoothing, absorb_time: 30ms }, readings) {
@@ -83,20 +81,19 @@ test "any powers at all give segments with sensible strengths" (
   }
 }
 
-type Loud = Int where 12 <= it <= 90
-type Rounds = Int where 1 <= it <= 10
+type Loud = Between<12, 90>
 
 // Shorter pauses can't be told from the lows of a crackling noise, which mustn't be kept.
-type Pause = Int where 20 <= it <= 60
+type Pause = Between<20, 60>
 
 // A sound that wavers between two levels above the background, and the pause after it, if any.
-data Sound { levels: (Loud, Loud), frames: Frames, pause: Pause? }
+data Sound { levels: (Loud, Loud), frames: Between<0, 60>, pause: Pause? }
 
 test "whatever sounds came before, one that's 7 dB above a pause is found at its own strength" (
   before: [Sound],
   background: Decibels,
-  rounds: Rounds,
-  spare: Frames,
+  rounds: Between<1, 10>,
+  spare: Between<0, 60>,
 ) {
   var levels = List<Int>()
   for _ in 0..rounds {
@@ -120,11 +117,11 @@ test "whatever sounds came before, one that's 7 dB above a pause is found at its
     and 5.5 <= last.strength_db <= 7.0
 }
 
-type Note = Int where 8 <= it <= 90
+type Note = Between<8, 90>
 
 test "however long a song goes on, its soft notes are kept and only its long pauses split it" (
-  phrases: [(Note, Note, Frames, Pause)],
-  gap: Frames,
+  phrases: [(Note, Note, Between<0, 60>, Pause)],
+  gap: Between<0, 60>,
 ) {
   var readings = List.filled(100, 1.0), expected = List<(Int, Int)>()
   while not phrases.is_empty() and readings.size < 3000 {

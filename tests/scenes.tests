@@ -189,3 +189,6 @@ pub fn edges(segment: Segment) -> (Int, Int, Int, Int) {
 pub fn marks(segment: Segment) -> (Int, Bool, Bool) {
   (segment.lost_samples, segment.is_onset_clipped, segment.is_offset_clipped)
 }
+
+// For a test's generated parameters. A bound can't be negative.
+pub type Between<low, high> = Int where low <= it <= high

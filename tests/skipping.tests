@@ -1,6 +1,6 @@
 // Streams of one band with frames that are skipped. The background reads 1, and a call reads 1,000.
 import activity { BadSkip, Detector, Segment, Settings }
-import ./scenes { Scene, defaults, edges, hop, marks }
+import ./scenes { Between, Scene, defaults, edges, hop, marks }
 
 test "a skip leaves the noise as it was, and nothing is kept" {
   var detector = Detector.new(defaults)
@@ -145,11 +145,9 @@ test "a refused skip says what was wrong" {
   expect "{BadSkip.stream_too_long}" == "the stream has more samples than an Int can count"
 }
 
-type Frames = Int where 0 <= it <= 40
-
 test "it makes no difference how a hole is divided among skips and zeros" (
-  rounds: [(Frames, Frames, [(Frames, Bool)])],
-  hold: Frames,
+  rounds: [(Between<0, 40>, Between<0, 40>, [(Between<0, 40>, Bool)])],
+  hold: Between<0, 40>,
 ) {
   settings = Settings { ..defaults, zero_is_lost: true, tail: 500ms, hold_time: hold * 30ms }
   var whole = Detector.new(settings), divided = Detector.new(settings)

@@ -1,6 +1,6 @@
 // Steady noise isn't kept, even if its frames resemble each other or the absorb time is long.
 import activity { Detector, Settings, detect }
-import ./scenes { Scene, defaults, hop, power_of }
+import ./scenes { Between, Scene, defaults, hop, power_of }
 
 test "noise in narrow filters isn't kept, and a call in it is found in its own band" {
   set_time_limit(120s)
@@ -38,12 +38,6 @@ test "a rare low in a single bin doesn't make the rest of a long absorb time sta
   expect (first_half + detector.push(readings[30_000..]) + detector.finish()).size <= 2
 }
 
-type Bins = Int where 1 <= it <= 4
-type Tenths = Int where 0 <= it <= 7
-type Smoothing = Int where 8 <= it <= 32
-type Doublings = Int where 0 <= it <= 12
-type Deviations = Int where 0 <= it <= 6
-
 // Makes one average as rare a low as this many standard deviations. A long enough absorb time has
 // such a low in it, and 6 takes about a billion frames. It goes no lower than 13 dB under the mean,
 // or the noise's own peaks would come near the 21.3 dB that has to be kept.
@@ -55,20 +49,20 @@ fn Scene.add_low(edit self, from: Int, smoothing: Int, bins: Int, deviations: In
 }
 
 test "whatever its roughness, its ringing and the absorb time, next to no steady noise is kept" (
-  bins: Bins,
-  carried: Tenths,
-  smoothing: Smoothing,
-  absorb: Doublings,
-  low: Deviations,
+  bins: Between<1, 4>,
+  tenths_carried: Between<0, 7>,
+  smoothing: Between<8, 32>,
+  doublings: Between<0, 12>,
+  deviations: Between<0, 6>,
   has_calls: Bool,
   seed: Int,
 ) {
-  var scene = Scene.ringing(20_000, bins, F64(carried) / 10.0, seed)
-  scene.add_low(700, smoothing, bins, low)
+  var scene = Scene.ringing(20_000, bins, F64(tenths_carried) / 10.0, seed)
+  scene.add_low(700, smoothing, bins, deviations)
   calls = if has_calls { List.filled_by(19, at => 1000 * (at + 1)) } else { [] }
   for onset in calls { scene.add_tone(0, onset, onset + 50, 30.0) }
 
-  settings = Settings { ..defaults, smoothing, absorb_time: (1 << absorb) * 10s }
+  settings = Settings { ..defaults, smoothing, absorb_time: (1 << doublings) * 10s }
   var is_kept = List.filled(20_000, false)
   for segment in detect(settings, scene.readings) {
     for frame in segment.start / hop..segment.end / hop { is_kept[frame] = true }
