@@ -1,76 +1,65 @@
 import activity { Detector, Ongoing, Segment, Settings }
 import ./scenes { Scene, defaults, hop, settings_for }
 
-test "a recorder that drops and saves as early as it may keeps exactly the segments' samples" {
-  var scene = Scene.steady(1, 1500)
-  for (from, to) in [(200, 700), (731, 740), (900, 901), (1490, 1500)] {
-    scene.raise(0, from, to, 30.0)
-  }
+// It drops and saves samples as early as it may. Each sample is its own position, and it holds
+// `held_from..` in memory.
+data Recorder {
+  segments: List<Segment> = [],
+  saved: List<Int> = [],
+  held_from: Int = 0,
+  most_held: Int = 0,
+}
 
-  // Each sample is its own position. The recorder holds `held_from..` in memory.
-  var detector = Detector.new(defaults), saved = List<Int>(), held_from = 0
+// It takes one frame at a time, and skips any that reads 0.
+fn record(scene: Scene) -> Recorder {
+  var detector = Detector.new(defaults), recorder = Recorder {}
   for frame, power in scene.readings {
-    for segment in detector.push([power]) {
-      save(edit saved, edit held_from, segment.start, segment.end)
-    }
-
-    if detector.ongoing() is some(ongoing) {
-      save(edit saved, edit held_from, ongoing.start, ongoing.offset)
-    }
-
-    held_from = max(held_from, detector.keep_from())
-
-    // That's at most the gap, and the 7 frames that are waiting to be judged.
-    expect (frame + 1) * hop - held_from <= (30 + 7) * hop
+    recorder.keep(if power == 0.0 { detector.skip(1) } else { detector.push([power]) })
+    if detector.ongoing() is some(ongoing) { recorder.save(ongoing.start, ongoing.offset) }
+    recorder.held_from = max(recorder.held_from, detector.keep_from())
+    recorder.most_held = max(recorder.most_held, (frame + 1) * hop - recorder.held_from)
   }
 
-  for segment in detector.finish() { save(edit saved, edit held_from, segment.start, segment.end) }
-  expect scene.segments().size == 4
-  expect saved == scene.segments().flat_map(positions)
+  recorder.keep(detector.finish())
+  recorder
 }
 
-test "so does one that loses input, and it's asked for lost samples just where a segment says" {
-  var scene = Scene.steady(1, 1500)
-  for (from, to) in [(200, 700), (731, 740), (900, 901), (1490, 1500)] {
-    scene.raise(0, from, to, 30.0)
-  }
-
-  for (from, to) in [(195, 197), (300, 320), (400, 500), (705, 706), (901, 1200), (1495, 1500)] {
-    scene.lose(0, from, to)
-  }
-
-  var detector = Detector.new(defaults), segments = List<Segment>()
-  var saved = List<Int>(), held_from = 0
-  for power in scene.readings {
-    for segment in if power == 0.0 { detector.skip(1) } else { detector.push([power]) } {
-      save(edit saved, edit held_from, segment.start, segment.end)
-      segments.push(segment)
-    }
-
-    if detector.ongoing() is some(ongoing) {
-      save(edit saved, edit held_from, ongoing.start, ongoing.offset)
-    }
-
-    held_from = max(held_from, detector.keep_from())
-  }
-
-  for segment in detector.finish() {
-    save(edit saved, edit held_from, segment.start, segment.end)
-    segments.push(segment)
-  }
-
-  expect saved == segments.flat_map(positions)
-  expect segments.map(segment => segment.lost_samples) == [20 * hop, 0, 0, 0, 0]
-  expect saved.count(sample => scene.readings[sample / hop] == 0.0) == 20 * hop
+fn Recorder.keep(edit self, segments: [Segment]) {
+  for segment in segments { @save(segment.start, segment.end) }
+  @segments.extend(segments)
 }
 
-fn save(edit saved: List<Int>, edit held_from: Int, start: Int, end: Int) {
-  for sample in max(start, held_from)..end { saved.push(sample) }
-  held_from = max(held_from, end)
+fn Recorder.save(edit self, start: Int, end: Int) {
+  for sample in max(start, @held_from)..end { @saved.push(sample) }
+  @held_from = max(@held_from, end)
 }
 
 fn positions(segment: Segment) -> List<Int> {
   List.filled_by(segment.end - segment.start, at => segment.start + at)
+}
+
+const four_calls =
+  Scene().quiet(200).call(500).quiet(31).call(9).quiet(160).call(1).quiet(589).call(10)
+
+test "a recorder that drops and saves as early as it may keeps exactly the segments' samples" {
+  recorder = record(four_calls)
+  expect four_calls.segments().size == 4
+  expect recorder.saved == four_calls.segments().flat_map(positions)
+
+  // That's the gap, and the 7 frames that are waiting to be judged.
+  expect recorder.most_held <= (30 + 7) * hop
+}
+
+test "so does one that loses input, and it's asked for lost samples just where a segment says" {
+  var scene = four_calls
+  for (from, to) in [(195, 197), (300, 320), (400, 500), (705, 706), (901, 1200), (1495, 1500)] {
+    scene.lose(0, from, to)
+  }
+
+  Recorder { segments, saved, .. } = record(scene)
+  expect saved == segments.flat_map(positions)
+  expect segments.map(segment => segment.lost_samples) == [20 * hop, 0, 0, 0, 0]
+  expect saved.count(sample => scene.readings[sample / hop] == 0.0) == 20 * hop
 }
 
 test "a segment is ongoing once its first frame has been judged" {
