@@ -48,6 +48,123 @@ fn made_up_losses(frames: Int, edit rng: random.Rng) -> List<Bool> {
   losses
 }
 
+// Where a stream's input is lost.
+type Losses = nowhere | in_zeros | in_skips | in_both
+
+// A made-up stream with its settings. It has a list of powers for each band.
+data Trial {
+  losses: Losses,
+  choices: Choices,
+  settings: Settings,
+  powers: List<List<F64>>,
+  holes: List<Bool>,
+}
+
+fn made_up_trial(losses: Losses, shortest_activity: Int, edit rng: random.Rng) -> Trial {
+  choices = Choices {
+    gap: rng.below(40),
+    lead_in: rng.below(40),
+    tail: rng.below(80),
+    stagger: [1, 2, 5, 20, 64, 70][rng.below(6)],
+    smoothing: 1 + rng.below(9),
+    margin: [1, 50, 200, 200, 625][rng.below(5)],
+    hold: 0,
+    shortest_activity,
+  }
+
+  frames = rng.below(700)
+  powers = List.filled_by(1 + rng.below(5), _ => made_up_band(frames, edit rng))
+  settings = settings_of(choices, powers.size, rng.below(8))
+  var trial = Trial { losses, choices, settings, powers, holes: List.filled(frames, false) }
+  if losses != :nowhere { trial.add_holes(edit rng) }
+  if losses is :in_zeros | :in_both { trial.add_zeros(edit rng) }
+  trial
+}
+
+fn Trial.frames(self) -> Size { @holes.size }
+
+fn Trial.add_holes(edit self, edit rng: random.Rng) {
+  if rng.below(3) > 0 {
+    @settings.hold_time = rng.below([2, 30, 200][rng.below(3)]) * 1ms
+  }
+
+  @choices.hold = (@settings.hold_time else @settings.absorb_time).ms()
+  @holes = made_up_losses(@frames(), edit rng)
+}
+
+// Each band reads 0 in the holes, and has losses of its own.
+fn Trial.add_zeros(edit self, edit rng: random.Rng) {
+  @settings.zero_is_lost = true
+  for edit band in @powers {
+    for frame, is_lost in made_up_losses(band.size, edit rng) {
+      if is_lost or @holes[frame] { band[frame] = 0.0 }
+    }
+  }
+}
+
+// How the plain version judges each band's readings.
+fn Trial.judged(self) -> List<List<Judged>> {
+  @powers.map(band => {
+    readings = List.filled_by(band.size, frame => {
+      is_lost = @holes[frame] or @settings.zero_is_lost and band[frame] == 0.0
+      if is_lost { none } else { some(band[frame]) }
+    })
+
+    judge_band(readings, @choices)
+  })
+}
+
+// Pushes or skips a few frames from this one on. Returns how many, and the segments.
+fn Trial.feed(
+  self,
+  edit detector: Detector,
+  from: Int,
+  edit rng: random.Rng,
+) -> (Int, List<Segment>) {
+  var count = min(rng.below(20), @frames() - from)
+  if @holes[from] and (@losses == :in_skips or @losses == :in_both and rng.chance(0.5)) {
+    rest = @holes[from..].find(false) else (@frames() - from)
+    count = if rng.chance(0.5) { rest } else { min(count, rest) }
+    return (count, detector.skip(count))
+  }
+
+  if @losses == :in_skips { count = @holes[from..from + count].find(true) else count }
+  bands = @powers.size
+  readings = List.filled_by(count * bands, at => @powers[at % bands][from + at / bands])
+  (count, detector.push(readings))
+}
+
+// All that a detector has said partway through a stream.
+data Report { segments: List<Segment>, ongoing: Ongoing?, keep_from: Int, noise_db: List<F64?> }
+
+fn report_of(detector: Detector, segments: [Segment]) -> Report {
+  Report {
+    segments,
+    ongoing: detector.ongoing(),
+    keep_from: detector.keep_from(),
+    noise_db: List.filled_by(detector.band_count(), band => detector.noise_db(band)),
+  }
+}
+
+// What it should have said after this many frames.
+fn plain_report(judged: [List<Judged>], pushed: Int, choices: Choices) -> Report {
+  settled = count_decided(judged, max(pushed - choices.smoothing + 1, 0), choices)
+
+  // The last segment so far is ongoing until its gap and its tail have passed.
+  var segments = segments_of(judged, settled, choices), ongoing: Ongoing? = none
+  if segments.last() is some(last) and is_ongoing(last, settled * hop, choices) {
+    ongoing = Ongoing { start: last.start, onset: last.onset, offset: last.offset }
+    _ = segments.pop()
+  }
+
+  holes = List.filled_by(settled, frame => is_hole(judged, frame))
+  after_hole = (holes.find_last_where(is_lost => is_lost) else -1) + 1
+  earliest =
+    max(settled * hop - choices.lead_in, max(segments.last()?.end else 0, after_hole * hop))
+  noise_db = judged.map(band => if pushed > 0 { band[pushed - 1].noise_db } else { none })
+  Report { segments, ongoing, keep_from: ongoing?.start else earliest, noise_db }
+}
+
 // How many of the frames are known to be in a segment or not. The rest are activity that's too
 // short so far, and could still grow.
 fn count_decided(judged: [List<Judged>], frames: Int, choices: Choices) -> Int {
@@ -62,98 +179,22 @@ fn is_ongoing(last: Segment, position: Int, choices: Choices) -> Bool {
   pause < max(choices.gap, 1) or pause < choices.tail and last.end == position
 }
 
-// Where a stream's input is lost.
-type Losses = nowhere | in_zeros | in_skips | in_both
-
-// Returns the segments.
+// Runs a made-up trial through both versions, and returns its segments.
 fn compare(seed: Int, losses: Losses, shortest_activity: Int = 0) -> List<Segment> {
   var rng = random.new(seed)
-  var choices = Choices {
-    gap: rng.below(40),
-    lead_in: rng.below(40),
-    tail: rng.below(80),
-    stagger: [1, 2, 5, 20, 64, 70][rng.below(6)],
-    smoothing: 1 + rng.below(9),
-    margin: [1, 50, 200, 200, 625][rng.below(5)],
-    hold: 0,
-    shortest_activity,
-  }
+  trial = made_up_trial(losses, shortest_activity, edit rng)
+  judged = trial.judged()
 
-  frames = rng.below(700)
-  var powers = List.filled_by(1 + rng.below(5), _ => made_up_band(frames, edit rng))
-  var settings = settings_of(choices, powers.size, rng.below(8))
-  var holes = List.filled(frames, false)
-  if losses != :nowhere {
-    if rng.below(3) > 0 {
-      settings.hold_time = rng.below([2, 30, 200][rng.below(3)]) * 1ms
-    }
-
-    choices.hold = (settings.hold_time else settings.absorb_time).ms()
-    holes = made_up_losses(frames, edit rng)
-  }
-
-  if losses is :in_zeros | :in_both {
-    settings.zero_is_lost = true
-    for edit band in powers {
-      for frame, is_lost in made_up_losses(frames, edit rng) {
-        if is_lost or holes[frame] { band[frame] = 0.0 }
-      }
-    }
-  }
-
-  judged = powers.map(band => {
-    judge_band(
-      List.filled_by(frames, frame => {
-        is_lost = holes[frame] or settings.zero_is_lost and band[frame] == 0.0
-        if is_lost { none } else { some(band[frame]) }
-      }),
-      choices,
-    )
-  })
-
-  var detector = Detector.new(settings)
-  var segments = List<Segment>(), pushed = 0
-  while pushed < frames {
-    var count = min(rng.below(20), frames - pushed)
-    if holes[pushed] and (losses == :in_skips or losses == :in_both and rng.chance(0.5)) {
-      rest = holes[pushed..].find(false) else (frames - pushed)
-      count = if rng.chance(0.5) { rest } else { min(count, rest) }
-      segments.append(detector.skip(count))
-    } else {
-      if losses == :in_skips { count = holes[pushed..pushed + count].find(true) else count }
-      segments.append(detector.push(List.filled_by(count * powers.size, at => {
-        powers[at % powers.size][pushed + at / powers.size]
-      })))
-    }
-
+  var detector = Detector.new(trial.settings), segments = List<Segment>(), pushed = 0
+  while pushed < trial.frames() {
+    (count, completed) = trial.feed(edit detector, pushed, edit rng)
     pushed += count
-    for band, readings in judged {
-      expect detector.noise_db(band)
-        == if pushed > 0 { readings[pushed - 1].noise_db } else { none }
-    }
-
-    // The last segment so far is ongoing until its gap and its tail have passed.
-    settled = count_decided(judged, max(pushed - choices.smoothing + 1, 0), choices)
-    var so_far = segments_of(judged, settled, choices), ongoing: Ongoing? = none
-    after_hole = (List
-          .filled_by(settled, frame => is_hole(judged, frame))
-          .find_last_where(is_lost => is_lost)
-        else -1)
-      + 1
-    if so_far.last() is some(last) and is_ongoing(last, settled * hop, choices) {
-      ongoing = Ongoing { start: last.start, onset: last.onset, offset: last.offset }
-      _ = so_far.pop()
-    }
-
-    expect segments == so_far
-    expect detector.ongoing() == ongoing
-    earliest =
-      max(settled * hop - choices.lead_in, max(so_far.last()?.end else 0, after_hole * hop))
-    expect detector.keep_from() == (ongoing?.start else earliest)
+    segments.append(completed)
+    expect report_of(detector, segments) == plain_report(judged, pushed, trial.choices)
   }
 
   segments.append(detector.finish())
-  expect segments == segments_of(judged, frames, choices)
+  expect segments == segments_of(judged, trial.frames(), trial.choices)
   segments
 }
 
