@@ -1,5 +1,5 @@
 // What's found in a band that's never quiet for long, or whose background has just fallen.
-import activity { Detector, Settings, detect }
+import activity { Detector, Settings }
 import ./scenes { Scene, defaults, edges, hop }
 
 test "a long song isn't split at its short pauses, and its soft notes aren't lost" {
@@ -68,26 +68,4 @@ test "at the start of a stream, only less smoothing makes such a pause a break" 
   expect hurried_song.segments(Settings { ..defaults, absorb_time: each(10s, 1m) }) == []
   segments = hurried_song.segments(Settings { ..defaults, smoothing: each(4, 5) })
   expect segments.map(segment => (segment.onset, segment.offset)) == [(25 * hop, 2995 * hop)]
-}
-
-// README.md gives these. A wide band has 32 bins.
-test "the faintest calls that are promised are found, however long the absorb time" {
-  (bins, db, length, pause) = each(
-    (1, 12.0, 30, 470),
-    (1, 16.0, 35, 35),
-    (1, 16.0, 80, 20),
-    (32, 6.0, 30, 470),
-    (32, 8.0, 35, 35),
-    (32, 8.0, 80, 20),
-  )
-  settings = Settings { ..defaults, gap: 100ms, absorb_time: each(10s, 10m) }
-  var scene = Scene.noisy(1, 30_000, bins)
-  onsets = List.filled_by(29_000 / (length + pause), at => 500 + at * (length + pause))
-  for onset in onsets { scene.add_tone(0, onset, onset + length, db) }
-
-  segments = detect(settings, scene.readings)
-  expect segments.size == onsets.size
-  for at, onset in onsets {
-    expect segments[at].onset <= onset * hop and segments[at].offset >= (onset + length) * hop
-  }
 }

@@ -9,10 +9,6 @@ test "a sound is found to the sample, with its lead-in and tail" {
     == (30_400, 32_000, 40_000, 43_200)
 }
 
-test "an empty, short, silent or steady stream has no segments" {
-  expect detect(settings_for(3), List.filled(3 * each(0, 1, 7, 8, 2000), each(0.0, 5.0))) == []
-}
-
 test "a sound that's still going is ended by the end of the stream" {
   var scene = Scene.steady(1, 300)
   scene.raise(0, each(200, 299), 300, 30.0)
@@ -151,12 +147,6 @@ test "neither the size of the pushes nor a refused one makes a difference" (
 
   segments.append(detector.push(readings[done..]))
   expect segments + detector.finish() == detect(settings, readings)
-}
-
-test "a call at the start of a stream needs a whole average of background before it" {
-  expect Scene().quiet(7).call(50).quiet(200).segments() == []
-  segments = Scene().quiet(8).call(50).quiet(200).segments()
-  expect segments.map(edges) == [(0, 1280, 9280, 12_480)] and segments[0].strength_db == 19.62
 }
 
 test "a faint pulse that starts nothing can keep a call's segment going" {

@@ -1,8 +1,6 @@
 // What becomes of a band whose input is lost. The background reads 1, and a call reads 1,000.
 import activity { Detector, Segment, Settings, detect }
-import ./scenes { Between, Scene, defaults, edges, hop, marks, power_of }
-
-const lossy = Settings { ..defaults, zero_is_lost: true }
+import ./scenes { Between, Scene, edges, hop, lossy, marks, power_of }
 
 test "zeros that are lost leave the noise as it was, and nothing is kept" {
   var detector = Detector.new(lossy)

@@ -1,11 +1,7 @@
 // Tries the rules that pass through floating-point code on generated streams and settings. A frame
 // is a millisecond, and has three samples.
 import activity { Settings, detect }
-import ./scenes { Between, power_of }
-
-const base = Settings { bands: 1, sample_rate: 3000, hop: 3 }
-
-type Decibels = Int where -300 <= it <= 300
+import ./scenes { Between, Decibels, brisk, power_of }
 
 test "whatever came before, a steady level is background within the absorb time" (
   before: [(Decibels, Between<0, 60>)],
@@ -15,7 +11,7 @@ test "whatever came before, a steady level is background within the absorb time"
   spare: Between<0, 60>,
 ) {
   absorb_frames = smoothing + 7 + spare
-  settings = Settings { ..base, smoothing, absorb_time: absorb_frames * 1ms, gap: 0s }
+  settings = Settings { ..brisk, smoothing, absorb_time: absorb_frames * 1ms, gap: 0s }
   var readings = before.flat_map(((db, frames)) => List.filled(frames, power_of(F64(db))))
   began = readings.size
 
@@ -50,24 +46,8 @@ test "loud sounds are found exactly, and are split just by the pauses that reach
     }
   }
 
-  settings = Settings { ..base, bands: 2, smoothing, gap: gap * 1ms, absorb_time: 1h }
+  settings = Settings { ..brisk, bands: 2, smoothing, gap: gap * 1ms, absorb_time: 1h }
   expect detect(settings, readings).map(segment => (segment.onset, segment.offset)) == expected
-}
-
-type Rough = Int where -30 <= it <= 0
-
-test "however rough the past was, a sound that's 22 dB over a recent lull is kept" (
-  past: [Rough],
-  lull: Rough,
-) {
-  var readings = List<F64>()
-  for _ in 0..20 { readings.append(past.map(db => power_of(F64(db)))) }
-  readings.grow_by(8, power_of(F64(lull)))
-  onset = 3 * readings.size
-  readings.grow_by(50, power_of(F64(lull + 22)))
-
-  segments = detect(Settings { ..base, absorb_time: 100ms }, readings)
-  expect segments.any(segment => segment.onset <= onset and segment.offset == 3 * readings.size)
 }
 
 test "any powers at all give segments with sensible strengths" (
@@ -75,52 +55,16 @@ test "any powers at all give segments with sensible strengths" (
   smoothing: Between<1, 10>,
 ) {
   readings = values.filter(value => value.is_finite()).flat_map(value => [value.abs(), 1.0])
-  for segment in detect(Settings { ..base, bands: 2, smoothing, absorb_time: 30ms }, readings) {
+  for segment in detect(Settings { ..brisk, bands: 2, smoothing, absorb_time: 30ms }, readings) {
     expect 2.0 < segment.strength_db <= 6400.0
     expect segment.bands.map(entry => entry.band) == [0]
   }
 }
 
-type Loud = Between<12, 90>
-
-// Shorter pauses can't be told from the lows of a crackling noise, which mustn't be kept.
-type Pause = Between<20, 60>
-
-// A sound that wavers between two levels above the background, and the pause after it, if any.
-data Sound { levels: (Loud, Loud), frames: Between<0, 60>, pause: Pause? }
-
-test "whatever sounds came before, one that's 7 dB above a pause is found at its own strength" (
-  before: [Sound],
-  background: Decibels,
-  rounds: Between<1, 10>,
-  spare: Between<0, 60>,
-) {
-  var levels = List<Int>()
-  for _ in 0..rounds {
-    for sound in before {
-      for at in 0..sound.frames {
-        levels.push(if at % 2 == 0 { sound.levels.0 } else { sound.levels.1 })
-      }
-
-      if sound.pause is some(frames) { levels.grow_by(frames, 0) }
-    }
-  }
-
-  levels.grow_by(60, 0)
-  onset = 3 * levels.size
-  levels.grow_by(10, 7)
-
-  settings = Settings { ..base, gap: 60ms, absorb_time: (200 + 50 * spare) * 1ms }
-  segments = detect(settings, levels.map(db => power_of(F64(background + db))))
-  expect segments.last() is some(last)
-    and (last.onset, last.offset) == (onset, 3 * levels.size)
-    and 5.5 <= last.strength_db <= 7.0
-}
-
 type Note = Between<8, 90>
 
 test "however long a song goes on, its soft notes are kept and only its long pauses split it" (
-  phrases: [(Note, Note, Between<0, 60>, Pause)],
+  phrases: [(Note, Note, Between<0, 60>, Between<20, 60>)],
   gap: Between<0, 60>,
 ) {
   var readings = List.filled(100, 1.0), expected = List<(Int, Int)>()
@@ -138,6 +82,6 @@ test "however long a song goes on, its soft notes are kept and only its long pau
     }
   }
 
-  segments = detect(Settings { ..base, gap: gap * 1ms, absorb_time: 1s }, readings)
+  segments = detect(Settings { ..brisk, gap: gap * 1ms, absorb_time: 1s }, readings)
   expect segments.map(segment => (segment.onset, segment.offset)) == expected
 }

@@ -11,6 +11,11 @@ pub const hop = 160
 pub fn settings_for(bands: Int) -> Settings { Settings { bands, sample_rate: 16_000, hop } }
 
 pub const defaults = settings_for(1)
+pub const lossy = Settings { ..defaults, zero_is_lost: true }
+pub const sleepy = Settings { ..defaults, hold_time: 10m }
+
+// Here a frame is a millisecond, and has three samples.
+pub const brisk = Settings { bands: 1, sample_rate: 3000, hop: 3 }
 
 // The readings leave out the frames that are skipped.
 pub data Scene { bands: Int, readings: List<F64>, skips: List<Skip> = [] }
@@ -190,5 +195,6 @@ pub fn marks(segment: Segment) -> (Int, Bool, Bool) {
   (segment.lost_samples, segment.is_onset_clipped, segment.is_offset_clipped)
 }
 
-// For a test's generated parameters. A bound can't be negative.
+// These are for a test's generated parameters. Between's bounds can't be negative.
 pub type Between<low, high> = Int where low <= it <= high
+pub type Decibels = Int where -300 <= it <= 300

@@ -1,6 +1,6 @@
 // Streams of one band with frames that are skipped. The background reads 1, and a call reads 1,000.
 import activity { BadSkip, Detector, Segment, Settings }
-import ./scenes { Between, Scene, defaults, edges, hop, marks }
+import ./scenes { Between, Scene, defaults, edges, hop, marks, sleepy }
 
 test "a skip leaves the noise as it was, and nothing is kept" {
   var detector = Detector.new(defaults)
@@ -52,8 +52,6 @@ test "the noise is remembered through a hole that's shorter than the hold time" 
   expect longer.map(edges) == [(208_000, 208_000, 216_000, 219_200)]
   expect longer.map(marks) == [(0, true, false)]
 }
-
-const sleepy = Settings { ..defaults, hold_time: 10m }
 
 fn after_call(next: Scene) -> List<Segment> {
   Scene().quiet(200).call(30).then(next).quiet(200).segments(sleepy)

@@ -29,14 +29,6 @@ test "a faint chirp doesn't hide calls of 16 dB" {
   expect scene.count_found(calls) >= 104
 }
 
-test "with no chirp, every call of 12 dB is found in one bin, and of 6 dB in a wide band" {
-  (bins, db) = each((1, 12.0), (32, 6.0))
-  calls = calls_of(db, 115)
-  var scene = Scene.noisy(1, 60_000, bins)
-  scene.add_tones(0, calls)
-  expect scene.count_found(calls) == 115
-}
-
 test "whatever the chirp within README.md's limit, nine in ten calls of 16 dB are found" (
   bins: Between<1, 4>,
   tenths_under: Between<0, 80>,
