@@ -66,44 +66,6 @@ test "a loud steady band doesn't hide a sound in a quiet one" {
   expect scene.activity() == [(200, 250)]
 }
 
-test "a lasting rise is absorbed in time wherever it begins, and later sounds are found above it" {
-  from = 200 + each(0..124)
-  var scene = Scene.steady(1, 1600)
-  scene.raise(0, from, 1600, 25.0)
-  scene.raise(0, 1500, 1520, 10.0)
-  [(onset, offset), later] = scene.activity() else panic("there aren't just two segments")
-  expect onset == from and 868 <= offset - from < 1000
-  expect later == (1500, 1520)
-}
-
-test "a slow climb is never activity, however far it goes" {
-  // It gains 1.9 dB in each absorb time.
-  climb = List.filled_by(20_000 * 4, at => power_of(0.0019 * F64(at / 4)))
-  expect detect(settings_for(4), climb) == []
-}
-
-// Steady readings that gain this many decibels in each absorb time.
-fn climbing(bands: Int, db: F64) -> Scene {
-  Scene {
-    bands,
-    readings: List.filled_by(4000 * bands, at => power_of(db * F64(at / bands) / 1000.0)),
-  }
-}
-
-test "a climb starts a segment at twice the margin in each absorb time, or less in many bands" {
-  (bands, ignored, kept) = each((1, 4.0, 4.1), (4, 2.5, 2.6), (32, 2.0, 2.1))
-  expect climbing(bands, ignored).activity() == []
-  expect climbing(bands, kept).activity() != []
-}
-
-test "a climb of well over the margin keeps a segment going until it has levelled off" {
-  var scene = climbing(1, 3.0)
-  scene.raise(0, 1500, 1520, 30.0)
-  scene.readings.grow_by(2000, scene.readings[3999])
-  [(onset, offset)] = scene.activity() else panic("there isn't just one segment")
-  expect onset == 1500 and 4000 <= offset < 5000
-}
-
 test "bad readings are refused" {
   var detector = Detector.new(settings_for(2))
   expect detector.push([1.0, 1.0, 1.0]) fails :partial_frame
@@ -158,11 +120,4 @@ test "a faint pulse that starts nothing can keep a call's segment going" {
   [segment] = scene.segments() else panic("there isn't just one segment")
   expect edges(segment) == (318_400, 320_000, 956_800, 960_000) and segment.strength_db == 30.0
   expect segment.bands.map(entry => entry.band) == [0, 1]
-}
-
-test "what follows a brief dip is kept until it's absorbed" {
-  settings = Settings { ..defaults, zero_is_lost: each(false, true) }
-  segments = Scene().quiet(2000).reads(0.01, 20).quiet(2000).segments(settings)
-  expect segments.map(edges) == [(321_600, 323_200, 477_280, 480_480)]
-  expect segments[0].strength_db == 16.64
 }

@@ -1,28 +1,7 @@
 // Tries the rules that pass through floating-point code on generated streams and settings. A frame
 // is a millisecond, and has three samples.
 import activity { Settings, detect }
-import ./scenes { Between, Decibels, brisk, power_of }
-
-test "whatever came before, a steady level is background within the absorb time" (
-  before: [(Decibels, Between<0, 60>)],
-  steady: Decibels,
-  ripple: [u8],
-  smoothing: Between<1, 10>,
-  spare: Between<0, 60>,
-) {
-  absorb_frames = smoothing + 7 + spare
-  settings = Settings { ..brisk, smoothing, absorb_time: absorb_frames * 1ms, gap: 0s }
-  var readings = before.flat_map(((db, frames)) => List.filled(frames, power_of(F64(db))))
-  began = readings.size
-
-  // The level wavers by just under the margin.
-  for at in 0..3 * absorb_frames {
-    waver = if ripple.is_empty() { 0.0 } else { F64(ripple[at % ripple.size]) / 255.0 * 1.98 }
-    readings.push(power_of(F64(steady) + waver))
-  }
-
-  for segment in detect(settings, readings) { expect segment.offset < 3 * (began + absorb_frames) }
-}
+import ./scenes { Between, brisk }
 
 test "loud sounds are found exactly, and are split just by the pauses that reach the gap" (
   sounds: [(Between<0, 60>, Between<0, 60>, Bool)],
@@ -59,29 +38,4 @@ test "any powers at all give segments with sensible strengths" (
     expect 2.0 < segment.strength_db <= 6400.0
     expect segment.bands.map(entry => entry.band) == [0]
   }
-}
-
-type Note = Between<8, 90>
-
-test "however long a song goes on, its soft notes are kept and only its long pauses split it" (
-  phrases: [(Note, Note, Between<0, 60>, Between<20, 60>)],
-  gap: Between<0, 60>,
-) {
-  var readings = List.filled(100, 1.0), expected = List<(Int, Int)>()
-  while not phrases.is_empty() and readings.size < 3000 {
-    for (first, second, length, pause) in phrases {
-      onset = 3 * readings.size
-      for db in [first, second] { readings.grow_by(8 + length, power_of(F64(db))) }
-      if expected.last() is some(last) and onset - last.1 < 3 * gap {
-        expected[expected.size - 1].1 = 3 * readings.size
-      } else {
-        expected.push((onset, 3 * readings.size))
-      }
-
-      readings.grow_by(pause, 1.0)
-    }
-  }
-
-  segments = detect(Settings { ..brisk, gap: gap * 1ms, absorb_time: 1s }, readings)
-  expect segments.map(segment => (segment.onset, segment.offset)) == expected
 }

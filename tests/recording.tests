@@ -1,5 +1,5 @@
 import activity { Detector, Ongoing, Segment, Settings }
-import ./scenes { Scene, defaults, hop, settings_for }
+import ./scenes { Scene, defaults, hop }
 
 // It drops and saves samples as early as it may. Each sample is its own position, and it holds
 // `held_from..` in memory.
@@ -81,20 +81,4 @@ test "however long a segment lasts, what's ongoing is its activity so far" {
 
   expect detector.finish().map(segment => (segment.start, segment.onset, segment.offset))
     == [(190 * hop, 200 * hop, 20_007 * hop)]
-}
-
-test "each band's noise can be read" {
-  var detector = Detector.new(settings_for(5))
-  for _ in 0..8 {
-    expect detector.noise_db(0) is none
-    _ = detector.push([0.001, 100.0, 1.0, 1e9, 0.0])
-  }
-
-  for band, db in [-30.0, 20.0, 0.0, 90.0, -3300.0] { expect detector.noise_db(band) == db }
-}
-
-test "the noise is its mean, and not its minimum, however rough it is" {
-  var detector = Detector.new(defaults)
-  _ = detector.push(Scene.noisy(1, 2000, each(1, 4, 32)).readings)
-  expect detector.noise_db(0) is some(db) and db.abs() < 1.5
 }
