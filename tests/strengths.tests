@@ -1,5 +1,6 @@
+// Which bands a segment lists, and how strong each is.
 import activity { Segment, Settings, detect }
-import ./scenes { Scene, hop, settings_for }
+import ./scenes { Between, Scene, brisk, hop, settings_for }
 
 fn strengths(segment: Segment) -> List<(Int, F64)> {
   segment.bands.map(entry => (entry.band, entry.strength_db))
@@ -49,4 +50,15 @@ test "a faint band that comes within the gap is one of the segment's" {
   scene.raise(0, 200, 220, 10.0)
   scene.raise(1, 249, 270, 3.0)
   expect scene.segments().map(strengths) == [[(0, 10.0), (1, 3.0)]]
+}
+
+test "any powers at all give segments with sensible strengths" (
+  values: [F64],
+  smoothing: Between<1, 10>,
+) {
+  readings = values.filter(value => value.is_finite()).flat_map(value => [value.abs(), 1.0])
+  for segment in detect(Settings { ..brisk, bands: 2, smoothing, absorb_time: 30ms }, readings) {
+    expect 2.0 < segment.strength_db <= 6400.0
+    expect segment.bands.map(entry => entry.band) == [0]
+  }
 }

@@ -1,6 +1,29 @@
-// Streams of one band with frames that are skipped. The background reads 1, and a call reads 1,000.
-import activity { BadSkip, Detector, Settings }
-import ./scenes { Scene, defaults, edges, marks }
+// Which pushes and skips are refused, and what a refusal says.
+import activity { BadReadings, BadSkip, Detector, Settings }
+import ./scenes { Scene, defaults, edges, marks, settings_for }
+
+test "bad readings are refused" {
+  var detector = Detector.new(settings_for(2))
+  expect detector.push([1.0, 1.0, 1.0]) fails :partial_frame
+  expect detector.push([1.0, 1.0, 1.0, each(-1e-9, F64.nan(), F64.infinity())]) fails :not_a_power(
+    3
+  )
+}
+
+test "a refusal says what was wrong" {
+  expect "{BadReadings.partial_frame}" == "the readings end partway through a frame"
+  expect "{BadReadings.not_a_power(3)}"
+    == "reading 3 is negative or isn't finite; pass powers and not decibels"
+  expect "{BadReadings.stream_too_long}" == "the stream has more samples than an Int can count"
+}
+
+test "a stream is refused before its positions overflow" {
+  huge = Settings { bands: 1, sample_rate: 1 << 58, hop: 1 << 58, absorb_time: 20s }
+  var detector = Detector.new(huge)
+  expect Scene().quiet(30).reads(1e6).play(edit detector) == []
+  expect detector.push([1.0]) fails :stream_too_long
+  expect detector.finish().map(segment => segment.end) == [31 << 58]
+}
 
 test "a bad skip is refused, one of 0 does nothing, and positions are exact after a huge one" {
   var detector = Detector.new(Settings { ..defaults, hold_time: each(none, some(0s)) })

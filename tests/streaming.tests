@@ -1,5 +1,7 @@
-import activity { Detector, Ongoing, Segment, Settings }
-import ./scenes { Scene, defaults, hop }
+// What a recorder is told while its stream is still going, and that the size of its pushes makes no
+// difference.
+import activity { Detector, Ongoing, Segment, Settings, detect }
+import ./scenes { Between, Scene, defaults, hop, power_of, settings_for }
 
 // It drops and saves samples as early as it may. Each sample is its own position, and it holds
 // `held_from..` in memory.
@@ -81,4 +83,26 @@ test "however long a segment lasts, what's ongoing is its activity so far" {
 
   expect detector.finish().map(segment => (segment.start, segment.onset, segment.offset))
     == [(190 * hop, 200 * hop, 20_007 * hop)]
+}
+
+test "neither the size of the pushes nor a refused one makes a difference" (
+  runs: [(Between<0, 40>, Between<0, 40>, Between<0, 12>)],
+  sizes: [Between<0, 12>],
+) {
+  settings = Settings { ..settings_for(2), gap: 30ms, tail: 15ms, absorb_time: 400ms, smoothing: 3 }
+  var readings = List<F64>()
+  for (left, right, length) in runs {
+    for _ in 0..length { readings.extend([power_of(F64(left)), power_of(F64(right))]) }
+  }
+
+  var detector = Detector.new(settings), segments = List<Segment>(), done = 0
+  for size in sizes {
+    next = min(done + 2 * size, readings.size)
+    expect detector.push([0.0, 1e9, 1.0, -1.0]) fails :not_a_power(3)
+    segments.append(detector.push(readings[done..next]))
+    done = next
+  }
+
+  segments.append(detector.push(readings[done..]))
+  expect segments + detector.finish() == detect(settings, readings)
 }

@@ -1,4 +1,4 @@
-// Streams with sounds that are too short to keep. The background reads 1, and a sound reads 1,000.
+// Clicks and other sounds that are shorter than `shortest_activity` are left out.
 import activity { BandStrength, Detector, Ongoing, Settings, detect }
 import ./scenes { Scene, defaults, edges, hop, marks }
 
