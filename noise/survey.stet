@@ -12,6 +12,11 @@ const greatest_drift = 350
 // mustn't depend on the ceiling, or frequent calls that were once under that would hold it up.
 const greatest_excess = 500
 
+// A sample may have the edge of a sound in it, so it counts only if those on both sides pass too.
+// The Calm takes two at a time, and the Ceiling one.
+const calm_run = 4
+const soundless_run = 3
+
 pub type Survey {
   pub readonly calm: Calm = Calm.new(),
   pub readonly ceiling: Ceiling = Ceiling.new(),
@@ -19,7 +24,7 @@ pub type Survey {
   unsampled: Int = 0,     // How many levels there have been since the last sample was due.
   starting_floor: Level,  // The floor when it last started.
 
-  // The last two samples, and how many in a row have been calm, or at least not a sound.
+  // The last two samples, and how many in a row have been calm, or not a sound, up to a whole run.
   last: Level,
   before_last: Level,
   calm_in_a_row: Int = 0,
@@ -48,17 +53,19 @@ pub fn Survey.is_sample_due(self) -> Bool { @unsampled == 0 }
 // A sample is calm if it's no higher than the noise's peaks are taken to be.
 pub fn Survey.add_sample(edit self, level: Level, peaks: Int, peaks_by_jitter: Int) {
   if level <= peaks {
-    @calm_in_a_row += 1
+    if @calm_in_a_row < calm_run { @calm_in_a_row += 1 }
   } else {
     @calm_in_a_row = 0
     @calm.miss()
   }
 
-  is_sound = level - greatest_excess > peaks_by_jitter
-  if is_sound { @soundless_in_a_row = 0 } else { @soundless_in_a_row += 1 }
+  if level - greatest_excess <= peaks_by_jitter {
+    if @soundless_in_a_row < soundless_run { @soundless_in_a_row += 1 }
+  } else {
+    @soundless_in_a_row = 0
+  }
 
-  // A sample may have the edge of a sound in it, so it counts only if those on both sides pass too.
-  if @calm_in_a_row >= 4 { @calm.add(@before_last, @last) }
-  if @soundless_in_a_row >= 3 { @ceiling.add(@last) }
+  if @calm_in_a_row == calm_run { @calm.add(@before_last, @last) }
+  if @soundless_in_a_row == soundless_run { @ceiling.add(@last) }
   @before_last = replace(edit @last, level)
 }
