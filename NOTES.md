@@ -33,7 +33,7 @@
   averages that later ones are judged by. So a sound that's heard for a few frames between two such
   losses counts as a sound of that length. The noise itself is still measured across the loss.
 - Without `zero_is_lost`, 0 is a real reading, at -3,300 dB. After `smoothing` zeros in a row the
-  floor is there, so whatever follows is one segment until it's absorbed. A brief dip does the same.
+  floor is there, so whatever follows is one segment until it's absorbed.
 - However many channels a stream has, it gets one series of segments.
 - While little is known of the noise's roughness, sounds have to be louder, up to the bound in
   README.md. That's so for a few dozen frames after the stream starts or the background falls, when
@@ -46,7 +46,6 @@
 - If steady noise itself spans 21.3 dB, its peaks are kept until the low is forgotten. A single bin
   has a low that's deep enough, about 16 dB under its mean, once in tens of billions of frames, and
   rougher or slower noise sooner. A higher `margin_db` cures it.
-- Crackle whose clicks are 15 dB or so above the noise between them is often kept, however steady.
 - If a tail and the next lead-in both want a sample, the tail gets it. A tail stops at the next
   segment's onset.
 - A peak of the noise can count as part of a sound if one average has both, so in noise an edge may

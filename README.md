@@ -1,10 +1,14 @@
 # activity
 
-Cuts a stream of power readings into the segments that stand above its noise, while the background
-rises and falls. It's for recorders of birdsong, machinery or radio energy. There's no threshold to
-set, and the readings can be in any unit.
+This package finds the interesting parts of a long recording, such as birdsong, machinery or radio
+energy, while the background rises and falls. You give it the power in one or more bands, a frame at
+a time. It follows each band's noise, and returns the segments that stand above it. There's no
+threshold to set, and the readings can be in any unit.
 
-Add it with `stet add PATH/TO/THIS/FOLDER field/activity`, and then:
+## Finding segments
+
+In your own program's folder, run `stet add PATH/TO/THIS/FOLDER field/activity`. Put this in
+src/main.stet, and run it with `stet run src/main.stet`.
 
 ```stet
 import field/activity { Detector, Settings }
@@ -26,83 +30,85 @@ fn main() {
 }
 ```
 
-That prints `30400..43200: 20 dB in band 1`. demo/main.stet starts from audio, and
-`stet run demo/main.stet` runs it.
+It prints `30400..43200: 20 dB in band 1`. For an example that starts from audio, run
+`stet run demo/main.stet` in this folder.
 
-## Clicks
+A segment's `start..end` is the samples to keep, and its `onset..offset` is the activity inside
+them. Frame n stands for the samples `n * hop..(n + 1) * hop`. The segment's `bands` are those that
+stood out, each with its peak above its own noise, and `strength_db` is the strongest one's.
 
-To leave out drips and other clicks, set `shortest_activity`, as in `shortest_activity: 50ms`. A
-segment whose activity is shorter than that is left out, however loud it is.
+| Call | What it does |
+|-|-|
+| `Detector.new(settings)` | It starts a stream, or fails with the name of a bad setting. |
+| `push(readings)` | It takes whole frames of linear powers (not decibels), and returns the segments that they complete. |
+| `skip(frames)` | It passes over frames in which every band was lost, and returns the segments that this completes. |
+| `finish()` | It ends the stream, and returns the remaining segments. |
+| `keep_from()` | It gives the first sample that a later segment could need, so you can drop the audio before that. |
+| `ongoing()` | It gives the segment that has begun and is long enough, if any, so you can save a long one as it goes. |
+| `noise_db(band)` | It gives a band's present noise, in decibels above a reading of 1. |
+| `detect(settings, readings)` | It does a whole recording in one call. |
 
-- Its length runs from its onset to its offset, even if a hole or the end of the stream cut it
-  short. Pauses and holes inside it count, and its lead-in and tail don't.
-- The gap joins sounds first, so a click that's close to a call stays part of it. **Clicks that come
-  closer together than the gap can still add up to a segment.**
-- A segment that's kept has the same onset, offset, strength and bands as without the setting.
-  What's left out doesn't cut its lead-in or tail short, so those may have a click in them.
-- In single bins of a spectrum, the noise beside a loud click can add up to `smoothing - 1` frames
-  to each end of it. In a trial with 600 drips of 10 ms, a setting of 50 ms kept none in 32 bands of
-  8 bins each, but 133 in 32 single bins and 528 in 256. So use wider bands, or a setting of twice
-  `smoothing` frames, which kept 2 at most.
-- `ongoing()` reports a segment only once it's long enough. While that's undecided, `keep_from()`
-  holds its audio, which can take up to `shortest_activity` and the gap. If it began in the tail of
-  the segment before, that one waits too.
+| Setting | Default | Meaning |
+|-|-|-|
+| `bands` | | A frame has this many readings. With several channels, count every band of each. |
+| `sample_rate`, `hop` | | A second and a frame have this many samples. For a reading a minute, use 1 and 60. |
+| `gap` | 300ms | A shorter pause never splits a segment, and any other does. |
+| `lead_in`, `tail` | 100ms, 200ms | This much is kept before and after the activity. |
+| `shortest_activity` | 0s | A segment that's shorter than this from its onset to its offset is left out, however loud. Try 50ms against drips and other clicks. |
+| `absorb_time` | 10s | A lasting rise is background by this long after it levels off. So is any unbroken sound: see [Long sounds](#long-sounds). |
+| `smoothing` | 8 | An average has this many frames. More finds fainter sounds, and fewer finds shorter ones. |
+| `margin_db` | 2.0 | A band has to be this far above its noise's peaks. Raise it to keep less. |
+| `zero_is_lost` | false | With this, a reading of 0 means that the band's input was lost. |
+| `hold_time` | `absorb_time` | A band that's lost for this long without a break forgets its noise. With 0s, it forgets at any loss. |
 
-## Lost input
+When a buffer overruns or the recorder sleeps, tell `skip` how many frames were lost. Positions stay
+exact, and each band goes on as if its lost readings had been cut out. If `hold_time` is longer than
+the sleeps, a call is found as soon as the recorder wakes.
 
-When a buffer overruns or the unit sleeps, say how many frames were lost with `skip`. Positions stay
-exact, and each band keeps what it knows of its noise.
+A *hole* is a run of frames in which every band is lost, by skips or by zeros. It's a pause like any
+other, and a lead-in or a tail stops at it. A segment's `lost_samples` counts its samples in holes.
+`is_onset_clipped` and `is_offset_clipped` say that its activity begins or ends next to one.
 
-```stet
-import field/activity { Detector, Settings }
+## How it works
 
-fn main() {
-  // Sleeps are shorter than the hold time, so a call is found as soon as the recorder wakes.
-  var detector = Detector.new(Settings { bands: 1, sample_rate: 16_000, hop: 160, hold_time: 10m })
-  (background, call) = (List.filled(200, 1.0), List.filled(30, 1000.0))
+1. Each band's readings are averaged, and its floor is the lowest average in the oldest of eight
+   staggered windows.
+2. The noise's peaks are above that floor, by more if the noise is rough. The band's threshold is an
+   estimate of those peaks, plus the margin. noise/background.stet explains the estimate.
+3. A reading is evidence as far as both it and an average around it pass the threshold. So edges
+   stay sharp, and each frame is judged `smoothing - 1` frames late.
+4. The bands' evidence is added up. A margin's worth starts a segment, and any keeps it going.
 
-  var segments = detector.push(background + call)
-  segments.append(detector.skip(8))  // It drops out for 80 ms, in the middle of a call.
-  segments.append(detector.push(call + background))
-  segments.append(detector.skip(30_000))  // It sleeps for five minutes, and wakes during another.
-  segments.append(detector.push(call + background))
-  segments.append(detector.finish())
+## Limits
 
-  for segment in segments {
-    is_clipped = segment.is_onset_clipped or segment.is_offset_clipped
-    samples = "{segment.start}..{segment.end}"
-    Console.print("{samples}: {segment.lost_samples} lost, clipped: {is_clipped}")
-  }
-}
-```
+### Faint sounds
 
-That prints `30400..46080: 1280 lost, clipped: false`, and then
-`4874880..4882880: 0 lost, clipped: true`.
+The defaults find a sound that's about 6 dB above the noise in a wide band, and 12 dB in one bin of
+a spectrum. It takes about 8 and 16 dB if the band is never quiet for long, or its background fell a
+second ago. Single bins are rough, so with those, keep `smoothing` at 8 or more and `absorb_time` at
+several hundred frames or more. Don't overlap their frames by more than three quarters, and leave
+out the bins at 0 Hz and at half the sample rate, which are rougher still.
 
-- If lost input reaches you as zeros, set `zero_is_lost`. A reading of 0 is then a lost reading of
-  that band alone, for `push` and `detect`. Otherwise it's real silence, and the noise that follows
-  it is kept.
-- A band goes on as if its lost readings had been cut out, and only its real ones count toward
-  `absorb_time`. Once it has been lost for `hold_time` without a break, it forgets its noise, and
-  begins again as at the start of a stream.
-- Once a band has been lost for as long as the gap, a sound from before the loss doesn't help its
-  later readings to count. They have to be loud enough by themselves.
-- A *hole* is a run of frames in which every band is lost, by either means. It's a pause like any
-  other, so it splits a segment just if the pause reaches the gap. A lead-in or a tail stops at one.
-- A segment's `lost_samples` is how many of its samples are in holes. `is_onset_clipped` says that
-  its onset comes directly after a hole, and `is_offset_clipped` that its offset comes directly
-  before one. Only a hole marks an edge, so a call that's cut short by a loss in its own band alone
-  isn't marked.
+In a band of one to four bins, at least nine in ten calls of 16 dB are found beside a chirp, such as
+a cricket's, **of up to 8 dB, whose pauses last 10 frames or more**. The chirp itself may be kept or
+not. If its pauses last 150 frames, the band counts as quiet, and 12 dB will do.
+- The nine in ten is for a chirp that adds a fixed power. Beside an 8 dB tone that beats with the
+  noise in one bin, one trial found as few as 85 of 115 calls, and another 65%. At 6 dB, or in two
+  or four bins, the first trial found at least 107.
+- **A louder or quicker chirp may be taken for slow noise, and hide calls without warning.** A call
+  may then have to be 10 dB louder than the chirp, and 16 dB at the least.
+- A call never has to be more than the proved 21.3 dB above the band's lowest recent average. If the
+  chirp often pauses for 8 frames or more, 21.3 dB above the noise is enough.
+- Beside a chirp, a fall in the background takes longer to get over. A call may need 19 dB after one
+  second, and 16 dB is enough again after six.
 
-## Long sounds
+### Long sounds
 
 A sound that goes on without a break becomes background, and the rest of it is lost. To find the
-time that you can count on, take `smoothing + 7` frames from `absorb_time`. With the default margin:
-- A sound that's 22 dB above the noise is kept for three quarters of what's left, for any smoothing.
-  Single bins need 8 or more.
-- With a smoothing of 8 or more, it's kept for seven eighths.
-- A fainter one gets the three quarters too, if what's left is 512 frames or more. With less, it may
-  be cut sooner or missed.
+time that you can count on, take `smoothing + 7` frames from `absorb_time`. With the default margin,
+a sound that's 22 dB above the noise is kept for three quarters of what's left, or seven eighths
+with a smoothing of 8 or more, which single bins need. A fainter one gets the three quarters if
+what's left is 512 frames or more. With less, it may be cut sooner or missed.
 
 | A frame | `smoothing` | `absorb_time` | Three quarters | Seven eighths |
 |-|-|-|-|-|
@@ -111,113 +117,74 @@ time that you can count on, take `smoothing + 7` frames from `absorb_time`. With
 | a minute | 8 | 22 minutes | 5 minutes | 6 minutes |
 | a minute | 8 | 60 minutes | 33 minutes | 39 minutes |
 
-**A pause that's shorter than `smoothing` frames is no break.** So a song of 200 ms notes with
-pauses of 50 ms is an unbroken sound, and with the defaults the last 20 s of 30 are lost. To keep it
-whole, do either of these:
-- Set `smoothing` to fewer frames than its pauses have, such as 4 for that song. Faint notes need
-  pauses of about 20 frames, and single bins need a smoothing of 8.
-- Set `absorb_time` so that the time above is longer than the song, such as a minute.
+- **A pause that's shorter than `smoothing` frames is no break.** With the defaults, a 30 s song of
+  200 ms notes and 50 ms pauses loses its last 20 s. To keep it whole, raise `absorb_time` to a
+  minute, or lower `smoothing` to 4, which is fewer frames than its pauses have. Faint notes need
+  pauses of about 20 frames.
+- A sound that's already going when a stream starts, or when a band has forgotten its noise, is
+  background until its first pause of `smoothing` frames. Only less smoothing helps there.
 
-It's the same at the start of a stream, or after a band has forgotten its noise. A sound that's
-already going is background until its first pause of `smoothing` frames. Only less smoothing helps
-there, and a longer `absorb_time` doesn't.
+### Backgrounds that are kept
 
-## Slow noise
+- **Slow noise can't be told from sound, and may be kept.** That's noise whose level wanders by
+  several decibels, while it hardly changes from one frame to the next. In trials, a meter that was
+  read twice for each update kept under 0.1%, but 11% if it was read three times, and 20% if four.
+  Single bins whose frames overlapped by seven eighths kept 26%. So push one reading for each
+  update, or average several into one frame and raise `hop` to match. Failing that, a `margin_db` of
+  6 cut the 11% to 0.2%. More `smoothing` doesn't always help.
+- Noise in a narrow filter is allowed for. Ten minutes of it in third-octave filters from 20 Hz up,
+  at 100 frames a second, kept under 0.1%. A false segment is likeliest in the first few seconds.
+- A background that throbs is kept for good. Crackle can be kept too, once its clicks are 12 dB
+  above the noise between them.
+- After a brief dip, the ordinary background is kept until it's absorbed. Without `zero_is_lost`,
+  zeros are real silence, and so are such a dip.
+- A background that climbs by less than the margin in each `absorb_time` is never kept. With the
+  defaults that's 2 dB in 10 s, or 12 dB a minute, but time asleep doesn't count. A faster climb can
+  keep a segment from ending until it levels off. It starts one at just over 4 dB in 10 s if it's in
+  one band, 2.5 dB if it's in four, and 2 dB if it's in dozens. In trials with noise it took up to
+  1.5 dB more.
+- A faint rise or pulse that starts nothing can keep a segment going, so one drip or call can keep
+  minutes.
 
-Noise in a narrow filter is allowed for, though one frame's reading resembles the next. Ten minutes
-of it in third-octave filters from 20 Hz up, at 100 frames a second, kept under 0.1%. A false
-segment is likeliest in a stream's first few seconds.
+### Clicks
 
-**Noise that changes more slowly than that can't be told from sound, and may be kept.** That's noise
-whose level wanders by several decibels, while it hardly changes from one frame to the next. In
-trials, a meter that was read twice for each update kept under 0.1%, but one that was read three
-times kept 11%, and four times 20%. Single bins whose frames overlapped by seven eighths kept 26%.
+- `shortest_activity` is measured from the onset to the offset, even if a hole or the end of the
+  stream cut the sound short. Pauses and holes inside it count, and the lead-in and tail don't.
+- A length is in whole frames, and a long analysis window stretches a click over several.
+- The gap joins sounds first, so a click that's close to a call stays part of it. **Clicks that come
+  closer together than the gap can still add up to a segment.**
+- What's left out doesn't cut a lead-in or a tail short, so those may have a click in them.
+- In single bins, the noise beside a loud click can add up to `smoothing - 1` frames to each end of
+  it. Of 600 drips of 10 ms, a setting of 50 ms kept none in 32 bands of 8 bins each, but 133 in 32
+  single bins and 528 in 256. So use wider bands, or a setting of twice `smoothing` frames, which
+  kept 2 at most. A large `smoothing` lets drips through in wide bands too.
+- Until activity is known to be long enough, `ongoing()` doesn't report it and `keep_from()` holds
+  its audio. That can take `shortest_activity` and the gap. If it began in the tail of the segment
+  before, that one waits too.
 
-- Give each frame new information. Push a meter's reading once for each update, or average several
-  readings into one frame, and raise `hop` to match.
-- Failing that, raise `margin_db`. At 6 the meter that was read three times kept 0.2%. More
-  `smoothing` doesn't always help.
+### Lost input
 
-## Calls
+- Only a band's real readings count toward `absorb_time`. Once it has been lost for `hold_time`, it
+  begins again as at the start of a stream.
+- Once a band has been lost for as long as the gap, a sound from before the loss doesn't help its
+  later readings to count. They have to be loud enough by themselves.
+- Only a hole marks an edge as clipped, so a call that's cut short by a loss in its own band alone
+  isn't marked.
 
-| Call | What it does |
-|-|-|
-| `Detector.new(settings)` | Starts a stream. It fails with the name of a bad setting. |
-| `push(readings)` | Takes whole frames of linear powers (not decibels), and returns the segments that they complete. |
-| `skip(frames)` | Passes over frames in which every band was lost, and returns the segments that this completes. |
-| `finish()` | Ends the stream, and returns the rest. |
-| `keep_from()` | The first sample that a later segment could need. Drop the audio before it. |
-| `ongoing()` | The segment that has begun and is long enough, if any, so that a long one can be saved as it goes. |
-| `noise_db(band)` | A band's present noise, in decibels above a reading of 1. |
-| `detect(settings, readings)` | Does a whole recording in one call. |
+### Time and memory
 
-A segment has `start..end`, the samples to keep, and `onset..offset`, the activity inside them.
-Frame n stands for the samples `n * hop..(n + 1) * hop`. Its `bands` are those that stood out, each
-with its peak above its own noise, strongest first, and `strength_db` is the first one's.
-
-| Setting | Default | Meaning |
-|-|-|-|
-| `bands` | | Readings in a frame. With several channels, count every band of each. |
-| `sample_rate`, `hop` | | Samples in a second, and in a frame. For a reading a minute, use 1 and 60. |
-| `gap` | 300ms | A shorter pause never splits a segment, and any other does. |
-| `lead_in`, `tail` | 100ms, 200ms | What's kept before and after the activity. |
-| `absorb_time` | 10s | A lasting rise is background by this long after it levels off. So is any unbroken sound, of which you can count on 3/4 × (`absorb_time` - (`smoothing` + 7) frames). If that's only a few hundred frames, it has to be loud: see Long sounds. |
-| `smoothing` | 8 | Frames in an average. More finds fainter sounds, and fewer finds shorter ones. A pause that's shorter than this is no break in a sound. |
-| `margin_db` | 2.0 | How far above the noise's peaks a band has to be. Raise it to keep less. |
-| `zero_is_lost` | false | Whether a reading of 0 is lost input, and not silence. |
-| `hold_time` | `absorb_time` | A band that's lost for this long forgets its noise. With 0s, it forgets at any loss. |
-| `shortest_activity` | 0s | A segment that's shorter than this, from its onset to its offset, is left out. |
-
-The defaults find a sound that's about 6 dB above the noise in a wide band, and 12 dB in one bin of
-a spectrum. It takes about 8 and 16 dB if the band is never quiet for long, or its background fell a
-second ago.
-
-In a band of one to four bins, at least nine in ten calls of 16 dB are found beside a chirp, such as
-a cricket's, **of up to 8 dB, whose pauses last 10 frames or more**. The chirp itself may be kept or
-not. If its pauses last 150 frames, the band counts as quiet, and 12 dB will do.
-- **A louder or quicker chirp may be taken for slow noise, and hide calls without warning.** A call
-  may then have to be 10 dB louder than the chirp, and 16 dB at the least.
-- It never has to be more than the proved 21.3 dB above the band's lowest recent average. If the
-  chirp often pauses for 8 frames or more, 21.3 dB above the noise is enough.
-- Beside a chirp, a fall in the background takes longer to get over. A call may need 19 dB after one
-  second, and 16 dB is enough again after six.
-
-Single bins are rough, so with those:
-- keep `smoothing` at 8 or more, and `absorb_time` at several hundred frames or more
-- don't overlap the frames by more than three quarters
-- leave out the bins at 0 Hz and at half the sample rate, which are rougher still.
-
-A background that climbs by less than the margin in each `absorb_time` is never kept. With the
-defaults that's 2 dB in 10 s, or 12 dB a minute. A faster climb can keep a segment from ending until
-it levels off. It starts one at just over 4 dB in 10 s if it's in one band, 2.5 dB if it's in four,
-and 2 dB if it's in dozens. In trials with noise it took up to 1.5 dB more.
-
-## How it works
-
-1. Each band's readings are averaged, and its floor is the lowest average in the oldest of eight
-   staggered windows.
-2. A minimum is below the noise's mean and far below its peaks. The band's threshold allows for
-   that by how much its readings scatter in the quietest recent stretch, and adds the margin. That
-   stretch may have sounds in it, so the scatter in the lulls near the floor limits the allowance.
-   Where the lulls are rough, the mean and the scatter of the averages between sounds can raise it.
-   That stops a little above the highest that they usually reach, so a chirp can't pass for noise
-   with far higher peaks.
-3. A reading is evidence as far as both it and an average around it pass the threshold. So edges
-   stay sharp, and each frame is judged `smoothing - 1` frames late.
-4. The bands' evidence is added up. A margin's worth starts a segment, and any keeps it going. It's
-   left out if its gap passes before it's long enough.
-
-Memory doesn't grow with the stream, and time goes by the number of readings and the smoothing.
-A skip of any length takes no longer than a push of about `smoothing` frames. bench/main.stet takes
-about 20 s and 2 MB for a day of 32 bands at 100 frames a second.
-
-There's no limit on `bands`, and a number that memory can't hold ends the program. Each takes about
-1.5 KB with the default smoothing. In general it's 1 KB, and 70 to 140 bytes for each frame of
-`smoothing`.
+- Time goes by the number of readings and the smoothing, so a large `smoothing` is slow. A skip of
+  any length takes no longer than a push of about `smoothing` frames. bench/main.stet takes about
+  20 s and 2 MB for a day of 32 bands at 100 frames a second.
+- Memory doesn't grow with the stream. Each band takes about 1 KB, and 70 to 140 bytes for each
+  frame of `smoothing`, which is about 1.5 KB with the default. There's no limit on `bands`, and a
+  number that memory can't hold ends the program.
 
 ## What's proved
 
 These hold of what `push`, `skip` and `finish` return, however the stream is divided among them.
+The claims are on the calls in activity.stet and in promises/, where streams.stet is the place to
+start.
 
 - *Evidence* is how far a band stands above its threshold in one frame, and a *pause* is a run of
   frames in which no band has any. So a sound that has been absorbed counts as a pause.
